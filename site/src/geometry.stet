@@ -1,0 +1,65 @@
+// Points, boxes and discs on the sheet, which is 1000 units square and has y pointing down.
+import math { pi, tau }
+
+pub const sheet_size = 1000.0
+
+pub data Point { x: F64 = 0.0, y: F64 = 0.0 }
+pub Point is vector
+
+pub fn point(x: F64, y: F64) -> Point { Point { x, y } }
+
+// A step of one unit. An angle is in radians, and runs clockwise from the right.
+pub fn toward(angle: F64) -> Point { point(angle.cos(), angle.sin()) }
+
+// The same angle, brought into the range from -pi to pi.
+pub fn wrapped(angle: F64) -> F64 { (angle + pi).floor_mod(tau) - pi }
+
+pub fn Point.dot(self, other: Point) -> F64 { @x * other.x + @y * other.y }
+pub fn Point.length(self) -> F64 { @dot(self).sqrt() }
+pub fn Point.distance(self, other: Point) -> F64 { (self - other).length() }
+pub fn Point.angle(self) -> F64 { @y.atan2(@x) }
+
+// A quarter turn clockwise, which is to the right of someone who's heading this way.
+pub fn Point.right(self) -> Point { point(-@y, @x) }
+
+pub fn Point.turned(self, angle: F64) -> Point { self * angle.cos() + @right() * angle.sin() }
+
+// The same direction, one unit long. A point at zero has no direction, and stays as it is.
+pub fn Point.unit(self) -> Point {
+  length = @length()
+  if length == 0.0 { self } else { self / length }
+}
+
+pub data Area { left: F64, top: F64, right: F64, bottom: F64 }
+
+pub fn Area.around(center: Point, half_width: F64, half_height: F64) -> Area {
+  Area {
+    left: center.x - half_width,
+    top: center.y - half_height,
+    right: center.x + half_width,
+    bottom: center.y + half_height,
+  }
+}
+
+pub fn Area.has(self, spot: Point) -> Bool {
+  @left <= spot.x <= @right and @top <= spot.y <= @bottom
+}
+
+pub fn Area.overlaps(self, other: Area) -> Bool {
+  claim every spot: Point {
+    if @has(spot) and other.has(spot) { result }
+  }
+
+  @left <= other.right and other.left <= @right and @top <= other.bottom and other.top <= @bottom
+}
+
+pub data Disc { center: Point, radius: F64 }
+
+// The room between two discs, which is negative if they overlap.
+pub fn Disc.gap(self, other: Disc) -> F64 {
+  @center.distance(other.center) - @radius - other.radius
+}
+
+expect Disc { center: point(1, 1), radius: 1 }.gap(Disc { center: point(4, 5), radius: 2 }) == 2.0
+expect point(2, 0).turned(pi / 2).distance(point(0, 2)) < 1e-9
+expect wrapped(1.5 * pi).is_near(-0.5 * pi, 1e-9)
