@@ -1,18 +1,22 @@
 import browser
 import ./canvas
 import ./draw_frame { draw_frame }
+import ./draw_name { draw_name }
+import ./lettering { set_name }
 import ./frames { Frame }
 import ./inks { Ink }
 
 var frame = Frame.round
+var name = "Nemo"
 
 task repaint {
-  restart on @frame
+  restart on @frame, @name
 
   await next_draw()
   pen = document.element("canvas#sheet").get_context("2d") else return
   canvas.start_sheet(pen, Ink.vermilion)
   canvas.paint(pen, draw_frame(@frame.outline(), :waves), Ink.vermilion)
+  canvas.paint(pen, draw_name(set_name(@name, @frame)), Ink.vermilion)
 }
 
 view Page() {
@@ -20,6 +24,7 @@ view Page() {
     for choice in Frame.all {
       <button aria-pressed={choice == @frame} on.click={@frame = choice}>{choice.label}</button>
     }
+    <label>"Name" <input value={edit @name}/></label>
     <canvas id="sheet" width="1600" height="1600" style.width="600px"></canvas>
   </main>
 }

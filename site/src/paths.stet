@@ -35,7 +35,7 @@ fn paired(numbers: [F64]) -> Line {
 
 fn add_curve(edit line: Line, controls: [Point]) {
   start = line[line.size - 1]
-  steps = (1.3 * start.distance(controls[2]).sqrt()).to_int_clamped(10, 40)
+  steps = (1.3 * start.distance(controls[2]).sqrt()).to_int_clamped(24, 40)
   for step in 1..=steps {
     t = F64(step) / F64(steps)
     u = 1.0 - t

@@ -1,7 +1,7 @@
 test "a path is read as lines, and a curve passes through its middle" {
   lines = path("M 0 0 L 4 0 4 3 M 0 0 C 0 8 8 8 8 0")
   expect lines[0] == [point(0, 0), point(4, 0), point(4, 3)]
-  expect lines[1][5] == point(4, 6) and lines[1].last() == point(8, 0)
+  expect lines[1][12] == point(4, 6) and lines[1].last() == point(8, 0)
 }
 
 test "resampling keeps its spacing round a corner" {

@@ -1,0 +1,123 @@
+// Spells out a name, and sets it across a frame.
+import unicode
+import ./alphabet { Stroke, accent_strokes, is_accent, is_in_alphabet, letter_height, strokes_of }
+import ./frames { Frame }
+import ./geometry { Area, Disc, Point, point, sheet_size }
+import ./paths { Line, depth_in, resampled }
+
+pub const most_letters = 12
+
+// The share of a letter's height that's protected, across its full width.
+const middle_share = 0.44
+
+const letter_gap = 11.0
+const space_width = 26.0
+const largest_scale = 1.5
+
+// The water that's left at each end of the name, for an arm to come round.
+const end_room = 52.0
+
+pub data Sign { character: Char, accents: List<Char> = [] }
+
+// `left_out` has the characters that the alphabet lacks, and `is_cut_short` says that there were
+// more letters than fit.
+pub data Spelling { signs: List<Sign>, left_out: Text, is_cut_short: Bool }
+
+// A letter as it stands on the sheet. `solid` follows its strokes, and `bounds` leaves out accents.
+pub data Letter { shapes: List<Line>, solid: List<Disc>, bounds: Area, middle: Area }
+
+pub fn spell(name: Str) -> Spelling {
+  var signs = List<Sign>(), left_out = ""
+  for typed in unicode.upper(unicode.nfc(name.words().list().join(" "))).chars {
+    parts = unicode.nfd("{typed}").chars.list()
+    if (typed == ' ' or is_in_alphabet(parts[0])) and parts[1..].all(is_accent) {
+      signs.push(Sign { character: parts[0], accents: parts[1..] })
+    } else if not left_out.contains("{typed}") {
+      left_out.push_char(typed)
+    }
+  }
+
+  is_cut_short = signs.size > most_letters
+  signs.truncate(most_letters)
+  Spelling { signs, left_out, is_cut_short }
+}
+
+// Sets the name as large as will fit. A long one is narrowed as well as shrunk, to keep it bold.
+pub fn set_name(name: Str, frame: Frame) -> List<Letter> {
+  (glyphs, width) = in_a_row(spell(name).signs)
+  if glyphs.is_empty() { return [] }
+  across = min(largest_scale, room_for_name(frame) / width)
+  scale = point(across, min(largest_scale, min(across * 1.5, 0.3 + 0.85 * across)))
+  glyphs.map(glyph => {
+    x = (glyph.center - width / 2.0) * scale.x
+    drop = frame.sag / (330.0 * 330.0)
+    center = point(sheet_size / 2.0 + x, frame.name_y - drop * x * x)
+    placed(glyph, center, scale, (-2.0 * drop * x).atan())
+  })
+}
+
+// A letter's strokes are measured from its own center, and `center` is its place in the row.
+data Glyph { strokes: List<Stroke>, half_width: F64, center: F64 }
+
+// Returns the glyphs, and the width of the whole row.
+fn in_a_row(signs: [Sign]) -> (List<Glyph>, F64) {
+  var glyphs = List<Glyph>(), x = 0.0, width = 0.0
+  for sign in signs {
+    if sign.character == ' ' {
+      if not glyphs.is_empty() { x = width + letter_gap + space_width }
+      continue
+    }
+
+    body = strokes_of(sign.character)
+    edges = body.flat_map(stroke => stroke.shape.map(spot => spot.x))
+    (left, right) = (edges.min() else 0.0, edges.max() else 0.0)
+    strokes = body.map(stroke => moved(stroke, point(-(left + right) / 2.0, -letter_height / 2.0)))
+      + sign.accents.flat_map(accent_strokes)
+        .map(stroke => moved(stroke, point(0, -letter_height / 2.0)))
+    glyphs.push(Glyph {
+      strokes,
+      half_width: (right - left) / 2.0,
+      center: x + (right - left) / 2.0,
+    })
+
+    width = x + right - left
+    x = width + letter_gap
+  }
+
+  (glyphs, width)
+}
+
+fn moved(stroke: Stroke, step: Point) -> Stroke {
+  Stroke {
+    spine: stroke.spine.map(spot => spot + step),
+    shape: stroke.shape.map(spot => spot + step),
+  }
+}
+
+// The width of the frame at the foot of the name, less the room at each end.
+fn room_for_name(frame: Frame) -> F64 {
+  outline = frame.outline()
+  foot = frame.name_y - frame.sag + 55.0
+  var half = 0.0
+  while depth_in(outline, point(sheet_size / 2.0 + half, foot)) > end_room { half += 4.0 }
+  2.0 * half
+}
+
+fn placed(glyph: Glyph, center: Point, scale: Point, tilt: F64) -> Letter {
+  (half_width, half_height) = (glyph.half_width * scale.x, letter_height / 2.0 * scale.y)
+  spines =
+    glyph.strokes.map(stroke => stroke.spine.map(spot => on_sheet(spot, center, scale, tilt)))
+  Letter {
+    shapes: glyph.strokes.map(
+      stroke => stroke.shape.map(spot => on_sheet(spot, center, scale, tilt))
+    ),
+    solid: spines.flat_map(spine => resampled(spine, 9.0)
+      .map(spot => Disc { center: spot, radius: 8.0 + 11.0 * scale.x })),
+    bounds: Area.around(center, half_width, half_height),
+    middle: Area.around(center, half_width, half_height * middle_share),
+  }
+}
+
+fn on_sheet(spot: Point, center: Point, scale: Point, tilt: F64) -> Point {
+  center + point(spot.x * scale.x, spot.y * scale.y).turned(tilt)
+}
