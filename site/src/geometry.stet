@@ -53,7 +53,17 @@ pub fn Area.overlaps(self, other: Area) -> Bool {
   @left <= other.right and other.left <= @right and @top <= other.bottom and other.top <= @bottom
 }
 
+// How far a spot is outside the area, which is 0 if it's inside.
+pub fn Area.distance(self, spot: Point) -> F64 {
+  point(
+    max(0.0, max(@left - spot.x, spot.x - @right)),
+    max(0.0, max(@top - spot.y, spot.y - @bottom)),
+  ).length()
+}
+
 pub data Disc { center: Point, radius: F64 }
+
+pub fn Disc.grown(self, by: F64) -> Disc { Disc { center: @center, radius: @radius + by } }
 
 // The room between two discs, which is negative if they overlap.
 pub fn Disc.gap(self, other: Disc) -> F64 {

@@ -17,6 +17,9 @@ pub table Kind | label: Str {
 
 pub Kind is Json
 
+// No part of an object is farther than this from its grip.
+pub const object_radius = 132.0
+
 pub const rod_width = 8.0
 
 // The parts are painted in this order. Rods are thick lines of brass, and the next three are
@@ -132,6 +135,7 @@ pub fn Prop.solid(self) -> List<Disc> {
 
 test "every object has something to grip at its center" (kind: Kind) {
   prop = Prop { kind, grip: point(300, 200), turn: 1.0 }
+  expect prop.solid().all(disc => disc.center.distance(prop.grip) + disc.radius <= object_radius)
   expect prop.solid().any(disc => disc.center.distance(prop.grip) < 12.0)
 }
 

@@ -1,0 +1,52 @@
+// Everything that a person chooses. The same design always gives the same picture.
+import json { Json }
+import ./frames { Frame }
+import ./geometry { Point, point }
+import ./inks { Ink, Water }
+import ./objects { Kind }
+
+// Three arms are always left for the name and the empty water.
+pub const most_objects = 5
+
+pub type Dial = Int where 0 <= it <= 100
+pub type Coordinate = Int where 0 <= it <= 1000
+pub type Degrees = Int where 0 <= it < 360
+pub type Name = Text where it.size <= 200
+
+pub data Spot { x: Coordinate, y: Coordinate }
+pub data Item { key kind: Kind, spot: Spot, turn: Degrees = 0 }
+
+pub type Items = List<Item>
+  where it.size <= most_objects and it.all(item => it.count(other => other.kind == item.kind) == 1)
+
+// All that the arms depend on. `head` is none until it has been moved from its place in the frame.
+pub data Scene {
+  frame: Frame = :round,
+  name: Name = "Nemo",
+  items: Items = [
+    Item { kind: :key, spot: Spot { x: 235, y: 300 }, turn: 340 },
+    Item { kind: :anchor, spot: Spot { x: 790, y: 350 }, turn: 15 },
+  ],
+  head: Spot? = none,
+  curl: Dial = 60,
+  taper: Dial = 50,
+  tangle: Dial = 45,
+  seed: u16 = 1,
+}
+
+pub data Design { scene: Scene = Scene {}, ink: Ink = :vermilion, water: Water = :waves }
+
+pub Spot is Json
+pub Item is Json
+pub Scene is Json
+pub Design is Json
+
+pub fn Spot.point(self) -> Point { point(F64(@x), F64(@y)) }
+
+// The nearest spot on the sheet.
+pub fn Spot.near(place: Point) -> Spot {
+  Spot { x: place.x.round().to_int_clamped(0, 1000), y: place.y.round().to_int_clamped(0, 1000) }
+}
+
+// A dial's setting, from 0 to 1.
+pub fn share(dial: Dial) -> F64 { F64(dial) / 100.0 }

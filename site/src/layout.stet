@@ -1,0 +1,101 @@
+// Places everything but the arms. The name comes first, then the head and then each object, and
+// whatever would land on something else or outside the frame slides to the nearest clear water.
+import math { tau }
+import ./body { head_of, web_of }
+import ./design { Item, Scene }
+import ./geometry { Area, Disc, Point, point, sheet_size, toward }
+import ./lettering { Letter, set_name }
+import ./objects { Prop, object_radius }
+import ./paths { Line, depth_in }
+
+// The water that an arm needs round an object's grip, to coil there.
+const coil_room = 60.0
+
+// The water that the arms need round the web, to turn aside.
+const turning_room = 72.0
+
+const sheet = Area { left: 0, top: 0, right: sheet_size, bottom: sheet_size }
+
+pub data Layout { outline: Line, letters: List<Letter>, hub: Point, props: List<Prop> }
+
+pub fn lay_out(scene: Scene) -> Layout {
+  home = point(sheet_size / 2.0, scene.frame.head_y)
+  var layout = Layout {
+    outline: scene.frame.outline(),
+    letters: set_name(scene.name, scene.frame),
+    hub: home,
+    props: [],
+  }
+
+  if scene.head is some(wanted) {
+    layout.hub = nearest(wanted.point(), hub => layout.has_room_for_head(hub)) else home
+  }
+
+  for item in scene.items { layout.props.push(layout.settled(prop_of(item))) }
+  layout
+}
+
+// An object is only turned if it fits nowhere as it is. If that's no help, it stays where it was.
+fn Layout.settled(self, wanted: Prop) -> Prop {
+  for eighths in [0.0, 1.0, -1.0, 2.0] {
+    turned = Prop { ..wanted, turn: wanted.turn + eighths * tau / 8.0 }
+    grip = nearest(wanted.grip, grip => @has_room_for(Prop { ..turned, grip })) else continue
+    return Prop { ..turned, grip }
+  }
+
+  wanted
+}
+
+pub fn prop_of(item: Item) -> Prop {
+  Prop { kind: item.kind, grip: item.spot.point(), turn: F64(item.turn).to_radians() }
+}
+
+pub fn Layout.middles(self) -> List<Area> { @letters.map(letter => letter.middle) }
+
+// Searches outward in rings. The spots are whole numbers, so that one can be saved as it is.
+fn nearest(wanted: Point, is_clear: fn(Point) -> Bool) -> Point? {
+  for ring in 0..90 {
+    count = max(1, 4 * ring)
+    for step in 0..count {
+      exact = wanted + toward(tau * F64(step) / F64(count)) * (12.0 * F64(ring))
+      spot = point(exact.x.round(), exact.y.round())
+      if sheet.has(spot) and is_clear(spot) { return spot }
+    }
+  }
+
+  none
+}
+
+fn Layout.is_open_water(self, disc: Disc) -> Bool {
+  @letters.all(letter => letter.bounds.distance(disc.center) > disc.radius)
+    and depth_in(@outline, disc.center) > disc.radius
+}
+
+fn Layout.has_room_for_head(self, hub: Point) -> Bool {
+  @is_open_water(web_of(hub).grown(turning_room))
+    and head_of(hub).all(disc => @is_open_water(disc.grown(4)))
+}
+
+// Whether an object is clear of everything else, apart from itself.
+pub fn Layout.has_room_for(self, prop: Prop) -> Bool {
+  coil = coil_of(prop)
+  if web_of(@hub).gap(coil) < turning_room or not @is_open_water(coil) { return false }
+
+  var taken = head_of(@hub) + [web_of(@hub).grown(40)]
+  for other in @props {
+    if other.kind != prop.kind and other.grip.distance(prop.grip) < 2.0 * object_radius {
+      taken.append([coil_of(other)] + other.solid())
+    }
+  }
+
+  if taken.any(other => other.gap(coil) < 0.0) { return false }
+  for letter in @letters {
+    if letter.bounds.distance(prop.grip) < object_radius + 60.0 { taken.extend(letter.solid) }
+  }
+
+  solid = prop.solid()
+  solid.all(disc => taken.all(other => other.gap(disc) > 2.0))
+    and solid.all(disc => depth_in(@outline, disc.center) > disc.radius + 6.0)
+}
+
+fn coil_of(prop: Prop) -> Disc { Disc { center: prop.grip, radius: coil_room } }

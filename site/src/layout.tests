@@ -1,0 +1,41 @@
+import ./design { Spot }
+import ./frames { Frame }
+import ./objects { Kind }
+
+fn with_key_at(x: Int, y: Int) -> Scene {
+  Scene { frame: :plate, items: [Item { kind: :key, spot: Spot { x, y } }] }
+}
+
+test "an object in clear water stays where it was put" {
+  expect lay_out(with_key_at(230, 260)).props[0].grip == point(230, 260)
+}
+
+test "an object that's outside the frame slides just inside it" {
+  grip = lay_out(with_key_at(20, 260)).props[0].grip
+  expect 170.0 < grip.x < 185.0 and grip.y.is_near(260.0, 25.0)
+}
+
+test "five objects that are dropped in one place end up apart, and off the name and the head" {
+  frame = Frame.all[each(0..6)]
+  spot = each(Spot { x: 500, y: 700 }, Spot { x: 500, y: 300 }, Spot { x: 0, y: 1000 })
+  kinds: List<Kind> = [:key, :anchor, :bottle, :rose, :trident]
+  items = kinds.map(kind => Item { kind, spot })
+  layout = lay_out(Scene { frame, items })
+  for at, prop in layout.props {
+    taken = layout.props[..at].flat_map(other => other.solid())
+      + layout.letters.flat_map(letter => letter.solid)
+      + head_of(layout.hub)
+    for disc in prop.solid() {
+      expect taken.all(other => other.gap(disc) > 0.0)
+      expect depth_in(layout.outline, disc.center) > disc.radius
+    }
+  }
+}
+
+test "the head can't be left on the name or outside the frame" (frame: Frame, head: Spot) {
+  layout = lay_out(Scene { frame, head, items: [] })
+  for disc in head_of(layout.hub) + [web_of(layout.hub)] {
+    expect layout.letters.all(letter => letter.bounds.distance(disc.center) > disc.radius)
+    expect depth_in(layout.outline, disc.center) > disc.radius
+  }
+}
