@@ -8,6 +8,8 @@ pub const arm_count = 8
 pub const bead_spacing = 4.0
 
 pub type ArmNumber = Int where 0 <= it < arm_count
+pub const all_arms: List<ArmNumber> = [0, 1, 2, 3, 4, 5, 6, 7]
+
 pub type Beads = List<Disc> where it.size >= 2
 pub data Arm { beads: Beads }
 

@@ -41,6 +41,8 @@ pub fn Area.around(center: Point, half_width: F64, half_height: F64) -> Area {
   }
 }
 
+pub fn Area.center(self) -> Point { point(@left + @right, @top + @bottom) / 2.0 }
+
 pub fn Area.has(self, spot: Point) -> Bool {
   @left <= spot.x <= @right and @top <= spot.y <= @bottom
 }

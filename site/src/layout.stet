@@ -4,7 +4,7 @@ import math { tau }
 import ./body { head_of, web_of }
 import ./design { Item, Scene }
 import ./geometry { Area, Disc, Point, point, sheet_size, toward }
-import ./lettering { Letter, set_name }
+import ./lettering { Letter, middle_of, set_name }
 import ./objects { Prop, object_radius }
 import ./paths { Line, depth_in }
 
@@ -50,7 +50,7 @@ pub fn prop_of(item: Item) -> Prop {
   Prop { kind: item.kind, grip: item.spot.point(), turn: F64(item.turn).to_radians() }
 }
 
-pub fn Layout.middles(self) -> List<Area> { @letters.map(letter => letter.middle) }
+pub fn Layout.middles(self) -> List<Area> { @letters.map(letter => middle_of(letter.bounds)) }
 
 // Searches outward in rings. The spots are whole numbers, so that one can be saved as it is.
 fn nearest(wanted: Point, is_clear: fn(Point) -> Bool) -> Point? {

@@ -24,7 +24,13 @@ pub data Sign { character: Char, accents: List<Char> = [] }
 pub data Spelling { signs: List<Sign>, left_out: Text, is_cut_short: Bool }
 
 // A letter as it stands on the sheet. `solid` follows its strokes, and `bounds` leaves out accents.
-pub data Letter { shapes: List<Line>, solid: List<Disc>, bounds: Area, middle: Area }
+pub data Letter { shapes: List<Line>, solid: List<Disc>, bounds: Area }
+
+// The protected part of a letter that has these bounds.
+pub fn middle_of(bounds: Area) -> Area {
+  spare = (bounds.bottom - bounds.top) * (1.0 - middle_share) / 2.0
+  Area { ..bounds, top: bounds.top + spare, bottom: bounds.bottom - spare }
+}
 
 pub fn spell(name: Str) -> Spelling {
   var signs = List<Sign>(), left_out = ""
@@ -114,7 +120,6 @@ fn placed(glyph: Glyph, center: Point, scale: Point, tilt: F64) -> Letter {
     solid: spines.flat_map(spine => resampled(spine, 9.0)
       .map(spot => Disc { center: spot, radius: 8.0 + 11.0 * scale.x })),
     bounds: Area.around(center, half_width, half_height),
-    middle: Area.around(center, half_width, half_height * middle_share),
   }
 }
 

@@ -36,7 +36,7 @@ test "a name fits its frame, in order and centered" {
 test "the protected middle is a band across the whole letter" {
   letter = set_name("H", :plate)[0]
   expect letter.bounds.top == 640.0 and letter.bounds.bottom == 790.0
-  expect letter.middle == Area { ..letter.bounds, top: 682, bottom: 748 }
+  expect middle_of(letter.bounds) == Area { ..letter.bounds, top: 682, bottom: 748 }
 }
 
 test "any text can be set" (name: Text, frame: Frame) {

@@ -1,0 +1,178 @@
+// Grows the eight arms. Each in turn tries many gestures at random, and then nudges the best few
+// until they stop improving. It does so again once it can see where the others have gone.
+import math { pi }
+import random { Rng }
+import ./arm { Arms, arm_count }
+import ./body { heading_of, root_of, root_radius }
+import ./design { Scene, share }
+import ./field { Field }
+import ./geometry { Area, Disc, Point, point, toward, wrapped }
+import ./holds { reach }
+import ./jobs { Job, share_jobs }
+import ./judge { Surroundings }
+import ./layout { Layout }
+import ./spiral { Curve, Gesture, Root, aim, tip_radius }
+
+const rounds = 2
+const guesses = 260
+const finalists = 3
+const nudges = 70
+
+// From the outside in, since the outer arms have the most water to fill.
+const growing_order = [0, 7, 1, 6, 2, 5, 3, 4]
+
+// What one arm has to do. `curl` is from 0 to 1.
+data Brief { root: Root, job: Job, curl: F64 }
+data Attempt { curve: Curve, cost: F64 }
+
+pub fn grow(scene: Scene, layout: Layout) -> Arms {
+  jobs = share_jobs(layout)
+  briefs = List.filled_by(arm_count, number => Brief {
+    root: Root {
+      spot: root_of(layout.hub, number),
+      heading: heading_of(number),
+      taper: share(scene.taper),
+    },
+    job: jobs[number],
+    curl: share(scene.curl),
+  })
+
+  var around = Surroundings.of(layout, share(scene.tangle))
+  var curves = List<Curve?>.filled(arm_count, none)
+  for round in 0..rounds {
+    for number in growing_order.sorted_by(number => jobs[number] == :roam) {
+      var rng = random.stream(scene.seed, round * arm_count + number)
+      around.arms = other_arms(curves, briefs, number)
+      curves[number] = best_curve(briefs[number], curves[number], around, edit rng)
+    }
+  }
+
+  curves.map(curve => (curve else panic("an arm wasn't grown")).arm())
+}
+
+// An arm that hasn't grown yet is marked as a stump, so that the others leave it a way out.
+fn other_arms(curves: [Curve?], briefs: [Brief], except: Int) -> Field {
+  var field = Field()
+  for number, grown in curves {
+    if number == except { continue }
+    if grown is some(curve) {
+      for sample in curve.samples(11.0) { field.add(sample.disc, heading: sample.heading) }
+    } else {
+      root = briefs[number].root
+      for step in 0..6 {
+        center = root.spot + toward(root.heading) * (14.0 * F64(step))
+        field.add(Disc { center, radius: root_radius - 2.0 * F64(step) }, heading: root.heading)
+      }
+    }
+  }
+
+  field
+}
+
+fn best_curve(brief: Brief, earlier: Curve?, around: Surroundings, edit rng: Rng) -> Curve {
+  var attempts = List<Attempt>()
+  for _ in 0..guesses {
+    attempts.push(attempt(brief, guess(brief, around, edit rng), around))
+  }
+
+  if earlier is some(curve) { attempts.push(attempt(brief, curve.gesture, around)) }
+  attempts.sort_by(it => it.cost)
+  attempts.truncate(finalists)
+
+  for edit best in attempts {
+    for nudge in 0..nudges {
+      strength = 1.0 - 0.8 * F64(nudge) / F64(nudges)
+      next = attempt(brief, nudged(brief, best.curve.gesture, strength, edit rng), around)
+      if next.cost < best.cost { best = next }
+    }
+  }
+
+  attempts.sort_by(it => it.cost)
+  attempts[0].curve
+}
+
+fn attempt(brief: Brief, gesture: Gesture, around: Surroundings) -> Attempt {
+  curve = aim(brief.root, gesture)
+  Attempt { cost: around.cost(curve, brief.job), curve }
+}
+
+fn guess(brief: Brief, around: Surroundings, edit rng: Rng) -> Gesture {
+  (center, radius) = match brief.job {
+    :hold(grip) => (grip, between(edit rng, 40, 52))
+    :clasp(letter) => (spot_on_edge(letter, edit rng), between(edit rng, 34, 52))
+    :roam => {
+      spot = empty_spot(brief.root, around, edit rng)
+      (spot, around.room_at(spot) * between(edit rng, 0.7, 1.3))
+    }
+  }
+
+  spin = if rng.chance(0.5) { 1.0 } else { -1.0 }
+  bearing = wrapped((center - brief.root.spot).angle() - brief.root.heading)
+  Gesture {
+    ..coil(brief, center, radius, spin),
+    turn: bearing + spin * between(edit rng, -0.6, 1.5 * pi),
+    sway: 0.5 * rng.normal(),
+    ripple: 0.25 * rng.normal(),
+  }
+}
+
+fn nudged(brief: Brief, gesture: Gesture, strength: F64, edit rng: Rng) -> Gesture {
+  step = point(rng.normal(), rng.normal()) * (12.0 * strength)
+  center = if brief.job is :hold(grip) { grip } else { gesture.center + step }
+  Gesture {
+    ..coil(brief, center, gesture.outer_radius + 5.0 * strength * rng.normal(), gesture.spin),
+    turn: gesture.turn + 0.3 * strength * rng.normal(),
+    sway: gesture.sway + 0.13 * strength * rng.normal(),
+    ripple: gesture.ripple + 0.1 * strength * rng.normal(),
+  }
+}
+
+// A grip always goes right round its object. Any other coil makes as many laps as the curl dial
+// asks for, if it's wide enough to hold them.
+fn coil(brief: Brief, center: Point, radius: F64, spin: F64) -> Gesture {
+  tip = tip_radius(brief.root.taper)
+  if brief.job is :hold(_) {
+    outer_radius = radius.clamp(40.0, 52.0)
+    return Gesture {
+      center,
+      outer_radius,
+      inner_radius: 12.0 + tip,
+      laps: 1.05 + 0.35 * brief.curl,
+      spin,
+      turn: 0,
+    }
+  }
+
+  outer_radius =
+    radius.clamp(30.0 + 10.0 * brief.curl, if brief.job == :roam { 95.0 } else { 54.0 })
+  laps = min(0.45 + 1.75 * brief.curl, 0.5 + outer_radius / 44.0)
+  Gesture {
+    center,
+    outer_radius,
+    inner_radius: tip + 16.0 - 12.0 * brief.curl,
+    laps,
+    spin,
+    turn: 0,
+  }
+}
+
+// The emptiest of a few spots that the arm can reach.
+fn empty_spot(root: Root, around: Surroundings, edit rng: Rng) -> Point {
+  var best = root.spot
+  for _ in 0..7 {
+    spot = root.spot
+      + toward(root.heading + between(edit rng, -1.9, 1.9)) * between(edit rng, 110, reach)
+    if best == root.spot or around.room_at(spot) > around.room_at(best) { best = spot }
+  }
+
+  best
+}
+
+// A spot just above or just below a letter.
+fn spot_on_edge(letter: Area, edit rng: Rng) -> Point {
+  beyond = between(edit rng, 0, 26)
+  y = if rng.chance(0.35) { letter.top - beyond } else { letter.bottom + beyond }
+  point(between(edit rng, letter.left, letter.right), y)
+}
+
+fn between(edit rng: Rng, low: F64, high: F64) -> F64 { low + (high - low) * rng.float() }
