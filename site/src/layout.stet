@@ -52,6 +52,11 @@ pub fn prop_of(item: Item) -> Prop {
 
 pub fn Layout.middles(self) -> List<Area> { @letters.map(letter => middle_of(letter.bounds)) }
 
+// Discs that cover the letters and the objects.
+pub fn Layout.solids(self) -> List<Disc> {
+  @letters.flat_map(letter => letter.solid) + @props.flat_map(prop => prop.solid())
+}
+
 // Searches outward in rings. The spots are whole numbers, so that one can be saved as it is.
 fn nearest(wanted: Point, is_clear: fn(Point) -> Bool) -> Point? {
   for ring in 0..90 {

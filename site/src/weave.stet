@@ -75,6 +75,14 @@ pub spec fn spares_letters(stretch: Stretch, arms: Arms, middles: [Area]) -> Boo
   }
 }
 
+pub spec fn paints_each_arm_once(stretches: [Stretch], arms: Arms) -> Bool {
+  every number in 0..arm_count {
+    every at in 0..arms[number].last() {
+      stretches.count(stretch => stretch.paints(number, at)) == 1
+    }
+  }
+}
+
 spec fn is_sound(stretch: Stretch, arms: Arms, middles: [Area]) -> Bool {
   is_cut_cleanly(stretch, arms) and (stretch.height <= 0 or spares_letters(stretch, arms, middles))
 }
@@ -103,12 +111,7 @@ pub fn weave(arms: Arms, middles: [Area], wishes: [List<Wish>]) -> Weave {
     }
   }
 
-  // Every part of every arm is painted just once.
-  claim every number in 0..arm_count {
-    every at in 0..arms[number].last() {
-      (result.behind + result.in_front).count(stretch => stretch.paints(number, at)) == 1
-    }
-  }
+  claim paints_each_arm_once(result.behind + result.in_front, arms)
 
   var stretches = List<Stretch>()
   for number in 0..arm_count {

@@ -1,0 +1,133 @@
+// Proposes where to cut the arms and how high each part should lie, so that an arm goes over, then
+// under, then over. These are only wishes, and weave.stet has the last word.
+import ./arm { ArmNumber, Arms, all_arms }
+import ./geometry { Area, Disc }
+import ./weave { Wish, covers_any, crosses, touches }
+
+const lowest = -3
+const highest = 4
+
+// What a bead touches: a bead of an arm, or else a letter or an object.
+type Contact = bead(arm: ArmNumber, at: Int) | solid
+
+// `meets` has the positions of the parts that this one crosses, in order, with none for a solid.
+data Part {
+  arm: ArmNumber,
+  from: Int,
+  to: Int,
+  ceiling: Int,
+  height: Int = 0,
+  meets: List<Int?> = [],
+}
+
+pub fn plait(arms: Arms, solids: [Disc], middles: [Area]) -> List<List<Wish>> {
+  contacts = all_arms.map(
+    arm => List.filled_by(arms[arm].beads.size, at => contacts_of(arms, arm, at, solids))
+  )
+  var parts = all_arms.flat_map(arm => parts_of(arms[arm].beads, arm, contacts[arm], middles))
+  for at in 0..parts.size {
+    parts[at].meets = meetings(parts[at], parts, contacts[parts[at].arm])
+  }
+
+  for _ in 0..3 {
+    for at in 0..parts.size { settle(edit parts, at) }
+  }
+
+  all_arms.map(arm => parts
+    .filter(part => part.arm == arm)
+    .map(part => Wish { to: part.to, height: part.height }))
+}
+
+fn contacts_of(arms: Arms, arm: ArmNumber, at: Size, solids: [Disc]) -> List<Contact> {
+  var contacts = List<Contact>()
+  if solids.any(solid => touches(arms[arm].beads[at], solid)) { contacts.push(:solid) }
+  for other in all_arms {
+    for other_at in 0..arms[other].beads.size {
+      if crosses(arms, arm, at, other, other_at) { contacts.push(:bead(other, other_at)) }
+    }
+  }
+
+  contacts
+}
+
+// Cuts an arm halfway along each clear run that lies between two busy ones.
+fn parts_of(
+  beads: [Disc],
+  arm: ArmNumber,
+  contacts: [List<Contact>],
+  middles: [Area],
+) -> List<Part> {
+  var cuts: List<Int> = [0], last_busy = 0
+  for at in 1..beads.size {
+    if contacts[at].is_empty() and not covers_any(beads[at..at + 1], middles) { continue }
+    if at > last_busy + 1 { cuts.push((last_busy + at) / 2) }
+    last_busy = at
+  }
+
+  cuts.push(beads.size - 1)
+  List.filled_by(cuts.size - 1, at => {
+    (from, to) = (cuts[at], cuts[at + 1])
+    Part {
+      arm,
+      from,
+      to,
+      ceiling: if covers_any(beads[from..to + 1], middles) { 0 } else { highest },
+    }
+  })
+}
+
+fn meetings(part: Part, parts: [Part], contacts: [List<Contact>]) -> List<Int?> {
+  var met = List<Int?>()
+  for touched in contacts[part.from..part.to + 1] {
+    for contact in touched {
+      other = match contact {
+        :solid => none
+        :bead(arm, at) => parts.find_where(it => it.arm == arm and it.from <= at <= it.to)
+      }
+
+      if not met.has(other) { met.push(other) }
+    }
+  }
+
+  met
+}
+
+// Gives one part the height that's best while the others stay as they are.
+fn settle(edit parts: List<Part>, at: Int) {
+  var best = parts[at].height, best_merit = merit(parts)
+  for height in lowest..=parts[at].ceiling {
+    parts[at].height = height
+    if merit(parts) > best_merit { (best, best_merit) = (height, merit(parts)) }
+  }
+
+  parts[at].height = best
+}
+
+// Each change between over and under counts. So does passing behind a solid, except that an arm
+// should end in front of what it holds.
+fn merit(parts: [Part]) -> Int {
+  var total = 0, was_over: Bool? = none
+  for at, part in parts {
+    if part.from == 0 { was_over = none }
+    for met in part.meets {
+      is_over = if met is some(other) {
+        (part.height, at) > (parts[other].height, other)
+      } else {
+        part.height > 0
+      }
+
+      if was_over == (not is_over) { total += 2 }
+      if met is none and is_over == is_last_on_solid(parts, at) {
+        total += if is_over { 8 } else { 1 }
+      }
+
+      was_over = is_over
+    }
+  }
+
+  total
+}
+
+fn is_last_on_solid(parts: [Part], at: Int) -> Bool {
+  not parts[at + 1..].any(later => later.arm == parts[at].arm and later.meets.has(none))
+}
