@@ -1,14 +1,10 @@
 import browser
 import ./canvas
+import ./design { Scene }
 import ./draw_frame { draw_frame }
-import ./draw_name { draw_name }
-import ./lettering { set_name }
-import ./draw_head { draw_head }
-import ./draw_object { draw_object }
-import ./geometry { point }
-import ./objects { Prop }
 import ./frames { Frame }
 import ./inks { Ink }
+import ./picture { Picture }
 
 var frame = Frame.round
 var name = "Nemo"
@@ -18,15 +14,9 @@ task repaint {
 
   await next_draw()
   pen = document.element("canvas#sheet").get_context("2d") else return
+  picture = Picture.of(Scene { frame: @frame, name: @name.first_bytes(200) })
   canvas.start_sheet(pen, Ink.vermilion)
-  canvas.paint(pen, draw_frame(@frame.outline(), :waves), Ink.vermilion)
-  canvas.paint(
-    pen,
-    draw_object(Prop { kind: :key, grip: point(230, 400), turn: -0.3 }),
-    Ink.vermilion,
-  )
-  canvas.paint(pen, draw_head(point(500, @frame.head_y)), Ink.vermilion)
-  canvas.paint(pen, draw_name(set_name(@name, @frame)), Ink.vermilion)
+  canvas.paint(pen, draw_frame(@frame.outline(), :waves) + picture.marks(), Ink.vermilion)
 }
 
 view Page() {
