@@ -4,7 +4,7 @@ import ./arm { ArmNumber }
 import ./geometry { Disc, Point, point, toward }
 
 // An arm is this thick, from its spine to its edge, where it leaves the body.
-pub const root_radius = 28.0
+pub const root_radius = 29.0
 pub const hub_radius = 98.0
 
 // The arms are numbered from the left side of the sheet, round underneath, to the right.

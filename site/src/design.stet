@@ -25,7 +25,7 @@ pub data Scene {
   name: Name = "Nemo",
   items: Items = [
     Item { kind: :key, spot: Spot { x: 235, y: 300 }, turn: 340 },
-    Item { kind: :anchor, spot: Spot { x: 790, y: 350 }, turn: 15 },
+    Item { kind: :anchor, spot: Spot { x: 765, y: 335 }, turn: 15 },
   ],
   head: Spot? = none,
   curl: Dial = 60,

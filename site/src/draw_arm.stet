@@ -61,7 +61,7 @@ fn draw_piece(skin: Skin, from: Int, to: Int) -> List<Mark> {
   ] + suckers(skin, from, to)
 }
 
-fn line_width(section: Section) -> F64 { 1.3 + 0.125 * section.radius }
+fn line_width(section: Section) -> F64 { 1.7 + 0.125 * section.radius }
 fn outer(section: Section) -> F64 { body_share * section.radius }
 fn inner(section: Section) -> F64 { max(0.0, outer(section) - line_width(section)) }
 fn shade_width(dark: F64) -> F64 { dark * (0.55 + 0.45 * dark) }
@@ -100,8 +100,8 @@ fn belly(section: Section, border: F64) -> (F64, F64) {
 // A thin streak of light on whichever side is the brighter.
 fn gleam(section: Section) -> (F64, F64) {
   lean = (section.left_dark - section.right_dark).clamp(-0.55, 0.55)
-  brightness = (0.3 - min(section.left_dark, section.right_dark)) * max(0.0, lean.abs() - 0.25)
-  (middle, half) = (lean * inner(section), max(0.0, brightness) * 1.5 * inner(section))
+  brightness = (0.36 - min(section.left_dark, section.right_dark)) * max(0.0, lean.abs() - 0.2)
+  (middle, half) = (lean * inner(section), max(0.0, brightness) * 1.9 * inner(section))
   (middle - half, middle + half)
 }
 
@@ -112,7 +112,7 @@ fn hatching(sections: [Section], from: Int, to: Int) -> List<Line> {
     section = sections[at]
     if section.radius < 5.0 { continue }
     for (side, dark) in [(-1.0, section.left_dark), (1.0, section.right_dark)] {
-      depth = (dark - 0.16) * if at % 2 == 0 { 1.9 } else { 1.15 }
+      depth = (dark - 0.14) * if at % 2 == 0 { 1.9 } else { 1.2 }
       is_under_suckers = section.roll * side > 0.45 and dark < 0.65
       if depth < 0.12 or is_under_suckers { continue }
       start = side * (inner(section) + 0.5)
@@ -120,7 +120,7 @@ fn hatching(sections: [Section], from: Int, to: Int) -> List<Line> {
         flick(
           across(section, start),
           across(section, start * (1.0 - depth)),
-          1.2 + 2.2 * dark,
+          1.4 + 2.2 * dark,
           bow: 0.1 * side,
         )
       )

@@ -8,11 +8,11 @@ import ./paths { Line, circle, direction_at, ellipse, mirrored, path, resampled 
 
 // Both sides run from the crown down to where the outermost arms begin.
 const right_side = path(
-  "M 22 -255 C 78 -254 110 -212 107 -168 C 105 -132 80 -110 62 -92 C 84 -84 84 -56 68 -46 C 74 -36 84 -32 97 -33"
+  "M 22 -255 C 78 -254 110 -212 107 -168 C 105 -132 80 -110 62 -92 C 84 -84 84 -56 68 -46 C 74 -36 84 -30 98 -31"
 )[0]
 
 const left_side = path(
-  "M 22 -255 C -38 -256 -80 -216 -79 -166 C -78 -134 -62 -114 -58 -94 C -84 -86 -84 -56 -68 -46 C -74 -36 -84 -32 -97 -33"
+  "M 22 -255 C -38 -256 -80 -216 -79 -166 C -78 -134 -62 -114 -58 -94 C -84 -86 -84 -56 -68 -46 C -74 -36 -84 -30 -98 -31"
 )[0]
 
 const mantle_center = point(6, -172)
@@ -71,9 +71,9 @@ fn creases() -> List<Mark> {
   var shadows = List<Line>(), lines = List<Line>()
   for number in 1..arm_count {
     outward = toward((heading_of(number - 1) + heading_of(number)) / 2.0)
-    (from, to) = (outward * (hub_radius + 8.0), point(outward.x * 38.0, outward.y * 40.0 - 14.0))
-    shadows.push(flick(from, to, 20, bow: 0.1 * outward.x))
-    lines.push(flick(from, to, 8, bow: 0.1 * outward.x))
+    (from, to) = (outward * (hub_radius + 5.0), point(outward.x * 36.0, outward.y * 44.0 - 16.0))
+    shadows.push(flick(from, to, 17, bow: -0.09 * outward.x))
+    lines.push(flick(from, to, 7, bow: -0.09 * outward.x))
   }
 
   [filled(:shade, shadows), filled(:line, lines)]

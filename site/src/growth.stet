@@ -13,7 +13,7 @@ import ./judge { Surroundings }
 import ./layout { Layout }
 import ./spiral { Curve, Gesture, Root, aim, tip_radius }
 
-const rounds = 2
+const rounds = 3
 const guesses = 260
 const finalists = 3
 const nudges = 70
@@ -98,7 +98,7 @@ fn attempt(brief: Brief, gesture: Gesture, around: Surroundings) -> Attempt {
 
 fn guess(brief: Brief, around: Surroundings, edit rng: Rng) -> Gesture {
   (center, radius) = match brief.job {
-    :hold(grip) => (grip, between(edit rng, 40, 52))
+    :hold(grip) => (grip, between(edit rng, 36, 46))
     :clasp(letter) => (spot_on_edge(letter, edit rng), between(edit rng, 34, 52))
     :roam => {
       spot = empty_spot(brief.root, around, edit rng)
@@ -111,8 +111,8 @@ fn guess(brief: Brief, around: Surroundings, edit rng: Rng) -> Gesture {
   Gesture {
     ..coil(brief, center, radius, spin),
     turn: bearing + spin * between(edit rng, -0.6, 1.5 * pi),
-    sway: 0.5 * rng.normal(),
-    ripple: 0.25 * rng.normal(),
+    sway: 0.65 * rng.normal(),
+    ripple: 0.32 * rng.normal(),
   }
 }
 
@@ -132,7 +132,7 @@ fn nudged(brief: Brief, gesture: Gesture, strength: F64, edit rng: Rng) -> Gestu
 fn coil(brief: Brief, center: Point, radius: F64, spin: F64) -> Gesture {
   tip = tip_radius(brief.root.taper)
   if brief.job is :hold(_) {
-    outer_radius = radius.clamp(40.0, 52.0)
+    outer_radius = radius.clamp(36.0, 46.0)
     return Gesture {
       center,
       outer_radius,

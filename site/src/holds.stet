@@ -4,7 +4,7 @@ import ./arm { Arm, ArmNumber, Arms, arm_count }
 import ./geometry { Point }
 
 // How far from its root an arm can take hold of something.
-pub const reach = 430.0
+pub const reach = 450.0
 
 // How closely an arm has to pass an object to be part of the grip.
 const grip_radius = 64.0

@@ -20,9 +20,9 @@ test "an object goes to the arm that's coiled round it, and not to one that brus
   expect assign(eight_with([passing]), [object]) == [:no_way_through]
 }
 
-test "an arm reaches 430 units from its root, and no farther" {
-  expect assign(eight_with([coil_from(point(500, 70))]), [object]) == [:held(0)]
-  expect assign(eight_with([coil_from(point(500, 69))]), [object]) == [:too_far]
+test "an arm reaches 450 units from its root, and no farther" {
+  expect assign(eight_with([coil_from(point(500, 50))]), [object]) == [:held(0)]
+  expect assign(eight_with([coil_from(point(500, 49))]), [object]) == [:too_far]
 }
 
 test "one arm doesn't hold two objects that are in the same place" {

@@ -6,7 +6,6 @@ import ./geometry { Area, Point }
 import ./holds { reach }
 import ./jobs { Job }
 import ./layout { Layout }
-import ./lettering { middle_of }
 import ./spiral { Curve, Sample }
 import ./weave { inked_area }
 
@@ -18,6 +17,7 @@ const packed_length = 60.0
 // `tangle` is from 0 to 1.
 pub data Surroundings {
   hub: Point,
+  middles: List<Area>,
   walls: Field,
   letters: Field,
   objects: Field,
@@ -30,6 +30,7 @@ pub fn Surroundings.of(layout: Layout, tangle: F64) -> Surroundings {
   for disc in head_of(layout.hub) { walls.add(disc) }
   Surroundings {
     hub: layout.hub,
+    middles: layout.middles(),
     walls,
     letters: Field.of(layout.letters.flat_map(letter => letter.solid)),
     objects: Field.of(layout.props.flat_map(prop => prop.solid())),
@@ -53,15 +54,15 @@ pub fn Surroundings.cost(self, curve: Curve, job: Job) -> F64 {
     per_length += awkwardness(sample, is_coil)
       + @trespass(sample, job, is_coil)
       + @crowding(sample, is_coil)
-      - 0.016 * (@room_at(sample.disc.center) - sample.disc.radius).clamp(0.0, 55.0)
+      - 0.02 * (@room_at(sample.disc.center) - sample.disc.radius).clamp(0.0, 55.0)
   }
 
   spacing * per_length
     + @tangling(samples)
     + @self_crossing(samples, curve.reach)
     + missing(curve, samples)
-    + shirking(curve, samples, job)
-    + 0.002 * (curve.length() - 700.0).powi(2)
+    + @shirking(curve, samples, job)
+    + 0.002 * (curve.length() - 760.0 - 160.0 * @tangle).powi(2)
 }
 
 // A thick arm can't bend sharply, and a straight one looks stiff.
@@ -69,7 +70,7 @@ fn awkwardness(sample: Sample, is_coil: Bool) -> F64 {
   bend = sample.bend.abs()
   pinch = 60.0 * max(0.0, bend * sample.disc.radius - 0.42)
   if is_coil { return 0.3 * pinch }
-  pinch + 1500.0 * bend * bend + 0.6 * max(0.0, 1.0 - bend * 180.0)
+  pinch + 900.0 * bend * bend + 1.0 * max(0.0, 1.0 - bend * 130.0)
 }
 
 // The cost of running into the frame, the body, an object or the name.
@@ -82,10 +83,8 @@ fn Surroundings.trespass(self, sample: Sample, job: Job, is_coil: Bool) -> F64 {
     if wall < 0.0 { cost += 6.0 - 4.0 * wall }
   }
 
-  is_own_grip = job is :hold(grip) and spot.distance(grip) < 56.0
-  if @objects.gap(cell) < radius + 5.0 and not is_own_grip {
-    cost += if is_coil { 6.0 } else { 4.0 }
-  }
+  is_own_grip = job is :hold(grip) and spot.distance(grip) < 48.0
+  if @objects.gap(cell) < radius + 5.0 and not is_own_grip { cost += 8.0 }
 
   if @letters.gap(cell) < radius and not (is_coil and job is :clasp(_)) {
     cost += if is_coil { 5.0 } else { 0.35 }
@@ -102,20 +101,26 @@ fn Surroundings.crowding(self, sample: Sample, is_coil: Bool) -> F64 {
   if sample.along < packed_length { return 0.05 * overlap }
   alongside = (sample.heading - @arms.heading(cell)).cos().powi(2)
   depth = min(1.0, 0.2 + overlap / 16.0)
-  depth * (0.3 + 3.0 * alongside + 6.0 * (1.0 - @tangle).powi(3) + if is_coil { 3.0 } else { 0.0 })
+  depth * (0.6 + 3.0 * alongside + 6.0 * (1.0 - @tangle).powi(3) + if is_coil { 3.0 } else { 0.0 })
 }
 
-// Crossings are welcome up to a number that the dial sets, and cost dearly after that.
+// Crossings are welcome up to a number that the dial sets, and cost dearly after that. Those that
+// are bunched round the web, or hidden by the name, earn nothing.
 fn Surroundings.tangling(self, samples: [Sample]) -> F64 {
-  var crossings = 0.0, is_across = false
+  var crossings = 0.0, on_show = 0.0, is_across = false
   for sample in samples {
-    gap = @arms.gap(cell_at(sample.disc.center))
-    if gap < -3.0 and not is_across { crossings += 1.0 }
+    cell = cell_at(sample.disc.center)
+    gap = @arms.gap(cell)
+    if gap < -3.0 and not is_across {
+      crossings += 1.0
+      if sample.disc.center.distance(@hub) > 190.0 and @letters.gap(cell) > 20.0 { on_show += 1.0 }
+    }
+
     is_across = gap < if is_across { sample.disc.radius } else { -3.0 }
   }
 
   welcome = 3.6 * @tangle
-  200.0 * max(0.0, crossings - welcome) - (60.0 + 140.0 * @tangle) * min(crossings, welcome)
+  200.0 * max(0.0, crossings - welcome) - (120.0 + 260.0 * @tangle) * min(on_show, welcome)
 }
 
 // A loop in the reach is part of the tangle, but a coil that runs into its own arm is a muddle.
@@ -148,22 +153,31 @@ fn missing(curve: Curve, samples: [Sample]) -> F64 {
 }
 
 // The cost of doing a job badly.
-fn shirking(curve: Curve, samples: [Sample], job: Job) -> F64 {
+fn Surroundings.shirking(self, curve: Curve, samples: [Sample], job: Job) -> F64 {
+  coil_start = samples.partition_point(sample => sample.along < curve.reach)
   match job {
-    :hold(_) => 0.0
-    :clasp(letter) => slipping(samples.filter(sample => sample.along > curve.reach - 30.0), letter)
+    // A thick arm would smother its object.
+    :hold(_) => 45.0 * max(0.0, samples[min(coil_start, samples.size - 1)].disc.radius - 12.0)
+    :clasp(letter) => @slipping(samples, coil_start, letter)
     :roam => -2.5 * curve.gesture.outer_radius
   }
 }
 
-// A coil clasps a letter by lying across its head or its foot. If it strayed onto the middle, it
-// would be sent behind.
-fn slipping(coil: [Sample], letter: Area) -> F64 {
-  on_letter = coil.count(sample => letter.has(sample.disc.center))
-  on_middle = coil.count(sample => {
-    band = Area { ..middle_of(letter), left: 0, right: 1000 }
-    inked_area(sample.disc).overlaps(band)
-  })
+// A coil clasps a letter by lying across its head or its foot. To be let in front, it has to keep
+// off the letters' middles, all the way back to the last place where the arm was in the clear.
+fn Surroundings.slipping(self, samples: [Sample], coil_start: Int, letter: Area) -> F64 {
+  var on_letter = 0, on_middle = 0
+  for at, sample in reverse samples {
+    (disc, cell) = (sample.disc, cell_at(sample.disc.center))
+    if @middles.any(middle => inked_area(disc).overlaps(middle)) {
+      on_middle += 1
+    } else if at < coil_start and min(@letters.gap(cell), @arms.gap(cell)) > disc.radius + 10.0 {
+      break
+    } else if @letters.gap(cell) < -9.0 and letter.distance(disc.center) == 0.0 {
+      on_letter += 1
+    }
+  }
 
-  160.0 * F64(on_middle) - 110.0 * F64(min(on_letter, 6))
+  (if on_middle > 0 { 700.0 + 25.0 * F64(on_middle) } else { 0.0 })
+    - (if on_letter > 0 { 350.0 + 110.0 * F64(min(on_letter, 5)) } else { 0.0 })
 }

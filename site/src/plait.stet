@@ -6,6 +6,7 @@ import ./weave { Wish, covers_any, crosses, touches }
 
 const lowest = -3
 const highest = 4
+const thickest_grip = 17.0
 
 // What a bead touches: a bead of an arm, or else a letter or an object.
 type Contact = bead(arm: ArmNumber, at: Int) | solid
@@ -17,6 +18,7 @@ data Part {
   to: Int,
   ceiling: Int,
   height: Int = 0,
+  is_grip: Bool = false,
   meets: List<Int?> = [],
 }
 
@@ -24,7 +26,13 @@ pub fn plait(arms: Arms, solids: [Disc], middles: [Area]) -> List<List<Wish>> {
   contacts = all_arms.map(
     arm => List.filled_by(arms[arm].beads.size, at => contacts_of(arms, arm, at, solids))
   )
-  var parts = all_arms.flat_map(arm => parts_of(arms[arm].beads, arm, contacts[arm], middles))
+  var parts = List<Part>()
+  for arm in all_arms {
+    var own = parts_of(arms[arm].beads, arm, contacts[arm], middles)
+    mark_grip(edit own, arms[arm].beads, solids)
+    parts.append(own)
+  }
+
   for at in 0..parts.size {
     parts[at].meets = meetings(parts[at], parts, contacts[parts[at].arm])
   }
@@ -103,22 +111,21 @@ fn settle(edit parts: List<Part>, at: Int) {
   parts[at].height = best
 }
 
-// Each change between over and under counts. So does passing behind a solid, except that an arm
-// should end in front of what it holds.
+// Each change between over and under counts. So does passing behind a solid, except that an arm's
+// grip should be in front of what it holds.
 fn merit(parts: [Part]) -> Int {
   var total = 0, was_over: Bool? = none
   for at, part in parts {
     if part.from == 0 { was_over = none }
     for met in part.meets {
-      is_over = if met is some(other) {
-        (part.height, at) > (parts[other].height, other)
-      } else {
-        part.height > 0
+      is_over = match met {
+        some(other) => (part.height, at) > (parts[other].height, other)
+        none => part.height > 0
       }
 
       if was_over == (not is_over) { total += 2 }
-      if met is none and is_over == is_last_on_solid(parts, at) {
-        total += if is_over { 8 } else { 1 }
+      if met is none and is_over == part.is_grip {
+        total += if is_over { 12 } else { 1 }
       }
 
       was_over = is_over
@@ -128,6 +135,16 @@ fn merit(parts: [Part]) -> Int {
   total
 }
 
-fn is_last_on_solid(parts: [Part], at: Int) -> Bool {
-  not parts[at + 1..].any(later => later.arm == parts[at].arm and later.meets.has(none))
+// Marks the slender part of an arm that lies farthest across a solid, and is allowed in front.
+fn mark_grip(edit parts: List<Part>, beads: [Disc], solids: [Disc]) {
+  var grip: Int? = none, most = 1
+  for at, part in parts {
+    across = beads[part.from..part.to].count(bead => {
+      bead.radius < thickest_grip and solids.any(solid => solid.gap(bead) < -bead.radius)
+    })
+
+    if part.ceiling > 0 and across >= most { (grip, most) = (at, across) }
+  }
+
+  if grip is some(at) { parts[at].is_grip = true }
 }

@@ -17,9 +17,10 @@ test "two arms across two others are woven like a basket" {
   expect (heights[1][2] > heights[3][2]) == top_left
 }
 
-test "an arm goes behind what it holds, and comes back in front" {
+test "an arm passes on both sides of what it holds" {
   post = arm_through([point(200, 0), point(200, 300)]).beads
   arms =
     eight_with([arm_through([point(0, 100), point(260, 100), point(260, 160), point(160, 160)])])
-  expect plait(arms, post, [])[0].map(wish => wish.height > 0) == [false, false, true]
+  heights = plait(arms, post, [])[0].map(wish => wish.height)
+  expect (heights[1] > 0) != (heights[2] > 0)
 }

@@ -31,7 +31,7 @@ pub data Section {
 // `suckers` has the beads at which they grow.
 pub data Skin { sections: List<Section>, suckers: List<Int> }
 
-pub fn sucker_radius(arm_radius: F64) -> F64 { 0.25 * arm_radius + 0.9 }
+pub fn sucker_radius(arm_radius: F64) -> F64 { 0.27 * arm_radius + 1.1 }
 
 pub fn skins_of(octopus: Octopus) -> List<Skin> {
   var skins = octopus.arms.map(skin_of)
@@ -55,14 +55,20 @@ pub fn skin_of(arm: Arm) -> Skin {
       center: spine[at],
       along: directions[at],
       radius: arm.beads[at].radius,
-      roll: pattern * (bend_near(directions, at) * 210.0).tanh(),
-      left_dark: pattern * max(0.08, 0.2 - 0.4 * facing),
-      right_dark: pattern * max(0.08, 0.2 + 0.4 * facing),
+      roll: pattern * (bend_near(directions, at) * 240.0).tanh(),
+      left_dark: edge_dark(-facing, pattern),
+      right_dark: edge_dark(facing, pattern),
       pattern,
     }
   })
 
   Skin { suckers: sucker_places(sections, directions), sections }
+}
+
+// `facing` is 1 for an edge that's turned right away from the light. Every root has the same shade,
+// which the creases of the web carry on.
+fn edge_dark(facing: F64, pattern: F64) -> F64 {
+  pattern * max(0.14, 0.3 + 0.3 * facing) + (1.0 - pattern) * 0.4
 }
 
 // The mean curvature round a bead, which is positive where the arm turns to its right.

@@ -82,7 +82,7 @@ pub fn Curve.length(self) -> F64 {
   @reach + (@gesture.outer_radius - @gesture.inner_radius) / @gesture.tightening()
 }
 
-pub fn tip_radius(taper: F64) -> F64 { 6.0 - 3.2 * taper }
+pub fn tip_radius(taper: F64) -> F64 { 7.0 - 3.8 * taper }
 
 // A place on a curve. `bend` is its curvature, and `along` its distance from the root.
 pub data Sample { disc: Disc, heading: F64, bend: F64, along: F64 }
@@ -109,7 +109,7 @@ pub fn Curve.samples(self, spacing: F64) -> List<Sample> {
 
     spot += toward((heading + next) / 2.0) * step
     radius =
-      tip + (root_radius - tip) * (F64(count - at) / F64(count)).pow(0.62 + 0.95 * @root.taper)
+      tip + (root_radius - tip) * (F64(count - at) / F64(count)).pow(0.55 + 0.8 * @root.taper)
     samples.push(Sample {
       disc: Disc { center: spot, radius },
       heading: next,
