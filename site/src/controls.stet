@@ -1,0 +1,131 @@
+// The controls for the name, the frame, the arms and the ink.
+import ./design { Design, Dial, Name, Scene }
+import ./frames { Frame }
+import ./inks { Ink, Water }
+import ./lettering { most_letters, spell }
+import ./studio
+import ./svg { path_data }
+
+pub view NameField() {
+  live spelling = spell(studio.scene.name)
+
+  <div class="control">
+    <label for="name">"Name"</label>
+    <input
+      id="name"
+      maxlength="40"
+      autocomplete="off"
+      spellcheck="false"
+      placeholder="A short name"
+      aria-describedby="name-notes"
+      value={studio.scene.name}
+      on.input={studio.change_scene(Scene { ..studio.scene, name: Name.of(value) else return })}
+    />
+    <div id="name-notes" aria-live="polite">
+      if not @spelling.left_out.is_empty() {
+        <p>"Left out, since it isn't in this alphabet: {@spelling.left_out}"</p>
+      }
+      if @spelling.is_cut_short { <p>"Only the first {most_letters} letters fit."</p> }
+    </div>
+  </div>
+}
+
+pub view FramePicker() {
+  <fieldset class="control">
+    <legend>"Frame"</legend>
+    <div class="tiles frames">
+      for frame in Frame.all {
+        <button
+          class="tile"
+          aria-pressed={frame == studio.scene.frame}
+          on.click={studio.change_scene(Scene { ..studio.scene, frame })}
+        >
+          <svg viewBox="0 0 1000 1000" aria-hidden="true">
+            <path d={path_data([frame.outline()])}/>
+          </svg>
+          {frame.label}
+        </button>
+      }
+    </div>
+  </fieldset>
+}
+
+pub view Dials() {
+  scene = studio.scene
+
+  <div class="control">
+    <Slider
+      label="Curl"
+      low="loose"
+      high="tight"
+      setting={scene.curl}
+      on.slide={studio.change_scene(Scene { ..studio.scene, curl: value })}
+    />
+    <Slider
+      label="Taper"
+      low="stout"
+      high="fine"
+      setting={scene.taper}
+      on.slide={studio.change_scene(Scene { ..studio.scene, taper: value })}
+    />
+    <Slider
+      label="Tangle"
+      low="tidy"
+      high="knotted"
+      setting={scene.tangle}
+      on.slide={studio.change_scene(Scene { ..studio.scene, tangle: value })}
+    />
+  </div>
+}
+
+view Slider(label: Str, low: Str, high: Str, setting: Dial, on.slide: Dial) {
+  <div class="dial">
+    <strong aria-hidden="true">{label}</strong>
+    <small>{low}</small>
+    <input
+      type="range"
+      min="0"
+      max="100"
+      step="5"
+      aria-label={label}
+      value={setting}
+      on.input={on.slide(value)}
+    />
+    <small>{high}</small>
+  </div>
+}
+
+pub view Finish() {
+  <div class="finish">
+    <fieldset class="control">
+      <legend>"Ink"</legend>
+      <div class="swatches">
+        for ink in Ink.all {
+          <button
+            class="swatch"
+            aria-label={ink.label}
+            title={ink.label}
+            aria-pressed={ink == studio.design.ink}
+            on.click={studio.change(Design { ..studio.design, ink })}
+          >
+            <span style.background-color={ink.skin}></span>
+            <span style.background-color={ink.letter}></span>
+          </button>
+        }
+      </div>
+    </fieldset>
+    <fieldset class="control">
+      <legend>"Water"</legend>
+      <div class="segmented">
+        for water in Water.all {
+          <button
+            aria-pressed={water == studio.design.water}
+            on.click={studio.change(Design { ..studio.design, water })}
+          >
+            {water.label}
+          </button>
+        }
+      </div>
+    </fieldset>
+  </div>
+}

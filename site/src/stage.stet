@@ -1,0 +1,51 @@
+// The sheet on which the design is drawn.
+import browser
+import ./canvas
+import ./draw_frame { draw_frame }
+import ./studio
+
+live ink = studio.design.ink
+live water = studio.design.water
+
+// The frame belongs to the picture that's showing, and changes when the arms do.
+live frame = studio.picture?.scene.frame else studio.scene.frame
+live backdrop = draw_frame(@frame.outline(), @water)
+
+// The canvas has one pixel for each of the screen's, which keeps the hatching sharp.
+var pixels = 800
+
+fn follow_size(element: HTMLCanvasElement) {
+  ResizeObserver(_ => {
+    @pixels = (F64(element.client_width) * window.device_pixel_ratio).to_int_clamped(200, 3000)
+  }).observe(element)
+}
+
+task repaint {
+  restart on @pixels, @backdrop, @ink, studio.picture, studio.growth
+
+  await next_draw()
+  pen = document.element("canvas#sheet").get_context("2d") else return
+  canvas.start_sheet(pen, @ink)
+  canvas.paint(pen, @backdrop, @ink)
+  picture = studio.picture else return
+  canvas.paint(pen, picture.marks(growth: studio.growth), @ink)
+}
+
+pub view Stage() {
+  <div class="stage" aria-busy={not studio.is_current}>
+    <canvas
+      id="sheet"
+      width={@pixels}
+      height={@pixels}
+      on.mount={follow_size(element)}
+      role="img"
+      aria-label={description()}
+    ></canvas>
+  </div>
+}
+
+fn description() -> Text {
+  scene = studio.scene
+  name = if scene.name.is_blank() { "" } else { ", holding the name {scene.name.trim()}" }
+  "An octopus in the {scene.frame.name} frame{name}"
+}

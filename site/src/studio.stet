@@ -1,0 +1,46 @@
+// The design that's being worked on, and the picture that's grown from it.
+import worker
+import ./design { Design, Scene }
+import ./picture { Picture }
+
+// A dial that's still moving, or a name that's still being typed, isn't worth growing for.
+const settling_time = 90ms
+const growing_ms = 1100.0
+
+pub var design = Design {}
+
+// The last picture that was finished. It stays up while the next one is worked out.
+pub var picture: Picture? = none
+
+// How far the picture's arms have grown, from 0 to 1.
+pub var growth = 0.0
+
+pub live scene = @design.scene
+pub live is_current = @picture?.scene == @scene
+
+pub fn change(take next: Design) { @design = next }
+
+pub fn change_scene(take next: Scene) { change(Design { ..@design, scene: next }) }
+
+pub fn regrow() { change_scene(Scene { ..@scene, seed: @scene.seed +% 1 }) }
+
+task follow_scene {
+  restart on @scene
+
+  if @is_current { return }
+  await sleep(settling_time)
+  wanted = @scene
+  @picture = await worker.run(() => Picture.of(wanted))
+  unfurl()
+}
+
+action unfurl() {
+  restart if running
+
+  @growth = if Window.matches_media("(prefers-reduced-motion: reduce)") { 1.0 } else { 0.0 }
+  start = await Window.next_frame()
+  while @growth < 1.0 {
+    now = await Window.next_frame()
+    @growth = 1.0 - (1.0 - min(1.0, (now - start) / growing_ms)).powi(2)
+  }
+}
