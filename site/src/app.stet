@@ -1,8 +1,12 @@
 // A page on which to design a bookplate or a tattoo of an octopus.
 import icons { Icon }
+import site
 import ./controls { Dials, Finish, FramePicker, NameField }
 import ./stage { Stage }
 import ./studio
+
+// As Wasm, the search for the arms takes about half the time.
+const config = site.Config { wasm: ["site/src/growth"] }
 
 view Page() {
   <main>

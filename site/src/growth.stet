@@ -25,7 +25,7 @@ const growing_order = [0, 7, 1, 6, 2, 5, 3, 4]
 data Brief { root: Root, job: Job, curl: F64 }
 data Attempt { curve: Curve, cost: F64 }
 
-pub fn grow(scene: Scene, layout: Layout) -> Arms {
+export fn grow(scene: Scene, layout: Layout) -> Arms {
   jobs = share_jobs(layout)
   briefs = List.filled_by(arm_count, number => Brief {
     root: Root {
