@@ -95,6 +95,17 @@ main > header p { margin: 0.25rem 0 0; color: var(--muted-foreground) }
 .tile[aria-pressed="true"] { border-color: var(--primary); background: color-mix(in srgb, var(--primary) 10%, transparent) }
 .frames svg { width: 1.9rem; height: 1.9rem; fill: none; stroke: currentColor; stroke-width: 60 }
 
+.tray { gap: 0.1rem }
+.tray svg { width: 2rem; height: 2.8rem; stroke-linecap: round; stroke-linejoin: round }
+.tray .tile { font-size: 0.66rem }
+.control > legend small { margin-left: 0.4rem; font-weight: 400; letter-spacing: 0; text-transform: none }
+
+.held { margin: 0; padding: 0; list-style: none }
+.held li { display: grid; grid-template-columns: 3.8rem 1fr auto auto; align-items: center; margin: 0 }
+.held li + li { border-top: 1px solid var(--border) }
+.held span { color: var(--muted-foreground); font-size: 0.85rem }
+.held .out-of-reach span { color: var(--primary-text); font-weight: 600 }
+
 .dial { display: grid; grid-template-columns: 4.2rem 2.1rem 1fr 3rem; align-items: center; gap: 0.3rem }
 .dial small { color: var(--muted-foreground) }
 .dial input { width: 100%; margin: 0 }

@@ -2,6 +2,7 @@
 import icons { Icon }
 import site
 import ./controls { Dials, Finish, FramePicker, NameField }
+import ./object_list { ObjectList }
 import ./stage { Stage }
 import ./studio
 
@@ -25,6 +26,7 @@ view Page() {
     <section class="panel" aria-label="Choices">
       <NameField/>
       <FramePicker/>
+      <ObjectList/>
       <Dials/>
       <Finish/>
     </section>

@@ -41,6 +41,8 @@ pub Item is Json
 pub Scene is Json
 pub Design is Json
 
+pub fn Scene.has(self, kind: Kind) -> Bool { @items.any(item => item.kind == kind) }
+
 pub fn Spot.point(self) -> Point { point(F64(@x), F64(@y)) }
 
 // The nearest spot on the sheet.

@@ -36,7 +36,7 @@ pub fn lay_out(scene: Scene) -> Layout {
 }
 
 // An object is only turned if it fits nowhere as it is. If that's no help, it stays where it was.
-fn Layout.settled(self, wanted: Prop) -> Prop {
+pub fn Layout.settled(self, wanted: Prop) -> Prop {
   for eighths in [0.0, 1.0, -1.0, 2.0] {
     turned = Prop { ..wanted, turn: wanted.turn + eighths * tau / 8.0 }
     grip = nearest(wanted.grip, grip => @has_room_for(Prop { ..turned, grip })) else continue

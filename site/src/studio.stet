@@ -1,6 +1,8 @@
 // The design that's being worked on, and the picture that's grown from it.
 import worker
 import ./design { Design, Scene }
+import ./holds { Hold }
+import ./objects { Kind }
 import ./picture { Picture }
 
 // A dial that's still moving, or a name that's still being typed, isn't worth growing for.
@@ -17,6 +19,15 @@ pub var growth = 0.0
 
 pub live scene = @design.scene
 pub live is_current = @picture?.scene == @scene
+
+// What has become of an object. It's none while the arms are still being worked out.
+pub fn hold_of(kind: Kind) -> Hold? {
+  if not @is_current { return none }
+  octopus = try @picture?.octopus
+  octopus.holds[try octopus.layout.props.find_where(prop => prop.kind == kind)]
+}
+
+pub fn is_out_of_reach(kind: Kind) -> Bool { hold_of(kind) is some(:too_far | :no_way_through) }
 
 pub fn change(take next: Design) { @design = next }
 

@@ -1,0 +1,60 @@
+// The ways to rearrange a scene. Each starts from where things are shown, which isn't always where
+// they were put, and leaves everything else standing there.
+import ./design { Item, Scene, Spot, most_objects }
+import ./geometry { point }
+import ./holds { can_reach }
+import ./layout { Layout, lay_out }
+import ./objects { Kind, Prop }
+
+// Where a new object may go, measured from the hub.
+const perches = [
+  point(-265, -65), point(265, -30), point(-300, 150), point(300, 170), point(0, 480),
+  point(-170, -200), point(200, -190),
+]
+
+pub fn without(scene: Scene, kind: Kind) -> Scene {
+  with_props(scene, lay_out(scene).props.filter(prop => prop.kind != kind))
+}
+
+// Puts a new object within reach, and as far as it can from the others.
+pub fn with_added(scene: Scene, kind: Kind) -> Scene {
+  if scene.has(kind) or scene.items.size == most_objects { return scene }
+  layout = lay_out(scene)
+  choices = perches.map(perch => layout.settled(Prop {
+    kind,
+    grip: layout.hub + perch,
+    turn: perch.x / 1000.0,
+  }))
+
+  best = choices.max_by(prop => elbow_room(layout, prop)) else panic("there are no perches")
+  with_props(scene, layout.props + [best])
+}
+
+fn elbow_room(layout: Layout, prop: Prop) -> Int {
+  if not can_reach(layout.hub, prop.grip) { return 0 }
+  (layout.props.map(other => other.grip.distance(prop.grip)).min() else 1.0).to_int_clamped()
+}
+
+// The object that's changed gives way to the others.
+fn with_changed(scene: Scene, kind: Kind, change: fn(Prop) -> Prop) -> Scene {
+  layout = lay_out(scene)
+  with_props(scene, layout.props.map(prop => if prop.kind == kind {
+    layout.settled(change(prop))
+  } else {
+    prop
+  }))
+}
+
+pub fn with_turned(scene: Scene, kind: Kind, degrees: F64) -> Scene {
+  with_changed(scene, kind, prop => Prop { ..prop, turn: prop.turn + degrees.to_radians() })
+}
+
+fn with_props(scene: Scene, props: [Prop]) -> Scene {
+  items = props.map(prop => Item {
+    kind: prop.kind,
+    spot: Spot.near(prop.grip),
+    turn: prop.turn.to_degrees().round().to_int_clamped().floor_mod(360),
+  })
+
+  Scene { ..scene, items }
+}

@@ -1,0 +1,22 @@
+import ./frames { Frame }
+import ./octopus { Octopus }
+
+test "objects that are added one by one are all taken hold of, in any frame" {
+  var scene = Scene { frame: Frame.all[each(0..6)], items: [] }
+  for kind in Kind.all[2..7] { scene = with_added(scene, kind) }
+  expect Octopus(scene).holds.count(hold => hold is :held(_)) == 5
+}
+
+test "there's never a sixth object, or two of a kind" {
+  var scene = Scene { items: [] }
+  for kind in [Kind.rose, :rose, :key, :anchor, :quill, :bottle, :dagger] {
+    scene = with_added(scene, kind)
+  }
+
+  expect scene.items.map(item => item.kind) == [:rose, :key, :anchor, :quill, :bottle]
+}
+
+test "turning an object goes round through zero" {
+  scene = with_turned(with_turned(Scene {}, :key, 30.0), :anchor, -20.0)
+  expect scene.items.map(item => Int(item.turn)) == [10, 355]
+}

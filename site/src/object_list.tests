@@ -1,0 +1,24 @@
+import test_tabs { css }
+import ./page { open_page, settle }
+
+with test_tabs
+
+test "the list says which arm has each object, once the arms have grown" {
+  tab = open_page()
+  expect tab.texts(css(".held strong")) == ["Key", "Anchor"]
+  expect tab.texts(css(".held span")) == ["Held by arm 1", "Held by arm 8"]
+  tab.click("Key")
+  expect tab.texts(css(".held span")) == ["Reaching…"]
+  settle()
+  expect tab.texts(css(".held strong")) == ["Anchor"]
+  expect tab.texts(css(".held span")) == ["Held by arm 8"]
+}
+
+test "the tray stops at five, and says what to do when it's empty" {
+  tab = open_page()
+  for label in ["Quill", "Rose", "Candle"] { tab.click(label) }
+  expect tab.is_visible("5 of 5") and tab.is_disabled("Dagger")
+  for label in ["Key", "Anchor", "Quill", "Rose", "Candle"] { tab.click(label) }
+  expect tab.is_visible("0 of 5") and tab.is_enabled("Dagger")
+  expect tab.is_visible("Choose an object, and an arm will reach for it.")
+}
