@@ -49,6 +49,42 @@ main > header p { margin: 0.25rem 0 0; color: var(--muted-foreground) }
 .stage canvas { display: block; width: 100%; height: 100%; border-radius: 3px }
 .stage[aria-busy="true"] { cursor: progress }
 
+.handles { position: absolute; inset: 0 }
+
+.handle {
+  position: absolute;
+  width: 12%;
+  height: 22%;
+  min-height: 0;
+  padding: 0;
+  translate: -50% -50%;
+  border: 2px dashed transparent;
+  border-radius: 999px;
+  background: none;
+  box-shadow: none;
+  cursor: grab;
+  touch-action: none;
+  transition: none;
+}
+
+.handle.head { width: 23%; height: 30% }
+.handle:hover:not(:active), .handle:focus-visible { border-color: #1d1715; background: #fff3 }
+.handle:active { cursor: grabbing }
+
+.tag {
+  position: absolute;
+  translate: -50% -50%;
+  padding: 0.1rem 0.5rem;
+  border: 2px solid #fff;
+  border-radius: 999px;
+  background: #a82a12;
+  color: #fff;
+  font-size: 0.8rem;
+  font-weight: 700;
+  white-space: nowrap;
+  pointer-events: none;
+}
+
 .toolbar { display: flex; flex-wrap: wrap; justify-content: center; gap: 0.4rem }
 .toolbar button:not(.primary) { background: #ffffff1a; color: #f7eedb }
 .toolbar button:not(.primary):hover:enabled,

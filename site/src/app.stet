@@ -2,6 +2,7 @@
 import icons { Icon }
 import site
 import ./controls { Dials, Finish, FramePicker, NameField }
+import ./handles
 import ./object_list { ObjectList }
 import ./stage { Stage }
 import ./studio
@@ -10,10 +11,12 @@ import ./studio
 const config = site.Config { wasm: ["site/src/growth"] }
 
 view Page() {
-  <main>
+  <main on.keydown.escape={handles.cancel()}>
     <header>
       <h1>"Octopus in a Frame"</h1>
-      <p>"Give it a name and a few things to hold, and it grows its eight arms to fit."</p>
+      <p>
+        "Give it a name and a few things to hold, and it grows its eight arms to fit. Drag the objects, or its head, to rearrange them."
+      </p>
     </header>
     <section class="desk" aria-label="Your design">
       <Stage/>

@@ -1,10 +1,13 @@
 // The ways to rearrange a scene. Each starts from where things are shown, which isn't always where
 // they were put, and leaves everything else standing there.
 import ./design { Item, Scene, Spot, most_objects }
-import ./geometry { point }
+import ./geometry { Point, point }
 import ./holds { can_reach }
 import ./layout { Layout, lay_out }
 import ./objects { Kind, Prop }
+
+// Something on the sheet that can be moved.
+pub type Piece = head | object(kind: Kind)
 
 // Where a new object may go, measured from the hub.
 const perches = [
@@ -47,6 +50,45 @@ fn with_changed(scene: Scene, kind: Kind, change: fn(Prop) -> Prop) -> Scene {
 
 pub fn with_turned(scene: Scene, kind: Kind, degrees: F64) -> Scene {
   with_changed(scene, kind, prop => Prop { ..prop, turn: prop.turn + degrees.to_radians() })
+}
+
+pub fn place_of(layout: Layout, piece: Piece) -> Point? {
+  match piece {
+    :head => layout.hub
+    :object(kind) => layout.props.first_where(prop => prop.kind == kind)?.grip
+  }
+}
+
+// Moves a piece, which then slides to the nearest clear water. Objects make way for the head.
+pub fn with_moved(scene: Scene, piece: Piece, step: Point) -> Scene {
+  if piece is :object(kind) {
+    return with_changed(scene, kind, prop => Prop {
+      ..prop,
+      grip: Spot.near(prop.grip + step).point(),
+    })
+  }
+
+  layout = lay_out(scene)
+  Scene { ..with_props(scene, layout.props), head: Spot.near(layout.hub + step) }
+}
+
+// Moves a piece one step, or as many as it takes to get past whatever is in the way.
+pub fn with_stepped(scene: Scene, piece: Piece, step: Point) -> Scene {
+  layout = lay_out(scene)
+  start = place_of(layout, piece) else return scene
+  for count in 1..=25 {
+    place = start + step * F64(count)
+    fits = match piece {
+      :head => layout.has_room_for_head(place)
+      :object(kind) => layout.props.any(
+        prop => prop.kind == kind and layout.has_room_for(Prop { ..prop, grip: place })
+      )
+    }
+
+    if fits { return with_moved(scene, piece, place - start) }
+  }
+
+  scene
 }
 
 fn with_props(scene: Scene, props: [Prop]) -> Scene {

@@ -14,6 +14,7 @@ const coil_room = 60.0
 // The water that the arms need round the web, to turn aside.
 const turning_room = 72.0
 
+const ring_spacing = 12.0
 const sheet = Area { left: 0, top: 0, right: sheet_size, bottom: sheet_size }
 
 pub data Layout { outline: Line, letters: List<Letter>, hub: Point, props: List<Prop> }
@@ -28,19 +29,21 @@ pub fn lay_out(scene: Scene) -> Layout {
   }
 
   if scene.head is some(wanted) {
-    layout.hub = nearest(wanted.point(), hub => layout.has_room_for_head(hub)) else home
+    layout.hub = nearest(wanted.point(), sheet_size, hub => layout.has_room_for_head(hub)) else home
   }
 
   for item in scene.items { layout.props.push(layout.settled(prop_of(item))) }
   layout
 }
 
-// An object is only turned if it fits nowhere as it is. If that's no help, it stays where it was.
+// An object would rather turn a little than move far. If it fits nowhere, it stays where it was.
 pub fn Layout.settled(self, wanted: Prop) -> Prop {
-  for eighths in [0.0, 1.0, -1.0, 2.0] {
-    turned = Prop { ..wanted, turn: wanted.turn + eighths * tau / 8.0 }
-    grip = nearest(wanted.grip, grip => @has_room_for(Prop { ..turned, grip })) else continue
-    return Prop { ..turned, grip }
+  for distance in [120.0, sheet_size] {
+    for eighths in [0.0, 1.0, -1.0, 2.0] {
+      turned = Prop { ..wanted, turn: wanted.turn + eighths * tau / 8.0 }
+      found = nearest(wanted.grip, distance, grip => @has_room_for(Prop { ..turned, grip }))
+      if found is some(grip) { return Prop { ..turned, grip } }
+    }
   }
 
   wanted
@@ -58,11 +61,11 @@ pub fn Layout.solids(self) -> List<Disc> {
 }
 
 // Searches outward in rings. The spots are whole numbers, so that one can be saved as it is.
-fn nearest(wanted: Point, is_clear: fn(Point) -> Bool) -> Point? {
-  for ring in 0..90 {
+fn nearest(wanted: Point, farthest: F64, is_clear: fn(Point) -> Bool) -> Point? {
+  for ring in 0..=(farthest / ring_spacing).to_int_clamped(0, 100) {
     count = max(1, 4 * ring)
     for step in 0..count {
-      exact = wanted + toward(tau * F64(step) / F64(count)) * (12.0 * F64(ring))
+      exact = wanted + toward(tau * F64(step) / F64(count)) * (ring_spacing * F64(ring))
       spot = point(exact.x.round(), exact.y.round())
       if sheet.has(spot) and is_clear(spot) { return spot }
     }
@@ -76,7 +79,7 @@ fn Layout.is_open_water(self, disc: Disc) -> Bool {
     and depth_in(@outline, disc.center) > disc.radius
 }
 
-fn Layout.has_room_for_head(self, hub: Point) -> Bool {
+pub fn Layout.has_room_for_head(self, hub: Point) -> Bool {
   @is_open_water(web_of(hub).grown(turning_room))
     and head_of(hub).all(disc => @is_open_water(disc.grown(4)))
 }

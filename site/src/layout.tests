@@ -15,6 +15,11 @@ test "an object that's outside the frame slides just inside it" {
   expect 170.0 < grip.x < 185.0 and grip.y.is_near(260.0, 25.0)
 }
 
+test "an object that's too tall for the water under the name lies down there" {
+  key = lay_out(with_key_at(500, 870)).props[0]
+  expect key.grip.distance(point(500, 870)) < 30.0 and key.turn != 0.0
+}
+
 test "five objects that are dropped in one place end up apart, and off the name and the head" {
   frame = Frame.all[each(0..6)]
   spot = each(Spot { x: 500, y: 700 }, Spot { x: 500, y: 300 }, Spot { x: 0, y: 1000 })

@@ -19,3 +19,25 @@ pub fn color_at(tab: BrowserTab, x: F64, y: F64) -> Text {
   color = tab.color_at(css("canvas"), x * scale, y * scale)
   "#{color.r.hex(2)}{color.g.hex(2)}{color.b.hex(2)}"
 }
+
+// Puts the pointer on a place on the sheet.
+pub fn point_at(tab: BrowserTab, x: F64, y: F64) {
+  scale = tab.bounding_box(css("canvas")).width / 1000.0
+  tab.point_at(css(".handles"), x * scale, y * scale)
+}
+
+// Whether the middle of a handle is at a place on the sheet, to within a pixel or two.
+pub fn is_at(tab: BrowserTab, label: Str, x: F64, y: F64) -> Bool {
+  (sheet, handle) = (tab.bounding_box(css("canvas")), tab.bounding_box(label))
+  scale = 1000.0 / sheet.width
+  ((handle.x + handle.width / 2.0 - sheet.x) * scale).is_near(x, 3.0)
+    and ((handle.y + handle.height / 2.0 - sheet.y) * scale).is_near(y, 3.0)
+}
+
+pub fn drag(tab: BrowserTab, from: (F64, F64), to: (F64, F64)) {
+  point_at(tab, from.0, from.1)
+  tab.pointer_down()
+  point_at(tab, to.0, to.1)
+  tab.pointer_up()
+  settle()
+}

@@ -1,7 +1,9 @@
 // The sheet on which the design is drawn.
 import browser
 import ./canvas
+import ./guides
 import ./draw_frame { draw_frame }
+import ./handles { Handles }
 import ./studio
 
 live ink = studio.design.ink
@@ -10,6 +12,7 @@ live water = studio.design.water
 // The frame belongs to the picture that's showing, and changes when the arms do.
 live frame = studio.picture?.scene.frame else studio.scene.frame
 live backdrop = draw_frame(@frame.outline(), @water)
+live octopus_marks = studio.picture?.marks(growth: studio.growth) else []
 
 // The canvas has one pixel for each of the screen's, which keeps the hatching sharp.
 var pixels = 800
@@ -21,14 +24,16 @@ fn follow_size(element: HTMLCanvasElement) {
 }
 
 task repaint {
-  restart on @pixels, @backdrop, @ink, studio.picture, studio.growth
+  restart on @pixels, @backdrop, @ink, @octopus_marks, handles.drag
 
   await next_draw()
   pen = document.element("canvas#sheet").get_context("2d") else return
   canvas.start_sheet(pen, @ink)
   canvas.paint(pen, @backdrop, @ink)
-  picture = studio.picture else return
-  canvas.paint(pen, picture.marks(growth: studio.growth), @ink)
+  canvas.paint(pen, @octopus_marks, @ink)
+  if handles.drag is some(drag) and drag.has_moved() {
+    guides.paint_move(pen, studio.layout, drag.piece, drag.step, @ink)
+  }
 }
 
 pub view Stage() {
@@ -41,6 +46,7 @@ pub view Stage() {
       role="img"
       aria-label={description()}
     ></canvas>
+    <Handles/>
   </div>
 }
 

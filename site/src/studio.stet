@@ -2,6 +2,7 @@
 import worker
 import ./design { Design, Scene }
 import ./holds { Hold }
+import ./layout { lay_out }
 import ./objects { Kind }
 import ./picture { Picture }
 
@@ -18,6 +19,7 @@ pub var picture: Picture? = none
 pub var growth = 0.0
 
 pub live scene = @design.scene
+pub live layout = lay_out(@scene)
 pub live is_current = @picture?.scene == @scene
 
 // What has become of an object. It's none while the arms are still being worked out.
