@@ -1,17 +1,16 @@
 // A page on which to design a bookplate or a tattoo of an octopus.
-import icons { Icon }
 import site
+import widgets/toasts
 import ./controls { Dials, Finish, FramePicker, NameField }
-import ./handles
 import ./object_list { ObjectList }
 import ./stage { Stage }
-import ./studio
+import ./toolbar { Toolbar }
 
 // As Wasm, the search for the arms takes about half the time.
 const config = site.Config { wasm: ["site/src/growth"] }
 
 view Page() {
-  <main on.keydown.escape={handles.cancel()}>
+  <main on.keydown={toolbar.press(event)}>
     <header>
       <h1>"Octopus in a Frame"</h1>
       <p>
@@ -20,11 +19,7 @@ view Page() {
     </header>
     <section class="desk" aria-label="Your design">
       <Stage/>
-      <div class="toolbar">
-        <button class="primary" on.click={studio.regrow()}>
-          <Icon name={icons.refresh_cw}/>"Regrow"
-        </button>
-      </div>
+      <Toolbar/>
     </section>
     <section class="panel" aria-label="Choices">
       <NameField/>
@@ -33,5 +28,6 @@ view Page() {
       <Dials/>
       <Finish/>
     </section>
+    <toasts.ToastList/>
   </main>
 }

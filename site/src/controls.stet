@@ -19,7 +19,11 @@ pub view NameField() {
       placeholder="A short name"
       aria-describedby="name-notes"
       value={studio.scene.name}
-      on.input={studio.change_scene(Scene { ..studio.scene, name: Name.of(value) else return })}
+      on.input={studio.change_scene(
+        Scene { ..studio.scene, name: Name.of(value) else return },
+        burst: :name,
+      )}
+      on.change={studio.end_burst()}
     />
     <div id="name-notes" aria-live="polite">
       if not @spelling.left_out.is_empty() {
@@ -59,21 +63,21 @@ pub view Dials() {
       low="loose"
       high="tight"
       setting={scene.curl}
-      on.slide={studio.change_scene(Scene { ..studio.scene, curl: value })}
+      on.slide={studio.change_scene(Scene { ..studio.scene, curl: value }, burst: :curl)}
     />
     <Slider
       label="Taper"
       low="stout"
       high="fine"
       setting={scene.taper}
-      on.slide={studio.change_scene(Scene { ..studio.scene, taper: value })}
+      on.slide={studio.change_scene(Scene { ..studio.scene, taper: value }, burst: :taper)}
     />
     <Slider
       label="Tangle"
       low="tidy"
       high="knotted"
       setting={scene.tangle}
-      on.slide={studio.change_scene(Scene { ..studio.scene, tangle: value })}
+      on.slide={studio.change_scene(Scene { ..studio.scene, tangle: value }, burst: :tangle)}
     />
   </div>
 }
@@ -90,6 +94,7 @@ view Slider(label: Str, low: Str, high: Str, setting: Dial, on.slide: Dial) {
       aria-label={label}
       value={setting}
       on.input={on.slide(value)}
+      on.change={studio.end_burst()}
     />
     <small>{high}</small>
   </div>

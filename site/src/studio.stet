@@ -1,5 +1,7 @@
 // The design that's being worked on, and the picture that's grown from it.
+import storage
 import worker
+import extra/undo
 import ./design { Design, Scene }
 import ./holds { Hold }
 import ./layout { lay_out }
@@ -10,7 +12,14 @@ import ./picture { Picture }
 const settling_time = 90ms
 const growing_ms = 1100.0
 
-pub var design = Design {}
+// A run of changes to one control, which Undo takes back as one step.
+pub type Burst = name | curl | taper | tangle
+
+// Each tab works on its own design, and the one that changed last is what a new tab opens with.
+live saved = storage.slot("design", Design {})
+pub var design = @saved.value
+pub var history = undo.History<Design>.new(max_steps: 200)
+var burst: Burst? = none
 
 // The last picture that was finished. It stays up while the next one is worked out.
 pub var picture: Picture? = none
@@ -31,9 +40,29 @@ pub fn hold_of(kind: Kind) -> Hold? {
 
 pub fn is_out_of_reach(kind: Kind) -> Bool { hold_of(kind) is some(:too_far | :no_way_through) }
 
-pub fn change(take next: Design) { @design = next }
+pub fn change(take next: Design, burst: Burst? = none) {
+  if next == @design { return }
+  if burst is none or burst != @burst { @history.record(@design) }
+  @burst = burst
+  @design = next
+  @saved.set(@design)
+}
 
-pub fn change_scene(take next: Scene) { change(Design { ..@design, scene: next }) }
+pub fn change_scene(take next: Scene, burst: Burst? = none) {
+  change(Design { ..@design, scene: next }, burst: burst)
+}
+
+pub fn end_burst() { @burst = none }
+
+pub fn step_back() {
+  end_burst()
+  if @history.undo(edit @design) { @saved.set(@design) }
+}
+
+pub fn step_forward() {
+  end_burst()
+  if @history.redo(edit @design) { @saved.set(@design) }
+}
 
 pub fn regrow() { change_scene(Scene { ..@scene, seed: @scene.seed +% 1 }) }
 

@@ -1,0 +1,52 @@
+// The buttons under the sheet, and the keys that do the same.
+import icons { Icon }
+import widgets/shortcuts { Command }
+import ./handles
+import ./links
+import ./studio
+
+type Shortcut = undo | redo | cancel_drag
+
+const commands: List<Command<Shortcut>> = [
+  Command { id: :undo, label: "Undo", keys: "mod+z" },
+  Command { id: :redo, label: "Redo", keys: "mod+shift+z" },
+  Command { id: :cancel_drag, label: "Cancel the drag", keys: "escape" },
+]
+
+var listener = shortcuts.Listener()
+
+pub fn press(event: KeyEvent) {
+  shortcut = @listener.press(event, commands) else return
+  match shortcut {
+    :undo => studio.step_back()
+    :redo => studio.step_forward()
+    :cancel_drag => handles.cancel()
+  }
+}
+
+pub view Toolbar() {
+  <div class="toolbar">
+    <button class="primary" on.click={studio.regrow()}>
+      <Icon name={icons.refresh_cw}/>"Regrow"
+    </button>
+    <button
+      class="icon"
+      aria-label="Undo"
+      title="Undo"
+      disabled={not studio.history.can_undo()}
+      on.click={studio.step_back()}
+    >
+      <Icon name={icons.undo_2}/>
+    </button>
+    <button
+      class="icon"
+      aria-label="Redo"
+      title="Redo"
+      disabled={not studio.history.can_redo()}
+      on.click={studio.step_forward()}
+    >
+      <Icon name={icons.redo_2}/>
+    </button>
+    <button on.click={links.copy_link()}><Icon name={icons.link}/>"Copy link"</button>
+  </div>
+}

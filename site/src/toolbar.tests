@@ -1,0 +1,85 @@
+import test_tabs { css }
+import ./page { is_at, open_page, point_at, settle }
+
+with test_tabs
+
+test "Undo and Redo step through the changes, by button or by key" {
+  tab = open_page()
+  expect tab.is_disabled("Undo") and tab.is_disabled("Redo")
+  tab.click("Round")
+  expect tab.is_disabled("Undo")
+  tab.click("Heart")
+  tab.click("Rose")
+  tab.click("Undo")
+  expect tab.texts(css(".held strong")) == ["Key", "Anchor"]
+  tab.press("ctrl+z")
+  expect tab.attribute("Round", "aria-pressed") == "true" and tab.is_disabled("Undo")
+  tab.press("ctrl+shift+z")
+  expect tab.attribute("Heart", "aria-pressed") == "true"
+  tab.click("Redo")
+  expect tab.texts(css(".held strong")) == ["Key", "Anchor", "Rose"]
+}
+
+test "a name that's typed letter by letter is one step" {
+  tab = open_page()
+  for name in ["A", "Ad", "Ada"] { tab.type("Name", name) }
+  tab.click("Undo")
+  expect tab.value("Name") == "Nemo" and tab.is_disabled("Undo")
+}
+
+test "an Undo in the middle of a drag calls the drag off" {
+  tab = open_page()
+  tab.click("Regrow")
+  point_at(tab, 235, 300)
+  tab.pointer_down()
+  point_at(tab, 170, 480)
+  tab.press("ctrl+z")
+  tab.pointer_up()
+  expect is_at(tab, "Move the key", 235, 300) and tab.is_enabled("Redo")
+}
+
+test "the design is still there after a reload, and each dial keeps its own setting" {
+  tab = open_page()
+  tab.type("Curl", "10")
+  tab.type("Taper", "20")
+  tab.type("Tangle", "30")
+  tab.click("Rose")
+  tab.click("Undo")
+  tab.reload()
+  expect ["Curl", "Taper", "Tangle"].map(dial => tab.value(dial)) == ["10", "20", "30"]
+  expect tab.is_visible("2 of 5")
+}
+
+test "a link opens the same design, and Undo brings back the one that it replaced" {
+  tab = open_page()
+  tab.type("Name", "Zoë & Al #1")
+  tab.click("Shield")
+  tab.click("Copy link")
+  expect tab.is_visible("Copied a link to this design.")
+  (_, query) = (tab.copied() else "").cut('?')
+  tab.type("Name", "Mine")
+
+  tab.visit("/?{query else ""}")
+  expect tab.value("Name") == "Zoë & Al #1" and tab.attribute("Shield", "aria-pressed") == "true"
+  expect tab.address() == "/"
+  tab.click("Undo")
+  expect tab.value("Name") == "Mine"
+}
+
+test "a broken link is reported, and changes nothing" {
+  twins =
+    `{"scene":{"items":[{"kind":"key","spot":{"x":1,"y":1}},{"kind":"key","spot":{"x":9,"y":9}}]}}`
+  tab = open_page(
+    address: "/?design={each("nonsense", `{"scene":{"curl":900}}`, twins).percent_encode()}"
+  )
+  expect tab.is_visible("That link doesn't hold a design that this page can read.")
+  expect tab.value("Curl") == "60" and tab.is_disabled("Undo")
+}
+
+test "the page still works when nothing can be saved" {
+  tab = open_page()
+  tab.set_storage_full(true)
+  tab.click("Rose")
+  settle()
+  expect tab.texts(css(".held span"))[2].starts_with("Held by arm")
+}
