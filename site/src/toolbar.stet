@@ -1,6 +1,7 @@
 // The buttons under the sheet, and the keys that do the same.
 import icons { Icon }
 import widgets/shortcuts { Command }
+import ./downloads
 import ./handles
 import ./links
 import ./studio
@@ -48,5 +49,19 @@ pub view Toolbar() {
       <Icon name={icons.redo_2}/>
     </button>
     <button on.click={links.copy_link()}><Icon name={icons.link}/>"Copy link"</button>
+    <button
+      aria-label="Download PNG"
+      disabled={downloads.save.running}
+      on.click={downloads.save(:png)}
+    >
+      <Icon name={icons.download}/>"PNG"
+    </button>
+    <button
+      aria-label="Download SVG"
+      disabled={downloads.save.running}
+      on.click={downloads.save(:svg)}
+    >
+      <Icon name={icons.download}/>"SVG"
+    </button>
   </div>
 }
