@@ -5,10 +5,11 @@ import ./picture { Picture }
 
 with test_tabs
 
-test "the SVG is of the latest design, even if it's asked for before the arms have grown" {
+test "the SVG is of the latest design without its guides, even if it's asked for before the arms have grown" {
   tab = open_page()
   tab.click("Verdigris")
   tab.click("Deep")
+  tab.click("Guides")
   tab.type("Curl", "20")
   tab.type("Name", "Zoë/Al")
   tab.click("Download SVG")

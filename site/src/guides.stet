@@ -11,8 +11,29 @@ import ./geometry { Point, point, sheet_size, toward }
 import ./holds { reach }
 import ./inks { Ink }
 import ./layout { Layout }
-import ./marks { stroked }
+import ./marks { filled, stroked }
+import ./octopus { Octopus }
 import ./paths { Line }
+
+// Outlines the protected middle of each letter, and numbers each arm at its tip.
+pub fn paint_rules(pen: CanvasRenderingContext2D, octopus: Octopus, ink: Ink) {
+  boxes = octopus.layout.middles().map(middle => {
+    corners: Line = [
+      point(middle.left, middle.top),
+      point(middle.right, middle.top),
+      point(middle.right, middle.bottom),
+      point(middle.left, middle.bottom),
+    ]
+    corners + [corners[0]]
+  })
+
+  pen.global_alpha = 0.45
+  paint(pen, [filled(:brass, boxes)], ink)
+  pen.global_alpha = 1.0
+  paint(pen, [stroked(:paper, 7, boxes), stroked(:line, 3, boxes)], ink)
+  paint_reach(pen, octopus.layout.hub, ink)
+  for number, arm in octopus.arms { paint_label(pen, "{number + 1}", arm.tip(), ink) }
+}
 
 // Fades the design, and shows the piece that's being moved and how far the arms would reach.
 pub fn paint_move(

@@ -14,6 +14,10 @@ live frame = studio.picture?.scene.frame else studio.scene.frame
 live backdrop = draw_frame(@frame.outline(), @water)
 live octopus_marks = studio.picture?.marks(growth: studio.growth) else []
 
+pub var shows_guides = false
+
+pub fn toggle_guides() { @shows_guides = not @shows_guides }
+
 // The canvas has one pixel for each of the screen's, which keeps the hatching sharp.
 var pixels = 800
 
@@ -24,7 +28,7 @@ fn follow_size(element: HTMLCanvasElement) {
 }
 
 task repaint {
-  restart on @pixels, @backdrop, @ink, @octopus_marks, handles.drag
+  restart on @pixels, @backdrop, @ink, @octopus_marks, handles.drag, @shows_guides
 
   await next_draw()
   pen = document.element("canvas#sheet").get_context("2d") else return
@@ -33,6 +37,8 @@ task repaint {
   canvas.paint(pen, @octopus_marks, @ink)
   if handles.drag is some(drag) and drag.has_moved() {
     guides.paint_move(pen, studio.layout, drag.piece, drag.step, @ink)
+  } else if @shows_guides and studio.picture is some(picture) {
+    guides.paint_rules(pen, picture.octopus, @ink)
   }
 }
 

@@ -4,6 +4,7 @@ import widgets/shortcuts { Command }
 import ./downloads
 import ./handles
 import ./links
+import ./stage
 import ./studio
 
 type Shortcut = undo | redo | cancel_drag
@@ -47,6 +48,13 @@ pub view Toolbar() {
       on.click={studio.step_forward()}
     >
       <Icon name={icons.redo_2}/>
+    </button>
+    <button
+      aria-pressed={stage.shows_guides}
+      title="Show the arms' numbers, their reach, and the letters' protected middles"
+      on.click={stage.toggle_guides()}
+    >
+      <Icon name={icons.scan}/>"Guides"
     </button>
     <button on.click={links.copy_link()}><Icon name={icons.link}/>"Copy link"</button>
     <button

@@ -1,5 +1,5 @@
 import test_tabs { css }
-import ./page { is_at, open_page, point_at, settle }
+import ./page { color_at, is_at, open_page, point_at, settle }
 
 with test_tabs
 
@@ -82,4 +82,16 @@ test "the page still works when nothing can be saved" {
   tab.click("Rose")
   settle()
   expect tab.texts(css(".held span"))[2].starts_with("Held by arm")
+}
+
+test "the guides tint the middle of a letter, and not its head" {
+  tab = open_page()
+  tab.click("Plate")
+  tab.type("Name", "I")
+  settle()
+  teal = "#17565c"
+  tab.click("Guides")
+  expect color_at(tab, 500, 715) != teal and color_at(tab, 500, 672) == teal
+  tab.click("Guides")
+  expect color_at(tab, 500, 715) == teal
 }
