@@ -132,7 +132,7 @@ main > header p { margin: 0.25rem 0 0; color: var(--muted-foreground) }
 .frames svg { width: 1.9rem; height: 1.9rem; fill: none; stroke: currentColor; stroke-width: 60 }
 
 .tray { gap: 0.1rem }
-.tray svg { width: 2rem; height: 2.8rem; stroke-linecap: round; stroke-linejoin: round }
+.tray svg { width: 2rem; height: 2.8rem; border-radius: 4px; background: light-dark(transparent, #f7eedb); stroke-linecap: round; stroke-linejoin: round }
 .tray .tile { font-size: 0.66rem }
 .control > legend small { margin-left: 0.4rem; font-weight: 400; letter-spacing: 0; text-transform: none }
 

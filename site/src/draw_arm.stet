@@ -35,36 +35,40 @@ pub fn arm_rim(skin: Skin) -> Mark {
 // Each coat runs a little past the one under it, so that no hairline shows where two pieces meet.
 fn draw_piece(skin: Skin, from: Int, to: Int) -> List<Mark> {
   sections = skin.sections[from..to + 1]
-  has_tip = to == skin.sections.size - 1
+  last = skin.sections.size - 1
+  overhang = if to == last { 0.5 } else { 0.9 }
   var outline: List<Line> = [band(sections, 0.3, it => (-outer(it), outer(it)))]
-  var flesh: List<Line> = [
-    band(sections, if has_tip { 1.0 } else { 1.4 }, it => (-inner(it), inner(it))),
-  ]
-  if has_tip {
-    tip = skin.sections[to]
+  var flesh: List<Line> = [band(sections, 1.5 * overhang, it => (-inner(it), inner(it)))]
+  if to == last {
+    tip = skin.sections[last]
     outline.push(circle(tip.center, outer(tip)))
     flesh.push(circle(tip.center, inner(tip)))
   }
 
-  overhang = if has_tip { 1.0 } else { 2.4 }
   [
     filled(:line, outline),
     filled(:skin, flesh),
-    filled(:shade, [
-      band(sections, overhang, it => (-inner(it), -inner(it) * (1.0 - shade_width(it.left_dark)))),
-      band(sections, overhang, it => (inner(it) * (1.0 - shade_width(it.right_dark)), inner(it))),
-    ]),
-    filled(:belly, [band(sections, overhang + 0.5, gleam)]),
-    filled(:line, [band(sections, overhang + 0.5, it => belly(it, 0.45 * line_width(it)))]),
-    filled(:belly, [band(sections, overhang + 1.4, it => belly(it, 0.0))]),
-    filled(:line, hatching(skin.sections, max(0, from - 1), min(to + 1, skin.sections.size - 1))),
+    filled(:shade, on_both_sides(sections, 2.5 * overhang, shade_width)),
+    filled(:belly, [band(sections, 3.0 * overhang, gleam)]),
+    filled(:line, hatching(skin.sections, from, to)),
+    filled(:line, on_both_sides(sections, 4.0 * overhang, belly_border)),
+    filled(:belly, on_both_sides(sections, 5.0 * overhang, belly_width)),
   ] + suckers(skin, from, to)
 }
 
 fn line_width(section: Section) -> F64 { 1.7 + 0.125 * section.radius }
 fn outer(section: Section) -> F64 { body_share * section.radius }
 fn inner(section: Section) -> F64 { max(0.0, outer(section) - line_width(section)) }
-fn shade_width(dark: F64) -> F64 { dark * (0.55 + 0.45 * dark) }
+
+// `side` is -1 for the left of an arm, and 1 for its right.
+fn darkness(section: Section, side: F64) -> F64 {
+  if side < 0.0 { section.left_dark } else { section.right_dark }
+}
+
+fn shade_width(section: Section, side: F64) -> F64 {
+  dark = darkness(section, side)
+  inner(section) * dark * (0.55 + 0.45 * dark)
+}
 
 // A place on a section, measured to the right of the spine.
 fn across(section: Section, offset: F64) -> Point {
@@ -86,15 +90,27 @@ fn band(sections: [Section], overhang: F64, edges: fn(Section) -> (F64, F64)) ->
   shape
 }
 
+// A strip along each edge of the arm. It laps over the outline a little, to hide the skin under it.
+fn on_both_sides(sections: [Section], overhang: F64, width: fn(Section, F64) -> F64) -> List<Line> {
+  [-1.0, 1.0].map(side => band(sections, overhang, it => {
+    depth = width(it, side)
+    (side * (inner(it) - depth), side * (inner(it) + min(0.5, depth)))
+  }))
+}
+
 // The angle round the arm from the viewer to the middle of its underside. At a right angle or
 // more, that's out of sight.
 fn belly_angle(section: Section) -> F64 { 2.45 - 1.5 * section.roll.abs() }
 
-fn belly(section: Section, border: F64) -> (F64, F64) {
-  edge = inner(section)
-  width = edge * (1.0 - min(pi / 2.0, belly_angle(section) - 0.88).sin())
-  start = edge - width - border * min(1.0, width / 2.0)
-  if section.roll < 0.0 { (-edge, -start) } else { (start, edge) }
+fn belly_width(section: Section, side: F64) -> F64 {
+  if section.roll * side <= 0.0 { return 0.0 }
+  inner(section) * (1.0 - min(pi / 2.0, belly_angle(section) - 0.88).sin())
+}
+
+// The belly, and the line of ink between it and the back.
+fn belly_border(section: Section, side: F64) -> F64 {
+  width = belly_width(section, side)
+  width + min(0.45 * line_width(section), width)
 }
 
 // A thin streak of light on whichever side is the brighter.
@@ -111,17 +127,17 @@ fn hatching(sections: [Section], from: Int, to: Int) -> List<Line> {
   for at in from..=to {
     section = sections[at]
     if section.radius < 5.0 { continue }
-    for (side, dark) in [(-1.0, section.left_dark), (1.0, section.right_dark)] {
-      depth = (dark - 0.14) * if at % 2 == 0 { 1.9 } else { 1.2 }
-      is_under_suckers = section.roll * side > 0.45 and dark < 0.65
-      if depth < 0.12 or is_under_suckers { continue }
+    for side in [-1.0, 1.0] {
+      dark = darkness(section, side)
+      depth = section.pattern.sqrt() * (dark - 0.14) * if at % 2 == 0 { 1.9 } else { 1.2 }
+      if depth < 0.12 or depth * inner(section) < belly_width(section, side) { continue }
       start = side * (inner(section) + 0.5)
       strokes.push(
         flick(
           across(section, start),
           across(section, start * (1.0 - depth)),
           1.4 + 2.2 * dark,
-          bow: 0.1 * side,
+          bow: 0.06 * side,
         )
       )
     }

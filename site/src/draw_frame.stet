@@ -1,11 +1,11 @@
 // Draws the water, and the rope border round it.
-import ./geometry { point, sheet_size }
+import ./geometry { Point, point, sheet_size }
 import ./inks { Water }
 import ./marks { Mark, filled, stroked }
-import ./paths { Line, depth_in, direction_at, ellipse, length_of, resampled }
-import ./geometry { Point }
+import ./paths { Line, depth_in, ellipse, length_of, resampled }
 
 const twist_spacing = 15.0
+const rope_offset = 14.0
 const wave_spacing = 11.0
 
 pub fn draw_frame(outline: Line, water: Water) -> List<Mark> {
@@ -29,13 +29,26 @@ pub fn draw_frame(outline: Line, water: Water) -> List<Mark> {
 
 // The twists are spaced so that a whole number of them go round.
 fn rope(outline: Line) -> List<Line> {
-  length = length_of(outline)
-  spots = resampled(outline, length / (length / twist_spacing).round() + 1e-6)
+  course = rope_course(outline)
+  length = length_of(course)
+  spots = resampled(course, length / (length / twist_spacing).round() + 1e-6)
   List.filled_by(spots.size, at => {
-    along = (spots[(at + 1) % spots.size] - spots[(at + spots.size - 1) % spots.size]).unit()
-    slant = along.turned(0.72)
-    ellipse(spots[at] - along.right() * 13.5, slant * 14.0, slant.right() * 3.9)
+    slant = direction_round(spots, at).turned(0.8)
+    ellipse(spots[at], slant * 13.5, slant.right() * 4.0)
   })
+}
+
+// The rope runs just outside the outline, and cuts across any notch that it wouldn't fit into.
+fn rope_course(outline: Line) -> Line {
+  spots = resampled(outline, 4.0)
+  course = List
+    .filled_by(spots.size, at => spots[at] - direction_round(spots, at).right() * rope_offset)
+    .filter(spot => depth_in(outline, spot) < 1.0 - rope_offset)
+  course + [course[0]]
+}
+
+fn direction_round(ring: [Point], at: Int) -> Point {
+  (ring[(at + 1) % ring.size] - ring[(at + ring.size - 1) % ring.size]).unit()
 }
 
 fn waves(outline: Line) -> List<Line> {

@@ -18,22 +18,20 @@ const left_side = path(
 const mantle_center = point(6, -172)
 
 pub fn draw_head(hub: Point) -> List<Mark> {
-  marks = skin() + mantle_shading() + freckles() + creases() + eye(-1.0) + eye(1.0)
+  outline = stroked(:line, 5.5, [left_side, right_side])
+  marks = [skin()] + mantle_shading() + freckles() + creases() + [outline] + eye(-1.0) + eye(1.0)
   marks.map(mark => mark.moved(hub))
 }
 
 // The paper under the head, which keeps the waves from running into it.
 pub fn head_rim(hub: Point) -> Mark { stroked(:paper, 16, [left_side, right_side]).moved(hub) }
 
-fn skin() -> List<Mark> {
+fn skin() -> Mark {
   web = List.filled_by(
     33,
     step => toward(-0.3 + (pi + 0.6) * F64(step) / 32.0) * (hub_radius + 3.0),
   )
-  [
-    filled(:skin, [right_side + web + left_side.reversed()]),
-    stroked(:line, 5.5, [left_side, right_side]),
-  ]
+  filled(:skin, [right_side + web + left_side.reversed()])
 }
 
 // The light comes from the upper left, so the mantle has a crescent of shade down its right side.
@@ -51,7 +49,6 @@ fn mantle_shading() -> List<Mark> {
   [
     filled(:shade, [edge + inner.reversed()]),
     filled(:line, hatching),
-    stroked(:line, 5.5, [right_side]),
     filled(:belly, path("M -60 -160 C -62 -204 -30 -236 10 -239 C -24 -226 -50 -198 -60 -160")),
   ]
 }
@@ -74,6 +71,10 @@ fn creases() -> List<Mark> {
     (from, to) = (outward * (hub_radius + 5.0), point(outward.x * 36.0, outward.y * 44.0 - 16.0))
     shadows.push(flick(from, to, 17, bow: -0.09 * outward.x))
     lines.push(flick(from, to, 7, bow: -0.09 * outward.x))
+  }
+
+  for side in [-1.0, 1.0] {
+    shadows.push(flick(point(104.0 * side, -27), point(66.0 * side, -36), 9, bow: -0.1 * side))
   }
 
   [filled(:shade, shadows), filled(:line, lines)]

@@ -10,7 +10,7 @@ pub table Frame | label: Str | head_y: F64 | name_y: F64 | sag: F64 {
   plate         | "Plate"    | 355         | 715         | 0
   arch          | "Arch"     | 365         | 735         | -16
   shield        | "Shield"   | 350         | 640         | 18
-  heart         | "Heart"    | 405         | 640         | 22
+  heart         | "Heart"    | 408         | 640         | 22
 }
 
 pub Frame is Json
@@ -21,7 +21,7 @@ table right_half(frame: Frame) -> Str {
   :plate  => "M 500 48 L 822 48 C 822 86 852 116 890 116 L 890 884 C 852 884 822 914 822 952 L 500 952"
   :arch   => "M 500 44 C 715 44 884 215 884 430 L 884 952 500 952"
   :shield => "M 500 44 C 620 100 780 104 910 80 L 910 480 C 910 740 720 880 500 958"
-  :heart  => "M 500 150 C 570 70 650 56 720 56 C 860 56 958 170 958 340 C 958 660 700 830 500 952"
+  :heart  => "M 500 132 C 570 62 650 52 720 52 C 860 56 958 170 958 340 C 958 660 700 830 500 952"
 }
 
 // The inner edge of the border, which runs clockwise and ends where it began.

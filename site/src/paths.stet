@@ -50,7 +50,7 @@ fn add_curve(edit line: Line, controls: [Point]) {
 
 // An ellipse from two of its radii. It ends where it began.
 pub fn ellipse(center: Point, along: Point, across: Point) -> Line {
-  steps = (5.0 * along.length().sqrt()).to_int_clamped(10, 120)
+  steps = (8.0 * along.length().sqrt()).to_int_clamped(12, 120)
   List.filled_by(steps + 1, step => {
     turn = toward(tau * F64(step) / F64(steps))
     center + along * turn.x + across * turn.y

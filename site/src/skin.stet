@@ -55,7 +55,7 @@ pub fn skin_of(arm: Arm) -> Skin {
       center: spine[at],
       along: directions[at],
       radius: arm.beads[at].radius,
-      roll: pattern * (bend_near(directions, at) * 240.0).tanh(),
+      roll: pattern * (bend_near(directions, at) * 215.0).tanh(),
       left_dark: edge_dark(-facing, pattern),
       right_dark: edge_dark(facing, pattern),
       pattern,
@@ -72,7 +72,7 @@ fn edge_dark(facing: F64, pattern: F64) -> F64 {
 }
 
 // The mean curvature round a bead, which is positive where the arm turns to its right.
-fn bend_near(directions: [Point], at: Int, span: Int = 12) -> F64 {
+fn bend_near(directions: [Point], at: Int, span: Int = 16) -> F64 {
   (from, to) = (max(0, at - span), min(directions.size - 1, at + span))
   var turn = 0.0
   for step in from..to {
