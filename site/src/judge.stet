@@ -1,15 +1,17 @@
 // Says how good a curve would look among its neighbors. This is all a matter of taste, and no rule
 // depends on it. The weights were tuned by eye, and are mostly per unit of an arm's length.
+import ./arm { Arm }
 import ./body { head_of, hub_radius }
 import ./field { Field, cell_at }
 import ./geometry { Area, Point }
-import ./holds { reach }
+import ./holds { is_coiled_round, reach }
 import ./jobs { Job }
 import ./layout { Layout }
 import ./spiral { Curve, Sample }
 import ./weave { inked_area }
 
 const spacing = 11.0
+const missed_grip = 20_000.0
 
 // An arm is packed in among the others for this far from its root.
 const packed_length = 60.0
@@ -120,7 +122,8 @@ fn Surroundings.tangling(self, samples: [Sample]) -> F64 {
   }
 
   welcome = 3.6 * @tangle
-  200.0 * max(0.0, crossings - welcome) - (120.0 + 260.0 * @tangle) * min(on_show, welcome)
+  fine = 200.0 + 3000.0 * (1.0 - @tangle).powi(8)
+  fine * max(0.0, crossings - welcome) - (120.0 + 260.0 * @tangle) * min(on_show, welcome)
 }
 
 // A loop in the reach is part of the tangle, but a coil that runs into its own arm is a muddle.
@@ -156,11 +159,19 @@ fn missing(curve: Curve, samples: [Sample]) -> F64 {
 fn Surroundings.shirking(self, curve: Curve, samples: [Sample], job: Job) -> F64 {
   coil_start = samples.partition_point(sample => sample.along < curve.reach)
   match job {
-    // A thick arm would smother its object.
-    :hold(_) => 45.0 * max(0.0, samples[min(coil_start, samples.size - 1)].disc.radius - 12.0)
+    :hold(grip) => fumbling(samples, coil_start, grip)
     :clasp(letter) => @slipping(samples, coil_start, letter)
     :roam => -2.5 * curve.gesture.outer_radius
   }
+}
+
+// Nothing is worse than missing an object, and an arm that's still thick there would smother it.
+fn fumbling(samples: [Sample], coil_start: Int, grip: Point) -> F64 {
+  if samples[coil_start..].size < 2 { return missed_grip }
+  coil = Arm { beads: samples[coil_start..].map(sample => sample.disc) }
+  is_centered = coil.beads.all(bead => bead.center.distance(grip) > 9.0)
+  45.0 * max(0.0, coil.beads[0].radius - 12.0)
+    + if is_centered and is_coiled_round(coil, grip) { 0.0 } else { missed_grip }
 }
 
 // A coil clasps a letter by lying across its head or its foot. To be let in front, it has to keep

@@ -14,6 +14,9 @@ const coil_room = 60.0
 // The water that the arms need round the web, to turn aside.
 const turning_room = 72.0
 
+// Any nearer to the frame than this, and the arms on that side are crushed together.
+const least_hub_depth = 220.0
+
 const ring_spacing = 12.0
 const sheet = Area { left: 0, top: 0, right: sheet_size, bottom: sheet_size }
 
@@ -36,12 +39,14 @@ pub fn lay_out(scene: Scene) -> Layout {
   layout
 }
 
-// An object would rather turn a little than move far. If it fits nowhere, it stays where it was.
+// An object would rather turn a little than move far, and rather move far than be cramped. If it
+// fits nowhere at all, it stays where it was.
 pub fn Layout.settled(self, wanted: Prop) -> Prop {
-  for distance in [120.0, sheet_size] {
+  for (distance, room) in [(120.0, coil_room), (sheet_size, coil_room), (sheet_size, 20.0)] {
     for eighths in [0.0, 1.0, -1.0, 2.0] {
       turned = Prop { ..wanted, turn: wanted.turn + eighths * tau / 8.0 }
-      found = nearest(wanted.grip, distance, grip => @has_room_for(Prop { ..turned, grip }))
+      found =
+        nearest(wanted.grip, distance, grip => @has_room_for(Prop { ..turned, grip }, room: room))
       if found is some(grip) { return Prop { ..turned, grip } }
     }
   }
@@ -80,19 +85,20 @@ fn Layout.is_open_water(self, disc: Disc) -> Bool {
 }
 
 pub fn Layout.has_room_for_head(self, hub: Point) -> Bool {
-  @is_open_water(web_of(hub).grown(turning_room))
+  depth_in(@outline, hub) > least_hub_depth
+    and @is_open_water(web_of(hub).grown(turning_room))
     and head_of(hub).all(disc => @is_open_water(disc.grown(4)))
 }
 
-// Whether an object is clear of everything else, apart from itself.
-pub fn Layout.has_room_for(self, prop: Prop) -> Bool {
-  coil = coil_of(prop)
+// Whether an object is clear of everything else, apart from itself, and has `room` round its grip.
+pub fn Layout.has_room_for(self, prop: Prop, room: F64 = coil_room) -> Bool {
+  coil = Disc { center: prop.grip, radius: room }
   if web_of(@hub).gap(coil) < turning_room or not @is_open_water(coil) { return false }
 
   var taken = head_of(@hub) + [web_of(@hub).grown(40)]
   for other in @props {
     if other.kind != prop.kind and other.grip.distance(prop.grip) < 2.0 * object_radius {
-      taken.append([coil_of(other)] + other.solid())
+      taken.append([Disc { center: other.grip, radius: room }] + other.solid())
     }
   }
 
@@ -105,5 +111,3 @@ pub fn Layout.has_room_for(self, prop: Prop) -> Bool {
   solid.all(disc => taken.all(other => other.gap(disc) > 2.0))
     and solid.all(disc => depth_in(@outline, disc.center) > disc.radius + 6.0)
 }
-
-fn coil_of(prop: Prop) -> Disc { Disc { center: prop.grip, radius: coil_room } }

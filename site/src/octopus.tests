@@ -1,8 +1,85 @@
 import ./design { Item, Spot }
+import ./frames { Frame }
+import ./geometry { Disc, point, wrapped }
+import ./paths { depth_in }
+import ./samples { any_scene }
 
 test "an object in the far corner is out of reach, until the head moves toward it" {
   items: List<Item> = [Item { kind: :key, spot: Spot { x: 800, y: 840 } }]
   scene = Scene { frame: :plate, name: "", items }
   expect Octopus(scene).holds == [:too_far]
   expect Octopus(Scene { ..scene, head: Spot { x: 560, y: 520 } }).holds[0] is :held(_)
+}
+
+test "whatever the scene, every object within reach is held, and the arms keep inside the frame" {
+  set_time_limit(2m)
+  octopus = Octopus(any_scene(each(0..24)))
+  expect not octopus.holds.has(:no_way_through)
+  for arm in octopus.arms {
+    expect arm.beads.all(bead => depth_in(octopus.layout.outline, bead.center) > bead.radius)
+  }
+}
+
+test "an arm doesn't let go of its object for the sake of a better curve" {
+  scene = if each(true, false) { Scene { seed: 10 } } else { any_scene(each(48, 52, 126)) }
+  expect not Octopus(scene).holds.has(:no_way_through)
+}
+
+test "in every frame, an arm comes in front of the name to hold it" {
+  octopus = Octopus(Scene { frame: Frame.all[each(0..6)] })
+  strokes = octopus.layout.letters.flat_map(letter => letter.solid)
+  in_front = octopus.weave.in_front.flat_map(it => octopus.arms[it.arm].beads[it.from..it.to])
+  expect in_front.any(bead => strokes.any(stroke => stroke.center.distance(bead.center) < 15.0))
+}
+
+test "with nothing to hold, the arms spread over the whole frame" {
+  octopus = Octopus(Scene { frame: Frame.all[each(0..6)], name: "", items: [] })
+  beads = octopus.arms.flat_map(arm => arm.beads)
+    + [Disc { center: octopus.layout.hub + point(0, -120), radius: 120 }]
+  for column in 0..25 {
+    for row in 0..25 {
+      pool = Disc { center: point(F64(column), F64(row)) * 40.0, radius: 125 }
+      is_in_frame = depth_in(octopus.layout.outline, pool.center) > pool.radius
+      expect not is_in_frame or beads.any(bead => bead.gap(pool) < 0.0)
+    }
+  }
+}
+
+// How far the arms turn in all, in radians.
+fn turning(arms: Arms) -> F64 {
+  var total = 0.0
+  for arm in arms {
+    for at in 2..arm.beads.size {
+      (a, b, c) = (arm.beads[at - 2].center, arm.beads[at - 1].center, arm.beads[at].center)
+      total += wrapped((c - b).angle() - (b - a).angle()).abs()
+    }
+  }
+
+  total
+}
+
+// The number of pairs of arms whose spines cross.
+fn crossed_pairs(arms: Arms) -> Int {
+  var count = 0
+  for later, arm in arms {
+    count += arms[..later].count(
+      other => arm.beads.any(a => other.beads.any(b => a.center.distance(b.center) < 3.0))
+    )
+  }
+
+  count
+}
+
+test "the curl dial winds the arms up" {
+  expect turning(Octopus(Scene { curl: 100 }).arms) > 1.3 * turning(Octopus(Scene { curl: 0 }).arms)
+}
+
+test "the taper dial thins them" {
+  (stout, fine) = (Octopus(Scene { taper: 0 }).arms[0], Octopus(Scene { taper: 100 }).arms[0])
+  expect stout.beads[stout.last() / 2].radius > 1.5 * fine.beads[fine.last() / 2].radius
+}
+
+test "the tangle dial takes them from no crossings to many" {
+  expect crossed_pairs(Octopus(Scene { tangle: 0, items: [] }).arms) == 0
+  expect crossed_pairs(Octopus(Scene { tangle: 100, items: [] }).arms) >= 5
 }

@@ -1,6 +1,10 @@
-// Arms that are laid out by hand, for the tests of the rules.
+// Arms that are laid out by hand, and scenes that are made up, for the tests of the rules.
+import random { Rng }
 import ./arm { Arm, Arms, arm_count, bead_spacing }
+import ./design { Item, Scene, Spot }
+import ./frames { Frame }
 import ./geometry { Disc, Point, point }
+import ./objects { Kind }
 
 // An arm that runs straight from each corner to the next.
 pub fn arm_through(corners: [Point], radius: F64 = 8.0) -> Arm {
@@ -24,3 +28,21 @@ pub fn eight_with(arms: [Arm]) -> Arms {
     if number < arms.size { copy arms[number] } else { arm_through([point(x, 0), point(x, 20)]) }
   })
 }
+
+// A scene in which everything is chosen at random. The same number gives the same scene.
+pub fn any_scene(number: Int) -> Scene {
+  var rng = random.new(number)
+  kinds = rng.sample(Kind.all, rng.below(6))
+  Scene {
+    frame: Frame.all[rng.below(6)],
+    name: ["", "I", "Jo", "Åsa", "Nemo", "Quincy", "Ex Libris", "Bartholomew!"][rng.below(8)],
+    items: kinds.map(kind => Item { kind, spot: any_spot(edit rng), turn: rng.below(360) }),
+    head: if rng.chance(0.4) { any_spot(edit rng) } else { none },
+    curl: 25 * rng.below(5),
+    taper: 25 * rng.below(5),
+    tangle: 25 * rng.below(5),
+    seed: u16(rng.below(1000)),
+  }
+}
+
+fn any_spot(edit rng: Rng) -> Spot { Spot { x: rng.below(1001), y: rng.below(1001) } }
