@@ -24,13 +24,13 @@ pub data Scene {
   frame: Frame = :round,
   name: Name = "Nemo",
   items: Items = [
-    Item { kind: :key, spot: Spot { x: 235, y: 300 }, turn: 340 },
-    Item { kind: :anchor, spot: Spot { x: 765, y: 335 }, turn: 15 },
+    Item { kind: :key, spot: Spot { x: 165, y: 470 }, turn: 350 },
+    Item { kind: :anchor, spot: Spot { x: 825, y: 450 }, turn: 15 },
   ],
   head: Spot? = none,
   curl: Dial = 60,
   taper: Dial = 50,
-  tangle: Dial = 45,
+  tangle: Dial = 40,
   seed: u16 = 1,
 }
 

@@ -1,7 +1,7 @@
 // The ways to rearrange a scene. Each starts from where things are shown, which isn't always where
 // they were put, and leaves everything else standing there.
 import ./design { Item, Scene, Spot, most_objects }
-import ./geometry { Point, point }
+import ./geometry { Point, point, sheet_size }
 import ./holds { can_reach }
 import ./layout { Layout, lay_out }
 import ./objects { Kind, Prop }
@@ -76,7 +76,7 @@ pub fn with_moved(scene: Scene, piece: Piece, step: Point) -> Scene {
 pub fn with_stepped(scene: Scene, piece: Piece, step: Point) -> Scene {
   layout = lay_out(scene)
   start = place_of(layout, piece) else return scene
-  for count in 1..=25 {
+  for count in 1..=(sheet_size / step.length()).to_int_clamped(1, 100) {
     place = start + step * F64(count)
     fits = match piece {
       :head => layout.has_room_for_head(place)

@@ -18,5 +18,5 @@ test "there's never a sixth object, or two of a kind" {
 
 test "turning an object goes round through zero" {
   scene = with_turned(with_turned(Scene {}, :key, 30.0), :anchor, -20.0)
-  expect scene.items.map(item => Int(item.turn)) == [10, 355]
+  expect scene.items.map(item => Int(item.turn)) == [20, 355]
 }

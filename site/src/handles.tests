@@ -5,8 +5,8 @@ with test_tabs
 
 test "an object moves by as much as it's dragged, wherever it's picked up" {
   tab = open_page()
-  drag(tab, (245.0, 320.0), (180.0, 500.0))
-  expect is_at(tab, "Move the key", 170, 480)
+  drag(tab, (175.0, 490.0), (280.0, 280.0))
+  expect is_at(tab, "Move the key", 270, 260)
   expect tab.texts(css(".held span")).all(text => text.starts_with("Held by arm"))
 }
 
@@ -14,7 +14,7 @@ test "an object that's too far away is marked, until the head is brought nearer"
   tab = open_page()
   tab.click("Arch")
   tab.type("Name", "")
-  drag(tab, (235.0, 300.0), (190.0, 850.0))
+  drag(tab, (165.0, 470.0), (190.0, 850.0))
   expect tab.texts(css(".held span"))[0] == "Out of reach: too far from the head"
   expect tab.texts(css(".tag")) == ["Out of reach"]
 
@@ -26,23 +26,23 @@ test "an object that's too far away is marked, until the head is brought nearer"
 
 test "an object that's dropped on another gives way to it" {
   tab = open_page()
-  drag(tab, (235.0, 300.0), (765.0, 335.0))
-  expect is_at(tab, "Move the anchor", 765, 335)
-  expect not is_at(tab, "Move the key", 765, 335) and not is_at(tab, "Move the key", 235, 300)
+  drag(tab, (165.0, 470.0), (825.0, 450.0))
+  expect is_at(tab, "Move the anchor", 825, 450)
+  expect not is_at(tab, "Move the key", 825, 450) and not is_at(tab, "Move the key", 165, 470)
 }
 
 test "a click moves nothing, and Escape calls a drag off" {
   tab = open_page()
   tab.click("Move the key")
-  expect tab.texts(css(".held span"))[0] == "Held by arm 1"
-  point_at(tab, 235, 300)
+  expect tab.texts(css(".held span"))[0] == "Held by arm 2"
+  point_at(tab, 165, 470)
   tab.pointer_down()
-  point_at(tab, 170, 480)
+  point_at(tab, 270, 260)
   expect color_at(tab, 500, 320) != "#e0532f"
   tab.press("escape")
   tab.pointer_up()
   settle()
-  expect is_at(tab, "Move the key", 235, 300) and color_at(tab, 500, 320) == "#e0532f"
+  expect is_at(tab, "Move the key", 165, 470) and color_at(tab, 500, 320) == "#e0532f"
 }
 
 test "a touch that's interrupted moves nothing, and doesn't block the next drag" {
@@ -50,16 +50,16 @@ test "a touch that's interrupted moves nothing, and doesn't block the next drag"
   tab.finger_down("Move the key", 60, 60)
   tab.finger_move("Move the key", 30, 160)
   tab.cancel_touch()
-  expect is_at(tab, "Move the key", 235, 300)
-  drag(tab, (235.0, 300.0), (170.0, 480.0))
-  expect is_at(tab, "Move the key", 170, 480)
+  expect is_at(tab, "Move the key", 165, 470)
+  drag(tab, (165.0, 470.0), (270.0, 260.0))
+  expect is_at(tab, "Move the key", 270, 260)
 }
 
 test "the arrow keys move an object, and it hops over the head" {
   tab = open_page()
-  tab.press_in("Move the key", "down")
-  expect is_at(tab, "Move the key", 235, 320)
+  tab.press_in("Move the key", "up")
+  expect is_at(tab, "Move the key", 165, 450)
   tab.click("Anchor")
-  for _ in 0..6 { tab.press_in("Move the key", "right") }
+  for _ in 0..8 { tab.press_in("Move the key", "right") }
   expect tab.bounding_box("Move the key").x > tab.bounding_box("Move the head").x
 }

@@ -4,7 +4,7 @@ import ./layout { lay_out }
 test "objects go to the arms on their own side, and the name is held by both ends" {
   layout = lay_out(Scene {})
   jobs = share_jobs(layout)
-  expect jobs[0] == :hold(layout.props[0].grip) and jobs[7] == :hold(layout.props[1].grip)
+  expect jobs[1] == :hold(layout.props[0].grip) and jobs[6] == :hold(layout.props[1].grip)
   expect jobs.filter(job => job is :clasp(_))
     == [:clasp(layout.letters[0].bounds), :clasp(layout.letters[3].bounds)]
 }

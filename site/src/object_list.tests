@@ -6,12 +6,12 @@ with test_tabs
 test "the list says which arm has each object, once the arms have grown" {
   tab = open_page()
   expect tab.texts(css(".held strong")) == ["Key", "Anchor"]
-  expect tab.texts(css(".held span")) == ["Held by arm 1", "Held by arm 8"]
+  expect tab.texts(css(".held span")) == ["Held by arm 2", "Held by arm 7"]
   tab.click("Key")
   expect tab.texts(css(".held span")) == ["Reaching…"]
   settle()
   expect tab.texts(css(".held strong")) == ["Anchor"]
-  expect tab.texts(css(".held span")) == ["Held by arm 8"]
+  expect tab.texts(css(".held span")) == ["Held by arm 7"]
 }
 
 test "the tray stops at five, and says what to do when it's empty" {

@@ -21,7 +21,16 @@ test "whatever the scene, every object within reach is held, and the arms keep i
 }
 
 test "an arm doesn't let go of its object for the sake of a better curve" {
-  scene = if each(true, false) { Scene { seed: 10 } } else { any_scene(each(48, 52, 126)) }
+  items: List<Item> = [
+    Item { kind: :key, spot: Spot { x: 235, y: 300 }, turn: 340 },
+    Item { kind: :anchor, spot: Spot { x: 765, y: 335 }, turn: 15 },
+  ]
+  scene = if each(true, false) {
+    Scene { items, tangle: 45, seed: 10 }
+  } else {
+    any_scene(each(48, 52, 126))
+  }
+
   expect not Octopus(scene).holds.has(:no_way_through)
 }
 

@@ -30,12 +30,12 @@ test "a name that's typed letter by letter is one step" {
 test "an Undo in the middle of a drag calls the drag off" {
   tab = open_page()
   tab.click("Regrow")
-  point_at(tab, 235, 300)
+  point_at(tab, 165, 470)
   tab.pointer_down()
-  point_at(tab, 170, 480)
+  point_at(tab, 270, 260)
   tab.press("ctrl+z")
   tab.pointer_up()
-  expect is_at(tab, "Move the key", 235, 300) and tab.is_enabled("Redo")
+  expect is_at(tab, "Move the key", 165, 470) and tab.is_enabled("Redo")
 }
 
 test "the design is still there after a reload, and each dial keeps its own setting" {
