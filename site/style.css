@@ -171,3 +171,9 @@ main > header p { margin: 0.25rem 0 0; color: var(--muted-foreground) }
   .stage { width: min(100%, 85dvh) }
   .panel { padding-inline: 1rem }
 }
+
+/* A tall phone keeps the sheet in view over the dials, unless the keyboard needs the room. */
+@media (max-width: 30rem) and (min-height: 44rem) {
+  main { display: block }
+  main:not(:has(#name:focus)) .desk { position: sticky; z-index: 1 }
+}

@@ -1,5 +1,8 @@
-import test_tabs { css }
+import test_tabs { css, open_tab, wait }
+import ./design { Scene }
+import ./geometry { point }
 import ./page { color_at, open_page, settle }
+import ./picture { Picture, tone_at }
 
 with test_tabs
 
@@ -43,4 +46,48 @@ test "the page says what it couldn't draw of a name" {
   tab.type("Name", "Maximiliana 李 Jones")
   expect tab.texts(css("#name-notes p"))
     == ["Left out, since it isn't in this alphabet: 李", "Only the first 12 letters fit."]
+}
+
+test "the canvas shows each of the eight arms where it was grown" {
+  set_time_limit(2m)
+  tab = open_page()
+  tab.type("Tangle", "80")
+  tab.click("Regrow")
+  settle()
+  picture = Picture.of(Scene { tangle: 80, seed: 2 })
+  marks = picture.marks()
+  for arm in picture.octopus.arms {
+    // A pixel is wider than a point, so find a place with bare skin all round it.
+    around = [point(0, 0), point(2, 2), point(-2, 2), point(2, -2), point(-2, -2)]
+    bare = arm.beads[15..].first_where(
+      bead => around.all(step => tone_at(marks, bead.center + step) == :skin)
+    ) else panic("an arm has no skin showing")
+    expect color_at(tab, bare.center.x, bare.center.y) == skin
+  }
+}
+
+test "the arms unfurl over a second or so" {
+  set_time_limit(2m)
+  far_along = Picture.of(Scene {}).octopus.arms[0].beads[90].center
+  tab = open_tab("/")
+  tab.set_frame_rate(5)
+  wait(150ms)
+  expect color_at(tab, 500, 320) == skin
+  before = color_at(tab, far_along.x, far_along.y)
+  wait(2s)
+  grown = color_at(open_page(), far_along.x, far_along.y)
+  expect before != grown and color_at(tab, far_along.x, far_along.y) == grown
+}
+
+test "the page fits a phone" {
+  tab = open_page()
+  tab.resize(360, 740)
+  for label in ["Quill", "Rose", "Candle"] { tab.click(label) }
+  expect not tab.overflows_horizontally(css("html"))
+  expect tab.bounding_box(css("canvas")).width > 320.0
+}
+
+test "nothing panics under random use" {
+  set_time_limit(2m)
+  open_page().run_random_steps(25)
 }

@@ -1,4 +1,4 @@
-// An arm is a string of beads that runs from its root to its tip. All of its ink lies within those
+// An arm is a string of beads that runs from its root to its tip. Its ink keeps close to those
 // beads, so the rules can judge the beads and never look at the drawing.
 import ./geometry { Disc, Point }
 

@@ -1,12 +1,18 @@
 // Draws a stretch of an arm in ink: its outline, shading, belly and suckers.
 import math { pi }
+import ./arm { bead_spacing }
 import ./geometry { Point }
 import ./marks { Mark, filled, flick }
 import ./paths { Line, circle, ellipse }
 import ./skin { Section, Skin, sucker_radius }
+import ./weave { margin }
 
 // The body is narrower than its beads, which leaves room for the suckers to stand out from it.
 const body_share = 0.9
+
+// How much farther each coat runs than the one under it, and how far the last one does in all.
+const coat_step = 0.8
+const longest_overhang = 5.0 * coat_step
 
 // Draws from one bead to another, or as far as the arm has grown. A long curl is drawn a half turn
 // at a time, so that where it crosses itself, the part that's nearer the tip is on top.
@@ -36,7 +42,7 @@ pub fn arm_rim(skin: Skin) -> Mark {
 fn draw_piece(skin: Skin, from: Int, to: Int) -> List<Mark> {
   sections = skin.sections[from..to + 1]
   last = skin.sections.size - 1
-  overhang = if to == last { 0.5 } else { 0.9 }
+  overhang = if to == last { 0.6 * coat_step } else { coat_step }
   var outline: List<Line> = [band(sections, 0.3, it => (-outer(it), outer(it)))]
   var flesh: List<Line> = [band(sections, 1.5 * overhang, it => (-inner(it), inner(it)))]
   if to == last {
@@ -146,31 +152,49 @@ fn hatching(sections: [Section], from: Int, to: Int) -> List<Line> {
   strokes
 }
 
-// Two rows come round the edge as the arm rolls, and are seen more squarely as they do.
+// An ellipse, with its radius along the arm and its radius across it.
+data Sucker { center: Point, along: Point, across: Point }
+
+// Two rows come round the edge as the arm rolls. The one that's nearer the viewer is drawn last.
 fn suckers(skin: Skin, from: Int, to: Int) -> List<Mark> {
-  var marks = List<Mark>()
-  for row in [0.46, -0.46] {
-    var rims = List<Line>(), cups = List<Line>(), holes = List<Line>()
-    for at in skin.suckers {
-      section = skin.sections[at]
-      size = sucker_radius(section.radius)
-      angle = belly_angle(section) + if section.radius < 10.0 { 0.0 } else { row }
-      is_near_piece = F64(from - at) * 4.0 < size + 5.0 and F64(at - to) * 4.0 < size + 5.0
-      if angle > 1.62 or section.radius < 4.2 or not is_near_piece { continue }
+  [0.46, -0.46].flat_map(row => {
+    in_view = skin.suckers.filter_map(at => {
+      nearest = at.clamp(from, to)
+      sucker = try sucker_on(skin.sections[at], row)
+      if is_painted_over(sucker, skin.sections[nearest], (at - nearest).abs()) {
+        sucker
+      } else {
+        none
+      }
+    })
 
-      (along, side) =
-        (section.along * size, section.along.right() * (size * (0.52 + 0.5 * angle.cos())))
-      center = across(
-        section,
-        section.roll.sign() * min(angle.sin() * outer(section), section.radius - side.length()),
-      )
-      rims.push(ellipse(center, along, side))
-      cups.push(ellipse(center, along * 0.72, side * 0.68))
-      holes.push(ellipse(center, along * 0.32, side * 0.28))
-    }
+    [
+      filled(:line, in_view.map(it => ellipse(it.center, it.along, it.across))),
+      filled(:paper, in_view.map(it => ellipse(it.center, it.along * 0.72, it.across * 0.68))),
+      filled(:line, in_view.map(it => ellipse(it.center, it.along * 0.32, it.across * 0.28))),
+    ]
+  })
+}
 
-    marks.append([filled(:line, rims), filled(:paper, cups), filled(:line, holes)])
+// A sucker is seen more squarely as it comes round. Near the tip, the two rows become one.
+fn sucker_on(section: Section, row: F64) -> Sucker? {
+  angle = belly_angle(section) + if section.radius < 10.0 { 0.0 } else { row }
+  if angle > 1.62 or section.radius < 4.2 { return none }
+  size = sucker_radius(section.radius)
+  width = size * (0.52 + 0.5 * angle.cos())
+  offset = min(angle.sin() * outer(section), section.radius - width)
+  Sucker {
+    center: across(section, section.roll.sign() * offset),
+    along: section.along * size,
+    across: section.along.right() * width,
   }
+}
 
-  marks
+// A piece draws its own suckers, and any just past its ends that its coats have run over. It leaves
+// one that would carry its ink outside the margin that the weave allows for.
+fn is_painted_over(sucker: Sucker, nearest: Section, beads_past_end: Int) -> Bool {
+  size = sucker.along.length()
+  beads_past_end == 0
+    or (F64(beads_past_end) * bead_spacing < size + longest_overhang
+      and sucker.center.distance(nearest.center) + size < nearest.radius + margin - 0.2)
 }

@@ -8,11 +8,11 @@ import ./paths { Line, circle, direction_at, ellipse, mirrored, path, resampled 
 
 // Both sides run from the crown down to where the outermost arms begin.
 const right_side = path(
-  "M 22 -255 C 78 -254 110 -212 107 -168 C 105 -132 80 -110 62 -92 C 84 -84 84 -56 68 -46 C 74 -36 84 -30 98 -31"
+  "M 22 -255 C 78 -254 110 -212 107 -168 C 105 -132 80 -110 62 -92 C 84 -84 84 -56 68 -46 C 74 -36 84 -30 102 -31.5"
 )[0]
 
 const left_side = path(
-  "M 22 -255 C -38 -256 -80 -216 -79 -166 C -78 -134 -62 -114 -58 -94 C -84 -86 -84 -56 -68 -46 C -74 -36 -84 -30 -98 -31"
+  "M 22 -255 C -38 -256 -80 -216 -79 -166 C -78 -134 -62 -114 -58 -94 C -84 -86 -84 -56 -68 -46 C -74 -36 -84 -30 -102 -31.5"
 )[0]
 
 const mantle_center = point(6, -172)

@@ -3,6 +3,8 @@ import ./page { open_page, settle }
 
 with test_tabs
 
+expect status(:no_way_through) == "Out of reach: no arm can get round it"
+
 test "the list says which arm has each object, once the arms have grown" {
   tab = open_page()
   expect tab.texts(css(".held strong")) == ["Key", "Anchor"]

@@ -4,8 +4,8 @@
 import ./arm { Arm, ArmNumber, Arms, arm_count, bead_spacing }
 import ./geometry { Area, Disc, Point }
 
-// Things that come closer than this are treated as crossing.
-pub const margin = 4.0
+// Ink may spill this far beyond a stretch's beads, so anything that close is treated as touching.
+pub const margin = 5.0
 
 // A part of an arm, from one bead to a later one. The letters and objects are at height 0, and a
 // stretch is in front of them if its height is above that.

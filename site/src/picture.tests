@@ -1,0 +1,60 @@
+// The rules are proved of the beads and the weave. These tests check that the ink keeps to them.
+import ./geometry { Point, point }
+import ./inks { Tone }
+import ./paths { depth_in }
+import ./samples { any_scene, arm_through }
+import ./skin { skin_of }
+import ./weave { margin }
+
+// The tone that ends up on top at a spot. This is a slow, plain painter.
+pub fn tone_at(marks: [Mark], spot: Point) -> Tone? {
+  marks.last_where(mark => mark.lines.any(line => match mark.pen {
+    some(width) => depth_in(line, spot).abs() < width / 2.0
+    none => depth_in(line + [line[0]], spot) > 0.0
+  }))?.tone
+}
+
+test "nothing is inked over the middle of a letter, whether the arms are grown or growing" {
+  set_time_limit(2m)
+  picture = Picture.of(any_scene(each(100..112)))
+  layout = picture.octopus.layout
+  name = draw_name(layout.letters)
+  for growth in [0.4, 0.8, 1.0] {
+    marks = picture.marks(growth: growth)
+    name_end = marks.find_last_where(mark => mark == name[name.size - 1]) else panic("no name")
+    spots = marks[name_end + 1..].flat_map(mark => mark.lines.flat_map(line => copy line))
+    expect layout.middles().all(middle => not spots.any(spot => middle.has(spot)))
+  }
+}
+
+test "all the ink of a stretch lies within the margin of its own beads" {
+  set_time_limit(2m)
+  picture = Picture.of(any_scene(each(212..224)))
+  for stretch in picture.octopus.weave.behind + picture.octopus.weave.in_front {
+    beads = picture.octopus.arms[stretch.arm].beads[stretch.from..stretch.to + 1]
+    marks = draw_stretch(picture.skins[stretch.arm], stretch.from, stretch.to)
+    for spot in marks.flat_map(mark => mark.lines.flat_map(line => copy line)) {
+      expect beads.any(bead => bead.center.distance(spot) <= bead.radius + margin)
+    }
+  }
+}
+
+test "every stretch is painted, in the order of the weave and on its own side of the name" {
+  picture = Picture.of(Scene { tangle: 100 })
+  (weave, skins) = (picture.octopus.weave, picture.skins)
+  expected = weave.behind.map(it => draw_stretch(skins[it.arm], it.from, it.to)[0])
+    + draw_name(picture.octopus.layout.letters)
+    + weave.in_front.map(it => draw_stretch(skins[it.arm], it.from, it.to)[0])
+  is_same = picture.marks().filter(mark => expected.has(mark)) == expected
+  expect is_same
+}
+
+test "where an arm loops over itself, the later pass is on top" {
+  corners = [point(0, 100), point(200, 100), point(200, 0), point(100, 0), point(100, 200)]
+  arm = arm_through(corners, radius: 20)
+  marks = draw_stretch(skin_of(arm), 0, arm.last())
+
+  // The outline of the downward pass runs through the crossing, and that of the first one doesn't.
+  expect tone_at(marks, point(84, 100)) == :line and tone_at(marks, point(116, 100)) == :line
+  expect tone_at(marks, point(100, 84)) == :skin and tone_at(marks, point(100, 116)) == :skin
+}
