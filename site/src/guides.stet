@@ -1,7 +1,7 @@
 // What's painted over a design to help with the work, and is left out of the downloads.
 import browser
 import math { tau }
-import ./arm { all_arms }
+import ./arm { all_arms, shown_number }
 import ./body { root_of }
 import ./canvas { paint }
 import ./draw_head { draw_head, head_rim }
@@ -32,7 +32,7 @@ pub fn paint_rules(pen: CanvasRenderingContext2D, octopus: Octopus, ink: Ink) {
   pen.global_alpha = 1.0
   paint(pen, [stroked(:paper, 7, boxes), stroked(:line, 3, boxes)], ink)
   paint_reach(pen, octopus.layout.hub, ink)
-  for number, arm in octopus.arms { paint_label(pen, "{number + 1}", arm.tip(), ink) }
+  for number, arm in octopus.arms { paint_label(pen, shown_number(number), arm.tip(), ink) }
 }
 
 // Fades the design, and shows the piece that's being moved and how far the arms would reach.

@@ -1,5 +1,6 @@
 // The tray of objects to choose from, and the list that says which arm has each.
 import icons { Icon }
+import ./arm { shown_number }
 import ./design { most_objects }
 import ./draw_object { draw_object }
 import ./edits { with_added, with_turned, without }
@@ -21,10 +22,9 @@ fn turn(kind: Kind, degrees: F64) {
   studio.change_scene(with_turned(studio.scene, kind, degrees))
 }
 
-// People count the arms from 1, starting on the left.
 table status(hold: Hold?) -> Text {
   none                  => "Reaching…"
-  some(:held(arm))      => "Held by arm {arm + 1}"
+  some(:held(arm))      => "Held by arm {shown_number(arm)}"
   some(:too_far)        => "Out of reach: too far from the head"
   some(:no_way_through) => "Out of reach: no arm can get round it"
 }

@@ -1,4 +1,6 @@
-import test_tabs { css }
+import json
+import test_tabs { BrowserTab, css }
+import ./design { Design }
 import ./page { open_page, settle }
 
 with test_tabs
@@ -23,4 +25,16 @@ test "the tray stops at five, and says what to do when it's empty" {
   for label in ["Key", "Anchor", "Quill", "Rose", "Candle"] { tab.click(label) }
   expect tab.is_visible("0 of 5") and tab.is_enabled("Dagger")
   expect tab.is_visible("Choose an object, and an arm will reach for it.")
+}
+
+test "the buttons turn an object the way that they say" {
+  tab = open_page()
+  tab.click("Turn the key right")
+  expect saved_turns(tab) == [10, 15]
+  tab.click("Turn the anchor left")
+  expect saved_turns(tab) == [10, 355]
+}
+
+fn saved_turns(tab: BrowserTab) -> List<Int> {
+  json.decode<Design>(tab.stored(:local, "design") else "").scene.items.map(item => Int(item.turn))
 }

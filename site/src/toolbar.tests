@@ -95,3 +95,12 @@ test "the guides tint the middle of a letter, and not its head" {
   tab.click("Guides")
   expect color_at(tab, 500, 715) == teal
 }
+
+test "each time that a dial is let go is a step of its own" {
+  tab = open_page()
+  tab.press_in("Curl", "right")
+  tab.press_in("Curl", "right")
+  expect tab.value("Curl") == "70"
+  tab.click("Undo")
+  expect tab.value("Curl") == "65"
+}
