@@ -25,7 +25,8 @@ It's written in Stet, whose pages are experimental. It has only been tried in Ch
 
 A search proposes the arms, and nothing about it is proved. Two small files, holds.stet and
 weave.stet, then decide, and the claims on the type in octopus.stet cover every octopus that's drawn.
-They treat an arm as a string of overlapping discs.
+They treat an arm as a string of overlapping discs. The claims share with the code its measures of
+distance, of touching and of being coiled round something, so those are only tested.
 
 | Rule | What's proved | What's only tested |
 |-|-|-|
@@ -38,7 +39,7 @@ It's also only tested that the arms are smooth, stay in the frame and fill it, t
 they say, and that suckers show on the inside of a bend.
 
 Tangle is a preference and not a limit, so a crowded design may have crossings even at "tidy". The
-arms usually hook over the name, but in about one random design in forty they only cradle it from
+arms usually hook over the name, but in about one random design in thirty they only cradle it from
 behind, mostly when the letters are small.
 
 ## The code

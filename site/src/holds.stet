@@ -32,8 +32,8 @@ pub spec fn is_true_of(hold: Hold, object: Point, arms: Arms, holds: [Hold]) -> 
   match hold {
     :held(number) =>
       arms[number].root().distance(object) <= reach and is_coiled_round(arms[number], object)
-    :too_far => every arm in arms { not can_reach(arm.root(), object) }
-    :no_way_through => (any arm in arms { can_reach(arm.root(), object) })
+    :too_far => every arm in arms { not (arm.root().distance(object) <= reach) }
+    :no_way_through => (any arm in arms { arm.root().distance(object) <= reach })
       and every number in 0..arm_count {
         holds.has(:held(number)) or not can_hold(arms[number], object)
       }

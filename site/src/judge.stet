@@ -72,7 +72,7 @@ fn awkwardness(sample: Sample, is_coil: Bool) -> F64 {
   bend = sample.bend.abs()
   pinch = 60.0 * max(0.0, bend * sample.disc.radius - 0.42)
   if is_coil { return 0.3 * pinch }
-  pinch + 900.0 * bend * bend + 1.0 * max(0.0, 1.0 - bend * 130.0)
+  pinch + 900.0 * bend * bend + max(0.0, 1.0 - bend * 130.0)
 }
 
 // The cost of running into the frame, the body, an object or the name.

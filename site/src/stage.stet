@@ -1,8 +1,8 @@
 // The sheet on which the design is drawn.
 import browser
 import ./canvas
-import ./guides
 import ./draw_frame { draw_frame }
+import ./guides
 import ./handles { Handles }
 import ./studio
 

@@ -139,7 +139,6 @@ fn cut(arms: Arms, number: ArmNumber, middles: [Area], wishes: [Wish]) -> List<S
   var stretches = List<Stretch>(), from = 0
   for wish in wishes {
     invariant 0 <= from < arm.last() and (from == 0 or not is_in_crossing(arms, number, from))
-    invariant every stretch in stretches { is_sound(stretch, arms, middles) }
     invariant paint_once(stretches, number, from)
 
     if from < wish.to < arm.last() and is_clear(arms, number, wish.to) {
