@@ -1,0 +1,81 @@
+// Checks that a name can still be read, and is still held, once the arms are drawn over it. These
+// tests look at the ink, and don't go by what the code says is protected.
+import ./design { Scene }
+import ./draw_name { draw_name }
+import ./geometry { Point }
+import ./marks { Mark }
+import ./octopus { Octopus }
+import ./paths { Line, depth_in }
+import ./picture { Picture, tone_at }
+
+// Everything that's painted after the name.
+pub fn marks_over_name(picture: Picture, growth: F64 = 1.0) -> List<Mark> {
+  marks = picture.marks(growth: growth)
+  fill = draw_name(picture.octopus.layout.letters).last()
+  name_end = marks.find_last_where(mark => mark == fill) else panic("no name")
+  marks[name_end + 1..]
+}
+
+fn is_in_full_view(picture: Picture, part: [Point]) -> Bool {
+  [0.8, 0.9, 1.0].all(growth => {
+    over = marks_over_name(picture, growth: growth)
+    part.all(spot => tone_at(over, spot) is none)
+  })
+}
+
+// The edge of a letter's last stroke, which is its foot, its tail or its accent if it has one.
+fn last_stroke(picture: Picture, letter: Int) -> Line {
+  picture.octopus.layout.letters[letter].shapes.last() else panic("a letter has no strokes")
+}
+
+// A foot is drawn from its corner, which takes up about a third of it.
+fn foot(picture: Picture, letter: Int) -> Line {
+  stroke = last_stroke(picture, letter)
+  length = stroke[0].distance(stroke[stroke.size / 2 - 1])
+  stroke.filter(spot => spot.distance(stroke[0]) > 0.42 * length)
+}
+
+// Whether the spine of an arm runs over the ink of the name, for three beads or more in all.
+pub fn hooks_over_name(octopus: Octopus) -> Bool {
+  shapes = octopus.layout.letters.flat_map(letter => letter.shapes.map(it => it + [it[0]]))
+  in_front = octopus.weave.in_front.flat_map(it => octopus.arms[it.arm].beads[it.from..it.to])
+  in_front.count(bead => shapes.any(shape => depth_in(shape, bead.center) > 0.0)) >= 3
+}
+
+test "Emma doesn't read as FMMA" {
+  picture = Picture.of(Scene { name: "Emma", frame: :oval })
+  expect is_in_full_view(picture, foot(picture, 0))
+  expect hooks_over_name(picture.octopus)
+}
+
+test "Leo doesn't read as IEO" {
+  picture = Picture.of(Scene { name: "Leo", frame: :shield })
+  expect is_in_full_view(picture, foot(picture, 0) + foot(picture, 1))
+  expect hooks_over_name(picture.octopus)
+}
+
+test "Elizabeth keeps her four feet through five regrowths" {
+  set_time_limit(2m)
+  picture = Picture.of(Scene { name: "Elizabeth", seed: u16(each(1..=6)) })
+  expect is_in_full_view(picture, [0, 1, 3, 6].flat_map(letter => foot(picture, letter)))
+}
+
+test "Quinn keeps the tail of the Q" {
+  picture = Picture.of(Scene { name: "Quinn", frame: :heart })
+  expect is_in_full_view(picture, last_stroke(picture, 0))
+}
+
+test "J.R. keeps both full stops" {
+  picture = Picture.of(Scene { name: "J.R." })
+  expect is_in_full_view(picture, last_stroke(picture, 1) + last_stroke(picture, 3))
+}
+
+test "Çağrı keeps the cedilla and the breve, among stout and tangled arms" {
+  picture = Picture.of(Scene { name: "Çağrı", tangle: 100, taper: 0 })
+  expect is_in_full_view(picture, last_stroke(picture, 0) + last_stroke(picture, 2))
+}
+
+test "Nemo is hooked, and the key and the anchor are held" {
+  octopus = Octopus(Scene {})
+  expect octopus.holds is [:held(_), :held(_)] and hooks_over_name(octopus)
+}
