@@ -1,8 +1,11 @@
 // Checks that a name can still be read, and is still held, once the arms are drawn over it. These
-// tests look at the ink, and don't go by what the code says is protected.
+// tests work out from the ink what has to be in view, and don't take the code's word for it.
+import ./alphabet { is_accent, is_in_alphabet }
 import ./design { Scene }
 import ./draw_name { draw_name }
-import ./geometry { Point }
+import ./frames { Frame }
+import ./geometry { Area, Point, point }
+import ./layout { Layout, lay_out }
 import ./marks { Mark }
 import ./octopus { Octopus }
 import ./paths { Line, depth_in }
@@ -78,4 +81,64 @@ test "Çağrı keeps the cedilla and the breve, among stout and tangled arms" {
 test "Nemo is hooked, and the key and the anchor are held" {
   octopus = Octopus(Scene {})
   expect octopus.holds is [:held(_), :held(_)] and hooks_over_name(octopus)
+}
+
+// Any character that's added to the alphabet is picked up here.
+const characters = List.filled_by(0x2100, code => Char(code)).filter(is_in_alphabet)
+const accents = List.filled_by(0x2100, code => Char(code)).filter(is_accent)
+
+fn alone(name: Str, frame: Frame = :plate) -> Layout { lay_out(Scene { name, frame, items: [] }) }
+
+fn is_protected(spot: Point, areas: [Area]) -> Bool { areas.any(area => area.has(spot)) }
+
+fn spine(layout: Layout) -> List<Point> { layout.letters[0].solid.map(disc => disc.center) }
+
+fn lies_along(spots: [Point], others: [Point], step: Point, within: F64) -> Bool {
+  spots.all(spot => others.any(other => other.distance(spot + step) < within))
+}
+
+// Whether arms could whittle one character down to another, by hiding only what isn't protected.
+// What's protected has to fit the other closely, and the rest of the other only roughly. An upright
+// is 36 units wide here. Twins, such as the two apostrophes, are alike with nothing hidden.
+fn can_be_left_as(whole: [Point], protected: [Point], other: [Point]) -> Bool {
+  steps = List.filled_by(21, at => point(3.0 * F64(at - 10), 0))
+  is_twin = steps.any(step => lies_along(whole, other, step, 15.0))
+  not is_twin and steps.any(step => {
+    lies_along(protected, other, step, 9.0) and lies_along(other, whole, -step, 24.0)
+  })
+}
+
+test "no character can be made to read as another by hiding what isn't protected" {
+  set_time_limit(2m)
+  layouts = characters.map(character => alone("{character}"))
+  spines = layouts.map(spine)
+  var misread = List<Text>()
+  for at, layout in layouts {
+    areas = layout.middles()
+    protected = spines[at].filter(spot => is_protected(spot, areas))
+    for other, character in characters {
+      if can_be_left_as(spines[at], protected, spines[other]) {
+        misread.push("{characters[at]} as {character}")
+      }
+    }
+  }
+
+  expect misread.join(", ") == ""
+}
+
+// The marks are at the ends of the name, where it's tilted the most.
+test "every accent and punctuation mark is protected whole" {
+  set_time_limit(2m)
+  frame = each(Frame.round, :arch)
+  punctuation =
+    characters.filter(character => character is not 'A'..='Z' | '0'..='9' | 'Æ' | 'Ø' | 'Ł')
+  for (bare, mark) in accents.map(it => ("I", it)) + punctuation.map(it => ("", it)) {
+    layout = alone("{bare}{mark}MMMM{bare}{mark}", frame: frame)
+    areas = layout.middles()
+    for letter in [0, 5] {
+      shapes = layout.letters[letter].shapes[bare.size..]
+      expect shapes.size > 0
+      expect shapes.all(shape => shape.all(spot => is_protected(spot, areas)))
+    }
+  }
 }
