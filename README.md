@@ -17,7 +17,7 @@ It's written in Stet, whose pages are experimental. It has only been tried in Ch
 - **Choose up to five objects.** Drag them, or the head, or move them with the arrow keys. Whatever
   lands on something else, or outside the frame, slides to the nearest clear water.
 - **Curl, Taper and Tangle** shape the arms, and **Regrow** gives another answer to the same design.
-- **Guides** shows the arms' numbers, how far they reach, and the letters' protected middles.
+- **Guides** shows the arms' numbers, how far they reach, and the protected parts of the name.
 - **Download** a PNG of 3000 pixels or an SVG, or copy a link that opens the same picture. The design
   is kept in the browser, and there's Undo. With two tabs open, the last change is what's kept.
 
@@ -33,7 +33,7 @@ distance, of touching and of being coiled round something, so those are only tes
 | There are always exactly eight arms. | An octopus's type allows no other number. | That all eight show on the canvas. |
 | Each object is assigned to an arm that can reach it, or is marked out of reach. | Every object gets one verdict. If it's held, that arm's root is within 450 units, the arm passes close by on all four sides and ends there, and it holds no other object. "Too far" means that no root is within 450. "No arm can get round it" means that one is, but no free arm is coiled there. | That the search does get an arm round an object within reach, and that the list and the tag show the verdict. |
 | Every crossing has one clear upper arm. | The arms are cut into stretches in one painting order. Each part of an arm is in exactly one stretch, and no cut falls where an arm touches another or itself, so the upper arm can't change partway. | That the drawing follows that order, and that the later pass is on top where a single stretch loops over itself. |
-| No arm covers the protected middle of a letter. | No stretch that's in front of the letters comes within 5 units of a protected middle. An arm may pass behind one. | Where the middles are, which is a level band across each letter, 44% of its height. That a stretch's ink keeps within those 5 units, and that the head stays off the name. |
+| No arm covers a letter's middle, or a part that tells it from another. | No stretch that's in front of the letters comes within 5 units of the box round any such part. An arm may pass behind one. | That the boxes are round the parts listed below, and that those are enough to tell each character from the rest. That a stretch's ink keeps within those 5 units, grown or growing, and that the head stays off the name. |
 
 It's also only tested that the arms are smooth, stay in the frame and fill it, that the dials do what
 they say, and that suckers show on the inside of a bend.
@@ -41,6 +41,24 @@ they say, and that suckers show on the inside of a bend.
 Tangle is a preference and not a limit, so a crowded design may have crossings even at "tidy". The
 arms usually hook over the name, but in about one random design in thirty they only cradle it from
 behind, mostly when the letters are small.
+
+### What's protected
+
+| Part | Of | Without it |
+|-|-|-|
+| The middle, a level band that's 44% of the height | every character | |
+| The foot, clear of the corner where it starts | E, L, Z, Æ, Ł, 2 | E reads as F, L as I, and Z as 7 |
+| The tail | Q | it reads as O |
+| The hook | J | it reads as I |
+| The leg, or the lower bowl | R, B | R reads as P, and B as R |
+| The bottom of the curve | U | it reads as II |
+| The top bar | T, 5, 7, and Z clear of its corner | T reads as I, 5 as 3, 7 as 1, and Z as L |
+| The flag | 1 | it reads as I |
+| The top of the curve | C, D, G, O, Q, S, 0 | C reads as L, S as 5, and the others as U |
+| The whole mark | every accent, and . ' ’ ! - + & | it's lost |
+
+The tail, the marks and the feet of E, L and Z were asked for. The rest were found by eye, or by a test
+that tries each character against every other with all its unprotected ink hidden.
 
 ## The code
 

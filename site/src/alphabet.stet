@@ -1,6 +1,6 @@
 // The page's own capitals, so that a design is the same on every device and the arms know where
 // each stroke is. A letter is a skeleton, 100 units tall, that's fleshed out as if by a broad pen.
-import ./geometry { Point, point }
+import ./geometry { Area, Point, point }
 import ./paths { Line, circle, depth_in, direction_at, length_of, path, resampled }
 
 pub const letter_height = 100.0
@@ -84,6 +84,39 @@ table accent_skeleton(accent: Char) -> Str? {
   else      => none
 }
 
+// Where to find the parts that tell a character from another, besides its middle. README.md lists
+// them in words.
+table telling_places(character: Char) -> List<Area> {
+  'E' or 'L' or 'Ł'        => [foot(from: 14)]
+  'Æ'                      => [foot(from: 62)]
+  'Z'                      => [foot(from: 26), head(to: 34)]
+  '2'                      => [foot(from: 22)]
+  'Q'                      => [foot(from: 28), head(from: 16, to: 48)]
+  'J'                      => [foot(to: 24, height: 28)]
+  'B' or 'R'               => [foot(from: 24, height: 28)]
+  'U'                      => [foot(from: 12, to: 48)]
+  'T' or '5' or '7'        => [head()]
+  '1'                      => [head(to: 10, height: 40)]
+  'C' or 'G' or 'S'        => [head(from: 20, height: 28)]
+  'D'                      => [head(to: 40)]
+  'O'                      => [head(from: 16, to: 48)]
+  '0'                      => [head(from: 12, to: 36)]
+  '&' or '-' or '+' or '!' => [whole]
+  '.' or '\'' or '’'       => [whole]
+  else                     => []
+}
+
+// No character's ink strays outside this.
+const whole = Area { left: -30, top: -30, right: 130, bottom: 130 }
+
+fn head(from: F64 = whole.left, to: F64 = whole.right, height: F64 = 16.0) -> Area {
+  Area { left: from, top: whole.top, right: to, bottom: height }
+}
+
+fn foot(from: F64 = whole.left, to: F64 = whole.right, height: F64 = 16.0) -> Area {
+  Area { left: from, top: letter_height - height, right: to, bottom: whole.bottom }
+}
+
 pub fn is_in_alphabet(character: Char) -> Bool { skeleton(character) is not none }
 pub fn is_accent(character: Char) -> Bool { accent_skeleton(character) is not none }
 
@@ -103,6 +136,12 @@ pub fn strokes_of(character: Char) -> List<Stroke> {
 pub fn accent_strokes(accent: Char) -> List<Stroke> {
   spines = path(accent_skeleton(accent) else "")
   spines.map(spine => fleshed(spine, thin, spines))
+}
+
+// Picks out, from a character's strokes, the edge of each part that tells it from another.
+pub fn telling_parts_of(character: Char, strokes: [Stroke]) -> List<List<Point>> {
+  edges = strokes.flat_map(stroke => stroke.shape)
+  telling_places(character).map(place => edges.filter(spot => place.has(spot)))
 }
 
 fn fleshed(bones: Line, weight: F64, others: [Line]) -> Stroke {

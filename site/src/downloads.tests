@@ -1,6 +1,7 @@
 import test_tabs { becomes_true, wait }
 import ./design { Scene }
-import ./page { open_page }
+import ./lettering { set_name }
+import ./page { along_last_stroke, color_at, open_page, settle }
 import ./picture { Picture }
 
 with test_tabs
@@ -37,4 +38,27 @@ test "the PNG is 3000 pixels square" {
   file = tab.downloads()[0]
   expect file.name == "octopus.png" and file.body[1..4] == "PNG".bytes
   expect file.body.be32(16) == 3000 and file.body.be32(20) == 3000
+}
+
+// legibility.tests checks the marks of this scene, and the PNG is painted from the same ones.
+test "Elizabeth's feet show on the page after each Regrow, and the SVG is of that picture" {
+  set_time_limit(2m)
+  letters = set_name("Elizabeth", :round)
+  tab = open_page()
+  tab.type("Name", "Elizabeth")
+  for presses in 0..=5 {
+    if presses > 0 { tab.click("Regrow") }
+    settle()
+    for letter in [0, 1, 3, 6] {
+      toe = along_last_stroke(letters[letter], 0.75)
+      expect color_at(tab, toe.x, toe.y) == "#17565c"
+    }
+  }
+
+  tab.click("Download SVG")
+  expect becomes_true(2s, () => tab.downloads().size == 1)
+  scene = Scene { name: "Elizabeth", seed: 6 }
+  marks = draw_frame(scene.frame.outline(), :waves) + Picture.of(scene).marks()
+  is_same = tab.downloads()[0].text() == svg_file(marks, :vermilion)
+  expect is_same
 }

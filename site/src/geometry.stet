@@ -41,6 +41,23 @@ pub fn Area.around(center: Point, half_width: F64, half_height: F64) -> Area {
   }
 }
 
+// The smallest area that has all the spots.
+pub fn Area.enclosing(spots: [Point]) -> Area {
+  require not spots.is_empty()
+
+  var area = Area.around(spots[0], 0, 0)
+  for spot in spots {
+    area = Area {
+      left: min(area.left, spot.x),
+      top: min(area.top, spot.y),
+      right: max(area.right, spot.x),
+      bottom: max(area.bottom, spot.y),
+    }
+  }
+
+  area
+}
+
 pub fn Area.center(self) -> Point { point(@left + @right, @top + @bottom) / 2.0 }
 
 pub fn Area.has(self, spot: Point) -> Bool {

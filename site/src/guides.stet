@@ -15,14 +15,14 @@ import ./marks { filled, stroked }
 import ./octopus { Octopus }
 import ./paths { Line }
 
-// Outlines the protected middle of each letter, and numbers each arm at its tip.
+// Outlines the protected parts of each letter, and numbers each arm at its tip.
 pub fn paint_rules(pen: CanvasRenderingContext2D, octopus: Octopus, ink: Ink) {
-  boxes = octopus.layout.middles().map(middle => {
+  boxes = octopus.layout.protected().map(area => {
     corners: Line = [
-      point(middle.left, middle.top),
-      point(middle.right, middle.top),
-      point(middle.right, middle.bottom),
-      point(middle.left, middle.bottom),
+      point(area.left, area.top),
+      point(area.right, area.top),
+      point(area.right, area.bottom),
+      point(area.left, area.bottom),
     ]
     corners + [corners[0]]
   })

@@ -19,7 +19,7 @@ const packed_length = 60.0
 // `tangle` is from 0 to 1.
 pub data Surroundings {
   hub: Point,
-  middles: List<Area>,
+  protected: List<Area>,
   walls: Field,
   letters: Field,
   objects: Field,
@@ -32,7 +32,7 @@ pub fn Surroundings.of(layout: Layout, tangle: F64) -> Surroundings {
   for disc in head_of(layout.hub) { walls.add(disc) }
   Surroundings {
     hub: layout.hub,
-    middles: layout.middles(),
+    protected: layout.protected(),
     walls,
     letters: Field.of(layout.letters.flat_map(letter => letter.solid)),
     objects: Field.of(layout.props.flat_map(prop => prop.solid())),
@@ -175,13 +175,13 @@ fn fumbling(samples: [Sample], coil_start: Int, grip: Point) -> F64 {
 }
 
 // A coil clasps a letter by lying across its head or its foot. To be let in front, it has to keep
-// off the letters' middles, all the way back to the last place where the arm was in the clear.
+// off what's protected, all the way back to the last place where the arm was in the clear.
 fn Surroundings.slipping(self, samples: [Sample], coil_start: Int, letter: Area) -> F64 {
-  var on_letter = 0, on_middle = 0
+  var on_letter = 0, on_protected = 0
   for at, sample in reverse samples {
     (disc, cell) = (sample.disc, cell_at(sample.disc.center))
-    if @middles.any(middle => inked_area(disc).overlaps(middle)) {
-      on_middle += 1
+    if @protected.any(area => inked_area(disc).overlaps(area)) {
+      on_protected += 1
     } else if at < coil_start and min(@letters.gap(cell), @arms.gap(cell)) > disc.radius + 10.0 {
       break
     } else if @letters.gap(cell) < -9.0 and letter.distance(disc.center) == 0.0 {
@@ -189,6 +189,6 @@ fn Surroundings.slipping(self, samples: [Sample], coil_start: Int, letter: Area)
     }
   }
 
-  (if on_middle > 0 { 700.0 + 25.0 * F64(on_middle) } else { 0.0 })
+  (if on_protected > 0 { 700.0 + 25.0 * F64(on_protected) } else { 0.0 })
     - (if on_letter > 0 { 350.0 + 110.0 * F64(min(on_letter, 5)) } else { 0.0 })
 }

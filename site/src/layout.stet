@@ -58,7 +58,10 @@ pub fn prop_of(item: Item) -> Prop {
   Prop { kind: item.kind, grip: item.spot.point(), turn: F64(item.turn).to_radians() }
 }
 
-pub fn Layout.middles(self) -> List<Area> { @letters.map(letter => middle_of(letter.bounds)) }
+// The parts of the name that no arm may cover.
+pub fn Layout.protected(self) -> List<Area> {
+  @letters.flat_map(letter => [middle_of(letter.bounds)] + letter.telling_parts)
+}
 
 // Discs that cover the letters and the objects.
 pub fn Layout.solids(self) -> List<Disc> {

@@ -1,23 +1,15 @@
 // Checks that a name can still be read, and is still held, once the arms are drawn over it. These
 // tests work out from the ink what has to be in view, and don't take the code's word for it.
-import ./alphabet { is_accent, is_in_alphabet }
-import ./design { Scene }
-import ./draw_name { draw_name }
+import ./alphabet { is_accent, is_in_alphabet, strokes_of }
+import ./design { Scene, Spot }
+import ./draw_head { draw_head }
 import ./frames { Frame }
 import ./geometry { Area, Point, point }
 import ./layout { Layout, lay_out }
-import ./marks { Mark }
+import ./lettering { spell }
 import ./octopus { Octopus }
 import ./paths { Line, depth_in }
-import ./picture { Picture, tone_at }
-
-// Everything that's painted after the name.
-pub fn marks_over_name(picture: Picture, growth: F64 = 1.0) -> List<Mark> {
-  marks = picture.marks(growth: growth)
-  fill = draw_name(picture.octopus.layout.letters).last()
-  name_end = marks.find_last_where(mark => mark == fill) else panic("no name")
-  marks[name_end + 1..]
-}
+import ./picture { Picture, marks_over_name, tone_at }
 
 fn is_in_full_view(picture: Picture, part: [Point]) -> Bool {
   [0.8, 0.9, 1.0].all(growth => {
@@ -27,16 +19,17 @@ fn is_in_full_view(picture: Picture, part: [Point]) -> Bool {
 }
 
 // The edge of a letter's last stroke, which is its foot, its tail or its accent if it has one.
-fn last_stroke(picture: Picture, letter: Int) -> Line {
-  picture.octopus.layout.letters[letter].shapes.last() else panic("a letter has no strokes")
+fn last_stroke(layout: Layout, letter: Int) -> Line {
+  layout.letters[letter].shapes.last() else panic("a letter has no strokes")
 }
 
 // A foot is drawn from its corner, which takes up about a third of it.
-fn foot(picture: Picture, letter: Int) -> Line {
-  stroke = last_stroke(picture, letter)
+fn clear_of_corner(stroke: Line) -> Line {
   length = stroke[0].distance(stroke[stroke.size / 2 - 1])
   stroke.filter(spot => spot.distance(stroke[0]) > 0.42 * length)
 }
+
+fn foot(layout: Layout, letter: Int) -> Line { clear_of_corner(last_stroke(layout, letter)) }
 
 // Whether the spine of an arm runs over the ink of the name, for three beads or more in all.
 pub fn hooks_over_name(octopus: Octopus) -> Bool {
@@ -47,35 +40,41 @@ pub fn hooks_over_name(octopus: Octopus) -> Bool {
 
 test "Emma doesn't read as FMMA" {
   picture = Picture.of(Scene { name: "Emma", frame: :oval })
-  expect is_in_full_view(picture, foot(picture, 0))
+  layout = picture.octopus.layout
+  expect is_in_full_view(picture, foot(layout, 0))
   expect hooks_over_name(picture.octopus)
 }
 
 test "Leo doesn't read as IEO" {
   picture = Picture.of(Scene { name: "Leo", frame: :shield })
-  expect is_in_full_view(picture, foot(picture, 0) + foot(picture, 1))
+  layout = picture.octopus.layout
+  expect is_in_full_view(picture, foot(layout, 0) + foot(layout, 1))
   expect hooks_over_name(picture.octopus)
 }
 
 test "Elizabeth keeps her four feet through five regrowths" {
   set_time_limit(2m)
   picture = Picture.of(Scene { name: "Elizabeth", seed: u16(each(1..=6)) })
-  expect is_in_full_view(picture, [0, 1, 3, 6].flat_map(letter => foot(picture, letter)))
+  layout = picture.octopus.layout
+  expect is_in_full_view(picture, [0, 1, 3, 6].flat_map(letter => foot(layout, letter)))
 }
 
 test "Quinn keeps the tail of the Q" {
   picture = Picture.of(Scene { name: "Quinn", frame: :heart })
-  expect is_in_full_view(picture, last_stroke(picture, 0))
+  layout = picture.octopus.layout
+  expect is_in_full_view(picture, last_stroke(layout, 0))
 }
 
 test "J.R. keeps both full stops" {
   picture = Picture.of(Scene { name: "J.R." })
-  expect is_in_full_view(picture, last_stroke(picture, 1) + last_stroke(picture, 3))
+  layout = picture.octopus.layout
+  expect is_in_full_view(picture, last_stroke(layout, 1) + last_stroke(layout, 3))
 }
 
 test "Çağrı keeps the cedilla and the breve, among stout and tangled arms" {
   picture = Picture.of(Scene { name: "Çağrı", tangle: 100, taper: 0 })
-  expect is_in_full_view(picture, last_stroke(picture, 0) + last_stroke(picture, 2))
+  layout = picture.octopus.layout
+  expect is_in_full_view(picture, last_stroke(layout, 0) + last_stroke(layout, 2))
 }
 
 test "Nemo is hooked, and the key and the anchor are held" {
@@ -114,7 +113,7 @@ test "no character can be made to read as another by hiding what isn't protected
   spines = layouts.map(spine)
   var misread = List<Text>()
   for at, layout in layouts {
-    areas = layout.middles()
+    areas = layout.protected()
     protected = spines[at].filter(spot => is_protected(spot, areas))
     for other, character in characters {
       if can_be_left_as(spines[at], protected, spines[other]) {
@@ -126,19 +125,51 @@ test "no character can be made to read as another by hiding what isn't protected
   expect misread.join(", ") == ""
 }
 
+// Not every letter takes every accent.
+fn on_a_letter(accent: Char) -> Text {
+  characters.map(it => "{it}{accent}").first_where(it => spell(it).left_out.is_empty())
+    else panic("no letter takes an accent")
+}
+
 // The marks are at the ends of the name, where it's tilted the most.
 test "every accent and punctuation mark is protected whole" {
   set_time_limit(2m)
   frame = each(Frame.round, :arch)
   punctuation =
     characters.filter(character => character is not 'A'..='Z' | '0'..='9' | 'Æ' | 'Ø' | 'Ł')
-  for (bare, mark) in accents.map(it => ("I", it)) + punctuation.map(it => ("", it)) {
-    layout = alone("{bare}{mark}MMMM{bare}{mark}", frame: frame)
-    areas = layout.middles()
+  for name in punctuation.map(it => "{it}") + accents.map(on_a_letter) {
+    layout = alone("{name}MMMM{name}", frame: frame)
+    areas = layout.protected()
+    sign = spell(name).signs[0]
+    letter_strokes = if sign.accents.is_empty() { 0 } else { strokes_of(sign.character).size }
     for letter in [0, 5] {
-      shapes = layout.letters[letter].shapes[bare.size..]
+      shapes = layout.letters[letter].shapes[letter_strokes..]
       expect shapes.size > 0
       expect shapes.all(shape => shape.all(spot => is_protected(spot, areas)))
+    }
+  }
+}
+
+test "a foot is protected right to its end, and its corner is left for an arm" {
+  character = each("E", "L", "Z", "Ł", "2")
+  layout = alone("{character}MMMM{character}", frame: each(Frame.round, :arch))
+  for letter in [0, 5] {
+    shapes = layout.letters[letter].shapes
+    stroke = if character == "Ł" { shapes[1] } else { last_stroke(layout, letter) }
+    expect clear_of_corner(stroke).all(spot => is_protected(spot, layout.protected()))
+    expect not is_protected(stroke[0], layout.protected())
+  }
+}
+
+// The head is painted over the name, and it's placed by bounds that leave out the accents.
+test "the head keeps off the tallest accents, in its own place or dragged toward them" {
+  set_time_limit(2m)
+  (frame, name) = (Frame.all[each(0..6)], each("Å", "ǑŐǑ"))
+  for head in [none, Spot { x: 500, y: 520 }, Spot { x: 330, y: 560 }, Spot { x: 640, y: 700 }] {
+    layout = lay_out(Scene { name, frame, head, items: [] })
+    areas = layout.protected()
+    for mark in draw_head(layout.hub) {
+      expect mark.lines.all(line => not line.any(spot => is_protected(spot, areas)))
     }
   }
 }

@@ -1,6 +1,8 @@
 // Spells out a name, and sets it across a frame.
 import unicode
-import ./alphabet { Stroke, accent_strokes, is_accent, is_in_alphabet, letter_height, strokes_of }
+import ./alphabet {
+  Stroke, accent_strokes, is_accent, is_in_alphabet, letter_height, strokes_of, telling_parts_of,
+}
 import ./frames { Frame }
 import ./geometry { Area, Disc, Point, point, sheet_size }
 import ./paths { Line, depth_in, resampled }
@@ -24,9 +26,10 @@ pub data Sign { character: Char, accents: List<Char> = [] }
 pub data Spelling { signs: List<Sign>, left_out: Text, is_cut_short: Bool }
 
 // A letter as it stands on the sheet. `solid` follows its strokes, and `bounds` leaves out accents.
-pub data Letter { shapes: List<Line>, solid: List<Disc>, bounds: Area }
+// `telling_parts` are what tell it from another character, such as the foot of an E or an accent.
+pub data Letter { shapes: List<Line>, solid: List<Disc>, bounds: Area, telling_parts: List<Area> }
 
-// The protected part of a letter that has these bounds.
+// The protected middle of a letter that has these bounds.
 pub fn middle_of(bounds: Area) -> Area {
   spare = (bounds.bottom - bounds.top) * (1.0 - middle_share) / 2.0
   Area { ..bounds, top: bounds.top + spare, bottom: bounds.bottom - spare }
@@ -63,7 +66,7 @@ pub fn set_name(name: Str, frame: Frame) -> List<Letter> {
 }
 
 // A letter's strokes are measured from its own center, and `center` is its place in the row.
-data Glyph { strokes: List<Stroke>, half_width: F64, center: F64 }
+data Glyph { strokes: List<Stroke>, telling_parts: List<List<Point>>, half_width: F64, center: F64 }
 
 // Returns the glyphs, and the width of the whole row.
 fn in_a_row(signs: [Sign]) -> (List<Glyph>, F64) {
@@ -77,11 +80,13 @@ fn in_a_row(signs: [Sign]) -> (List<Glyph>, F64) {
     body = strokes_of(sign.character)
     edges = body.flat_map(stroke => stroke.shape.map(spot => spot.x))
     (left, right) = (edges.min() else 0.0, edges.max() else 0.0)
-    strokes = body.map(stroke => moved(stroke, point(-(left + right) / 2.0, -letter_height / 2.0)))
-      + sign.accents.flat_map(accent_strokes)
-        .map(stroke => moved(stroke, point(0, -letter_height / 2.0)))
+    to_center = point(-(left + right) / 2.0, -letter_height / 2.0)
+    accents =
+      sign.accents.flat_map(accent_strokes).map(stroke => moved(stroke, point(0, to_center.y)))
+    parts = telling_parts_of(sign.character, body).map(part => part.map(spot => spot + to_center))
     glyphs.push(Glyph {
-      strokes,
+      strokes: body.map(stroke => moved(stroke, to_center)) + accents,
+      telling_parts: parts + accents.map(stroke => stroke.shape),
       half_width: (right - left) / 2.0,
       center: x + (right - left) / 2.0,
     })
@@ -120,6 +125,9 @@ fn placed(glyph: Glyph, center: Point, scale: Point, tilt: F64) -> Letter {
     solid: spines.flat_map(spine => resampled(spine, 9.0)
       .map(spot => Disc { center: spot, radius: 8.0 + 11.0 * scale.x })),
     bounds: Area.around(center, half_width, half_height),
+    telling_parts: glyph.telling_parts.map(
+      part => Area.enclosing(part.map(spot => on_sheet(spot, center, scale, tilt)))
+    ),
   }
 }
 

@@ -5,6 +5,7 @@ import ./design { Scene }
 import ./growth { grow }
 import ./holds { Hold, assign, is_true_of, no_arm_holds_two }
 import ./layout { Layout, lay_out }
+import ./lettering { middle_of }
 import ./plait { plait }
 import ./weave { Weave, is_cut_cleanly, paints_each_arm_once, spares_letters, weave }
 
@@ -23,14 +24,19 @@ pub type Octopus {
   // Every crossing has one upper arm.
   claim paints_each_arm_once(@weave.behind + @weave.in_front, @arms)
   claim every stretch in @weave.behind + @weave.in_front { is_cut_cleanly(stretch, @arms) }
-  // No arm covers the protected middle of a letter.
-  claim every stretch in @weave.in_front { spares_letters(stretch, @arms, @layout.middles()) }
+  // No arm covers a letter's middle, or a part that tells it from another.
+  claim every stretch in @weave.in_front {
+    every letter in @layout.letters {
+      spares_letters(stretch, @arms, [middle_of(letter.bounds)])
+        and spares_letters(stretch, @arms, letter.telling_parts)
+    }
+  }
 
 pub fn Octopus.new(scene: Scene) -> Octopus {
   layout = lay_out(scene)
   arms = grow(scene, layout)
-  middles = layout.middles()
+  protected = layout.protected()
   holds = assign(arms, layout.props.map(prop => prop.grip))
-  woven = weave(arms, middles, plait(arms, layout.solids(), middles))
+  woven = weave(arms, protected, plait(arms, layout.solids(), protected))
   Octopus { layout, arms, holds, weave: woven }
 }

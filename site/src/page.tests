@@ -1,5 +1,7 @@
 // Helpers for the tests that open the page.
 import test_tabs { BrowserTab, css, open_blank_tab, wait }
+import ./geometry { Point }
+import ./lettering { Letter }
 
 // Opens the page with motion turned off, so that the arms are at their full length at once.
 pub fn open_page(address: Str = "/") -> BrowserTab {
@@ -40,4 +42,11 @@ pub fn drag(tab: BrowserTab, from: (F64, F64), to: (F64, F64)) {
   point_at(tab, to.0, to.1)
   tab.pointer_up()
   settle()
+}
+
+// A spot in the thick of a letter's last stroke, at a share of the way along it.
+pub fn along_last_stroke(letter: Letter, share: F64) -> Point {
+  edge = letter.shapes[letter.shapes.size - 1]
+  at = (share * F64(edge.size / 2)).to_int_clamped(0, edge.size / 2 - 1)
+  (edge[at] + edge[edge.size - 1 - at]) / 2.0
 }

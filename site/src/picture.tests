@@ -14,16 +14,22 @@ pub fn tone_at(marks: [Mark], spot: Point) -> Tone? {
   }))?.tone
 }
 
-test "nothing is inked over the middle of a letter, whether the arms are grown or growing" {
+// Everything that's painted after the name.
+pub fn marks_over_name(picture: Picture, growth: F64 = 1.0) -> List<Mark> {
+  marks = picture.marks(growth: growth)
+  fill = draw_name(picture.octopus.layout.letters).last()
+  name_end = marks.find_last_where(mark => mark == fill) else panic("no name")
+  marks[name_end + 1..]
+}
+
+test "nothing is inked over a protected part, whether the arms are grown or growing" {
   set_time_limit(2m)
   picture = Picture.of(any_scene(each(100..112)))
   layout = picture.octopus.layout
-  name = draw_name(layout.letters)
   for growth in [0.4, 0.8, 1.0] {
-    marks = picture.marks(growth: growth)
-    name_end = marks.find_last_where(mark => mark == name[name.size - 1]) else panic("no name")
-    spots = marks[name_end + 1..].flat_map(mark => mark.lines.flat_map(line => copy line))
-    expect layout.middles().all(middle => not spots.any(spot => middle.has(spot)))
+    spots = marks_over_name(picture, growth: growth)
+      .flat_map(mark => mark.lines.flat_map(line => copy line))
+    expect layout.protected().all(area => not spots.any(spot => area.has(spot)))
   }
 }
 

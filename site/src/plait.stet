@@ -22,13 +22,13 @@ data Part {
   meets: List<Int?> = [],
 }
 
-pub fn plait(arms: Arms, solids: [Disc], middles: [Area]) -> List<List<Wish>> {
+pub fn plait(arms: Arms, solids: [Disc], protected: [Area]) -> List<List<Wish>> {
   contacts = all_arms.map(
     arm => List.filled_by(arms[arm].beads.size, at => contacts_of(arms, arm, at, solids))
   )
   var parts = List<Part>()
   for arm in all_arms {
-    var own = parts_of(arms[arm].beads, arm, contacts[arm], middles)
+    var own = parts_of(arms[arm].beads, arm, contacts[arm], protected)
     mark_grip(edit own, arms[arm].beads, solids)
     parts.append(own)
   }
@@ -63,11 +63,11 @@ fn parts_of(
   beads: [Disc],
   arm: ArmNumber,
   contacts: [List<Contact>],
-  middles: [Area],
+  protected: [Area],
 ) -> List<Part> {
   var cuts: List<Int> = [0], last_busy = 0
   for at in 1..beads.size {
-    if contacts[at].is_empty() and not covers_any(beads[at..at + 1], middles) { continue }
+    if contacts[at].is_empty() and not covers_any(beads[at..at + 1], protected) { continue }
     if at > last_busy + 1 { cuts.push((last_busy + at) / 2) }
     last_busy = at
   }
@@ -79,7 +79,7 @@ fn parts_of(
       arm,
       from,
       to,
-      ceiling: if covers_any(beads[from..to + 1], middles) { 0 } else { highest },
+      ceiling: if covers_any(beads[from..to + 1], protected) { 0 } else { highest },
     }
   })
 }

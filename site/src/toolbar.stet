@@ -51,7 +51,7 @@ pub view Toolbar() {
     </button>
     <button
       aria-pressed={stage.shows_guides}
-      title="Show the arms' numbers, their reach, and the letters' protected middles"
+      title="Show the arms' numbers, their reach, and the letters' protected parts"
       on.click={stage.toggle_guides()}
     >
       <Icon name={icons.scan}/>"Guides"

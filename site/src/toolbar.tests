@@ -1,5 +1,6 @@
 import test_tabs { css }
-import ./page { color_at, is_at, open_page, point_at, settle }
+import ./lettering { set_name }
+import ./page { along_last_stroke, color_at, is_at, open_page, point_at, settle }
 
 with test_tabs
 
@@ -103,4 +104,17 @@ test "each time that a dial is let go is a step of its own" {
   expect tab.value("Curl") == "70"
   tab.click("Undo")
   expect tab.value("Curl") == "65"
+}
+
+test "the guides tint the tail of a Q, which is in full view without them" {
+  tab = open_page()
+  tab.type("Name", "Quinn")
+  tab.click("Heart")
+  settle()
+  tail = along_last_stroke(set_name("Quinn", :heart)[0], 0.6)
+  expect color_at(tab, tail.x, tail.y) == "#17565c"
+  tab.click("Guides")
+
+  // That's the letter's teal under a wash of brass.
+  expect color_at(tab, tail.x, tail.y) == "#758054"
 }

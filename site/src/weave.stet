@@ -57,8 +57,8 @@ pub fn inked_area(bead: Disc) -> Area {
   Area.around(bead.center, bead.radius + margin, bead.radius + margin)
 }
 
-pub fn covers_any(beads: [Disc], middles: [Area]) -> Bool {
-  beads.any(bead => middles.any(middle => inked_area(bead).overlaps(middle)))
+pub fn covers_any(beads: [Disc], protected: [Area]) -> Bool {
+  beads.any(bead => protected.any(area => inked_area(bead).overlaps(area)))
 }
 
 // A stretch lies on its arm, and it starts and stops either at the arm's ends or in the clear.
@@ -69,9 +69,9 @@ pub spec fn is_cut_cleanly(stretch: Stretch, arms: Arms) -> Bool {
     and (stretch.to == last or not is_in_crossing(arms, stretch.arm, stretch.to))
 }
 
-pub spec fn spares_letters(stretch: Stretch, arms: Arms, middles: [Area]) -> Bool {
+pub spec fn spares_letters(stretch: Stretch, arms: Arms, protected: [Area]) -> Bool {
   every at in stretch.from..=stretch.to {
-    every middle in middles { not inked_area(arms[stretch.arm].beads[at]).overlaps(middle) }
+    every area in protected { not inked_area(arms[stretch.arm].beads[at]).overlaps(area) }
   }
 }
 
@@ -83,8 +83,9 @@ pub spec fn paints_each_arm_once(stretches: [Stretch], arms: Arms) -> Bool {
   }
 }
 
-spec fn is_sound(stretch: Stretch, arms: Arms, middles: [Area]) -> Bool {
-  is_cut_cleanly(stretch, arms) and (stretch.height <= 0 or spares_letters(stretch, arms, middles))
+spec fn is_sound(stretch: Stretch, arms: Arms, protected: [Area]) -> Bool {
+  is_cut_cleanly(stretch, arms)
+    and (stretch.height <= 0 or spares_letters(stretch, arms, protected))
 }
 
 // Whether the stretches paint one arm once from its root to bead `to`, and paint nothing else.
@@ -96,11 +97,11 @@ spec fn paint_once(stretches: [Stretch], number: ArmNumber, to: Int) -> Bool {
 }
 
 // Follows the wishes for each arm as far as the rules allow.
-pub fn weave(arms: Arms, middles: [Area], wishes: [List<Wish>]) -> Weave {
+pub fn weave(arms: Arms, protected: [Area], wishes: [List<Wish>]) -> Weave {
   require wishes.size == arm_count
 
   claim every stretch in result.behind + result.in_front { is_cut_cleanly(stretch, arms) }
-  claim every stretch in result.in_front { spares_letters(stretch, arms, middles) }
+  claim every stretch in result.in_front { spares_letters(stretch, arms, protected) }
 
   // Whatever paints an arm on its way into a crossing paints it on its way out too.
   claim every stretch in result.behind + result.in_front {
@@ -115,14 +116,14 @@ pub fn weave(arms: Arms, middles: [Area], wishes: [List<Wish>]) -> Weave {
 
   var stretches = List<Stretch>()
   for number in 0..arm_count {
-    invariant every stretch in stretches { is_sound(stretch, arms, middles) }
+    invariant every stretch in stretches { is_sound(stretch, arms, protected) }
     invariant every other in 0..arm_count {
       every at in 0..arms[other].last() {
         stretches.count(stretch => stretch.paints(other, at)) == if other < number { 1 } else { 0 }
       }
     }
 
-    stretches.append(cut(arms, number, middles, wishes[number]))
+    stretches.append(cut(arms, number, protected, wishes[number]))
   }
 
   stretches.sort_by(stretch => stretch.height)
@@ -131,8 +132,8 @@ pub fn weave(arms: Arms, middles: [Area], wishes: [List<Wish>]) -> Weave {
   Weave { behind: stretches[..letters_at], in_front: stretches[letters_at..] }
 }
 
-fn cut(arms: Arms, number: ArmNumber, middles: [Area], wishes: [Wish]) -> List<Stretch> {
-  claim every stretch in result { is_sound(stretch, arms, middles) }
+fn cut(arms: Arms, number: ArmNumber, protected: [Area], wishes: [Wish]) -> List<Stretch> {
+  claim every stretch in result { is_sound(stretch, arms, protected) }
   claim paint_once(result, number, arms[number].last())
 
   arm = arms[number]
@@ -142,7 +143,7 @@ fn cut(arms: Arms, number: ArmNumber, middles: [Area], wishes: [Wish]) -> List<S
     invariant paint_once(stretches, number, from)
 
     if from < wish.to < arm.last() and is_clear(arms, number, wish.to) {
-      stretches.push(kept_off(middles, arms, Stretch {
+      stretches.push(kept_off(protected, arms, Stretch {
         arm: number,
         from,
         to: wish.to,
@@ -154,16 +155,16 @@ fn cut(arms: Arms, number: ArmNumber, middles: [Area], wishes: [Wish]) -> List<S
   }
 
   height = wishes.last()?.height else 0
-  stretches.push(kept_off(middles, arms, Stretch { arm: number, from, to: arm.last(), height }))
+  stretches.push(kept_off(protected, arms, Stretch { arm: number, from, to: arm.last(), height }))
   stretches
 }
 
-// Sends the stretch behind the letters if it would hide the middle of one.
-fn kept_off(middles: [Area], arms: Arms, stretch: Stretch) -> Stretch {
+// Sends the stretch behind the letters if it would hide a protected part of one.
+fn kept_off(protected: [Area], arms: Arms, stretch: Stretch) -> Stretch {
   claim result == Stretch { ..stretch, height: result.height }
-  claim result.height <= 0 or spares_letters(result, arms, middles)
+  claim result.height <= 0 or spares_letters(result, arms, protected)
 
-  if not covers_any(arms[stretch.arm].beads[stretch.from..stretch.to + 1], middles) {
+  if not covers_any(arms[stretch.arm].beads[stretch.from..stretch.to + 1], protected) {
     return stretch
   }
 

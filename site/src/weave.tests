@@ -12,9 +12,9 @@ fn lattice() -> Arms {
 }
 
 // The first arm gets these wishes, and the others ask for height 2.
-fn weave_first(wishes: [Wish], middles: [Area] = []) -> Weave {
+fn weave_first(wishes: [Wish], protected: [Area] = []) -> Weave {
   others = List.filled(arm_count - 1, List.filled(1, Wish { to: 50, height: 2 }))
-  weave(lattice(), middles, [copy wishes] + others)
+  weave(lattice(), protected, [copy wishes] + others)
 }
 
 fn spans(stretches: [Stretch]) -> List<(Int, Int, Int)> {
@@ -33,9 +33,9 @@ test "an arm can't change sides in the middle of a crossing" {
   expect spans(woven.in_front) == [(1, 0, 50), (2, 0, 50), (0, 0, 100)]
 }
 
-test "only the stretch that would hide the middle of a letter is sent behind" {
-  middle = Area { left: 340, top: 105, right: 380, bottom: 150 }
-  woven = weave_first([Wish { to: 50, height: 3 }, Wish { to: 100, height: 3 }], middles: [middle])
+test "only the stretch that would hide a protected part is sent behind" {
+  area = Area { left: 340, top: 105, right: 380, bottom: 150 }
+  woven = weave_first([Wish { to: 50, height: 3 }, Wish { to: 100, height: 3 }], protected: [area])
   expect spans(woven.behind) == [(0, 50, 100)]
   expect spans(woven.in_front) == [(1, 0, 50), (2, 0, 50), (0, 0, 50)]
 }
