@@ -38,9 +38,16 @@ distance, of touching and of being coiled round something, so those are only tes
 It's also only tested that the arms are smooth, stay in the frame and fill it, that the dials do what
 they say, and that suckers show on the inside of a bend.
 
-Tangle is a preference and not a limit, so a crowded design may have crossings even at "tidy". The
-arms usually hook over the name, but in about one random design in thirty they only cradle it from
-behind, mostly when the letters are small.
+Tangle is a preference and not a limit, so a crowded design may have crossings even at "tidy".
+
+An arm should hook over the name in at least nine random designs in ten. That's measured, and not
+proved. **One did in 979 of 1000** with a name from a list of forty, and in 938 of 1000 with a random
+jumble of letters, digits, accents and punctuation. A hook counts if the spine of an arm, and not just
+its edge, lies over the name's ink. In the rest the arms only cradle the name, mostly when they're
+stout and the letters are small. A name that's all punctuation has nothing to hook. To measure again,
+run this, and then the same with `with_a_jumble`:
+
+    stet eval site/src/legibility.tests --for 9m 'is_hooked(with_a_name(each(0..1000)))'
 
 ### What's protected
 

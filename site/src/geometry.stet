@@ -60,6 +60,11 @@ pub fn Area.enclosing(spots: [Point]) -> Area {
 
 pub fn Area.center(self) -> Point { point(@left + @right, @top + @bottom) / 2.0 }
 
+// They run clockwise from the top left.
+pub fn Area.corners(self) -> List<Point> {
+  [point(@left, @top), point(@right, @top), point(@right, @bottom), point(@left, @bottom)]
+}
+
 pub fn Area.has(self, spot: Point) -> Bool {
   @left <= spot.x <= @right and @top <= spot.y <= @bottom
 }

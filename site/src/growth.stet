@@ -99,7 +99,10 @@ fn attempt(brief: Brief, gesture: Gesture, around: Surroundings) -> Attempt {
 fn guess(brief: Brief, around: Surroundings, edit rng: Rng) -> Gesture {
   (center, radius) = match brief.job {
     :hold(grip) => (grip, between(edit rng, 36, 46))
-    :clasp(letter) => (spot_on_edge(letter, edit rng), between(edit rng, 34, 52))
+    :clasp(letters, handholds) => {
+      radius = between(edit rng, 34, 52)
+      (spot_to_hook_from(letters, handholds, radius, edit rng), radius)
+    }
     :roam => {
       spot = empty_spot(brief.root, around, edit rng)
       (spot, around.room_at(spot) * between(edit rng, 0.7, 1.3))
@@ -168,11 +171,12 @@ fn empty_spot(root: Root, around: Surroundings, edit rng: Rng) -> Point {
   best
 }
 
-// A spot just above or just below a letter.
-fn spot_on_edge(letter: Area, edit rng: Rng) -> Point {
-  beyond = between(edit rng, 0, 26)
-  y = if rng.chance(0.35) { letter.top - beyond } else { letter.bottom + beyond }
-  point(between(edit rng, letter.left, letter.right), y)
+// The center of a coil that lies above or below the letters, and passes over one of their
+// handholds.
+fn spot_to_hook_from(letters: Area, handholds: [Point], radius: F64, edit rng: Rng) -> Point {
+  handhold = handholds[rng.below(handholds.size)]
+  outward = if handhold.y < letters.center().y { -pi / 2.0 } else { pi / 2.0 }
+  handhold + toward(outward + between(edit rng, -0.9, 0.9)) * (radius * between(edit rng, 0.5, 1.0))
 }
 
 fn between(edit rng: Rng, low: F64, high: F64) -> F64 { low + (high - low) * rng.float() }

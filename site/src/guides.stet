@@ -17,16 +17,7 @@ import ./paths { Line }
 
 // Outlines the protected parts of each letter, and numbers each arm at its tip.
 pub fn paint_rules(pen: CanvasRenderingContext2D, octopus: Octopus, ink: Ink) {
-  boxes = octopus.layout.protected().map(area => {
-    corners: Line = [
-      point(area.left, area.top),
-      point(area.right, area.top),
-      point(area.right, area.bottom),
-      point(area.left, area.bottom),
-    ]
-    corners + [corners[0]]
-  })
-
+  boxes = octopus.layout.protected().map(area => area.corners() + [area.corners()[0]])
   pen.global_alpha = 0.45
   paint(pen, [filled(:brass, boxes)], ink)
   pen.global_alpha = 1.0

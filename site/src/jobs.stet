@@ -3,11 +3,16 @@
 import math { pi }
 import ./arm { ArmNumber, all_arms, arm_count }
 import ./body { heading_of, root_of }
-import ./geometry { Area, Point, wrapped }
+import ./geometry { Area, Disc, Point, wrapped }
 import ./holds { can_reach }
 import ./layout { Layout }
+import ./lettering { Letter }
+import ./weave { covers_any }
 
-pub type Job = hold(grip: Point) | clasp(letter: Area) | roam
+// About how thick an arm is, from its spine to its edge, where it hooks over a letter.
+const hook_radius = 9.0
+
+pub type Job = hold(grip: Point) | clasp(letters: Area, handholds: List<Point>) | roam
 
 // Returns a job for each arm.
 pub fn share_jobs(layout: Layout) -> List<Job> {
@@ -15,10 +20,7 @@ pub fn share_jobs(layout: Layout) -> List<Job> {
     all_arms.any(number => is_within_reach(job, layout.hub, number))
   })
 
-  for at in clasped_letters(layout.letters.size, spare_arms: arm_count - jobs.size) {
-    jobs.push(:clasp(layout.letters[at].bounds))
-  }
-
+  jobs.append(clasps(layout, arm_count - jobs.size))
   while jobs.size < arm_count { jobs.push(:roam) }
   while trade(edit jobs, layout.hub) {}
   List.filled_by(arm_count, number => {
@@ -26,14 +28,24 @@ pub fn share_jobs(layout: Layout) -> List<Job> {
   })
 }
 
-// The name is held by its ends, and a long one in the middle too if there are arms to spare.
-fn clasped_letters(count: Int, spare_arms: Int = arm_count) -> List<Int> {
-  match count {
-    0 => []
-    1 => [0]
-    _ if count >= 6 and spare_arms >= 6 => [0, count / 2, count - 1]
-    else => [0, count - 1]
-  }
+// Each end of the name gets an arm, and the middle of a long one does too if there are arms to
+// spare. An arm has a run of letters to choose from, since some leave it little room.
+fn clasps(layout: Layout, spare_arms: Int) -> List<Job> {
+  protected = layout.protected()
+  letters = layout.letters.filter(letter => not handholds_on(letter, protected).is_empty())
+  count = if letters.size >= 6 and spare_arms >= 6 { 3 } else { min(2, letters.size) }
+  List.filled_by(count, at => {
+    run = letters[at * letters.size / count..(at + 1) * letters.size / count]
+    bounds = Area.enclosing(run.flat_map(letter => letter.bounds.corners()))
+    :clasp(bounds, run.flat_map(letter => handholds_on(letter, protected)))
+  })
+}
+
+// The spots on a letter's strokes where an arm could lie without covering anything protected.
+fn handholds_on(letter: Letter, protected: [Area]) -> List<Point> {
+  letter.solid
+    .map(disc => disc.center)
+    .filter(center => not covers_any([Disc { center, radius: hook_radius }], protected))
 }
 
 // Lets two arms trade jobs, if that suits them better. Returns false when no pair wants to.
@@ -56,7 +68,7 @@ fn trade(edit jobs: List<Job>, hub: Point) -> Bool {
 fn strain(job: Job, hub: Point, number: ArmNumber) -> F64 {
   (target, weight) = match job {
     :hold(grip) => (grip, 3.0)
-    :clasp(letter) => (letter.center(), 1.0)
+    :clasp(letters, _) => (letters.center(), 1.0)
     :roam => return 0.0
   }
 

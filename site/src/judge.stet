@@ -88,7 +88,7 @@ fn Surroundings.trespass(self, sample: Sample, job: Job, is_coil: Bool) -> F64 {
   is_own_grip = job is :hold(grip) and spot.distance(grip) < 48.0
   if @objects.gap(cell) < radius + 5.0 and not is_own_grip { cost += 8.0 }
 
-  if @letters.gap(cell) < radius and not (is_coil and job is :clasp(_)) {
+  if @letters.gap(cell) < radius and not (is_coil and job is :clasp(_, _)) {
     cost += if is_coil { 5.0 } else { 0.35 }
   }
 
@@ -160,7 +160,7 @@ fn Surroundings.shirking(self, curve: Curve, samples: [Sample], job: Job) -> F64
   coil_start = samples.partition_point(sample => sample.along < curve.reach)
   match job {
     :hold(grip) => fumbling(samples, coil_start, grip)
-    :clasp(letter) => @slipping(samples, coil_start, letter)
+    :clasp(letters, _) => @slipping(samples, coil_start, letters)
     :roam => -2.5 * curve.gesture.outer_radius
   }
 }
@@ -176,19 +176,19 @@ fn fumbling(samples: [Sample], coil_start: Int, grip: Point) -> F64 {
 
 // A coil clasps a letter by lying across its head or its foot. To be let in front, it has to keep
 // off what's protected, all the way back to the last place where the arm was in the clear.
-fn Surroundings.slipping(self, samples: [Sample], coil_start: Int, letter: Area) -> F64 {
+fn Surroundings.slipping(self, samples: [Sample], coil_start: Int, letters: Area) -> F64 {
   var on_letter = 0, on_protected = 0
   for at, sample in reverse samples {
     (disc, cell) = (sample.disc, cell_at(sample.disc.center))
     if @protected.any(area => inked_area(disc).overlaps(area)) {
       on_protected += 1
-    } else if at < coil_start and min(@letters.gap(cell), @arms.gap(cell)) > disc.radius + 10.0 {
+    } else if at < coil_start and min(@letters.gap(cell), @arms.gap(cell)) > disc.radius + 16.0 {
       break
-    } else if @letters.gap(cell) < -9.0 and letter.distance(disc.center) == 0.0 {
+    } else if @letters.gap(cell) < -6.0 and letters.distance(disc.center) == 0.0 {
       on_letter += 1
     }
   }
 
-  (if on_protected > 0 { 700.0 + 25.0 * F64(on_protected) } else { 0.0 })
-    - (if on_letter > 0 { 350.0 + 110.0 * F64(min(on_letter, 5)) } else { 0.0 })
+  if on_protected > 0 { return 700.0 + 25.0 * F64(on_protected) }
+  if on_letter > 0 { -900.0 - 110.0 * F64(min(on_letter, 5)) } else { 0.0 }
 }

@@ -1,5 +1,6 @@
 // Checks that a name can still be read, and is still held, once the arms are drawn over it. These
 // tests work out from the ink what has to be in view, and don't take the code's word for it.
+import random
 import ./alphabet { is_accent, is_in_alphabet, strokes_of }
 import ./design { Scene, Spot }
 import ./draw_head { draw_head }
@@ -10,6 +11,7 @@ import ./lettering { spell }
 import ./octopus { Octopus }
 import ./paths { Line, depth_in }
 import ./picture { Picture, marks_over_name, tone_at }
+import ./samples { any_scene }
 
 fn is_in_full_view(picture: Picture, part: [Point]) -> Bool {
   [0.8, 0.9, 1.0].all(growth => {
@@ -32,7 +34,7 @@ fn clear_of_corner(stroke: Line) -> Line {
 fn foot(layout: Layout, letter: Int) -> Line { clear_of_corner(last_stroke(layout, letter)) }
 
 // Whether the spine of an arm runs over the ink of the name, for three beads or more in all.
-pub fn hooks_over_name(octopus: Octopus) -> Bool {
+fn hooks_over_name(octopus: Octopus) -> Bool {
   shapes = octopus.layout.letters.flat_map(letter => letter.shapes.map(it => it + [it[0]]))
   in_front = octopus.weave.in_front.flat_map(it => octopus.arms[it.arm].beads[it.from..it.to])
   in_front.count(bead => shapes.any(shape => depth_in(shape, bead.center) > 0.0)) >= 3
@@ -172,4 +174,42 @@ test "the head keeps off the tallest accents, in its own place or dragged toward
       expect mark.lines.all(line => not line.any(spot => is_protected(spot, areas)))
     }
   }
+}
+
+// Many of these begin or end with a letter that has a protected foot or tail.
+const names = """
+  Emma, Leo, Elizabeth, Quinn, Zoe, Liz, Eve, Ella, Lee, Joel, Chloé, Tom, Otto, Jo, J.R., Çağrı,
+  Zoë O'Neil, Bartholomew!, Ex Libris, I, Åsa, Nemo, Quincy, Mary-Jane, Alexandra, Charlotte,
+  Olivia, Noah, Sam, Isabelle, Liam, José, Łukasz, Tariq, Juliette, Christopher, Al, Ed, T, Bob
+  """.split(',')
+  .list()
+  .map(name => "{name.trim()}")
+
+fn with_a_name(number: Int) -> Scene {
+  Scene { ..any_scene(number), name: names[number % names.size] }
+}
+
+// The name is from 1 to 12 characters of any kind, and one in ten has an accent if it takes one.
+fn with_a_jumble(number: Int) -> Scene {
+  var rng = random.stream(number, 1), name = ""
+  for _ in 0..1 + rng.below(12) {
+    name.push_char(characters[rng.below(characters.size)])
+    if rng.chance(0.1) { name.push_char(accents[rng.below(accents.size)]) }
+  }
+
+  Scene { ..any_scene(number), name }
+}
+
+fn is_hooked(scene: Scene) -> Bool { hooks_over_name(Octopus(scene)) }
+
+// README.md has the figures for 1000 designs of each kind.
+test "an arm hooks over the name in at least nine random designs in ten" {
+  set_time_limit(4m)
+  scenes = if each(true, false) {
+    List.filled_by(80, with_a_name)
+  } else {
+    List.filled_by(80, with_a_jumble)
+  }
+
+  expect scenes.count(is_hooked) >= 72
 }

@@ -89,6 +89,10 @@ test "the taper dial thins them" {
 }
 
 test "the tangle dial takes them from no crossings to many" {
+  set_time_limit(2m)
   expect crossed_pairs(Octopus(Scene { tangle: 0, items: [] }).arms) == 0
-  expect crossed_pairs(Octopus(Scene { tangle: 100, items: [] }).arms) >= 5
+
+  // One seed may give anything from 2 to 7, so ask for 5 on average.
+  knotted = List.filled_by(10, at => Scene { tangle: 100, items: [], seed: u16(at + 1) })
+  expect knotted.sum(scene => crossed_pairs(Octopus(scene).arms)) >= 5 * 10
 }
