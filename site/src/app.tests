@@ -1,6 +1,7 @@
 import test_tabs { css, open_tab, wait }
 import ./design { Scene }
 import ./geometry { point }
+import ./lettering { set_name }
 import ./page { color_at, open_page, settle }
 import ./picture { Picture, tone_at }
 
@@ -90,4 +91,20 @@ test "the page fits a phone" {
 test "nothing panics under random use" {
   set_time_limit(2m)
   open_page().run_random_steps(25)
+}
+
+test "in Black on Deep water, the name is a solid white shape" {
+  tab = open_page()
+  tab.type("Name", "Zoë O'Neil")
+  for label in ["Arch", "Black", "Deep"] { tab.click(label) }
+  settle()
+  letters = set_name("Zoë O'Neil", :arch)
+  stem = letters[7].bounds.center()
+  expect color_at(tab, stem.x, stem.y) == "#ffffff"
+
+  // Just past its edge is black, whether there's water or an arm behind it.
+  rim = point(stem.x + 14.0, stem.y)
+  expect color_at(tab, rim.x, rim.y) == "#000000"
+  tab.click("Clear")
+  expect color_at(tab, stem.x, stem.y) == "#000000"
 }
