@@ -1,6 +1,7 @@
 // The rules are proved of the beads and the weave. These tests check that the ink keeps to them.
+import ./draw_frame { draw_frame }
 import ./geometry { Point, point }
-import ./inks { Tone }
+import ./inks { Ink, Tone, Water }
 import ./paths { depth_in }
 import ./samples { any_scene, arm_through }
 import ./skin { skin_of }
@@ -63,4 +64,31 @@ test "where an arm loops over itself, the later pass is on top" {
   // The outline of the downward pass runs through the crossing, and that of the first one doesn't.
   expect tone_at(marks, point(84, 100)) == :line and tone_at(marks, point(116, 100)) == :line
   expect tone_at(marks, point(100, 84)) == :skin and tone_at(marks, point(100, 116)) == :skin
+}
+
+// The sum of the differences in red, green and blue, from 0 to 765.
+fn difference(a: Str, b: Str) -> Int {
+  [1, 3, 5].sum(at => (channel(a, at) - channel(b, at)).abs())
+}
+
+fn channel(color: Str, at: Int) -> Int { color[at..at + 2].parse_digits(16) else panic("not hex") }
+
+test "in every ink and water, the body of a letter stands out from its rim and from the water" {
+  picture = Picture.of(Scene { name: "I", frame: :plate, items: [] })
+  (ink, water) = (each(Ink.all), each(Water.all))
+  (backdrop, marks) = (draw_frame(picture.octopus.layout.outline, water), picture.marks())
+
+  // The stem is 36 units wide. The lines of the waves are left out of the water.
+  stem = point(500, 715)
+  body = ink.color(tone_at(marks, stem) else panic("no letter"))
+  rim = ink.color(tone_at(marks, stem + point(20, 0)) else panic("no rim"))
+  sea = ink.color(tone_at(backdrop.filter(mark => mark.pen is none), stem) else panic("no water"))
+  expect difference(body, rim) > 100 and difference(body, sea) > 100
+  if ink == :black {
+    expect (body, rim) is ("#000000", "#ffffff") | ("#ffffff", "#000000")
+  }
+}
+
+test "Black has no color but black and white" (tone: Tone) {
+  expect Ink.black.color(tone) is "#000000" | "#ffffff"
 }
