@@ -17,6 +17,7 @@ It's written in Stet, whose pages are experimental. It has only been tried in Ch
 - **Choose up to five objects.** Drag them, or the head, or move them with the arrow keys. Whatever
   lands on something else, or outside the frame, slides to the nearest clear water.
 - **Curl, Taper and Tangle** shape the arms, and **Regrow** gives another answer to the same design.
+- **Choose an ink and a water.** Black has only black and white, so on Deep water its name is white.
 - **Guides** shows the arms' numbers, how far they reach, and the protected parts of the name.
 - **Download** a PNG of 3000 pixels or an SVG, or copy a link that opens the same picture. The design
   is kept in the browser, and there's Undo. With two tabs open, the last change is what's kept.

@@ -56,7 +56,7 @@ test "the canvas shows each of the eight arms where it was grown" {
   tab.click("Regrow")
   settle()
   picture = Picture.of(Scene { tangle: 80, seed: 2 })
-  marks = picture.marks()
+  marks = picture.marks(:vermilion, :waves)
   for arm in picture.octopus.arms {
     // A pixel is wider than a point, so find a place with bare skin all round it.
     around = [point(0, 0), point(2, 2), point(-2, 2), point(2, -2), point(-2, -2)]

@@ -20,8 +20,8 @@ pub action save(format: Format) {
 
   await until studio.is_current
   picture = studio.picture else return
-  marks = draw_frame(picture.octopus.layout.outline, studio.design.water) + picture.marks()
-  ink = studio.design.ink
+  (ink, water) = (studio.design.ink, studio.design.water)
+  marks = draw_frame(picture.octopus.layout.outline, water) + picture.marks(ink, water)
   name = "{file_stem(picture.scene.name)}.{format.name}"
   match format {
     :svg => Files.download(File([svg_file(marks, ink)], name, type: "image/svg+xml"))

@@ -17,7 +17,7 @@ test "the SVG is of the latest design without its guides, even if it's asked for
   expect becomes_true(2s, () => tab.downloads().size == 1)
 
   scene = Scene { name: "Zoë/Al", curl: 20 }
-  marks = draw_frame(scene.frame.outline(), :deep) + Picture.of(scene).marks()
+  marks = draw_frame(scene.frame.outline(), :deep) + Picture.of(scene).marks(:verdigris, :deep)
   expect tab.downloads()[0].name == "octopus-zoeal.svg"
   is_same = tab.downloads()[0].text() == svg_file(marks, :verdigris)
   expect is_same
@@ -58,7 +58,16 @@ test "Elizabeth's feet show on the page after each Regrow, and the SVG is of tha
   tab.click("Download SVG")
   expect becomes_true(2s, () => tab.downloads().size == 1)
   scene = Scene { name: "Elizabeth", seed: 6 }
-  marks = draw_frame(scene.frame.outline(), :waves) + Picture.of(scene).marks()
+  marks = draw_frame(scene.frame.outline(), :waves) + Picture.of(scene).marks(:vermilion, :waves)
   is_same = tab.downloads()[0].text() == svg_file(marks, :vermilion)
+  expect is_same
+}
+
+test "a download in Black on Deep water has the white name that the page shows" {
+  tab = open_page()
+  for label in ["Black", "Deep", "Download SVG"] { tab.click(label) }
+  expect becomes_true(2s, () => tab.downloads().size == 1)
+  marks = draw_frame(Scene {}.frame.outline(), :deep) + Picture.of(Scene {}).marks(:black, :deep)
+  is_same = tab.downloads()[0].text() == svg_file(marks, :black)
   expect is_same
 }

@@ -15,7 +15,7 @@ pub fn draw_frame(outline: Line, water: Water) -> List<Mark> {
     stroked(:paper, 64, [outline]),
     stroked(:line, 54, [outline]),
     filled(:brass, rope(outline)),
-    filled(if water == :deep { :line } else { :paper }, [outline]),
+    filled(water.tone(), [outline]),
   ]
 
   match water {

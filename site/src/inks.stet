@@ -33,3 +33,7 @@ pub table Water | label: Str {
 }
 
 pub Water is Json
+
+pub fn Water.tone(self) -> Tone {
+  if self == :deep { :line } else { :paper }
+}

@@ -4,6 +4,7 @@ import ./draw_arm { arm_rim, draw_stretch }
 import ./draw_head { draw_head, head_rim }
 import ./draw_name { draw_name }
 import ./draw_object { draw_object, object_rim }
+import ./inks { Ink, Water }
 import ./marks { Mark }
 import ./octopus { Octopus }
 import ./skin { Skin, skins_of }
@@ -18,7 +19,7 @@ pub fn Picture.of(take scene: Scene) -> Picture {
 }
 
 // What's inside the frame, when the arms have grown to a share of their length.
-pub fn Picture.marks(self, growth: F64 = 1.0) -> List<Mark> {
+pub fn Picture.marks(self, ink: Ink, water: Water, growth: F64 = 1.0) -> List<Mark> {
   layout = @octopus.layout
   skins = @skins.map(skin => skin.grown_to(growth))
   var marks = skins.map(arm_rim)
@@ -26,7 +27,7 @@ pub fn Picture.marks(self, growth: F64 = 1.0) -> List<Mark> {
   marks.append(layout.props.flat_map(object_rim))
   marks.append(draw_stretches(@octopus.weave.behind, skins))
   marks.append(layout.props.flat_map(draw_object))
-  marks.append(draw_name(layout.letters))
+  marks.append(draw_name(layout.letters, ink, water))
   marks.append(draw_stretches(@octopus.weave.in_front, skins))
   marks.append(draw_head(layout.hub))
   marks

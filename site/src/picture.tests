@@ -17,8 +17,8 @@ pub fn tone_at(marks: [Mark], spot: Point) -> Tone? {
 
 // Everything that's painted after the name.
 pub fn marks_over_name(picture: Picture, growth: F64 = 1.0) -> List<Mark> {
-  marks = picture.marks(growth: growth)
-  fill = draw_name(picture.octopus.layout.letters).last()
+  marks = picture.marks(:vermilion, :waves, growth: growth)
+  fill = draw_name(picture.octopus.layout.letters, :vermilion, :waves).last()
   name_end = marks.find_last_where(mark => mark == fill) else panic("no name")
   marks[name_end + 1..]
 }
@@ -50,9 +50,9 @@ test "every stretch is painted, in the order of the weave and on its own side of
   picture = Picture.of(Scene { tangle: 100 })
   (weave, skins) = (picture.octopus.weave, picture.skins)
   expected = weave.behind.map(it => draw_stretch(skins[it.arm], it.from, it.to)[0])
-    + draw_name(picture.octopus.layout.letters)
+    + draw_name(picture.octopus.layout.letters, :vermilion, :waves)
     + weave.in_front.map(it => draw_stretch(skins[it.arm], it.from, it.to)[0])
-  is_same = picture.marks().filter(mark => expected.has(mark)) == expected
+  is_same = picture.marks(:vermilion, :waves).filter(mark => expected.has(mark)) == expected
   expect is_same
 }
 
@@ -76,7 +76,7 @@ fn channel(color: Str, at: Int) -> Int { color[at..at + 2].parse_digits(16) else
 test "in every ink and water, the body of a letter stands out from its rim and from the water" {
   picture = Picture.of(Scene { name: "I", frame: :plate, items: [] })
   (ink, water) = (each(Ink.all), each(Water.all))
-  (backdrop, marks) = (draw_frame(picture.octopus.layout.outline, water), picture.marks())
+  (backdrop, marks) = (draw_frame(picture.octopus.layout.outline, water), picture.marks(ink, water))
 
   // The stem is 36 units wide. The lines of the waves are left out of the water.
   stem = point(500, 715)

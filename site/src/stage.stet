@@ -12,7 +12,7 @@ live water = studio.design.water
 // The frame belongs to the picture that's showing, and changes when the arms do.
 live frame = studio.picture?.scene.frame else studio.scene.frame
 live backdrop = draw_frame(@frame.outline(), @water)
-live octopus_marks = studio.picture?.marks(growth: studio.growth) else []
+live octopus_marks = studio.picture?.marks(@ink, @water, growth: studio.growth) else []
 
 pub var shows_guides = false
 
