@@ -42,7 +42,7 @@ they say, and that suckers show on the inside of a bend.
 Tangle is a preference and not a limit, so a crowded design may have crossings even at "tidy".
 
 An arm should hook over the name in at least nine random designs in ten. That's measured, and not
-proved. **One did in 979 of 1000** with a name from a list of forty, and in 938 of 1000 with a random
+proved. **One did in 979 of 1000** with a name from a list of forty, and in 939 of 1000 with a random
 jumble of letters, digits, accents and punctuation. A hook counts if the spine of an arm, and not just
 its edge, lies over the name's ink. In the rest the arms only cradle the name, mostly when they're
 stout and the letters are small. A name that's all punctuation has nothing to hook. To measure again,

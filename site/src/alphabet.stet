@@ -93,7 +93,8 @@ table telling_places(character: Char) -> List<Area> {
   '2'                      => [foot(from: 22)]
   'Q'                      => [foot(from: 28), head(from: 16, to: 48)]
   'J'                      => [foot(to: 24, height: 28)]
-  'B' or 'R'               => [foot(from: 24, height: 28)]
+  'B'                      => [foot(from: 14, height: 28)]
+  'R'                      => [foot(from: 24, height: 28)]
   'U'                      => [foot(from: 12, to: 48)]
   'T' or '5' or '7'        => [head()]
   '1'                      => [head(to: 10, height: 40)]

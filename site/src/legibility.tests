@@ -163,6 +163,29 @@ test "a foot is protected right to its end, and its corner is left for an arm" {
   }
 }
 
+// Each place is a share of the way across a letter's bounds, and of the way down them.
+test "the other parts that README.md lists are protected" {
+  (listed, across, down) = each(
+    ("ÆQR", 0.9, 1.0),
+    ("BU", 0.6, 0.97),
+    ("J", 0.1, 0.9),
+    ("TZ7D1", 0.1, 0.1),
+    ("T57CGS", 0.8, 0.05),
+    ("OQ0", 0.48, 0.0),
+  )
+
+  for character in listed.chars {
+    layout = alone("{character}")
+    bounds = layout.letters[0].bounds
+    place = point(
+      bounds.left + across * (bounds.right - bounds.left),
+      bounds.top + down * (bounds.bottom - bounds.top),
+    )
+    ink = spine(layout).min_by(spot => spot.distance(place)) else panic("no ink")
+    expect is_protected(ink, layout.letters[0].telling_parts)
+  }
+}
+
 // The head is painted over the name, and it's placed by bounds that leave out the accents.
 test "the head keeps off the tallest accents, in its own place or dragged toward them" {
   set_time_limit(2m)
