@@ -1,6 +1,8 @@
 // Helpers for the tests that open the page.
-import test_tabs { BrowserTab, css, open_blank_tab, wait }
-import ./geometry { Point }
+import json
+import test_tabs { BoundingBox, BrowserTab, css, open_blank_tab, wait }
+import ./design { Design }
+import ./geometry { Point, point }
 import ./lettering { Letter }
 
 // Opens the page with motion turned off, so that the arms are at their full length at once.
@@ -10,6 +12,10 @@ pub fn open_page(address: Str = "/") -> BrowserTab {
   tab.visit(address)
   settle()
   tab
+}
+
+pub fn open_design(design: Design) -> BrowserTab {
+  open_page(address: "/?design={json.encode(design).percent_encode()}")
 }
 
 // Waits for the arms to be worked out and drawn.
@@ -30,10 +36,13 @@ pub fn point_at(tab: BrowserTab, x: F64, y: F64) {
 
 // Whether the middle of a handle is at a place on the sheet, to within a pixel or two.
 pub fn is_at(tab: BrowserTab, label: Str, x: F64, y: F64) -> Bool {
-  (sheet, handle) = (tab.bounding_box(css("canvas")), tab.bounding_box(label))
-  scale = 1000.0 / sheet.width
-  ((handle.x + handle.width / 2.0 - sheet.x) * scale).is_near(x, 3.0)
-    and ((handle.y + handle.height / 2.0 - sheet.y) * scale).is_near(y, 3.0)
+  middle = middle_on_sheet(tab, tab.bounding_box(label))
+  middle.x.is_near(x, 3.0) and middle.y.is_near(y, 3.0)
+}
+
+pub fn middle_on_sheet(tab: BrowserTab, box: BoundingBox) -> Point {
+  sheet = tab.bounding_box(css("canvas"))
+  point(box.x + box.width / 2.0 - sheet.x, box.y + box.height / 2.0 - sheet.y) * (1000.0 / sheet.width)
 }
 
 pub fn drag(tab: BrowserTab, from: (F64, F64), to: (F64, F64)) {
