@@ -19,6 +19,11 @@ pub fn Point.length(self) -> F64 { @dot(self).sqrt() }
 pub fn Point.distance(self, other: Point) -> F64 { (self - other).length() }
 pub fn Point.angle(self) -> F64 { @y.atan2(@x) }
 
+// The claims' own measure of distance. It shares nothing with the code that they judge.
+pub spec fn apart(a: Point, b: Point) -> F64 {
+  ((a.x - b.x) * (a.x - b.x) + (a.y - b.y) * (a.y - b.y)).sqrt()
+}
+
 // A quarter turn clockwise, which is to the right of someone who's heading this way.
 pub fn Point.right(self) -> Point { point(-@y, @x) }
 

@@ -42,7 +42,8 @@ pub fn is_at(tab: BrowserTab, label: Str, x: F64, y: F64) -> Bool {
 
 pub fn middle_on_sheet(tab: BrowserTab, box: BoundingBox) -> Point {
   sheet = tab.bounding_box(css("canvas"))
-  point(box.x + box.width / 2.0 - sheet.x, box.y + box.height / 2.0 - sheet.y) * (1000.0 / sheet.width)
+  point(box.x + box.width / 2.0 - sheet.x, box.y + box.height / 2.0 - sheet.y)
+    * (1000.0 / sheet.width)
 }
 
 pub fn drag(tab: BrowserTab, from: (F64, F64), to: (F64, F64)) {
