@@ -1,8 +1,11 @@
-import test_tabs { becomes_true, wait }
-import ./design { Scene }
+import test_tabs { BrowserTab, TestFile, becomes_true, wait }
+import ./design { Design, Scene }
+import ./geometry { Area, point }
+import ./inks { Tone }
 import ./lettering { set_name }
-import ./page { along_last_stroke, color_at, open_page, settle }
-import ./picture { Picture }
+import ./page { along_last_stroke, color_at, open_design, open_page, settle }
+import ./picture { Picture, difference, flat_tone_at, marks_near }
+import ./png { Png }
 
 with test_tabs
 
@@ -23,9 +26,7 @@ test "the SVG is of the latest design without its guides, even if it's asked for
   expect is_same
 }
 
-test "the PNG is 3000 pixels square" {
-  tab = open_page()
-  tab.type("Name", "")
+fn download_png(tab: BrowserTab) -> TestFile {
   tab.click("Download PNG")
 
   // The browser encodes it in real time, which the test's clock skips over, so keep asking.
@@ -35,9 +36,44 @@ test "the PNG is 3000 pixels square" {
   }
 
   expect tab.downloads().size == 1
-  file = tab.downloads()[0]
+  tab.downloads()[0]
+}
+
+test "the PNG is 3000 pixels square" {
+  tab = open_page()
+  tab.type("Name", "")
+  file = download_png(tab)
   expect file.name == "octopus.png" and file.body[1..4] == "PNG".bytes
   expect file.body.be32(16) == 3000 and file.body.be32(20) == 3000
+}
+
+test "the PNG has the colors that a plain painter gives the design, and none of the guides" {
+  set_time_limit(3m)
+  design = Design { scene: Scene { name: "Zoë", tangle: 80 }, ink: :verdigris, water: :waves }
+  tab = open_design(design)
+  tab.click("Guides")
+  image = Png.read(download_png(tab).body)
+
+  marks = draw_frame(design.scene.frame.outline(), :waves)
+    + Picture.of(design.scene).marks(:verdigris, :waves)
+  var seen = List<Tone>(), wrong = List<Text>()
+  for y in 20..3000 by 47 {
+    strip = marks_near(marks, Area.around(point(500, F64(y) / 3.0), 500, 1))
+    for x in 20..3000 by 47 {
+      spot = point(F64(x) + 0.5, F64(y) + 0.5) / 3.0
+      tone = flat_tone_at(marks_near(strip, Area.around(spot, 1, 1)), spot, 0.4) else continue
+      seen.push(tone)
+
+      // Where the pieces of a path meet, the browser's rounding can put each channel off by one.
+      color = image.color_at(x, y)
+      if difference(color, design.ink.color(tone)) > 3 {
+        wrong.push("{color} for {tone.name} at {x}, {y}")
+      }
+    }
+  }
+
+  expect wrong.join("; ") == ""
+  expect seen.size > 3000 and Tone.all.all(tone => seen.has(tone))
 }
 
 // legibility.tests checks the marks of this scene, and the PNG is painted from the same ones.

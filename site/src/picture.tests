@@ -1,6 +1,6 @@
 // The rules are proved of the beads and the weave. These tests check that the ink keeps to them.
 import ./draw_frame { draw_frame }
-import ./geometry { Point, point }
+import ./geometry { Area, Point, point }
 import ./inks { Ink, Tone, Water }
 import ./paths { depth_in }
 import ./samples { any_scene, arm_through }
@@ -13,6 +13,31 @@ pub fn tone_at(marks: [Mark], spot: Point) -> Tone? {
     some(width) => depth_in(line, spot).abs() < width / 2.0
     none => depth_in(line + [line[0]], spot) > 0.0
   }))?.tone
+}
+
+// The tone at a spot, unless an edge that shows is within `blur` of it and would mix two colors.
+pub fn flat_tone_at(marks: [Mark], spot: Point, blur: F64) -> Tone? {
+  for at, mark in reverse marks {
+    from_edges = mark.lines.map(line => match mark.pen {
+      some(width) => depth_in(line, spot).abs() - width / 2.0
+      none => depth_in(line + [line[0]], spot)
+    })
+
+    if from_edges.any(distance => distance.abs() < blur) { return none }
+    if tone_at(marks[at..at + 1], spot) is some(tone) { return tone }
+  }
+
+  :paper
+}
+
+// Leaves out the lines that can't ink an area, to save the plain painter time.
+pub fn marks_near(marks: [Mark], area: Area) -> List<Mark> {
+  marks.filter_map(mark => {
+    spread = (mark.pen else 0.0) / 2.0
+    wider = Area.enclosing(area.corners().flat_map(it => Area.around(it, spread, spread).corners()))
+    lines = mark.lines.filter(line => Area.enclosing(line).overlaps(wider))
+    if lines.is_empty() { none } else { Mark { tone: mark.tone, pen: mark.pen, lines } }
+  })
 }
 
 // Everything that's painted after the name.
@@ -67,7 +92,7 @@ test "where an arm loops over itself, the later pass is on top" {
 }
 
 // The sum of the differences in red, green and blue, from 0 to 765.
-fn difference(a: Str, b: Str) -> Int {
+pub fn difference(a: Str, b: Str) -> Int {
   [1, 3, 5].sum(at => (channel(a, at) - channel(b, at)).abs())
 }
 
