@@ -2,10 +2,9 @@
 import ./draw_frame { draw_frame }
 import ./geometry { Area, Point, point }
 import ./inks { Ink, Tone, Water }
-import ./paths { depth_in }
+import ./paths { depth_in, resampled }
 import ./samples { any_scene, arm_through }
 import ./skin { skin_of }
-import ./weave { margin }
 
 // The tone that ends up on top at a spot. This is a slow, plain painter.
 pub fn tone_at(marks: [Mark], spot: Point) -> Tone? {
@@ -59,14 +58,19 @@ test "nothing is inked over a protected part, whether the arms are grown or grow
   }
 }
 
-test "all the ink of a stretch lies within the margin of its own beads" {
+test "all the ink of a stretch lies within 5 units of its own beads, grown or growing" {
   set_time_limit(2m)
   picture = Picture.of(any_scene(each(212..224)))
   for stretch in picture.octopus.weave.behind + picture.octopus.weave.in_front {
     beads = picture.octopus.arms[stretch.arm].beads[stretch.from..stretch.to + 1]
-    marks = draw_stretch(picture.skins[stretch.arm], stretch.from, stretch.to)
-    for spot in marks.flat_map(mark => mark.lines.flat_map(line => copy line)) {
-      expect beads.any(bead => bead.center.distance(spot) <= bead.radius + margin)
+    for growth in [0.3, 0.7, 1.0] {
+      skin = picture.skins[stretch.arm].grown_to(growth)
+      for mark in draw_stretch(skin, stretch.from, stretch.to) {
+        room = 5.0 - (mark.pen else 0.0) / 2.0
+        for spot in mark.lines.flat_map(line => line + resampled(line + [line[0]], 3.0)) {
+          expect beads.any(bead => bead.center.distance(spot) <= bead.radius + room)
+        }
+      }
     }
   }
 }

@@ -1,0 +1,58 @@
+// Checks that no ink lies on a protected part of the name, counting fills and the pen's width.
+import ./design { Scene, Spot }
+import ./draw_head { draw_head }
+import ./frames { Frame }
+import ./geometry { Area }
+import ./layout { lay_out }
+import ./lettering { Letter, middle_of }
+import ./marks { Mark, filled, stroked }
+import ./paths { path, resampled }
+import ./picture { Picture, marks_near, marks_over_name, tone_at }
+import ./samples { any_scene }
+
+// Either the ink's edge passes through the area, or the ink is over one of its corners.
+fn is_inked(area: Area, marks: [Mark]) -> Bool {
+  near = marks_near(marks, area)
+  area.corners().any(corner => tone_at(near, corner) is not none)
+    or near.any(mark => mark.lines.any(line => {
+      edge = if mark.pen is none { line + [line[0]] } else { copy line }
+      (line + resampled(edge, 0.25)).any(spot => area.distance(spot) <= (mark.pen else 0.0) / 2.0)
+    }))
+}
+
+test "ink counts as on an area even when none of its own points are" {
+  area = Area { left: 0, top: 0, right: 10, bottom: 10 }
+  expect is_inked(area, [filled(:skin, path("O 5 5 50"))])
+  expect is_inked(area, [stroked(:line, 1, path("M -20 5 L 30 5"))])
+  expect is_inked(area, [stroked(:line, 7, path("M 5 13 L 5 40"))])
+  expect not is_inked(area, [stroked(:line, 5, path("M 5 13 L 5 40 O 5 5 50"))])
+}
+
+fn boxes_of(letters: [Letter]) -> List<Area> {
+  letters.map(letter => middle_of(letter.bounds)) + letters.flat_map(letter => letter.telling_parts)
+}
+
+const names = ["Emma", "Quiz", "Çağrı", "J.R.", "WWWW", "Łukasz 2", "Zoë O'Neil", "Bartholomew!"]
+
+fn named(number: Int) -> Scene {
+  Scene { ..any_scene(number), name: names[number % names.size] }
+}
+
+test "no fill or pen line lies on a protected part, whether the arms are grown or growing" {
+  set_time_limit(3m)
+  picture = Picture.of(named(each(0..16)))
+  for growth in [0.0, 0.2, 0.4, 0.6, 0.7, 0.8, 0.9, 1.0] {
+    over = marks_over_name(picture, growth: growth)
+    expect boxes_of(picture.octopus.layout.letters).filter(box => is_inked(box, over)) == []
+  }
+}
+
+test "no fill or pen line of the head lies on a protected part, at home or dragged onto the name" {
+  set_time_limit(2m)
+  (frame, name) = (each(Frame.all), each("Å", "Nemo", "ǑŐǑ", "ÅÅÅÅÅ"))
+  for head in [none, Spot { x: 500, y: 700 }, Spot { x: 250, y: 640 }, Spot { x: 500, y: 1000 }] {
+    layout = lay_out(Scene { name, frame, head, items: [] })
+    marks = draw_head(layout.hub)
+    expect boxes_of(layout.letters).filter(box => is_inked(box, marks)) == []
+  }
+}
