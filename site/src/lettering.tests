@@ -42,3 +42,42 @@ test "the protected middle is a band across the whole letter" {
 test "any text can be set" (name: Text, frame: Frame) {
   expect set_name(name, frame).size <= most_letters
 }
+
+// Where a place on a stroke's drawing has ended up on the sheet. That's worked out from three
+// points of the ink, so it owes nothing to the letter's bounds.
+fn carried(place: Point, drawn: Line, inked: Line) -> Point {
+  (b, c) = (drawn.size / 8, drawn.size * 6 / 8)
+  (to_b, to_c, step) = (drawn[b] - drawn[0], drawn[c] - drawn[0], place - drawn[0])
+  inked[0]
+    + (inked[b] - inked[0]) * (step.dot(to_c.right()) / to_b.dot(to_c.right()))
+    + (inked[c] - inked[0]) * (step.dot(to_b.right()) / to_c.dot(to_b.right()))
+}
+
+const characters = List.filled_by(0x2100, code => Char(code)).filter(is_in_alphabet)
+
+test "however a character tilts, its middle is centered on it, as wide as it, and 44% as tall" {
+  set_time_limit(2m)
+  (frame, count) = (each(Frame.all), each(3, 4, 6, 12))
+  for character in characters {
+    strokes = strokes_of(character)
+    ink = Area.enclosing(strokes.flat_map(stroke => stroke.shape))
+    for letter in set_name("{character}".repeat(count), frame) {
+      band = Area { ..ink, top: 28, bottom: 72 }.corners()
+        .map(corner => carried(corner, strokes[0].shape, letter.shapes[0]))
+      middle = middle_of(letter.bounds)
+      expect middle.center().distance((band[0] + band[2]) / 2.0) < 0.001
+      expect (middle.right - middle.left).is_near(band[0].distance(band[1]), 0.001)
+      expect (middle.bottom - middle.top).is_near(band[1].distance(band[2]), 0.001)
+
+      // The box is level, so a band that tilts with the letter sticks out of it at the corners.
+      // The worst is 13.9 units, for WWW in the round frame.
+      expect band.all(corner => middle.distance(corner) < 14.0)
+    }
+  }
+}
+
+test "an accent doesn't move a letter's middle" {
+  frame = each(Frame.all)
+  expect set_name("ÅÇEŐ", frame).map(letter => middle_of(letter.bounds))
+    == set_name("ACEO", frame).map(letter => middle_of(letter.bounds))
+}
