@@ -23,25 +23,32 @@ const sheet = Area { left: 0, top: 0, right: sheet_size, bottom: sheet_size }
 pub data Layout { outline: Line, letters: List<Letter>, hub: Point, props: List<Prop> }
 
 pub fn lay_out(scene: Scene) -> Layout {
-  home = point(sheet_size / 2.0, scene.frame.head_y)
+  // No object is lost, even if it fits nowhere.
+  claim result.props.size == scene.items.size
+  claim every at, item in scene.items { result.props[at].kind == item.kind }
+
   var layout = Layout {
     outline: scene.frame.outline(),
     letters: set_name(scene.name, scene.frame),
-    hub: home,
+    hub: point(sheet_size / 2.0, scene.frame.head_y),
     props: [],
   }
 
-  if scene.head is some(wanted) {
-    layout.hub = nearest(wanted.point(), sheet_size, hub => layout.has_room_for_head(hub)) else home
-  }
-
+  if scene.head is some(wanted) { layout.hub = layout.settled_head(wanted.point()) }
   for item in scene.items { layout.props.push(layout.settled(prop_of(item))) }
   layout
+}
+
+// A head that fits nowhere stays at home.
+fn Layout.settled_head(self, wanted: Point) -> Point {
+  nearest(wanted, sheet_size, hub => @has_room_for_head(hub)) else @hub
 }
 
 // An object would rather turn a little than move far, and rather move far than be cramped. If it
 // fits nowhere at all, it stays where it was.
 pub fn Layout.settled(self, wanted: Prop) -> Prop {
+  claim result.kind == wanted.kind
+
   for (distance, room) in [(120.0, coil_room), (sheet_size, coil_room), (sheet_size, 20.0)] {
     for eighths in [0.0, 1.0, -1.0, 2.0] {
       turned = Prop { ..wanted, turn: wanted.turn + eighths * tau / 8.0 }

@@ -1,6 +1,7 @@
 import ./design { Spot }
 import ./frames { Frame }
 import ./objects { Kind }
+import ./paths { circle }
 
 fn with_key_at(x: Int, y: Int) -> Scene {
   Scene { frame: :plate, items: [Item { kind: :key, spot: Spot { x, y } }] }
@@ -41,6 +42,39 @@ test "the head can't be left on the name or outside the frame" (frame: Frame, he
   layout = lay_out(Scene { frame, head, items: [] })
   for disc in head_of(layout.hub) + [web_of(layout.hub)] {
     expect layout.letters.all(letter => letter.bounds.distance(disc.center) > disc.radius)
+    expect depth_in(layout.outline, disc.center) > disc.radius
+  }
+}
+
+// The real frames are too roomy for these cases, so here is a round one of any size.
+fn pond(radius: F64) -> Layout {
+  Layout { outline: circle(point(500, 700), radius), letters: [], hub: point(500, 300), props: [] }
+}
+
+test "an object is cramped if it has to be, and if it fits nowhere it stays just as it was" {
+  set_time_limit(2m)
+  key = Prop { kind: :key, grip: point(200, 650), turn: 0.3 }
+  expect pond(80).settled(key) == key
+
+  // This channel is wide enough for the key, and not for a coil round it.
+  corners = Area.around(point(500, 700), 55, 200).corners()
+  channel = Layout { ..pond(80), outline: corners + [corners[0]] }
+  expect channel.settled(key)
+    .solid()
+    .all(disc => depth_in(channel.outline, disc.center) > disc.radius)
+}
+
+test "a head that fits nowhere goes home, and not to where it was dropped" {
+  expect pond(200).settled_head(point(500, 720)) == point(500, 300)
+  expect pond(290).settled_head(point(500, 720)) == point(500, 720)
+}
+
+test "at home, the head is inside the frame and off the name" {
+  (frame, name) = (each(Frame.all), each("", "I", "Nemo", "WWW", "Bartholomew!"))
+  layout = lay_out(Scene { frame, name, items: [] })
+  expect layout.hub == point(500, frame.head_y)
+  for disc in head_of(layout.hub) + [web_of(layout.hub)] {
+    expect layout.letters.all(letter => letter.solid.all(stroke => stroke.gap(disc) > 0.0))
     expect depth_in(layout.outline, disc.center) > disc.radius
   }
 }

@@ -33,6 +33,10 @@ pub type Octopus {
   }
 
 pub fn Octopus.new(scene: Scene) -> Octopus {
+  // Each object that was chosen gets a verdict.
+  claim result.layout.props.size == scene.items.size
+  claim every at, item in scene.items { result.layout.props[at].kind == item.kind }
+
   layout = lay_out(scene)
   arms = grow(scene, layout)
   protected = layout.protected()
