@@ -2,7 +2,7 @@
 // another, with the letters and objects somewhere among them. A cut is only made where an arm
 // touches nothing, so the upper arm can't change partway through a crossing.
 import ./arm { Arm, ArmNumber, Arms, arm_count, bead_spacing }
-import ./geometry { Area, Disc, Point }
+import ./geometry { Area, Disc, Point, apart }
 
 // Ink may spill this far beyond a stretch's beads, so anything that close is treated as touching.
 pub const margin = 5.0
@@ -30,17 +30,29 @@ pub fn has_doubled_back(a: Disc, b: Disc, beads_apart: Int) -> Bool {
 
 // Whether bead `at` of one arm crosses bead `other_at` of another arm, or of the same one.
 pub fn crosses(arms: Arms, number: ArmNumber, at: Size, other: ArmNumber, other_at: Size) -> Bool {
+  claim result == lies_on(arms, number, at, other, other_at)
+
   (a, b) = (arms[number].beads[at], arms[other].beads[other_at])
   touches(a, b) and (number != other or has_doubled_back(a, b, (Int(at) - other_at).abs()))
 }
 
+// The claims have their own measures and README.md's numbers, so a slip above can't change both.
+spec fn lies_on(arms: Arms, number: ArmNumber, at: Size, other: ArmNumber, other_at: Size) -> Bool {
+  (a, b) = (arms[number].beads[at], arms[other].beads[other_at])
+  apart(a.center, b.center) - a.radius - b.radius < 5.0
+    and (number != other
+      or F64((Int(at) - other_at).abs()) * 4.0 > 1.6 * (a.radius + b.radius + 5.0))
+}
+
 pub spec fn is_in_crossing(arms: Arms, number: ArmNumber, at: Size) -> Bool {
   any other in 0..arm_count {
-    any other_at in 0..arms[other].beads.size { crosses(arms, number, at, other, other_at) }
+    any other_at in 0..arms[other].beads.size { lies_on(arms, number, at, other, other_at) }
   }
 }
 
 fn is_clear(arms: Arms, number: ArmNumber, at: Size) -> Bool {
+  proved require at < arms[number].beads.size
+
   claim result == not is_in_crossing(arms, number, at)
 
   for other in 0..arm_count {
@@ -69,9 +81,18 @@ pub spec fn is_cut_cleanly(stretch: Stretch, arms: Arms) -> Bool {
     and (stretch.to == last or not is_in_crossing(arms, stretch.arm, stretch.to))
 }
 
+// Whether the area is within 5 units of the square round the bead.
+spec fn comes_near(bead: Disc, area: Area) -> Bool {
+  span = bead.radius + 5.0
+  area.left <= bead.center.x + span
+    and bead.center.x - span <= area.right
+    and area.top <= bead.center.y + span
+    and bead.center.y - span <= area.bottom
+}
+
 pub spec fn spares_letters(stretch: Stretch, arms: Arms, protected: [Area]) -> Bool {
   every at in stretch.from..=stretch.to {
-    every area in protected { not inked_area(arms[stretch.arm].beads[at]).overlaps(area) }
+    every area in protected { not comes_near(arms[stretch.arm].beads[at], area) }
   }
 }
 
