@@ -1,11 +1,14 @@
 // Finds the crossings of a grown octopus, and reads from the marks which arm is on top at each.
 // Nothing here uses the weave, or its measures of touching and of doubling back.
+import math { pi }
 import ./arm { Arms }
 import ./design { Scene }
-import ./geometry { Disc, Point }
+import ./draw_arm { draw_stretch }
+import ./geometry { Disc, Point, point, toward }
 import ./marks { Mark }
 import ./picture { Picture }
-import ./samples { any_scene }
+import ./samples { any_scene, arm_through, eight_with }
+import ./skin { skin_of }
 
 data Bead { arm: Int, at: Int }
 
@@ -104,4 +107,21 @@ test "one arm is on top all through each crossing" {
 
   // The roots always overlap, so ask for a crossing that's well away from them.
   expect overlaps(picture.octopus.arms).any(((a, b)) => a.at > 25 and b.at > 25)
+}
+
+// This arm bends left before it loops to the right, so it never heads back the way that it came.
+test "a loop has its later pass on top, wherever its stretch begins" {
+  bend =
+    List.filled_by(28, step => point(200, 15) + toward(0.75 * pi + F64(step) * pi / 18.0) * 60.0)
+  arms = eight_with([arm_through([point(220, 260), point(360, 260)] + bend + [point(120, 180)])])
+  skin = skin_of(arms[0])
+  cut = each(0, 10, 50)
+  layers = layers_of(arms, draw_stretch(skin, 0, cut) + draw_stretch(skin, cut, arms[0].last()))
+  crossing = overlaps(arms)
+    .filter(((a, _)) => arms[a.arm].beads[a.at].center.distance(point(200, 100)) < 30.0)
+  expect not crossing.is_empty()
+  for (earlier, later) in crossing {
+    expect layers_at(layers, later)
+      .all(over => layers_at(layers, earlier).all(under => over > under))
+  }
 }

@@ -20,7 +20,8 @@ pub fn draw_stretch(skin: Skin, from: Int, to: Int) -> List<Mark> {
   end = min(to, skin.sections.size - 1)
   var marks = List<Mark>(), start = from
   for at in from + 1..=end {
-    if at == end or skin.sections[at].along.dot(skin.sections[start].along) < -0.9 {
+    along = skin.sections[at].along
+    if at == end or skin.sections[start..at].any(earlier => earlier.along.dot(along) < -0.9) {
       marks.append(draw_piece(skin, start, at))
       start = at
     }
