@@ -8,6 +8,7 @@ import ./picture { Picture, tone_at }
 with test_tabs
 
 const paper = "#f7eedb"
+const line = "#1d1715"
 const skin = "#e0532f"
 const teal = "#17565c"
 
@@ -65,6 +66,19 @@ test "the canvas shows each of the eight arms where it was grown" {
     ) else panic("an arm has no skin showing")
     expect color_at(tab, bare.center.x, bare.center.y) == skin
   }
+}
+
+test "the canvas has the pen lines of the frame, the name, the head and an object" {
+  tab = open_page()
+  for label in ["Plate", "Clear"] { tab.click(label) }
+  tab.type("Name", "I")
+  settle()
+  expect color_at(tab, 500, 48) == line and color_at(tab, 524.2, 715) == line
+  expect color_at(tab, 552, 291) == line
+
+  bow = Picture.of(Scene { frame: :plate, name: "I" }).octopus.layout.props[0]
+    .on_sheet(point(0, -95))
+  expect color_at(tab, bow.x, bow.y) == "#e9b44c"
 }
 
 test "the arms unfurl over a second or so" {

@@ -1,6 +1,6 @@
 // The rules are proved of the beads and the weave. These tests check that the ink keeps to them.
 import ./draw_frame { draw_frame }
-import ./geometry { Area, Point, point }
+import ./geometry { Area, Point, point, toward }
 import ./inks { Ink, Tone, Water }
 import ./paths { depth_in, resampled }
 import ./samples { any_scene, arm_through }
@@ -83,6 +83,28 @@ test "every stretch is painted, in the order of the weave and on its own side of
     + weave.in_front.map(it => draw_stretch(skins[it.arm], it.from, it.to)[0])
   is_same = picture.marks(:vermilion, :waves).filter(mark => expected.has(mark)) == expected
   expect is_same
+}
+
+test "every object is painted whole, whether or not it's held" {
+  picture = Picture.of(any_scene(1600))
+  expect picture.octopus.holds is [:too_far, :no_way_through, :held(_), :held(_)]
+  marks = picture.marks(:vermilion, :waves)
+  expect picture.octopus.layout.props.all(prop => draw_object(prop).all(mark => marks.has(mark)))
+}
+
+test "suckers are inked on the inside of a bend, and not on its outside or along a straight" {
+  side = each(1.0, -1.0)
+  center = point(300, 90.0 * side)
+  bend = List.filled_by(21, step => center + toward(side * (F64(step) * 0.157 - 1.57)) * 90.0)
+  arm = arm_through([point(0, 0)] + bend, radius: 20)
+
+  // Nothing else on an arm is the color of the paper.
+  suckers = draw_stretch(skin_of(arm), 0, arm.last())
+    .filter(mark => mark.tone == :paper)
+    .flat_map(mark => mark.lines.map(line => Area.enclosing(line).center()))
+  expect suckers.size >= 20
+  expect suckers.all(sucker => sucker.x > 230.0)
+  expect suckers.all(sucker => sucker.x < 300.0 or sucker.distance(center) < 85.0)
 }
 
 test "where an arm loops over itself, the later pass is on top" {

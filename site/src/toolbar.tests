@@ -1,6 +1,9 @@
+import json
 import test_tabs { css }
+import ./design { Design }
 import ./lettering { set_name }
-import ./page { along_last_stroke, color_at, is_at, open_page, point_at, settle }
+import ./page { along_last_stroke, color_at, is_at, open_design, open_page, point_at, settle }
+import ./samples { any_scene }
 
 with test_tabs
 
@@ -65,6 +68,14 @@ test "a link opens the same design, and Undo brings back the one that it replace
   expect tab.address() == "/"
   tab.click("Undo")
   expect tab.value("Name") == "Mine"
+}
+
+test "a link carries every choice in the design" {
+  design = Design { scene: any_scene(1600), ink: :indigo, water: :deep }
+  tab = open_design(design)
+  tab.click("Copy link")
+  expect (tab.copied() else "").ends_with("/?design={json.encode(design).percent_encode()}")
+  expect json.decode<Design>(json.encode(design)) == design
 }
 
 test "a broken link is reported, and changes nothing" {
