@@ -26,18 +26,30 @@ It's written in Stet, whose pages are experimental. It has only been tried in Ch
 
 A search proposes the arms, and nothing about it is proved. Two small files, holds.stet and
 weave.stet, then decide, and the claims on the type in octopus.stet cover every octopus that's drawn.
-They treat an arm as a string of overlapping discs. The claims share with the code its measures of
-distance, of touching and of being coiled round something, so those are only tested.
+They treat an arm as a string of overlapping discs, and have their own measures and numbers, which
+they don't share with the code. The proofs stop at those discs, and at the boxes round the protected
+parts. The ink, the page and the downloads are only tested. Nor is it proved that growing an octopus
+ends without a panic.
 
 | Rule | What's proved | What's only tested |
 |-|-|-|
-| There are always exactly eight arms. | An octopus's type allows no other number. | That all eight show on the canvas. |
-| Each object is assigned to an arm that can reach it, or is marked out of reach. | Every object gets one verdict. If it's held, that arm's root is within 450 units, the arm passes close by on all four sides and ends there, and it holds no other object. "Too far" means that no root is within 450. "No arm can get round it" means that one is, but no free arm is coiled there. | That the search does get an arm round an object within reach, and that the list and the tag show the verdict. |
-| Every crossing has one clear upper arm. | The arms are cut into stretches in one painting order. Each part of an arm is in exactly one stretch, and no cut falls where an arm touches another or itself, so the upper arm can't change partway. | That the drawing follows that order, and that the later pass is on top where a single stretch loops over itself. |
-| No arm covers a letter's middle, or a part that tells it from another. | No stretch that's in front of the letters comes within 5 units of the box round any such part. An arm may pass behind one. | That the boxes are round the parts listed below, and that those are enough to tell each character from the rest. That a stretch's ink keeps within those 5 units, grown or growing, and that the head stays off the name. |
+| There are always exactly eight arms. | An octopus's type allows no other number. The search's answer is checked against it at run time. | That all eight are painted, once each from root to tip, and show on the canvas. |
+| Each object is assigned to an arm that can reach it, or is marked out of reach. | Every object that was chosen gets one verdict. If it's held, that arm's root is within 450 units, the arm passes within 64 on all four sides, its tip is within 64, and it holds no other object. "Too far" means that no root is within 450. "No arm can get round it" means that one is, but no free arm within reach is coiled there. | That the search does get an arm round an object within reach. That the list shows each verdict, and that an object which isn't held is tagged where it lies, for either reason. |
+| Every crossing has one clear upper arm. | The arms are cut into stretches in one painting order. Each part of an arm is in exactly one stretch, and no cut falls within 5 units of another arm or of another pass of the same one, so the upper arm can't change partway. Two discs of one arm are on different passes if the way between them is over 1.6 times the sum of their radii and those 5 units, counting 4 units for each disc. | That the drawing follows that order, and that the later pass is on top where a single stretch loops over itself. That one arm's skin is on top all through each crossing, which a test finds by its own measure. |
+| No arm covers a letter's middle, or a part that tells it from another. | No stretch that's in front of the letters comes within 5 units of the box round any such part. An arm may pass behind one. | That the boxes are round the parts listed below, and that those are enough to tell each character from the rest. That a stretch's ink keeps within those 5 units, and that no fill or pen line of an arm or of the head lies on a box, grown or growing. |
 
-It's also only tested that the arms are smooth, stay in the frame and fill it, that the dials do what
-they say, and that suckers show on the inside of a bend.
+These are only tested too:
+
+- The arms are smooth, stay in the frame and fill it, the dials do what they say, and suckers show on
+  the inside of a bend.
+- The downloads and the link are of the design on the page. For the PNG, a test compares over 3,000
+  pixels of one design with a plain painter.
+- The head and the objects slide to clear water. An object that fits nowhere stays where it was, and
+  a head that fits nowhere goes back to its place in the frame. No real design has been found that
+  does either, so those two are tested in made-up frames.
+
+When two objects are within reach of the same arm and no other, one of them is marked "no arm can get
+round it". That verdict came up in 1 of 4,000 random designs.
 
 Tangle is a preference and not a limit, so a crowded design may have crossings even at "tidy".
 
@@ -64,6 +76,11 @@ run this, and then the same with `with_a_jumble`:
 | The flag | 1 | it reads as I |
 | The top of the curve | C, D, G, O, Q, S, 0 | C reads as L, S as 5, and the others as U |
 | The whole mark | every accent, and . ' ’ ! - + & | it's lost |
+
+The middle stays level where the name curves and its letters tilt. It's centered on the letter and as
+wide as it, so a band that tilted with the letter would stick out at two corners, by about 14 units for
+WWW in the round frame. Those corners aren't protected. Of 300 designs in that frame, an arm grazed
+such a corner in 2, by less than 1% of the letter's height.
 
 The tail, the marks and the feet of E, L and Z were asked for. The rest were found by eye, or by a test
 that tries each character against every other with all its unprotected ink hidden.
