@@ -90,6 +90,8 @@ pub fn assign(arms: Arms, objects: [Point]) -> List<Hold> {
   var holds = List<Hold>()
   for done, object in objects {
     invariant holds.size == done and no_arm_holds_two(holds)
+
+    // A verdict stays true as later objects take their arms.
     invariant every at in 0..done { is_true_of(holds[at], objects[at], arms, holds) }
 
     holds.push(hold_for(object, arms, holds))
