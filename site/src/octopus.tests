@@ -96,3 +96,14 @@ test "the tangle dial takes them from no crossings to many" {
   knotted = List.filled_by(10, at => Scene { tangle: 100, items: [], seed: u16(at + 1) })
   expect knotted.sum(scene => crossed_pairs(Octopus(scene).arms)) >= 5 * 10
 }
+
+// Only the first arm reaches the key, and only the first two reach the rose.
+test "an object is held if the other arms can move along to free one for it" {
+  items: List<Item> = [
+    Item { kind: :rose, spot: Spot { x: 214, y: 382 }, turn: 249 },
+    Item { kind: :quill, spot: Spot { x: 407, y: 569 }, turn: 235 },
+    Item { kind: :key, spot: Spot { x: 372, y: 145 }, turn: 64 },
+  ]
+  scene = Scene { frame: :shield, name: "", head: Spot { x: 681, y: 543 }, items }
+  expect Octopus(scene).holds == [:held(1), :held(2), :held(0)]
+}
