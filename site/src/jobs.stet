@@ -22,7 +22,7 @@ pub fn share_jobs(layout: Layout) -> List<Job> {
 
   jobs.append(clasps(layout, arm_count - jobs.size))
   while jobs.size < arm_count { jobs.push(:roam) }
-  while trade(edit jobs, layout.hub) {}
+  while trade(edit jobs, layout.hub) or rescue(edit jobs, layout.hub) {}
   List.filled_by(arm_count, number => {
     if is_within_reach(jobs[number], layout.hub, number) { jobs[number] } else { :roam }
   })
@@ -58,6 +58,39 @@ fn trade(edit jobs: List<Job>, hub: Point) -> Bool {
         return true
       }
     }
+  }
+
+  false
+}
+
+// Trading in pairs can leave an object with an arm that doesn't reach it, when a longer chain of
+// trades would find it one. Returns false when there's no such chain.
+fn rescue(edit jobs: List<Job>, hub: Point) -> Bool {
+  for number in all_arms {
+    var asked = Set<Int>()
+    if not is_within_reach(jobs[number], hub, number)
+        and pass_on(edit jobs, number, hub, edit asked) {
+      return true
+    }
+  }
+
+  false
+}
+
+// Hands an arm's job to one that can reach it, and then passes on the job that it gets in return.
+fn pass_on(edit jobs: List<Job>, from: ArmNumber, hub: Point, edit asked: Set<Int>) -> Bool {
+  for to in all_arms {
+    if asked.has(to) or not is_within_reach(jobs[from], hub, to) { continue }
+    asked.add(to)
+    was_idle = not is_within_reach(jobs[to], hub, to)
+    jobs.swap(from, to)
+    if was_idle
+        or is_within_reach(jobs[from], hub, from)
+        or pass_on(edit jobs, from, hub, edit asked) {
+      return true
+    }
+
+    jobs.swap(from, to)
   }
 
   false
