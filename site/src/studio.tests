@@ -25,7 +25,7 @@ test "an object that isn't held is tagged where it lies, whichever the reason" {
   expect tab.texts(css(".held strong")) == ["Anchor", "Quill", "Rose", "Key"]
   expect tab.texts(css(".held span")) == [
     "Out of reach: too far from the head",
-    "Out of reach: no arm can get round it",
+    "Out of reach: no free arm can get round it",
     "Held by arm 1",
     "Held by arm 2",
   ]
