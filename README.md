@@ -34,7 +34,7 @@ ends without a panic.
 | Rule | What's proved | What's only tested |
 |-|-|-|
 | There are always exactly eight arms. | An octopus's type allows no other number. Where the compiler can't tell that a list has eight, that's checked at run time. | That all eight are painted, once each from root to tip, and show on the canvas. |
-| Each object is assigned to an arm that can reach it, or is marked out of reach. | Every object that was chosen gets one verdict. If it's held, that arm's root is within 450 units, the arm passes within 64 on all four sides, its tip is within 64, and it holds no other object. "Too far" means that no root is within 450. "No arm can get round it" means that one is, but no free arm within reach is coiled there. | That the search does get an arm round an object within reach. That the list shows each verdict, and that an object which isn't held is tagged where it lies, for either reason. |
+| Each object is assigned to an arm that can reach it, or is marked out of reach. | Every object that was chosen gets one verdict. If it's held, that arm's root is within 450 units, the arm passes within 64 on all four sides, its tip is within 64, and it holds no other object. "Too far" means that no root is within 450. "No free arm can get round it" means that one is, but no free arm within reach is coiled there. | That as many objects get an arm as any sharing out could manage, and that the search does get each of those arms round its object. That the list shows each verdict, and that an object which isn't held is tagged where it lies, for either reason. |
 | Every crossing has one clear upper arm. | The arms are cut into stretches in one painting order. Each part of an arm is in exactly one stretch, and no cut falls within 5 units of another arm or of another pass of the same one, so the upper arm can't change partway. Two discs of one arm are on different passes if the way between them is over 1.6 times the sum of their radii and those 5 units, counting 4 units for each disc. | That the drawing follows that order, and that the later pass is on top where a single stretch loops over itself. That one arm's skin is on top all through each crossing, which a test finds by its own measure. |
 | No arm covers a letter's middle, or a part that tells it from another. | No stretch that's in front of the letters comes within 5 units of the box round any such part. An arm may pass behind one. | That the boxes are round the parts listed below, and that those are enough to tell each character from the rest. That a stretch's ink keeps within those 5 units, and that no fill or pen line of an arm or of the head lies on a box, grown or growing. |
 
@@ -48,8 +48,8 @@ These are only tested too:
   a head that fits nowhere goes back to its place in the frame. No real design has been found that
   does either, so those two are tested in made-up frames.
 
-When two objects are within reach of the same arm and no other, one of them is marked "no arm can get
-round it". That verdict came up in 1 of 4,000 random designs.
+When objects outnumber the arms that can reach them, one is marked "no free arm can get round it".
+That came up in 1 of 3,000 random designs with three objects or more.
 
 Tangle is a preference and not a limit, so a crowded design may have crossings even at "tidy".
 

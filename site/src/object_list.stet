@@ -26,7 +26,7 @@ table status(hold: Hold?) -> Text {
   none                  => "Reaching…"
   some(:held(arm))      => "Held by arm {shown_number(arm)}"
   some(:too_far)        => "Out of reach: too far from the head"
-  some(:no_way_through) => "Out of reach: no arm can get round it"
+  some(:no_way_through) => "Out of reach: no free arm can get round it"
 }
 
 pub view ObjectList() {
