@@ -20,3 +20,8 @@ test "turning an object goes round through zero" {
   scene = with_turned(with_turned(Scene {}, :key, 30.0), :anchor, -20.0)
   expect scene.items.map(item => Int(item.turn)) == [20, 355]
 }
+
+test "a key that's wedged under the name turns right when it's asked to" {
+  items: List<Item> = [Item { kind: :key, spot: Spot { x: 500, y: 858 }, turn: 130 }]
+  expect lay_out(with_turned(Scene { items }, :key, 20.0)).props[0].turn.to_degrees() > 149.0
+}
