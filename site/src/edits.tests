@@ -1,3 +1,5 @@
+import ./geometry { wrapped }
+import ./samples { any_scene }
 import ./frames { Frame }
 import ./octopus { Octopus }
 
@@ -24,4 +26,15 @@ test "turning an object goes round through zero" {
 test "a key that's wedged under the name turns right when it's asked to" {
   items: List<Item> = [Item { kind: :key, spot: Spot { x: 500, y: 858 }, turn: 130 }]
   expect lay_out(with_turned(Scene { items }, :key, 20.0)).props[0].turn.to_degrees() > 149.0
+}
+
+test "wherever an object lies, it turns the way that it's asked to, and at least as far" {
+  set_time_limit(2m)
+  scene = any_scene(each(0..40))
+  for at, before in lay_out(scene).props {
+    for way in [-1.0, 1.0] {
+      after = lay_out(with_turned(scene, before.kind, 20.0 * way)).props[at]
+      expect way * wrapped(after.turn - before.turn).to_degrees() > 19.0
+    }
+  }
 }
