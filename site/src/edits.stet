@@ -38,18 +38,24 @@ fn elbow_room(layout: Layout, prop: Prop) -> Int {
   (layout.props.map(other => other.grip.distance(prop.grip)).min() else 1.0).to_int_clamped()
 }
 
-// The object that's changed gives way to the others.
-fn with_changed(scene: Scene, kind: Kind, change: fn(Prop) -> Prop) -> Scene {
-  layout = lay_out(scene)
-  with_props(scene, layout.props.map(prop => if prop.kind == kind {
-    layout.settled(change(prop))
-  } else {
-    prop
-  }))
+// Changes one object, and leaves the others where they are.
+fn with_changed(scene: Scene, layout: Layout, kind: Kind, change: fn(Prop) -> Prop) -> Scene {
+  with_props(scene, layout.props.map(prop => if prop.kind == kind { change(prop) } else { prop }))
 }
 
+// An object that doesn't fit at its new angle may turn farther, but never back.
 pub fn with_turned(scene: Scene, kind: Kind, degrees: F64) -> Scene {
-  with_changed(scene, kind, prop => Prop { ..prop, turn: prop.turn + degrees.to_radians() })
+  (layout, way) = (lay_out(scene), degrees.sign())
+  with_changed(
+    scene,
+    layout,
+    kind,
+    prop => layout.settled(Prop { ..prop, turn: prop.turn + degrees.to_radians() }, turns: [
+      0.0,
+      way,
+      2.0 * way,
+    ]),
+  )
 }
 
 pub fn place_of(layout: Layout, piece: Piece) -> Point? {
@@ -61,14 +67,14 @@ pub fn place_of(layout: Layout, piece: Piece) -> Point? {
 
 // Moves a piece, which then slides to the nearest clear water. Objects make way for the head.
 pub fn with_moved(scene: Scene, piece: Piece, step: Point) -> Scene {
+  layout = lay_out(scene)
   if piece is :object(kind) {
-    return with_changed(scene, kind, prop => Prop {
+    return with_changed(scene, layout, kind, prop => layout.settled(Prop {
       ..prop,
       grip: Spot.near(prop.grip + step).point(),
-    })
+    }))
   }
 
-  layout = lay_out(scene)
   Scene { ..with_props(scene, layout.props), head: Spot.near(layout.hub + step) }
 }
 

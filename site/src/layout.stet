@@ -17,6 +17,7 @@ const turning_room = 72.0
 // Any nearer to the frame than this, and the arms on that side are crushed together.
 const least_hub_depth = 220.0
 
+const either_way = [0.0, 1.0, -1.0, 2.0]
 const ring_spacing = 12.0
 const sheet = Area { left: 0, top: 0, right: sheet_size, bottom: sheet_size }
 
@@ -45,12 +46,12 @@ fn Layout.settled_head(self, wanted: Point) -> Point {
 }
 
 // An object would rather turn a little than move far, and rather move far than be cramped. If it
-// fits nowhere at all, it stays where it was.
-pub fn Layout.settled(self, wanted: Prop) -> Prop {
+// fits nowhere at all, it stays where it was. `turns` are the eighths of a turn that it may try.
+pub fn Layout.settled(self, wanted: Prop, turns: [F64] = either_way) -> Prop {
   claim result.kind == wanted.kind
 
   for (distance, room) in [(120.0, coil_room), (sheet_size, coil_room), (sheet_size, 20.0)] {
-    for eighths in [0.0, 1.0, -1.0, 2.0] {
+    for eighths in turns {
       turned = Prop { ..wanted, turn: wanted.turn + eighths * tau / 8.0 }
       found =
         nearest(wanted.grip, distance, grip => @has_room_for(Prop { ..turned, grip }, room: room))
