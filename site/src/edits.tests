@@ -38,3 +38,8 @@ test "wherever an object lies, it turns the way that it's asked to, and at least
     }
   }
 }
+
+test "a key that's dropped beside the anchor doesn't push it aside" {
+  scene = with_moved(Scene {}, :object(:key), point(600, -20))
+  expect lay_out(scene).props[1].grip == point(825, 450)
+}
