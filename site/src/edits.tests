@@ -43,3 +43,21 @@ test "a key that's dropped beside the anchor doesn't push it aside" {
   scene = with_moved(Scene {}, :object(:key), point(600, -20))
   expect lay_out(scene).props[1].grip == point(825, 450)
 }
+
+test "whatever is done to one object, the others stay where they were" {
+  set_time_limit(3m)
+  scene = any_scene(each(0..40))
+  props = lay_out(scene).props
+  for prop in props {
+    (piece, others) = (Piece.object(prop.kind), props.filter(it => it.kind != prop.kind))
+    removed = without(scene, prop.kind)
+    edited = others.map(other => with_moved(scene, piece, other.grip - prop.grip))
+      + [removed, with_added(removed, prop.kind), with_turned(scene, prop.kind, 20.0)]
+      + [with_stepped(scene, piece, point(20, 0))]
+    for next in edited {
+      for at, other in lay_out(next).props.filter(it => it.kind != prop.kind) {
+        expect other.grip == others[at].grip and wrapped(other.turn - others[at].turn).abs() < 1e-9
+      }
+    }
+  }
+}
