@@ -5,7 +5,7 @@ import ./body { head_of, web_of }
 import ./design { Item, Scene }
 import ./geometry { Area, Disc, Point, point, sheet_size, toward }
 import ./lettering { Letter, middle_of, set_name }
-import ./objects { Prop, object_radius }
+import ./objects { Kind, Prop, object_radius }
 import ./paths { Line, depth_in }
 
 // The water that an arm needs round an object's grip, to coil there.
@@ -16,6 +16,9 @@ const turning_room = 72.0
 
 // Any nearer to the frame than this, and the arms on that side are crushed together.
 const least_hub_depth = 220.0
+
+// The water that an object keeps between itself and whatever was placed before it.
+const object_gap = 2.0
 
 const either_way = [0.0, 1.0, -1.0, 2.0]
 const ring_spacing = 12.0
@@ -113,12 +116,21 @@ pub fn Layout.has_room_for(self, prop: Prop, room: F64 = coil_room) -> Bool {
     }
   }
 
-  if taken.any(other => other.gap(coil) < 0.0) { return false }
+  if taken.any(other => other.gap(coil) < 0.0) or @crowds_later_objects(prop.kind, coil) {
+    return false
+  }
+
   for letter in @letters {
     if letter.bounds.distance(prop.grip) < object_radius + 60.0 { taken.extend(letter.solid) }
   }
 
   solid = prop.solid()
-  solid.all(disc => taken.all(other => other.gap(disc) > 2.0))
+  solid.all(disc => taken.all(other => other.gap(disc) > object_gap))
     and solid.all(disc => depth_in(@outline, disc.center) > disc.radius + 6.0)
+}
+
+// The objects that come after one are laid out round it, so they'd move if its coil came this near.
+fn Layout.crowds_later_objects(self, kind: Kind, coil: Disc) -> Bool {
+  at = @props.find_where(prop => prop.kind == kind) else return false
+  @props[at + 1..].any(later => later.solid().any(disc => coil.gap(disc) <= object_gap))
 }
