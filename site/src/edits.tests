@@ -61,3 +61,9 @@ test "whatever is done to one object, the others stay where they were" {
     }
   }
 }
+
+test "the head can be dragged back to the middle of the heart" {
+  away = with_moved(Scene { frame: :heart }, :head, point(-100, 0))
+  back = with_moved(away, :head, point(502, 410) - lay_out(away).hub)
+  expect lay_out(back).hub == point(500, 408)
+}
