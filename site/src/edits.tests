@@ -67,3 +67,11 @@ test "the head can be dragged back to the middle of the heart" {
   back = with_moved(away, :head, point(502, 410) - lay_out(away).hub)
   expect lay_out(back).hub == point(500, 408)
 }
+
+test "a head that's dragged away can be dragged back to where it was" {
+  set_time_limit(2m)
+  scene = Scene { ..any_scene(each(0..16)), frame: each(Frame.all), items: [] }
+  start = lay_out(scene).hub
+  away = with_moved(scene, :head, point(-150, -40))
+  expect lay_out(with_moved(away, :head, start - lay_out(away).hub)).hub == start
+}
