@@ -75,7 +75,11 @@ pub fn with_moved(scene: Scene, piece: Piece, step: Point) -> Scene {
     }))
   }
 
-  Scene { ..with_props(scene, layout.props), head: Spot.near(layout.hub + step) }
+  // The head may always go home, even where that has less room than it needs anywhere else.
+  wanted = Spot.near(layout.hub + step)
+  drop = wanted.point()
+  is_home_nearest = drop.distance(scene.frame.home()) < drop.distance(layout.settled_head(drop))
+  Scene { ..with_props(scene, layout.props), head: if is_home_nearest { none } else { wanted } }
 }
 
 // Moves a piece one step, or as many as it takes to get past whatever is in the way.

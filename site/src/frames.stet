@@ -1,6 +1,6 @@
 // The frames that a design can have, and where the octopus and the name sit in each.
 import json { Json }
-import ./geometry { sheet_size }
+import ./geometry { Point, point, sheet_size }
 import ./paths { Line, mirrored, path }
 
 // `sag` is how far the middle of a full-width name hangs below its ends.
@@ -14,6 +14,9 @@ pub table Frame | label: Str | head_y: F64 | name_y: F64 | sag: F64 {
 }
 
 pub Frame is Json
+
+// Where the hub is until the head is moved.
+pub fn Frame.home(self) -> Point { point(sheet_size / 2.0, @head_y) }
 
 table right_half(frame: Frame) -> Str {
   :round  => "M 500 48 C 750 48 952 250 952 500 C 952 750 750 952 500 952"

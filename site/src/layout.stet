@@ -34,7 +34,7 @@ pub fn lay_out(scene: Scene) -> Layout {
   var layout = Layout {
     outline: scene.frame.outline(),
     letters: set_name(scene.name, scene.frame),
-    hub: point(sheet_size / 2.0, scene.frame.head_y),
+    hub: scene.frame.home(),
     props: [],
   }
 
@@ -44,7 +44,7 @@ pub fn lay_out(scene: Scene) -> Layout {
 }
 
 // A head that fits nowhere stays at home.
-fn Layout.settled_head(self, wanted: Point) -> Point {
+pub fn Layout.settled_head(self, wanted: Point) -> Point {
   nearest(wanted, sheet_size, hub => @has_room_for_head(hub)) else @hub
 }
 
