@@ -63,3 +63,13 @@ test "the arrow keys move an object, and it hops over the head" {
   for _ in 0..8 { tab.press_in("Move the key", "right") }
   expect tab.bounding_box("Move the key").x > tab.bounding_box("Move the head").x
 }
+
+test "the arrow keys move the head in the heart, where no clear water is in line with it" {
+  tab = open_page()
+  tab.click("Heart")
+  home = tab.bounding_box("Move the head")
+  tab.press_in("Move the head", "left")
+  expect tab.bounding_box("Move the head").x < home.x - 5.0
+  tab.press_in("Move the head", "right")
+  expect tab.bounding_box("Move the head") == home
+}
