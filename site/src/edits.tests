@@ -75,3 +75,22 @@ test "a head that's dragged away can be dragged back to where it was" {
   away = with_moved(scene, :head, point(-150, -40))
   expect lay_out(with_moved(away, :head, start - lay_out(away).hub)).hub == start
 }
+
+fn headway(before: Scene, after: Scene, piece: Piece, way: Point) -> F64 {
+  places = [before, after].filter_map(scene => place_of(lay_out(scene), piece))
+  (places[1] - places[0]).dot(way)
+}
+
+test "an arrow key moves a piece its own way whenever a drag that way would, and never back" {
+  set_time_limit(3m)
+  scene = any_scene(each(0..30))
+  for piece in [Piece.head] + scene.items.map(item => Piece.object(item.kind)) {
+    for way in [point(1, 0), point(-1, 0), point(0, 1), point(0, -1)] {
+      stepped = with_stepped(scene, piece, way * 20.0)
+      can_drag = [40.0, 100.0, 240.0, 1000.0].any(
+        far => headway(scene, with_moved(scene, piece, way * far), piece, way) >= 20.0
+      )
+      expect headway(scene, stepped, piece, way) > 0.0 or (stepped == scene and not can_drag)
+    }
+  }
+}
