@@ -82,20 +82,24 @@ pub fn with_moved(scene: Scene, piece: Piece, step: Point) -> Scene {
   Scene { ..with_props(scene, layout.props), head: if is_home_nearest { none } else { wanted } }
 }
 
-// Moves a piece one step, or as many as it takes to get past whatever is in the way.
+// Moves a piece one step, or as many as it takes to get past whatever is in the way. An object
+// keeps in line if it can. Otherwise the piece is dragged ever farther, until it gains half a step.
 pub fn with_stepped(scene: Scene, piece: Piece, step: Point) -> Scene {
   layout = lay_out(scene)
   start = place_of(layout, piece) else return scene
-  for count in 1..=(sheet_size / step.length()).to_int_clamped(1, 100) {
-    place = start + step * F64(count)
-    fits = match piece {
-      :head => layout.has_room_for_head(place)
-      :object(kind) => layout.props.any(
-        prop => prop.kind == kind and layout.has_room_for(Prop { ..prop, grip: place })
-      )
+  for prop in layout.props.filter(prop => piece == :object(prop.kind)) {
+    for count in 1..=(sheet_size / step.length()).to_int_clamped(1, 100) {
+      drag = step * F64(count)
+      if layout.has_room_for(Prop { ..prop, grip: start + drag }) {
+        return with_moved(scene, piece, drag)
+      }
     }
+  }
 
-    if fits { return with_moved(scene, piece, place - start) }
+  for count in [1.0, 2.0, 4.0, 8.0, 16.0, 64.0] {
+    moved = with_moved(scene, piece, step * count)
+    end = place_of(lay_out(moved), piece) else panic("a piece was lost")
+    if (end - start).dot(step) >= step.dot(step) / 2.0 { return moved }
   }
 
   scene
