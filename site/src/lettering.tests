@@ -81,3 +81,8 @@ test "an accent doesn't move a letter's middle" {
   expect set_name("ÅÇEŐ", frame).map(letter => middle_of(letter.bounds))
     == set_name("ACEO", frame).map(letter => middle_of(letter.bounds))
 }
+
+test "what's left out of a name doesn't cost it a letter, and any kind of space parts its words" {
+  expect spelled("Romeo ♥ Juliet") == "ROMEO JULIET" and not spell("Romeo ♥ Juliet").is_cut_short
+  expect spelled("Ada\u{a0}Mae") == "ADA MAE" and spell("Ada\u{a0}Mae").left_out == ""
+}
