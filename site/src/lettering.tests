@@ -86,3 +86,23 @@ test "what's left out of a name doesn't cost it a letter, and any kind of space 
   expect spelled("Romeo ♥ Juliet") == "ROMEO JULIET" and not spell("Romeo ♥ Juliet").is_cut_short
   expect spelled("Ada\u{a0}Mae") == "ADA MAE" and spell("Ada\u{a0}Mae").left_out == ""
 }
+
+type Scrap = letters | missing | space | no_break_space | wide_space
+
+test "a name is its drawable words with one space between them, up to twelve" (
+  scraps: List<Scrap>,
+) {
+  var typed = "", words: List<Text> = [""]
+  for scrap in scraps {
+    typed.add(["Ab", "♥", " ", "\u{a0}", "\u{3000}"][Int(scrap)])
+    match scrap {
+      :letters => words[words.size - 1].add("AB")
+      :missing => {}
+      else => words.push("")
+    }
+  }
+
+  whole = words.filter(word => not word.is_empty()).join(" ")
+  expect spelled(typed) == whole.first_bytes(12) and spell(typed).is_cut_short == (whole.size > 12)
+  expect spell(typed).left_out == if scraps.has(:missing) { "♥" } else { "" }
+}
