@@ -37,13 +37,19 @@ pub fn middle_of(bounds: Area) -> Area {
 
 pub fn spell(name: Str) -> Spelling {
   var signs = List<Sign>(), left_out = ""
-  for typed in unicode.upper(unicode.nfc(name.words().list().join(" "))).chars {
-    parts = unicode.nfd("{typed}").chars.list()
-    if (typed == ' ' or is_in_alphabet(parts[0])) and parts[1..].all(is_accent) {
-      signs.push(Sign { character: parts[0], accents: parts[1..] })
-    } else if not left_out.contains("{typed}") {
-      left_out.push_char(typed)
+  for word in unicode.words(name) {
+    var kept = List<Sign>()
+    for typed in unicode.upper(unicode.nfc(word)).chars {
+      parts = unicode.nfd("{typed}").chars.list()
+      if is_in_alphabet(parts[0]) and parts[1..].all(is_accent) {
+        kept.push(Sign { character: parts[0], accents: parts[1..] })
+      } else if not left_out.contains("{typed}") {
+        left_out.push_char(typed)
+      }
     }
+
+    if not signs.is_empty() and not kept.is_empty() { signs.push(Sign { character: ' ' }) }
+    signs.append(kept)
   }
 
   is_cut_short = signs.size > most_letters
@@ -73,7 +79,7 @@ fn in_a_row(signs: [Sign]) -> (List<Glyph>, F64) {
   var glyphs = List<Glyph>(), x = 0.0, width = 0.0
   for sign in signs {
     if sign.character == ' ' {
-      if not glyphs.is_empty() { x = width + letter_gap + space_width }
+      x = width + letter_gap + space_width
       continue
     }
 
