@@ -106,3 +106,8 @@ test "a name is its drawable words with one space between them, up to twelve" (
   expect spelled(typed) == whole.first_bytes(12) and spell(typed).is_cut_short == (whole.size > 12)
   expect spell(typed).left_out == if scraps.has(:missing) { "♥" } else { "" }
 }
+
+test "Nguyễn has its tilde above its circumflex" {
+  shapes = set_name("Nguyễn", :plate)[4].shapes[strokes_of('E').size..]
+  expect Area.enclosing(shapes[2]).bottom < Area.enclosing(shapes[0] + shapes[1]).top
+}
