@@ -1,10 +1,11 @@
 // Checks that no ink lies on a protected part of the name, counting fills and the pen's width.
+import unicode
 import ./design { Scene, Spot }
 import ./draw_head { draw_head }
 import ./frames { Frame }
 import ./geometry { Area }
 import ./layout { lay_out }
-import ./lettering { Letter, middle_of }
+import ./lettering { Letter, middle_of, twice_accented }
 import ./marks { Mark, filled, stroked }
 import ./paths { path, resampled }
 import ./picture { Picture, marks_near, marks_over_name, tone_at }
@@ -54,5 +55,18 @@ test "no fill or pen line of the head lies on a protected part, at home or dragg
     layout = lay_out(Scene { name, frame, head, items: [] })
     marks = draw_head(layout.hub)
     expect boxes_of(layout.letters).filter(box => is_inked(box, marks)) == []
+  }
+}
+
+test "a letter's two accents keep clear of the head and the frame" {
+  set_time_limit(3m)
+  frame = each(Frame.all)
+  capitals = twice_accented().filter(typed => unicode.upper(typed) == typed)
+  for name in capitals + ["ǺỄẴǺ", "ǺỄẴǺǺỄẴǺ"] {
+    for head in [none, Spot { x: 500, y: 640 }, Spot { x: 380, y: 620 }] {
+      layout = lay_out(Scene { name, frame, head, items: [] })
+      marks = draw_head(layout.hub) + [stroked(:line, 5, [layout.outline])]
+      expect boxes_of(layout.letters).filter(box => is_inked(box, marks)) == []
+    }
   }
 }

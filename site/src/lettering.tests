@@ -111,3 +111,22 @@ test "Nguyễn has its tilde above its circumflex" {
   shapes = set_name("Nguyễn", :plate)[4].shapes[strokes_of('E').size..]
   expect Area.enclosing(shapes[2]).bottom < Area.enclosing(shapes[0] + shapes[1]).top
 }
+
+// Each letter that the page can draw with more than one accent.
+pub fn twice_accented() -> List<Text> {
+  List
+    .filled_by(0x2100, code => "{Char(code)}")
+    .filter(typed => spell(typed).signs.any(sign => sign.accents.size > 1))
+}
+
+test "no accent touches another on the same letter" {
+  expect twice_accented().size > 50
+  for typed in twice_accented() {
+    sign = spell(typed).signs[0]
+    shapes = set_name(typed, :plate)[0].shapes[strokes_of(sign.character).size..]
+    count = accent_strokes(sign.accents[0]).size
+    inks =
+      [shapes[..count], shapes[count..]].map(part => Area.enclosing(part.flat_map(it => copy it)))
+    expect not inks[0].overlaps(inks[1])
+  }
+}
