@@ -14,7 +14,11 @@ const middle_share = 0.44
 
 const letter_gap = 11.0
 const space_width = 26.0
+const accent_gap = 3.0
 const largest_scale = 1.5
+
+// Any larger, and a letter's second accent would reach the octopus.
+const largest_scale_with_two_accents = 1.0
 
 // The water that's left at each end of the name, for an arm to come round.
 const end_room = 52.0
@@ -59,10 +63,13 @@ pub fn spell(name: Str) -> Spelling {
 
 // Sets the name as large as will fit. A long one is narrowed as well as shrunk, to keep it bold.
 pub fn set_name(name: Str, frame: Frame) -> List<Letter> {
-  (glyphs, width) = in_a_row(spell(name).signs)
+  signs = spell(name).signs
+  (glyphs, width) = in_a_row(signs)
   if glyphs.is_empty() { return [] }
-  across = min(largest_scale, room_for_name(frame) / width)
-  scale = point(across, min(largest_scale, min(across * 1.5, 0.3 + 0.85 * across)))
+  has_two_accents = signs.any(sign => sign.accents.size > 1)
+  largest = if has_two_accents { largest_scale_with_two_accents } else { largest_scale }
+  across = min(largest, room_for_name(frame) / width)
+  scale = point(across, min(largest, min(across * 1.5, 0.3 + 0.85 * across)))
   glyphs.map(glyph => {
     x = (glyph.center - width / 2.0) * scale.x
     drop = frame.sag / (330.0 * 330.0)
@@ -87,8 +94,7 @@ fn in_a_row(signs: [Sign]) -> (List<Glyph>, F64) {
     edges = body.flat_map(stroke => stroke.shape.map(spot => spot.x))
     (left, right) = (edges.min() else 0.0, edges.max() else 0.0)
     to_center = point(-(left + right) / 2.0, -letter_height / 2.0)
-    accents =
-      sign.accents.flat_map(accent_strokes).map(stroke => moved(stroke, point(0, to_center.y)))
+    accents = stacked(sign.accents).map(stroke => moved(stroke, point(0, to_center.y)))
     parts = telling_parts_of(sign.character, body).map(part => part.map(spot => spot + to_center))
     glyphs.push(Glyph {
       strokes: body.map(stroke => moved(stroke, to_center)) + accents,
@@ -102,6 +108,23 @@ fn in_a_row(signs: [Sign]) -> (List<Glyph>, F64) {
   }
 
   (glyphs, width)
+}
+
+// An accent that would land on an earlier one goes above it.
+fn stacked(accents: [Char]) -> List<Stroke> {
+  var strokes = List<Stroke>()
+  for accent in accents {
+    own = accent_strokes(accent)
+    is_crowded = not strokes.is_empty() and extent(strokes).overlaps(extent(own))
+    lift = if is_crowded { extent(own).bottom - extent(strokes).top + accent_gap } else { 0.0 }
+    strokes.append(own.map(stroke => moved(stroke, point(0, -lift))))
+  }
+
+  strokes
+}
+
+fn extent(strokes: [Stroke]) -> Area {
+  Area.enclosing(strokes.flat_map(stroke => copy stroke.shape))
 }
 
 fn moved(stroke: Stroke, step: Point) -> Stroke {
