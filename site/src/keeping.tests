@@ -1,5 +1,6 @@
 // Checks that a design isn't lost to a link, or to another tab.
 import json
+import random
 import test_tabs { BrowserTab, open_tab }
 import ./design { Design, Scene }
 
@@ -34,4 +35,36 @@ test "a tab that's reloaded keeps its design, though another tab has tried a var
   open_tab("/").type("Name", "Trial")
   first.reload()
   expect first.value("Name") == "Keeper"
+}
+
+// A design is given up only by changing it. Each has a name of its own, by which it's followed.
+test "whatever two tabs do by turns, each keeps its design, and a later visit can get them all back" {
+  set_time_limit(4m)
+  var rng = random.new(each(0..6)), tabs = [open_tab("/"), open_tab("/")], made = Set<Text>()
+  for step in 0..10 {
+    at = rng.below(2)
+    shown = tabs.map(tab => tab.value("Name"))
+    match rng.below(5) {
+      0 | 1 => {
+        tabs[at].type("Name", "N{step}")
+        _ = made.swap_remove(shown[at])
+        made.add("N{step}")
+      }
+      2 => tabs[at].visit(link_to("L{step}"))
+      3 => {
+        tabs[at].close()
+        tabs[at] = open_tab("/")
+      }
+      else => {
+        tabs[at].reload()
+        expect tabs[at].value("Name") == shown[at]
+      }
+    }
+
+    expect tabs[1 - at].value("Name") == shown[1 - at]
+  }
+
+  for tab in tabs { tab.close() }
+  found = names_within_undo(open_tab("/"))
+  for name in made { expect found.has(name) }
 }
