@@ -19,8 +19,10 @@ It's written in Stet, whose pages are experimental. It has only been tried in Ch
 - **Curl, Taper and Tangle** shape the arms, and **Regrow** gives another answer to the same design.
 - **Choose an ink and a water.** Black has only black and white, so on Deep water its name is white.
 - **Guides** shows the arms' numbers, how far they reach, and the protected parts of the name.
-- **Download** a PNG of 3000 pixels or an SVG, or copy a link that opens the same picture. The design
-  is kept in the browser, and there's Undo. With two tabs open, the last change is what's kept.
+- **Download** a PNG of 3000 pixels or an SVG, or copy a link that opens the same picture.
+- **The design is kept in the browser,** and there's Undo. Each tab keeps its own through a reload, and
+  a new tab opens with the one that changed last. A design that a link or another tab takes the place
+  of is set aside. Each time that the page is opened, Undo leads back through the last 50 of those.
 
 ## The rules
 
@@ -97,7 +99,7 @@ It's all in site/src, and a design passes through it in this order.
 | Deciding who holds what, and what's on top | arm, holds, plait, weave, octopus |
 | Turning that into marks of ink | skin, draw_*, marks, picture |
 | Painting the marks | canvas, svg, guides |
-| The page | studio, app, stage, handles, controls, object_list, toolbar, links, downloads |
+| The page | studio, keeping, app, stage, handles, controls, object_list, toolbar, links, downloads |
 
 The page uses Stet's look, icons, toasts, shortcuts and extra/undo. It leaves out extra/zoomable,
 since a drag there pans the picture, and here it moves an object.

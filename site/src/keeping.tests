@@ -2,7 +2,7 @@
 import json
 import random
 import test_tabs { BrowserTab, open_tab }
-import ./design { Design, Scene }
+import ./design { Scene }
 
 with test_tabs
 
@@ -67,4 +67,23 @@ test "whatever two tabs do by turns, each keeps its design, and a later visit ca
   for tab in tabs { tab.close() }
   found = names_within_undo(open_tab("/"))
   for name in made { expect found.has(name) }
+}
+
+test "going back to a design that was set aside doesn't lose the one that's left" {
+  tab = open_tab(link_to("First"))
+  tab.visit(link_to("Second"))
+  tab.type("Name", "Second try")
+  tab.reload()
+  tab.click("Undo")
+  expect tab.value("Name") == "First"
+  tab.close()
+  expect names_within_undo(open_tab("/")) == ["First", "Second try"]
+}
+
+test "the last fifty designs that were set aside are kept" {
+  set_time_limit(3m)
+  tab = open_tab("/")
+  for number in 0..=51 { tab.visit(link_to("{number}")) }
+  tab.reload()
+  expect names_within_undo(tab) == List.filled_by(51, back => "{51 - back}")
 }

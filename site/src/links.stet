@@ -11,7 +11,7 @@ import ./studio
 task open_link {
   text = router.query("design") else return
   if json.try_decode<Design>(text) is some(design) {
-    studio.change(design)
+    studio.open(design)
   } else {
     toasts.show("That link doesn't hold a design that this page can read.", kind: :error)
   }

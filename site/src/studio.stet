@@ -1,9 +1,9 @@
 // The design that's being worked on, and the picture that's grown from it.
-import storage
 import worker
 import extra/undo
 import ./design { Design, Scene }
 import ./holds { Hold }
+import ./keeping
 import ./layout { lay_out }
 import ./objects { Kind }
 import ./picture { Picture }
@@ -15,10 +15,8 @@ const growing_ms = 1100.0
 // A run of changes to one control, which Undo takes back as one step.
 pub type Burst = name | curl | taper | tangle
 
-// Each tab works on its own design, and the one that changed last is what a new tab opens with.
-live saved = storage.slot("design", Design {})
-pub var design = @saved.value
-pub var history = undo.History<Design>.new(max_steps: 200)
+pub var design = keeping.opening_design
+pub var history = opening_history()
 var burst: Burst? = none
 
 // The last picture that was finished. It stays up while the next one is worked out.
@@ -40,12 +38,31 @@ pub fn hold_of(kind: Kind) -> Hold? {
 
 pub fn is_out_of_reach(kind: Kind) -> Bool { hold_of(kind) is some(:too_far | :no_way_through) }
 
+// Undo leads back through the designs that were set aside.
+fn opening_history() -> undo.History<Design> {
+  var steps = undo.History<Design>.new(max_steps: 200)
+  for earlier in keeping.shelved {
+    if earlier != keeping.opening_design { steps.record(earlier) }
+  }
+
+  steps
+}
+
+// A reload brings back this tab's design, even if it was never changed here.
+task keep_opening_design { keeping.keep_in_tab(@design) }
+
 pub fn change(take next: Design, burst: Burst? = none) {
   if next == @design { return }
   if burst is none or burst != @burst { @history.record(@design) }
   @burst = burst
+  keeping.save(@design, next)
   @design = next
-  @saved.set(@design)
+}
+
+// Takes up a design from elsewhere, in place of the one that's being worked on.
+pub fn open(take next: Design) {
+  if next != @design { keeping.set_aside(@design) }
+  change(next)
 }
 
 pub fn change_scene(take next: Scene, burst: Burst? = none) {
@@ -56,12 +73,18 @@ pub fn end_burst() { @burst = none }
 
 pub fn step_back() {
   end_burst()
-  if @history.undo(edit @design) { @saved.set(@design) }
+  before = @design
+  if not @history.undo(edit @design) { return }
+
+  // Redo wouldn't outlast a change to the design that's been brought back, or a reload.
+  if keeping.shelved.has(@design) { keeping.set_aside(before) }
+  keeping.save(before, @design)
 }
 
 pub fn step_forward() {
   end_burst()
-  if @history.redo(edit @design) { @saved.set(@design) }
+  before = @design
+  if @history.redo(edit @design) { keeping.save(before, @design) }
 }
 
 pub fn regrow() { change_scene(Scene { ..@scene, seed: @scene.seed +% 1 }) }
