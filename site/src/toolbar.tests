@@ -1,5 +1,5 @@
 import json
-import test_tabs { css }
+import test_tabs { css, role }
 import ./design { Design }
 import ./lettering { set_name }
 import ./page { along_last_stroke, color_at, is_at, open_design, open_page, point_at, settle }
@@ -128,4 +128,14 @@ test "the guides tint the tail of a Q, which is in full view without them" {
 
   // That's the letter's teal under a wash of brass.
   expect color_at(tab, tail.x, tail.y) == "#758054"
+}
+
+test "someone with only a keyboard is told that the arrow keys move things, and what an ink is called" {
+  tab = open_page()
+  tab.press("tab")
+  settle()
+  expect tab.is_focused("Move the head") and tab.is_visible("Drag, or use the arrow keys")
+  tab.press_in("Vermilion", "tab")
+  settle()
+  expect tab.is_focused("Indigo") and tab.texts(role(:tooltip)) == ["Indigo"]
 }
