@@ -139,3 +139,7 @@ test "someone with only a keyboard is told that the arrow keys move things, and 
   settle()
   expect tab.is_focused("Indigo") and tab.texts(role(:tooltip)) == ["Indigo"]
 }
+
+test "no hint is in a title, which only a mouse can bring up" {
+  expect open_page().count(css("main [title]")) == 0
+}
