@@ -101,5 +101,5 @@ It's all in site/src, and a design passes through it in this order.
 | Painting the marks | canvas, svg, guides |
 | The page | studio, keeping, app, stage, handles, controls, object_list, toolbar, links, downloads |
 
-The page uses Stet's look, icons, toasts, shortcuts and extra/undo. It leaves out extra/zoomable,
-since a drag there pans the picture, and here it moves an object.
+The page uses Stet's look, icons, toasts, tooltips, shortcuts and extra/undo. It leaves out
+extra/zoomable, since a drag there pans the picture, and here it moves an object.

@@ -1,6 +1,7 @@
 // A page on which to design a bookplate or a tattoo of an octopus.
 import site
 import widgets/toasts
+import widgets/tooltips
 import ./controls { Dials, Finish, FramePicker, NameField }
 import ./object_list { ObjectList }
 import ./stage { Stage }
@@ -29,5 +30,6 @@ view Page() {
       <Finish/>
     </section>
     <toasts.ToastList/>
+    <tooltips.Tooltips/>
   </main>
 }

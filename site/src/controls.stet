@@ -109,7 +109,7 @@ pub view Finish() {
           <button
             class="swatch"
             aria-label={ink.label}
-            title={ink.label}
+            data-tip={ink.label}
             aria-pressed={ink == studio.design.ink}
             on.click={studio.change(Design { ..studio.design, ink })}
           >

@@ -92,7 +92,7 @@ view Handle(piece: Piece, label: Str, center: Point, turn: F64) {
     class="handle"
     class.head={piece == :head}
     aria-label={label}
-    title="Drag, or use the arrow keys"
+    data-tip="Drag, or use the arrow keys"
     style.left="{center.x / 10.0}%"
     style.top="{center.y / 10.0}%"
     style.rotate="{turn}rad"

@@ -34,7 +34,7 @@ pub view Toolbar() {
     <button
       class="icon"
       aria-label="Undo"
-      title="Undo"
+      data-tip="Undo"
       disabled={not studio.history.can_undo()}
       on.click={studio.step_back()}
     >
@@ -43,7 +43,7 @@ pub view Toolbar() {
     <button
       class="icon"
       aria-label="Redo"
-      title="Redo"
+      data-tip="Redo"
       disabled={not studio.history.can_redo()}
       on.click={studio.step_forward()}
     >
@@ -51,7 +51,7 @@ pub view Toolbar() {
     </button>
     <button
       aria-pressed={stage.shows_guides}
-      title="Show the arms' numbers, their reach, and the letters' protected parts"
+      data-tip="Show the arms' numbers, their reach, and the letters' protected parts"
       on.click={stage.toggle_guides()}
     >
       <Icon name={icons.scan}/>"Guides"

@@ -137,7 +137,7 @@ test "someone with only a keyboard is told that the arrow keys move things, and 
   expect tab.is_focused("Move the head") and tab.is_visible("Drag, or use the arrow keys")
   tab.press_in("Vermilion", "tab")
   settle()
-  expect tab.is_focused("Indigo") and tab.texts(role(:tooltip)) == ["Indigo"]
+  expect tab.is_focused(role(:button, "Indigo")) and tab.texts(role(:tooltip)) == ["Indigo"]
 }
 
 test "no hint is in a title, which only a mouse can bring up" {
