@@ -122,3 +122,18 @@ test "in Black on Deep water, the name is a solid white shape" {
   tab.click("Clear")
   expect color_at(tab, stem.x, stem.y) == "#000000"
 }
+
+test "in a narrow window, no control that has the focus is hidden under the sheet" {
+  set_time_limit(2m)
+  tab = open_page()
+  (width, height) = each((390, 800), (480, 720), (320, 704))
+  tab.resize(width, height)
+  tab.focus("Deep")
+  while not tab.is_focused("Name") {
+    desk = tab.bounding_box(css(".desk"))
+    control = tab.bounding_box(css(":focus"))
+    expect desk.y + desk.height <= control.y + 1.0
+      and control.y + control.height <= F64(height) + 1.0
+    tab.press("shift+tab")
+  }
+}
