@@ -176,4 +176,7 @@ main > header p { margin: 0.25rem 0 0; color: var(--muted-foreground) }
 @media (max-width: 30rem) and (min-height: 44rem) {
   main { display: block }
   main:not(:has(#name:focus)) .desk { position: sticky; z-index: 1 }
+
+  /* A control that gets the focus is scrolled out from under the sheet and its toolbar. */
+  html:has(.panel :focus-visible:not(#name)) { scroll-padding-top: calc(100vw + 7rem) }
 }
