@@ -4,9 +4,12 @@ import math { pi }
 import ./arm { Arms }
 import ./design { Scene }
 import ./draw_arm { draw_stretch }
-import ./geometry { Disc, Point, point, toward }
+import ./draw_name { draw_name }
+import ./draw_object { draw_object }
+import ./octopus { Octopus }
+import ./geometry { Area, Disc, Point, point, toward }
 import ./marks { Mark }
-import ./picture { Picture }
+import ./picture { Picture, marks_near, tone_at }
 import ./samples { any_scene, arm_through, eight_with }
 import ./skin { skin_of }
 
@@ -124,4 +127,28 @@ test "a loop has its later pass on top, wherever its stretch begins" {
     expect layers_at(layers, later)
       .all(over => layers_at(layers, earlier).all(under => over > under))
   }
+}
+
+// The beads at which an arm changes from behind the name to in front of it, or back.
+fn changes_of_side(octopus: Octopus) -> List<Disc> {
+  octopus.weave.in_front.flat_map(
+    front => [front.from, front.to]
+      .filter(at => octopus.weave.behind.any(it => it.arm == front.arm and it.from <= at <= it.to))
+      .map(at => octopus.arms[front.arm].beads[at])
+  )
+}
+
+// Those changes where the ink is under the arm, so that the arm looks sliced.
+fn slices(octopus: Octopus, marks: [Mark]) -> List<Disc> {
+  changes_of_side(octopus).filter(bead => {
+    near = marks_near(marks, Area.around(bead.center, bead.radius, bead.radius))
+    List
+      .filled_by(16, step => bead.center + toward(F64(step) * pi / 8.0) * (0.9 * bead.radius))
+      .any(spot => tone_at(near, spot) is not none)
+  })
+}
+
+test "an arm doesn't come out from behind Max halfway across a letter's edge" {
+  octopus = Octopus(Scene { name: "Max" })
+  expect slices(octopus, draw_name(octopus.layout.letters, :vermilion, :waves)) == []
 }
