@@ -152,3 +152,12 @@ test "an arm doesn't come out from behind Max halfway across a letter's edge" {
   octopus = Octopus(Scene { name: "Max" })
   expect slices(octopus, draw_name(octopus.layout.letters, :vermilion, :waves)) == []
 }
+
+// Black on Deep water has the broadest rim.
+test "an arm changes sides only in open water, and never on the ink of the name or an object" {
+  set_time_limit(3m)
+  octopus = Octopus(any_scene(each(0..40)))
+  layout = octopus.layout
+  ink = draw_name(layout.letters, :black, :deep) + layout.props.flat_map(draw_object)
+  expect slices(octopus, ink) == []
+}
