@@ -12,6 +12,9 @@ pub const most_letters = 12
 // The share of a letter's height that's protected, across its full width.
 const middle_share = 0.44
 
+// How far the rim round a letter stands out from it, at most.
+pub const widest_rim = 11.0
+
 const letter_gap = 11.0
 const space_width = 26.0
 const accent_gap = 3.0
@@ -32,6 +35,11 @@ pub data Spelling { signs: List<Sign>, left_out: Text, is_cut_short: Bool }
 // A letter as it stands on the sheet. `solid` follows its strokes, and `bounds` leaves out accents.
 // `telling_parts` are what tell it from another character, such as the foot of an E or an accent.
 pub data Letter { shapes: List<Line>, solid: List<Disc>, bounds: Area, telling_parts: List<Area> }
+
+// Whether any of the letter's ink, or of its rim, lies under the disc.
+pub fn Letter.is_under(self, disc: Disc) -> Bool {
+  @shapes.any(shape => depth_in(shape + [shape[0]], disc.center) > -(disc.radius + widest_rim))
+}
 
 // The protected middle of a letter that has these bounds.
 pub fn middle_of(bounds: Area) -> Area {

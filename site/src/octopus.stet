@@ -41,6 +41,7 @@ pub fn Octopus.new(scene: Scene) -> Octopus {
   arms = grow(scene, layout)
   protected = layout.protected()
   holds = assign(arms, layout.props.map(prop => prop.grip))
-  woven = weave(arms, protected, plait(arms, layout.solids(), protected))
+  wishes = plait(arms, layout.solids(), protected, letters: layout.letters)
+  woven = weave(arms, protected, wishes)
   Octopus { layout, arms, holds, weave: woven }
 }

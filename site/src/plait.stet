@@ -2,6 +2,7 @@
 // under, then over. These are only wishes, and weave.stet has the last word.
 import ./arm { ArmNumber, Arms, all_arms }
 import ./geometry { Area, Disc }
+import ./lettering { Letter }
 import ./weave { Wish, covers_any, crosses, touches }
 
 const lowest = -3
@@ -22,13 +23,18 @@ data Part {
   meets: List<Int?> = [],
 }
 
-pub fn plait(arms: Arms, solids: [Disc], protected: [Area]) -> List<List<Wish>> {
+pub fn plait(
+  arms: Arms,
+  solids: [Disc],
+  protected: [Area],
+  letters: [Letter] = [],
+) -> List<List<Wish>> {
   contacts = all_arms.map(
     arm => List.filled_by(arms[arm].beads.size, at => contacts_of(arms, arm, at, solids))
   )
   var parts = List<Part>()
   for arm in all_arms {
-    var own = parts_of(arms[arm].beads, arm, contacts[arm], protected)
+    var own = parts_of(arms[arm].beads, arm, contacts[arm], protected, letters)
     mark_grip(edit own, arms[arm].beads, solids)
     parts.append(own)
   }
@@ -58,17 +64,18 @@ fn contacts_of(arms: Arms, arm: ArmNumber, at: Size, solids: [Disc]) -> List<Con
   contacts
 }
 
-// Cuts an arm halfway along each clear run that lies between two busy ones.
+// Cuts an arm in each clear run that lies between two busy ones.
 fn parts_of(
   beads: [Disc],
   arm: ArmNumber,
   contacts: [List<Contact>],
   protected: [Area],
+  letters: [Letter],
 ) -> List<Part> {
   var cuts: List<Int> = [0], last_busy = 0
   for at in 1..beads.size {
     if contacts[at].is_empty() and not covers_any(beads[at..at + 1], protected) { continue }
-    if at > last_busy + 1 { cuts.push((last_busy + at) / 2) }
+    if place_to_cut(beads, last_busy, at, letters) is some(cut) { cuts.push(cut) }
     last_busy = at
   }
 
@@ -82,6 +89,15 @@ fn parts_of(
       ceiling: if covers_any(beads[from..to + 1], protected) { 0 } else { highest },
     }
   })
+}
+
+// The bead that's nearest halfway between two others, of those that are off the name. A letter's
+// serifs and rim stand out from its solid, and would show through a cut that lay on them.
+fn place_to_cut(beads: [Disc], after: Int, before: Int, letters: [Letter]) -> Int? {
+  List
+    .filled_by(before - after - 1, step => after + 1 + step)
+    .sorted_by(at => (at - (after + before) / 2).abs())
+    .first_where(at => not letters.any(letter => letter.is_under(beads[at])))
 }
 
 fn meetings(part: Part, parts: [Part], contacts: [List<Contact>]) -> List<Int?> {
