@@ -1,3 +1,4 @@
+import ./design { Item, Spot }
 import ./frames { Frame }
 import ./holds { assign }
 import ./layout { lay_out }
@@ -15,4 +16,30 @@ test "a scene always grows the same arms, and another seed grows others" {
   layout = lay_out(Scene {})
   expect grow(Scene {}, layout) == grow(Scene {}, layout)
   expect grow(Scene { seed: 2 }, layout) != grow(Scene {}, layout)
+}
+
+// The head is wedged in one lobe of the heart, and the arms on that side have nowhere to go.
+const wedged = Scene {
+  frame: :heart,
+  name: "Çağrı",
+  head: Spot { x: 274, y: 386 },
+  items: [
+    Item { kind: :trident, spot: Spot { x: 560, y: 159 }, turn: 235 },
+    Item { kind: :quill, spot: Spot { x: 516, y: 306 }, turn: 299 },
+    Item { kind: :bottle, spot: Spot { x: 665, y: 382 }, turn: 277 },
+  ],
+  curl: 100,
+  taper: 0,
+  tangle: 0,
+  seed: 39,
+}
+
+fn beads_over_frame(scene: Scene) -> Int {
+  layout = lay_out(scene)
+  grow(scene, layout)
+    .sum(arm => arm.beads.count(bead => depth_in(layout.outline, bead.center) <= bead.radius))
+}
+
+test "a stout, tidy arm that's short of room still keeps off the frame" {
+  expect beads_over_frame(wedged) == 0
 }
