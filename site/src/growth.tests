@@ -43,3 +43,10 @@ fn beads_over_frame(scene: Scene) -> Int {
 test "a stout, tidy arm that's short of room still keeps off the frame" {
   expect beads_over_frame(wedged) == 0
 }
+
+test "stout, tidy arms keep off the frame, whichever corner the head is pushed into" {
+  set_time_limit(3m)
+  head = Spot { x: each(0, 1000), y: each(0, 1000) }
+  scene = Scene { ..wedged, frame: each(Frame.heart, :shield), head, seed: u16(each(0..8)) }
+  expect beads_over_frame(scene) == 0
+}
