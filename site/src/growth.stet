@@ -11,9 +11,11 @@ import ./holds { reach }
 import ./jobs { Job, share_jobs }
 import ./judge { Surroundings }
 import ./layout { Layout }
+import ./paths { depth_in }
 import ./spiral { Curve, Gesture, Root, aim, tip_radius }
 
 const rounds = 3
+const spare_rounds = 3
 const guesses = 260
 const finalists = 3
 const nudges = 70
@@ -39,8 +41,12 @@ export fn grow(scene: Scene, layout: Layout) -> Arms {
 
   var around = Surroundings.of(layout, share(scene.tangle))
   var curves = List<Curve?>.filled(arm_count, none)
-  for round in 0..rounds {
+  for round in 0..rounds + spare_rounds {
+    // The spare rounds are for an arm that has ended up over the frame, and mind the walls more.
+    is_spare = round >= rounds
+    if is_spare { around.strictness *= 2.0 }
     for number in growing_order.sorted_by(number => jobs[number] == :roam) {
+      if is_spare and curves[number] is some(curve) and is_inside(curve, layout) { continue }
       var rng = random.stream(scene.seed, round * arm_count + number)
       around.arms = other_arms(curves, briefs, number)
       curves[number] = best_curve(briefs[number], curves[number], around, edit rng)
@@ -48,6 +54,10 @@ export fn grow(scene: Scene, layout: Layout) -> Arms {
   }
 
   curves.map(curve => (curve else panic("an arm wasn't grown")).arm())
+}
+
+fn is_inside(curve: Curve, layout: Layout) -> Bool {
+  curve.arm().beads.all(bead => depth_in(layout.outline, bead.center) > bead.radius)
 }
 
 // An arm that hasn't grown yet is marked as a stump, so that the others leave it a way out.

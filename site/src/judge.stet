@@ -16,7 +16,7 @@ const missed_grip = 20_000.0
 // An arm is packed in among the others for this far from its root.
 const packed_length = 60.0
 
-// `tangle` is from 0 to 1.
+// `tangle` is from 0 to 1, and `strictness` multiplies the cost of running into a wall.
 pub data Surroundings {
   hub: Point,
   protected: List<Area>,
@@ -25,6 +25,7 @@ pub data Surroundings {
   objects: Field,
   arms: Field,
   tangle: F64,
+  strictness: F64 = 1.0,
 }
 
 pub fn Surroundings.of(layout: Layout, tangle: F64) -> Surroundings {
@@ -82,7 +83,7 @@ fn Surroundings.trespass(self, sample: Sample, job: Job, is_coil: Bool) -> F64 {
   var cost = 0.0
   if sample.along > packed_length {
     wall = min(@walls.gap(cell), spot.distance(@hub) - hub_radius - 10.0) - radius - 9.0
-    if wall < 0.0 { cost += 6.0 - 4.0 * wall }
+    if wall < 0.0 { cost += @strictness * (6.0 - 4.0 * wall) }
   }
 
   is_own_grip = job is :hold(grip) and spot.distance(grip) < 48.0
