@@ -45,17 +45,11 @@ fn with_changed(scene: Scene, layout: Layout, kind: Kind, change: fn(Prop) -> Pr
 
 // An object that doesn't fit at its new angle may turn farther, but never back.
 pub fn with_turned(scene: Scene, kind: Kind, degrees: F64) -> Scene {
-  (layout, way) = (lay_out(scene), degrees.sign())
-  with_changed(
-    scene,
-    layout,
-    kind,
-    prop => layout.settled(Prop { ..prop, turn: prop.turn + degrees.to_radians() }, turns: [
-      0.0,
-      way,
-      2.0 * way,
-    ]),
-  )
+  layout = lay_out(scene)
+  onward = [0.0, 1.0, 2.0].map(eighths => eighths * degrees.sign())
+  with_changed(scene, layout, kind, prop => {
+    layout.settled(Prop { ..prop, turn: prop.turn + degrees.to_radians() }, turns: onward)
+  })
 }
 
 pub fn place_of(layout: Layout, piece: Piece) -> Point? {

@@ -20,7 +20,7 @@ const space_width = 26.0
 const accent_gap = 3.0
 const largest_scale = 1.5
 
-// Any larger, and a letter's second accent would reach the octopus.
+// This leaves room for a letter's second accent between the name and the octopus.
 const largest_scale_with_two_accents = 1.0
 
 // The water that's left at each end of the name, for an arm to come round.
