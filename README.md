@@ -10,12 +10,25 @@ its eight arms to fill the frame, hold the letters and pick up the objects that 
 
 It's written in Stet, whose pages are experimental. It has only been tried in Chromium.
 
+## Questions for the owner
+
+- **Should a letter's protected middle tilt with the letter?** It's a level box today, so an arm may
+  cover a corner of the tilted middle (see "What's protected"). Closing that would give new arms to
+  saved designs and links in every frame but the Plate.
+- **Should a download show which objects are out of reach?** Today it's the bare artwork, in which such
+  an object floats free, and the tag is only on the page.
+- **Should a letter whose accent is missing be drawn without it?** Today the whole letter is left out,
+  and the page says so: Việt is drawn as VIT.
+
 ## Using it
 
 - **Type a name** of up to 12 characters. It's set in the page's own capitals, which have A to Z,
-  the common accents, digits and a little punctuation. The page tells you what it leaves out.
+  the common accents, digits and a little punctuation. The page tells you what it leaves out. Two
+  accents on one letter are stacked, and a short name is then set smaller to make room.
 - **Choose up to five objects.** Drag them, or the head, or move them with the arrow keys. Whatever
-  lands on something else, or outside the frame, slides to the nearest clear water.
+  lands on something else, or outside the frame, slides to the nearest clear water. Moving or turning
+  one object never moves another. One that doesn't fit at its new angle turns farther or slides, which
+  may take it across the frame. The head can always go back to its first place.
 - **Curl, Taper and Tangle** shape the arms, and **Regrow** gives another answer to the same design.
 - **Choose an ink and a water.** Black has only black and white, so on Deep water its name is white.
 - **Guides** shows the arms' numbers, how far they reach, and the protected parts of the name.
@@ -28,10 +41,11 @@ It's written in Stet, whose pages are experimental. It has only been tried in Ch
 
 A search proposes the arms, and nothing about it is proved. Two small files, holds.stet and
 weave.stet, then decide, and the claims on the type in octopus.stet cover every octopus that's drawn.
-They treat an arm as a string of overlapping discs, and have their own measures and numbers, which
-they don't share with the code. The proofs stop at those discs, and at the boxes round the protected
-parts. The ink, the page and the downloads are only tested. Nor is it proved that growing an octopus
-ends without a panic.
+They treat an arm as a string of overlapping discs, and have their own measures of distance and their
+own limits. They take two things from the code, which are only tested: which disc is an arm's last, and
+where a letter's middle is. The proofs stop at those discs, and at the boxes round the protected parts.
+The ink, the page and the downloads are only tested. Nor is it proved that growing an octopus ends
+without a panic.
 
 | Rule | What's proved | What's only tested |
 |-|-|-|
@@ -44,6 +58,9 @@ These are only tested too:
 
 - The arms are smooth, stay in the frame and fill it, the dials do what they say, and suckers show on
   the inside of a bend.
+- An arm changes from behind the name and the objects to in front of them only where it's off their ink.
+- No design is lost to a link or to another tab.
+- An object turns the way that it's asked to, and an arrow key moves it wherever a drag that way would.
 - The downloads and the link are of the design on the page. For the PNG, a test compares over 3,000
   pixels of one design with a plain painter.
 - The head and the objects slide to clear water. An object that fits nowhere stays where it was, and
@@ -81,8 +98,9 @@ run this, and then the same with `with_a_jumble`:
 
 The middle stays level where the name curves and its letters tilt. It's centered on the letter and as
 wide as it, so a band that tilted with the letter would stick out at two corners, by about 14 units for
-WWW in the round frame. Those corners aren't protected. Of 300 designs in that frame, an arm grazed
-such a corner in 2, by less than 1% of the letter's height.
+WWW in the round frame. Those corners aren't protected. Of 1,200 designs in the round, oval and heart
+frames, with names such as WWW, Wim and Emma, an arm's discs lay on such a corner in 59. The deepest
+was 5% of the letter's height.
 
 The tail, the marks and the feet of E, L and Z were asked for. The rest were found by eye, or by a test
 that tries each character against every other with all its unprotected ink hidden.
