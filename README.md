@@ -12,11 +12,6 @@ It's written in Stet, whose pages are experimental. It has only been tried in Ch
 
 ## Questions for the owner
 
-- **Should a letter's protected middle tilt with the letter?** It's a level box today, so an arm may
-  cover a corner of the tilted middle (see "What's protected"). Closing that would give new arms to
-  saved designs and links in every frame but the Plate.
-- **Should a download show which objects are out of reach?** Today it's the bare artwork, in which such
-  an object floats free, and the tag is only on the page.
 - **Should a letter whose accent is missing be drawn without it?** Today the whole letter is left out,
   and the page says so: Việt is drawn as VIT.
 
@@ -32,7 +27,8 @@ It's written in Stet, whose pages are experimental. It has only been tried in Ch
 - **Curl, Taper and Tangle** shape the arms, and **Regrow** gives another answer to the same design.
 - **Choose an ink and a water.** Black has only black and white, so on Deep water its name is white.
 - **Guides** shows the arms' numbers, how far they reach, and the protected parts of the name.
-- **Download** a PNG of 3000 pixels or an SVG, or copy a link that opens the same picture.
+- **Download** a PNG of 3000 pixels or an SVG, or copy a link that opens the same picture. A download
+  is the finished art, so it doesn't mark an object that's out of reach. That tag is only on the page.
 - **The design is kept in the browser,** and there's Undo. Each tab keeps its own through a reload, and
   a new tab opens with the one that changed last. A design that a link or another tab takes the place
   of is set aside. Each time that the page is opened, Undo leads back through the last 50 of those.
@@ -76,8 +72,8 @@ An arm should hook over the name in at least nine random designs in ten. That's 
 proved. **One did in 979 of 1000** with a name from a list of forty, and in 939 of 1000 with a random
 jumble of letters, digits, accents and punctuation. A hook counts if the spine of an arm, and not just
 its edge, lies over the name's ink. In the rest the arms only cradle the name, mostly when they're
-stout and the letters are small. A name that's all punctuation has nothing to hook. To measure again,
-run this, and then the same with `with_a_jumble`:
+stout and the letters are small. A name that's all punctuation needn't be hooked, and & and + count as
+punctuation. To measure again, run this, and then the same with `with_a_jumble`:
 
     stet eval site/src/legibility.tests --for 9m 'is_hooked(with_a_name(each(0..1000)))'
 
@@ -96,8 +92,8 @@ run this, and then the same with `with_a_jumble`:
 | The top of the curve | C, D, G, O, Q, S, 0 | C reads as L, S as 5, and the others as U |
 | The whole mark | every accent, and . ' ’ ! - + & | it's lost |
 
-The middle stays level where the name curves and its letters tilt. It's centered on the letter and as
-wide as it, so a band that tilted with the letter would stick out at two corners, by about 14 units for
+The protected middle stays a level box when its letter tilts. It's centered on the letter and as wide
+as it, so a band that tilted with the letter would stick out at two corners, by about 14 units for
 WWW in the round frame. Those corners aren't protected. Of 1,200 designs in the round, oval and heart
 frames, with names such as WWW, Wim and Emma, an arm's discs lay on such a corner in 59. The deepest
 was 5% of the letter's height.
