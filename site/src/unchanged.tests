@@ -1,0 +1,54 @@
+// A saved design or a link has to keep its picture, so these tests compare today's drawings with
+// fingerprints of earlier ones. If one fails, people's designs have changed.
+import codec
+import sha256 { sha256 }
+import unicode
+import ./design { Scene }
+import ./frames { Frame }
+import ./layout { lay_out }
+import ./picture { Picture }
+import ./svg { path_data, svg_file }
+
+fn fingerprint(text: Str) -> Text { codec.hex(sha256(text)[..8]) }
+
+fn picture_print(name: Str) -> Text {
+  fingerprint(svg_file(Picture.of(Scene { name }).marks(:vermilion, :waves), :vermilion))
+}
+
+test picture_print {
+  "Nemo"   => "49c38b090de808bd"
+  "Nguyễn" => "66d599c0739b632c"
+  "Strauß" => "f92cfc16d8ea529b"
+}
+
+// The page's first alphabet is written out here, so that adding to the real one doesn't change it.
+const first_characters = "ABCDEFGHIJKLMNOPQRSTUVWXYZÆØŁ0123456789&-+.'’!"
+
+const first_accents =
+  "\u{300}\u{301}\u{302}\u{303}\u{304}\u{306}\u{307}\u{308}\u{30A}\u{30B}\u{30C}"
+    + "\u{326}\u{327}\u{328}"
+
+// A letter only took an accent where Unicode has one character for the two as a capital.
+fn is_in_first_alphabet(typed: Str) -> Bool {
+  capital = unicode.upper(typed)
+  parts = unicode.nfd(capital).chars.list()
+  capital.char_count() == 1
+    and first_characters.contains("{parts[0]}")
+    and parts[1..].all(part => first_accents.contains("{part}"))
+}
+
+// All that the arms and the ink take from a name.
+fn outlines(name: Str, frame: Frame) -> Text {
+  layout = lay_out(Scene { name, frame, items: [] })
+  shapes = layout.letters.flat_map(letter => copy letter.shapes)
+  boxes = layout.protected().map(area => area.corners())
+  path_data(shapes + boxes + [layout.solids().map(disc => disc.center)])
+}
+
+test "each character of the first alphabet, with each accent that it took, is set as it was" {
+  set_time_limit(2m)
+  typed = List.filled_by(0x2100, code => "{Char(code)}").filter(it => is_in_first_alphabet(it))
+  drawings = typed.chunks(3).map(name => outlines(name.join(""), :round))
+  expect typed.size == 407
+  expect fingerprint(drawings.join("")) == "48de7eb61fbc2f2f"
+}
