@@ -130,3 +130,9 @@ test "no accent touches another on the same letter" {
     expect not inks[0].overlaps(inks[1])
   }
 }
+
+test "a name doesn't lose a letter because of its accent" {
+  expect spelled("Hương") == "HUONG" and spelled("Việt") == "VIET"
+  expect spelled("Phạm Thảo") == "PHAM THAO" and spelled("Olúṣẹ́gun") == "OLUSEGUN"
+  expect spelled("\u{1E34}alil") == "KALIL"
+}
