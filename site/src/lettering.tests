@@ -1,3 +1,5 @@
+import unicode
+
 fn spelled(name: Str) -> Text { spell(name).signs.map(sign => "{sign.character}").join("") }
 
 expect spelled("  Ada   Mae ") == "ADA MAE"
@@ -135,4 +137,29 @@ test "a name doesn't lose a letter because of its accent" {
   expect spelled("Hương") == "HUONG" and spelled("Việt") == "VIET"
   expect spelled("Phạm Thảo") == "PHAM THAO" and spelled("Olúṣẹ́gun") == "OLUSEGUN"
   expect spelled("\u{1E34}alil") == "KALIL"
+}
+
+fn all_characters() -> List<Char> {
+  List.filled_by(0x110000, code => code).filter_map(code => Char.of(code))
+}
+
+test "no letter from A to Z is lost to any mark, typed with it or after it" {
+  set_time_limit(2m)
+  var lost = List<Text>()
+  for character in all_characters() {
+    bare = unicode.nfd("{character}")[0]
+    if bare is 'A'..='Z' | 'a'..='z' and spelled("{character}") != "{Char(bare)}".upper_ascii() {
+      lost.push("{character}")
+    }
+
+    if unicode.mark_category(character) is none { continue }
+    for letter in "abcdefghijklmnopqrstuvwxyz".chars {
+      typed = "{letter}{character}"
+      if spelled(typed) != "{letter}".upper_ascii() or spell(typed).left_out != "" {
+        lost.push(typed)
+      }
+    }
+  }
+
+  expect lost.join(" ").first_bytes(40) == ""
 }
