@@ -50,6 +50,17 @@ test "the page says what it couldn't draw of a name" {
     == ["Left out, since it isn't in this alphabet: 李", "Only the first 12 letters fit."]
 }
 
+test "the page says what was typed and what was drawn, when a letter is drawn more plainly" {
+  tab = open_page()
+  (name, notes) = each(
+    ("\u{1E34}alil", "\u{1E34} is drawn as K."),
+    ("a\u{300}\u{301}\u{303}", "À\u{301}\u{303} is drawn as À\u{301}."),
+  )
+
+  tab.type("Name", name)
+  expect tab.texts(css("#name-notes p")).join(" ") == notes
+}
+
 test "the canvas shows each of the eight arms where it was grown" {
   set_time_limit(2m)
   tab = open_page()

@@ -26,6 +26,9 @@ pub view NameField() {
       on.change={studio.end_burst()}
     />
     <div id="name-notes" aria-live="polite">
+      for stand_in in @spelling.stand_ins key stand_in.typed {
+        <p>"{stand_in.typed} is drawn as {stand_in.drawn}."</p>
+      }
       if not @spelling.left_out.is_empty() {
         <p>"Left out, since it isn't in this alphabet: {@spelling.left_out}"</p>
       }

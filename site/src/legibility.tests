@@ -127,19 +127,13 @@ test "no character can be made to read as another by hiding what isn't protected
   expect misread.join(", ") == ""
 }
 
-// Not every letter takes every accent.
-fn on_a_letter(accent: Char) -> Text {
-  characters.map(it => "{it}{accent}").first_where(it => spell(it).left_out.is_empty())
-    else panic("no letter takes an accent")
-}
-
 // The marks are at the ends of the name, where it's tilted the most.
 test "every accent and punctuation mark is protected whole" {
   set_time_limit(2m)
   frame = each(Frame.round, :arch)
   punctuation =
     characters.filter(character => character is not 'A'..='Z' | '0'..='9' | 'Æ' | 'Ø' | 'Ł')
-  for name in punctuation.map(it => "{it}") + accents.map(on_a_letter) {
+  for name in punctuation.map(it => "{it}") + accents.map(it => "A{it}") {
     layout = alone("{name}MMMM{name}", frame: frame)
     areas = layout.protected()
     sign = spell(name).signs[0]
@@ -212,7 +206,7 @@ fn with_a_name(number: Int) -> Scene {
   Scene { ..any_scene(number), name: names[number % names.size] }
 }
 
-// The name is from 1 to 12 characters of any kind, and one in ten has an accent if it takes one.
+// The name is from 1 to 12 characters of any kind, and one in ten is followed by an accent.
 fn with_a_jumble(number: Int) -> Scene {
   var rng = random.stream(number, 1), name = ""
   for _ in 0..1 + rng.below(12) {
@@ -225,14 +219,15 @@ fn with_a_jumble(number: Int) -> Scene {
 
 fn is_hooked(scene: Scene) -> Bool { hooks_over_name(Octopus(scene)) }
 
-// README.md has the figures for 1000 designs of each kind.
+// README.md has the figures for 1000 designs of each kind. Jumbles are hooked so little more often
+// than the rule asks that a small sample of them would fail by chance.
 test "an arm hooks over the name in at least nine random designs in ten" {
-  set_time_limit(4m)
+  set_time_limit(10m)
   scenes = if each(true, false) {
     List.filled_by(80, with_a_name)
   } else {
-    List.filled_by(80, with_a_jumble)
+    List.filled_by(500, with_a_jumble)
   }
 
-  expect scenes.count(is_hooked) >= 72
+  expect 10 * scenes.count(is_hooked) >= 9 * scenes.size
 }

@@ -8,6 +8,7 @@ import ./geometry { Area, Disc, Point, point, sheet_size }
 import ./paths { Line, depth_in, resampled }
 
 pub const most_letters = 12
+const most_accents = 2
 
 // The share of a letter's height that's protected, across its full width.
 const middle_share = 0.44
@@ -26,11 +27,20 @@ const largest_scale_with_two_accents = 1.0
 // The water that's left at each end of the name, for an arm to come round.
 const end_room = 52.0
 
-pub data Sign { character: Char, accents: List<Char> = [] }
+pub type Accents = List<Char> where it.size <= most_accents
+pub data Sign { character: Char, accents: Accents = [] }
+
+// A letter that's drawn in a plainer form than it was typed in. Both are in capitals.
+pub data StandIn { typed: Text, drawn: Text }
 
 // `left_out` has the characters that the alphabet lacks, and `is_cut_short` says that there were
 // more letters than fit.
-pub data Spelling { signs: List<Sign>, left_out: Text, is_cut_short: Bool }
+pub data Spelling {
+  signs: List<Sign>,
+  stand_ins: List<StandIn>,
+  left_out: Text,
+  is_cut_short: Bool,
+}
 
 // A letter as it stands on the sheet. `solid` follows its strokes, and `bounds` leaves out accents.
 // `telling_parts` are what tell it from another character, such as the foot of an E or an accent.
@@ -48,25 +58,67 @@ pub fn middle_of(bounds: Area) -> Area {
 }
 
 pub fn spell(name: Str) -> Spelling {
-  var signs = List<Sign>(), left_out = ""
+  var signs = List<Sign>(), stand_ins = List<StandIn>(), left_out = ""
   for word in unicode.words(name) {
-    var kept = List<Sign>()
-    for typed in unicode.upper(unicode.nfc(word)).chars {
-      parts = unicode.nfd("{typed}").chars.list()
-      if is_in_alphabet(parts[0]) and parts[1..].all(is_accent) {
-        kept.push(Sign { character: parts[0], accents: parts[1..] })
-      } else if not left_out.contains("{typed}") {
-        left_out.push_char(typed)
+    var needs_space = not signs.is_empty()
+    for typed in capitals_of(word) {
+      (kept, lost) = signs_for(typed)
+      for character in lost {
+        if not left_out.contains("{character}") { left_out.push_char(character) }
       }
-    }
 
-    if not signs.is_empty() and not kept.is_empty() { signs.push(Sign { character: ' ' }) }
-    signs.append(kept)
+      if kept.is_empty() { continue }
+      if needs_space { signs.push(Sign { character: ' ' }) }
+      needs_space = false
+
+      stand_in = StandIn { typed, drawn: written(kept) }
+      is_plainer = lost.is_empty() and stand_in.drawn != typed
+      if is_plainer and signs.size < most_letters and not stand_ins.has(stand_in) {
+        stand_ins.push(stand_in)
+      }
+
+      signs.append(kept)
+    }
   }
 
   is_cut_short = signs.size > most_letters
   signs.truncate(most_letters)
-  Spelling { signs, left_out, is_cut_short }
+  Spelling { signs, stand_ins, left_out, is_cut_short }
+}
+
+// Each character of a word as a capital, together with the marks that follow it.
+fn capitals_of(word: Str) -> List<Text> {
+  var capitals = List<Text>()
+  for typed in unicode.nfc(word).chars {
+    // A mark keeps its case, since the capital of an iota below is a Greek letter.
+    capital = if is_mark(typed) { "{typed}" } else { unicode.upper("{typed}") }
+    for character in capital.chars {
+      if capitals.is_empty() or not is_mark(character) { capitals.push("") }
+      capitals[capitals.size - 1].push_char(character)
+    }
+  }
+
+  capitals.map(capital => unicode.nfc(capital))
+}
+
+fn is_mark(character: Char) -> Bool { unicode.mark_category(character) is not none }
+
+// What's drawn for one capital and its marks, and the characters that are left out. The marks are
+// taken in Unicode's order, so it doesn't matter how they were typed.
+fn signs_for(typed: Str) -> (List<Sign>, List<Char>) {
+  parts = unicode.nfd(typed).chars.list()
+  (character, marks) = (parts[0], parts[1..])
+  if not is_in_alphabet(character) { return ([], typed.chars.list()) }
+  if not unicode.is_letter(character) { return ([Sign { character }], marks) }
+
+  var accents = marks.filter(is_accent)
+  accents.truncate(most_accents)
+  ([Sign { character, accents }], [])
+}
+
+fn written(signs: [Sign]) -> Text {
+  characters = signs.flat_map(sign => [sign.character] + sign.accents)
+  unicode.nfc(characters.map(character => "{character}").join(""))
 }
 
 // Sets the name as large as will fit. A long one is narrowed as well as shrunk, to keep it bold.

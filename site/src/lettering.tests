@@ -163,3 +163,75 @@ test "no letter from A to Z is lost to any mark, typed with it or after it" {
 
   expect lost.join(" ").first_bytes(40) == ""
 }
+
+fn stand_ins(name: Str) -> Text {
+  spell(name).stand_ins.map(it => "{it.typed} as {it.drawn}").join(", ")
+}
+
+test "a letter is drawn without a mark that the page lacks, and that's reported once" {
+  expect set_name("\u{1E34}alil", :round) == set_name("Kalil", :round)
+  expect stand_ins(each("\u{1E34}alil", "k\u{331}alil \u{1E35}")) == "\u{1E34} as K"
+}
+
+test "a letter carries the first two marks that the page can draw" {
+  typed = each("a\u{300}\u{301}\u{303}", "à\u{301}\u{303}", "a\u{30F}\u{300}\u{331}\u{301}")
+  expect spell(typed).signs == [Sign { character: 'A', accents: ['\u{300}', '\u{301}'] }]
+  expect spell(typed).stand_ins.map(it => copy it.drawn) == ["À\u{301}"]
+}
+
+test "a letter that's drawn as it was typed, or isn't drawn at all, has no stand-in" {
+  expect stand_ins("Strauß ǰ ẘ ΐ") == "" and stand_ins("abcdefghijk \u{1E35}") == ""
+  expect stand_ins("abcdefghijk\u{1E35}") == "\u{1E34} as K"
+}
+
+test "a mark with no letter before it is left out and named" {
+  (typed, drawn, left_out) = each(
+    ("\u{301}a", "A", "\u{301}"),
+    ("a \u{301}b", "A B", "\u{301}"),
+    ("a7\u{301}", "A7", "\u{301}"),
+    ("a.\u{331}", "A.", "\u{331}"),
+    ("a♥\u{301}", "A", "♥\u{301}"),
+    ("aи\u{306}\u{301}", "A", "Й\u{301}"),
+  )
+
+  expect spelled(typed) == drawn and spell(typed).signs.all(sign => sign.accents.is_empty())
+  expect spell(typed).left_out == left_out and stand_ins(typed) == ""
+}
+
+test "Иван has no letters, and its four are named" {
+  expect spelled("Иван") == "" and spell("Иван").left_out == "ИВАН"
+}
+
+type PlaceInAlphabet = Int where 0 <= it < 26
+
+// The page lacks the last two.
+table Diacritic | mark: Char {
+  grave         | '\u{300}'
+  circumflex    | '\u{302}'
+  cedilla       | '\u{327}'
+  comma_below   | '\u{326}'
+  line_below    | '\u{331}'
+  double_grave  | '\u{30F}'
+}
+
+test "marks take no places, and it doesn't matter whether they're typed with their letters or apart" (
+  letters: List<(PlaceInAlphabet, List<Diacritic>)>,
+) {
+  typed = letters.map(((letter, marks)) => {
+    "{Char(97 + letter)}" + marks.map(it => "{it.mark}").join("")
+  })
+
+  spelling = spell(typed.join(""))
+  expect spelling == spell(unicode.nfc(typed.join("")))
+  expect spelling == spell(unicode.nfd(typed.join("")))
+  expect spelling.signs.size == min(12, letters.size) and spelling.left_out == ""
+  expect spelling.is_cut_short == (letters.size > 12)
+  for at, sign in spelling.signs {
+    (letter, marks) = letters[at]
+    known = marks.filter(it => it is not :line_below | :double_grave).map(it => it.mark)
+    expect sign.character == Char(65 + letter) and sign.accents.size == min(2, known.size)
+    expect sign.accents.all(accent => known.has(accent))
+    is_reported = spelling.stand_ins.any(it => it.typed == unicode.nfc(typed[at].upper_ascii()))
+    expect is_reported == (sign.accents.size < marks.size)
+  }
+}
