@@ -65,6 +65,10 @@ pub fn Area.enclosing(spots: [Point]) -> Area {
 
 pub fn Area.center(self) -> Point { point(@left + @right, @top + @bottom) / 2.0 }
 
+pub fn Area.grown(self, by: F64) -> Area {
+  Area { left: @left - by, top: @top - by, right: @right + by, bottom: @bottom + by }
+}
+
 // They run clockwise from the top left.
 pub fn Area.corners(self) -> List<Point> {
   [point(@left, @top), point(@right, @top), point(@right, @bottom), point(@left, @bottom)]

@@ -170,17 +170,23 @@ fn in_a_row(signs: [Sign]) -> (List<Glyph>, F64) {
   (glyphs, width)
 }
 
-// An accent that would land on an earlier one goes above it.
+// An accent that would land on an earlier one goes past it, away from the letter.
 fn stacked(accents: [Char]) -> List<Stroke> {
   var strokes = List<Stroke>()
   for accent in accents {
     own = accent_strokes(accent)
-    is_crowded = not strokes.is_empty() and extent(strokes).overlaps(extent(own))
-    lift = if is_crowded { extent(own).bottom - extent(strokes).top + accent_gap } else { 0.0 }
+    lift = if strokes.is_empty() { 0.0 } else { lift_to_clear(extent(own), extent(strokes)) }
     strokes.append(own.map(stroke => moved(stroke, point(0, -lift))))
   }
 
   strokes
+}
+
+// It's negative for an accent that hangs below its letter.
+fn lift_to_clear(accent: Area, earlier: Area) -> F64 {
+  if not earlier.grown(accent_gap).overlaps(accent) { return 0.0 }
+  if accent.bottom > letter_height { return accent.top - earlier.bottom - accent_gap }
+  accent.bottom - earlier.top + accent_gap
 }
 
 fn extent(strokes: [Stroke]) -> Area {

@@ -235,3 +235,41 @@ test "marks take no places, and it doesn't matter whether they're typed with the
     expect is_reported == (sign.accents.size < marks.size)
   }
 }
+
+const accents = List.filled_by(0x2100, code => Char(code)).filter(is_accent)
+const letters_of_alphabet = characters.filter(unicode.is_letter)
+
+// The box round each of a letter's accents.
+fn accent_boxes(sign: Sign, letter: Letter) -> List<Area> {
+  var from = strokes_of(sign.character).size, boxes = List<Area>()
+  for accent in sign.accents {
+    to = from + accent_strokes(accent).size
+    boxes.push(Area.enclosing(letter.shapes[from..to].flat_map(shape => copy shape)))
+    from = to
+  }
+
+  boxes
+}
+
+fn gap_between(a: Area, b: Area) -> F64 {
+  max(max(a.left - b.right, b.left - a.right), max(a.top - b.bottom, b.top - a.bottom))
+}
+
+fn goes_below(accent: Char) -> Bool { accent is '\u{323}' | '\u{326}' | '\u{327}' | '\u{328}' }
+
+test "any two marks on any letter keep apart, and each stays on its own side of the letter" {
+  set_time_limit(2m)
+  character = each(letters_of_alphabet)
+  for name in accents.flat_map(first => accents.map(second => "{character}{first}{second}")) {
+    (sign, letter) = (spell(name).signs[0], set_name(name, :plate)[0])
+    boxes = accent_boxes(sign, letter)
+    expect gap_between(boxes[0], boxes[1]) > 2.0
+    for at, accent in sign.accents {
+      expect if goes_below(accent) {
+        boxes[at].center().y > letter.bounds.bottom
+      } else {
+        boxes[at].top < letter.bounds.top
+      }
+    }
+  }
+}
