@@ -75,9 +75,11 @@ table accent_skeleton(accent: Char) -> Str? {
   '\u{306}' => "M -15 -28 C -10 -10 10 -10 15 -28"
   '\u{307}' => "M 0 -18 L 0 -17"
   '\u{308}' => "M -13 -18 L -13 -17 M 13 -18 L 13 -17"
+  '\u{309}' => "M -12 -24 C -7 -30 14 -30 13 -22 C 12 -16 2 -17 -1 -7"
   '\u{30A}' => "O 0 -18 10"
   '\u{30B}' => "M 0 -28 L -12 -12 M 20 -28 L 8 -12"
   '\u{30C}' => "M -16 -27 L 0 -12 M 0 -12 L 16 -27"
+  '\u{323}' => "M 0 119 L 0 120"
   '\u{326}' => "M 3 108 L -3 126"
   '\u{327}' => "M 0 98 C 18 108 12 124 -8 122"
   '\u{328}' => "M 22 98 C 6 110 12 126 30 120"

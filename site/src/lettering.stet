@@ -27,6 +27,10 @@ const largest_scale_with_two_accents = 1.0
 // The water that's left at each end of the name, for an arm to come round.
 const end_room = 52.0
 
+// One accent hangs no lower than this below a letter's center, and the room at the ends allows for
+// it. A second one under it needs more.
+const depth_with_one_accent = 80.0
+
 pub type Accents = List<Char> where it.size <= most_accents
 pub data Sign { character: Char, accents: Accents = [] }
 
@@ -128,7 +132,7 @@ pub fn set_name(name: Str, frame: Frame) -> List<Letter> {
   if glyphs.is_empty() { return [] }
   has_two_accents = signs.any(sign => sign.accents.size > 1)
   largest = if has_two_accents { largest_scale_with_two_accents } else { largest_scale }
-  across = min(largest, room_for_name(frame) / width)
+  across = min(largest, room_for_name(frame, glyphs) / width)
   scale = point(across, min(largest, min(across * 1.5, 0.3 + 0.85 * across)))
   glyphs.map(glyph => {
     x = (glyph.center - width / 2.0) * scale.x
@@ -201,9 +205,10 @@ fn moved(stroke: Stroke, step: Point) -> Stroke {
 }
 
 // The width of the frame at the foot of the name, less the room at each end.
-fn room_for_name(frame: Frame) -> F64 {
+fn room_for_name(frame: Frame, glyphs: [Glyph]) -> F64 {
   outline = frame.outline()
-  foot = frame.name_y - frame.sag + 55.0
+  depth = extent(glyphs.flat_map(glyph => copy glyph.strokes)).bottom
+  foot = frame.name_y - frame.sag + 55.0 + max(0.0, depth - depth_with_one_accent)
   var half = 0.0
   while depth_in(outline, point(sheet_size / 2.0 + half, foot)) > end_room { half += 4.0 }
   2.0 * half

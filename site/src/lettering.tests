@@ -273,3 +273,64 @@ test "any two marks on any letter keep apart, and each stays on its own side of 
     }
   }
 }
+
+fn accents_at(name: Str, at: Int) -> List<Char> { spell(name).signs[at].accents }
+
+fn is_drawn_whole(name: Str) -> Bool {
+  spelling = spell(name)
+  spelling.stand_ins.is_empty() and spelling.left_out == "" and not spelling.is_cut_short
+}
+
+test "Việt has a circumflex above its E, and a dot below" {
+  expect spelled("Việt") == "VIET" and is_drawn_whole("Việt")
+  expect accents_at("Việt", 2) == ['\u{323}', '\u{302}']
+  letter = set_name("Việt", :plate)[2]
+  boxes = accent_boxes(spell("Việt").signs[2], letter)
+  expect boxes[0].top > letter.bounds.bottom and boxes[1].bottom < letter.bounds.top
+}
+
+test "Phạm Thảo has a dot below and a hook above" {
+  expect is_drawn_whole("Phạm Thảo") and set_name("Phạm Thảo", each(Frame.all)).size == 8
+  expect accents_at("Phạm Thảo", 2) == ['\u{323}'] and accents_at("Phạm Thảo", 7) == ['\u{309}']
+}
+
+test "Olúṣẹ́gun is the same however its E is typed" {
+  name = "Olúṣ{each("\u{1EB9}\u{301}", "\u{E9}\u{323}", "e\u{323}\u{301}")}gun"
+  expect spelled(name) == "OLUSEGUN" and is_drawn_whole(name)
+  expect accents_at(name, 3) == ['\u{323}'] and accents_at(name, 4) == ['\u{323}', '\u{301}']
+  expect set_name(name, :round) == set_name("Olúṣẹ́gun", :round)
+}
+
+// Whether two lots of ink come within a unit of each other.
+fn runs_into(shapes: [Line], others: [Line]) -> Bool {
+  shapes.any(shape => others.any(other => {
+    gap_between(Area.enclosing(shape), Area.enclosing(other)) < 1.0
+      and shape.any(spot => depth_in(other + [other[0]], spot) > -1.0)
+  }))
+}
+
+test "a dot below and a hook above stand clear of any letter" {
+  (character, accent) = (each(letters_of_alphabet), each('\u{323}', '\u{309}'))
+  shapes = set_name("{character}{accent}", :plate)[0].shapes
+  count = strokes_of(character).size
+  expect shapes.size == count + 1 and not runs_into(shapes[count..], shapes[..count])
+}
+
+// How far one mark's spine gets from another's.
+fn strays(accent: Char, from: Char) -> F64 {
+  others = accent_strokes(from).flat_map(stroke => copy stroke.spine)
+  accent_strokes(accent)
+      .flat_map(
+        stroke => stroke.spine.map(spot => others.map(it => it.distance(spot)).min() else 0.0)
+      )
+      .max()
+    else 0.0
+}
+
+// The pen is 10 units wide.
+test "a Vietnamese mark differs from every other by more than half the width of the pen" {
+  accent = each('\u{323}', '\u{309}')
+  for other in accents.filter(other => other != accent) {
+    expect max(strays(accent, other), strays(other, accent)) > 5.0
+  }
+}
