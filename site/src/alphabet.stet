@@ -15,6 +15,9 @@ const serif_length = 17.0
 // A stroke that's shorter than this is a dot.
 const dot_length = 2.0
 
+// A horn joins its letter no farther than this from the top.
+const shoulder_height = 22.0
+
 // Each character has broad strokes, which are thickest where they're upright, and then hairlines.
 table skeleton(character: Char) -> (Str, Str)? {
   'A'         => ("M 33 0 L 66 100", "M 27 0 L -4 100 M 7 67 L 54 67")
@@ -65,7 +68,10 @@ table skeleton(character: Char) -> (Str, Str)? {
   else        => none
 }
 
-// The accents, as Unicode writes them apart from their letters. Each is centered on x = 0.
+pub const horn = '\u{31B}'
+
+// The accents, as Unicode writes them apart from their letters. Each is centered on x = 0, apart
+// from the horn, which is measured from the letter's shoulder.
 table accent_skeleton(accent: Char) -> Str? {
   '\u{300}' => "M -12 -28 L 8 -12"
   '\u{301}' => "M 12 -28 L -8 -12"
@@ -79,6 +85,7 @@ table accent_skeleton(accent: Char) -> Str? {
   '\u{30A}' => "O 0 -18 10"
   '\u{30B}' => "M 0 -28 L -12 -12 M 20 -28 L 8 -12"
   '\u{30C}' => "M -16 -27 L 0 -12 M 0 -12 L 16 -27"
+  '\u{31B}' => "M -3 0 C 19 1 30 -10 22 -32"
   '\u{323}' => "M 0 119 L 0 120"
   '\u{326}' => "M 3 108 L -3 126"
   '\u{327}' => "M 0 98 C 18 108 12 124 -8 122"
@@ -139,6 +146,12 @@ pub fn strokes_of(character: Char) -> List<Stroke> {
 pub fn accent_strokes(accent: Char) -> List<Stroke> {
   spines = path(accent_skeleton(accent) else "")
   spines.map(spine => fleshed(spine, thin, spines))
+}
+
+// The spot on a letter's edge, high on its right side, that a horn grows from.
+pub fn shoulder_of(strokes: [Stroke]) -> Point {
+  edges = strokes.flat_map(stroke => stroke.shape.filter(spot => spot.y < shoulder_height))
+  edges.max_by(spot => spot.x + spot.y) else panic("a letter has no top")
 }
 
 // Picks out, from a character's strokes, the edge of each part that tells it from another.

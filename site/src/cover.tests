@@ -50,7 +50,7 @@ test "no fill or pen line lies on a protected part, whether the arms are grown o
 
 test "no fill or pen line of the head lies on a protected part, at home or dragged onto the name" {
   set_time_limit(2m)
-  (frame, name) = (each(Frame.all), each("Å", "Nemo", "ǑŐǑ", "ÅÅÅÅÅ", "Ả", "ẢẢẢẢẢ"))
+  (frame, name) = (each(Frame.all), each("Å", "Nemo", "ǑŐǑ", "ÅÅÅÅÅ", "Ả", "ẢẢẢẢẢ", "Ư", "ƠƯƠ"))
   for head in [none, Spot { x: 500, y: 700 }, Spot { x: 250, y: 640 }, Spot { x: 500, y: 1000 }] {
     layout = lay_out(Scene { name, frame, head, items: [] })
     marks = draw_head(layout.hub)
@@ -74,9 +74,11 @@ test "a letter's two accents keep clear of the head and the frame" {
 test "the highest and the lowest marks keep clear of the head and the frame, in a name of any length" {
   set_time_limit(3m)
   frame = each(Frame.all)
-  highest = ["\u{309}", "\u{309}\u{309}", "\u{30A}\u{30A}"]
-  lowest = ["\u{323}", "\u{323}\u{323}", "\u{327}\u{327}", "\u{328}\u{328}", "\u{327}\u{328}"]
-  for letter in (highest[..] + lowest).flat_map(marks => ["I{marks}", "O{marks}"]) {
+  highest = "\u{309} \u{309}\u{309} \u{30A}\u{30A} \u{31B} \u{31B}\u{31B} \u{31B}\u{30A}"
+  lowest = "\u{323} \u{323}\u{323} \u{327}\u{327} \u{328}\u{328} \u{327}\u{328}"
+  for letter in "{highest} {lowest}".words()
+      .list()
+      .flat_map(marks => ["I", "K", "O"].map(it => "{it}{marks}")) {
     for count in 1..=12 {
       layout = lay_out(Scene { name: letter.repeat(count), frame, items: [] })
       marks = draw_head(layout.hub) + [stroked(:line, 5, [layout.outline])]

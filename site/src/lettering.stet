@@ -1,7 +1,8 @@
 // Spells out a name, and sets it across a frame.
 import unicode
 import ./alphabet {
-  Stroke, accent_strokes, is_accent, is_in_alphabet, letter_height, strokes_of, telling_parts_of,
+  Stroke, accent_strokes, horn, is_accent, is_in_alphabet, letter_height, shoulder_of, strokes_of,
+  telling_parts_of,
 }
 import ./frames { Frame }
 import ./geometry { Area, Disc, Point, point, sheet_size }
@@ -158,7 +159,7 @@ fn in_a_row(signs: [Sign]) -> (List<Glyph>, F64) {
     edges = body.flat_map(stroke => stroke.shape.map(spot => spot.x))
     (left, right) = (edges.min() else 0.0, edges.max() else 0.0)
     to_center = point(-(left + right) / 2.0, -letter_height / 2.0)
-    accents = stacked(sign.accents).map(stroke => moved(stroke, point(0, to_center.y)))
+    accents = stacked(sign.accents, body).map(stroke => moved(stroke, point(0, to_center.y)))
     parts = telling_parts_of(sign.character, body).map(part => part.map(spot => spot + to_center))
     glyphs.push(Glyph {
       strokes: body.map(stroke => moved(stroke, to_center)) + accents,
@@ -168,6 +169,12 @@ fn in_a_row(signs: [Sign]) -> (List<Glyph>, F64) {
     })
 
     width = x + right - left
+
+    // A horn sticks out to the right, so the next letter makes way for it.
+    if sign.accents.has(horn) {
+      width = max(width, x + (right - left) / 2.0 + extent(accents).right)
+    }
+
     x = width + letter_gap
   }
 
@@ -175,15 +182,22 @@ fn in_a_row(signs: [Sign]) -> (List<Glyph>, F64) {
 }
 
 // An accent that would land on an earlier one goes past it, away from the letter.
-fn stacked(accents: [Char]) -> List<Stroke> {
+fn stacked(accents: [Char], body: [Stroke]) -> List<Stroke> {
   var strokes = List<Stroke>()
   for accent in accents {
-    own = accent_strokes(accent)
+    own = placed_over(body, accent)
     lift = if strokes.is_empty() { 0.0 } else { lift_to_clear(extent(own), extent(strokes)) }
     strokes.append(own.map(stroke => moved(stroke, point(0, -lift))))
   }
 
   strokes
+}
+
+// An accent's strokes, measured across from the center of its letter.
+fn placed_over(body: [Stroke], accent: Char) -> List<Stroke> {
+  if accent != horn { return accent_strokes(accent) }
+  shoulder = shoulder_of(body) - point(extent(body).center().x, 0)
+  accent_strokes(accent).map(stroke => moved(stroke, shoulder))
 }
 
 // It's negative for an accent that hangs below its letter.

@@ -305,8 +305,12 @@ test "Olúṣẹ́gun is the same however its E is typed" {
 fn runs_into(shapes: [Line], others: [Line]) -> Bool {
   shapes.any(shape => others.any(other => {
     gap_between(Area.enclosing(shape), Area.enclosing(other)) < 1.0
-      and shape.any(spot => depth_in(other + [other[0]], spot) > -1.0)
+      and (has_edge_on(shape, other) or has_edge_on(other, shape))
   }))
+}
+
+fn has_edge_on(shape: Line, other: Line) -> Bool {
+  shape.any(spot => depth_in(other + [other[0]], spot) > -1.0)
 }
 
 test "a dot below and a hook above stand clear of any letter" {
@@ -329,8 +333,54 @@ fn strays(accent: Char, from: Char) -> F64 {
 
 // The pen is 10 units wide.
 test "a Vietnamese mark differs from every other by more than half the width of the pen" {
-  accent = each('\u{323}', '\u{309}')
+  accent = each('\u{323}', '\u{309}', '\u{31B}')
   for other in accents.filter(other => other != accent) {
     expect max(strays(accent, other), strays(other, accent)) > 5.0
+  }
+}
+
+test "Trường has a horn on its U and its O, and a grave too" {
+  expect spelled("Trường") == "TRUONG" and is_drawn_whole("Trường")
+  expect set_name("Trường", each(Frame.all)).size == 6
+  expect accents_at("Trường", 2) == ['\u{31B}']
+    and accents_at("Trường", 3) == ['\u{31B}', '\u{300}']
+}
+
+test "a horn is joined to any letter, and stands out above it on the right" {
+  character = each(letters_of_alphabet)
+  letter = set_name("{character}\u{31B}", :plate)[0]
+  count = strokes_of(character).size
+  expect runs_into(letter.shapes[count..], letter.shapes[..count])
+  tip = letter.shapes[count].min_by(spot => spot.y) else panic("no horn")
+  expect tip.y < letter.bounds.top - 10.0 and tip.x > letter.bounds.center().x
+}
+
+// Each vowel with each tone, in capitals.
+fn vietnamese_vowels() -> List<Text> {
+  tones = ["", "\u{300}", "\u{301}", "\u{303}", "\u{309}", "\u{323}"]
+  "AĂÂEÊIOÔƠUƯY".chars.list().flat_map(vowel => tones.map(tone => unicode.nfc("{vowel}{tone}")))
+}
+
+test "every Vietnamese vowel is drawn with all its marks, in either case" {
+  vowel = each(vietnamese_vowels())
+  sign = spell(each(copy vowel, unicode.lower(vowel))).signs[0]
+  expect [sign.character] + sign.accents == unicode.nfd(vowel).chars.list()
+}
+
+// The tops of the letters lean together in the round frame, and their feet do in the arch.
+test "a dot below, a hook or a horn never runs into the next letter, or into its marks" {
+  set_time_limit(3m)
+  (frame, count) = (each(Frame.round, :arch), each(1, 2, 6))
+  neighbors =
+    characters.map(it => "{it}") + accents.map(it => "I{it}") + ["Ư", "Ỗ", "I\u{303}\u{303}"]
+  for marked in "Ị Ỉ Ư Ơ Ữ Ở Ự Ể I\u{31B} T\u{31B} L\u{31B}\u{31B}".words() {
+    from = strokes_of(spell(marked).signs[0].character).size
+    for neighbor in neighbors {
+      letters = set_name("{marked}{neighbor}".repeat(count) + marked, frame)
+      for at in 1..letters.size {
+        (own, other) = if at % 2 == 1 { (at - 1, at) } else { (at, at - 1) }
+        expect not runs_into(letters[own].shapes[from..], letters[other].shapes)
+      }
+    }
   }
 }
