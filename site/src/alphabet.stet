@@ -49,6 +49,7 @@ table skeleton(character: Char) -> (Str, Str)? {
   'Æ'         => ("M 48 0 L 48 100 M 48 5 L 100 5 M 48 49 L 88 49 M 48 95 L 102 95", "M 41 0 L -4 100 M 12 67 L 48 67")
   'Ø'         => ("M 32 4 C 75 4 75 96 32 96 C -11 96 -11 4 32 4", "M 66 -2 L -2 102")
   'Ł'         => ("M 0 0 L 0 100 M 0 95 L 54 95", "M -20 62 L 32 36")
+  'Đ' or 'Ð'  => ("M 0 0 L 0 100 M 0 5 L 20 5 C 68 5 68 95 20 95 L 0 95", "M -26 49 L 29 49")
   '0'         => ("M 24 4 C 56 4 56 96 24 96 C -8 96 -8 4 24 4", "")
   '1'         => ("M 24 0 L 24 100", "M -4 24 L 22 6")
   '2'         => ("M -2 24 C 6 -6 48 0 44 32 C 42 54 10 70 4 96", "M 0 95 L 58 95")
@@ -109,6 +110,7 @@ table telling_places(character: Char) -> List<Area> {
   '1'                      => [head(to: 10, height: 40)]
   'C' or 'G' or 'S'        => [head(from: 20, height: 28)]
   'D'                      => [head(to: 40)]
+  'Đ' or 'Ð'               => [head(to: 40), bar]
   'O'                      => [head(from: 16, to: 48)]
   '0'                      => [head(from: 12, to: 36)]
   '&' or '-' or '+' or '!' => [whole]
@@ -118,6 +120,9 @@ table telling_places(character: Char) -> List<Area> {
 
 // No character's ink strays outside this.
 const whole = Area { left: -30, top: -30, right: 130, bottom: 130 }
+
+// The bar through the stem of a Đ.
+const bar = Area { left: whole.left, top: 38, right: 32, bottom: 60 }
 
 fn head(from: F64 = whole.left, to: F64 = whole.right, height: F64 = 16.0) -> Area {
   Area { left: from, top: whole.top, right: to, bottom: height }

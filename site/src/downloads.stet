@@ -44,7 +44,15 @@ fn png_of(marks: List<Mark>, ink: Ink) -> Blob? {
 }
 
 fn file_stem(name: Str) -> Text {
-  letters = spell(name).signs.filter(sign => sign.character is 'A'..='Z' | '0'..='9')
+  letters = spell(name).signs.filter_map(sign => in_file_name(sign.character))
   if letters.is_empty() { return "octopus" }
-  "octopus-{letters.map(sign => "{sign.character}").join("").lower_ascii()}"
+  "octopus-{letters.map(letter => "{letter}").join("").lower_ascii()}"
+}
+
+fn in_file_name(character: Char) -> Char? {
+  match character {
+    'A'..='Z' | '0'..='9' => character
+    'Đ' | 'Ð' => 'D'
+    else => none
+  }
 }

@@ -47,6 +47,13 @@ test "the PNG is 3000 pixels square" {
   expect file.body.be32(16) == 3000 and file.body.be32(20) == 3000
 }
 
+test "a file is named for the letters of the name, without their marks" {
+  tab = open_page()
+  tab.type("Name", "Việt")
+  expect download_png(tab).name == "octopus-viet.png"
+  expect file_stem("Đức") == "octopus-duc" and file_stem("Sigurður") == "octopus-sigurdur"
+}
+
 test "the PNG has the colors that a plain painter gives the design, and none of the guides" {
   set_time_limit(3m)
   design = Design { scene: Scene { name: "Zoë", tangle: 80 }, ink: :verdigris, water: :waves }

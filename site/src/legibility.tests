@@ -1,6 +1,7 @@
 // Checks that a name can still be read, and is still held, once the arms are drawn over it. These
 // tests work out from the ink what has to be in view, and don't take the code's word for it.
 import random
+import unicode
 import ./alphabet { is_accent, is_in_alphabet, strokes_of }
 import ./design { Scene, Spot }
 import ./draw_head { draw_head }
@@ -131,8 +132,7 @@ test "no character can be made to read as another by hiding what isn't protected
 test "every accent and punctuation mark is protected whole" {
   set_time_limit(2m)
   frame = each(Frame.round, :arch)
-  punctuation =
-    characters.filter(character => character is not 'A'..='Z' | '0'..='9' | 'Æ' | 'Ø' | 'Ł')
+  punctuation = characters.filter(it => not unicode.is_letter(it) and not it.is_digit())
   for name in punctuation.map(it => "{it}") + accents.map(it => "A{it}") {
     layout = alone("{name}MMMM{name}", frame: frame)
     areas = layout.protected()
@@ -144,6 +144,32 @@ test "every accent and punctuation mark is protected whole" {
       expect shapes.all(shape => shape.all(spot => is_protected(spot, areas)))
     }
   }
+}
+
+test "the bar of a Đ has a protected box of its own, however it tilts" {
+  (name, frame) = (each("Đức", "Đorđe", "Sigurður", "ÐMMMMĐ"), each(Frame.all))
+  layout = alone(name, frame: frame)
+  for at, sign in spell(name).signs {
+    if sign.character is not 'Đ' | 'Ð' { continue }
+    letter = layout.letters[at]
+    bar = letter.shapes[strokes_of('D').size]
+    expect letter.telling_parts.any(box => bar.all(spot => box.has(spot)))
+    expect letter.telling_parts.all(box => layout.protected().has(box))
+  }
+}
+
+test "Vietnamese names keep their marks and the bar in view, in every frame" {
+  set_time_limit(2m)
+  name = each("Phạm Thảo", "Trường", "Đức")
+  picture = Picture.of(Scene { name, frame: each(Frame.all), tangle: 100 })
+  signs = spell(name).signs.filter(sign => sign.character != ' ')
+  marks = List.filled_by(signs.size, at => {
+    bare = if signs[at].character == 'Đ' { 'D' } else { signs[at].character }
+    picture.octopus.layout.letters[at].shapes[strokes_of(bare).size..].flat_map(it => copy it)
+  })
+
+  expect marks.count(ink => not ink.is_empty()) == 2
+  expect is_in_full_view(picture, marks.flat_map(ink => copy ink))
 }
 
 test "a foot is protected right to its end, and its corner is left for an arm" {

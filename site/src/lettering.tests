@@ -384,3 +384,15 @@ test "a dot below, a hook or a horn never runs into the next letter, or into its
     }
   }
 }
+
+test "Đ and Ð are each a D with a bar through its stem" {
+  expect spelled("Đức") == "ĐUC"
+    and spelled("Đorđe") == "ĐORĐE"
+    and spelled("Sigurður") == "SIGURÐUR"
+  expect ["Đức", "Đorđe", "Sigurður"].all(name => is_drawn_whole(name))
+
+  strokes = strokes_of(each('Đ', 'Ð'))
+  expect strokes[..strokes.size - 1] == strokes_of('D')
+  (stem, bar) = (extent(strokes[..1]), extent(strokes[strokes.size - 1..]))
+  expect bar.left < stem.left and bar.right > stem.right and bar.top > 28.0 and bar.bottom < 72.0
+}

@@ -130,6 +130,18 @@ test "the guides tint the tail of a Q, which is in full view without them" {
   expect color_at(tab, tail.x, tail.y) == "#758054"
 }
 
+test "the guides tint a dot below, a hook, a horn and the bar of a Đ" {
+  set_time_limit(2m)
+  tab = open_page()
+  tab.type("Name", "ĐẠẢƠ")
+  settle()
+  letters = set_name("ĐẠẢƠ", :round)
+  spots = letters.map(letter => along_last_stroke(letter, 0.5))
+  expect spots.all(spot => color_at(tab, spot.x, spot.y) == "#17565c")
+  tab.click("Guides")
+  expect spots.map(spot => color_at(tab, spot.x, spot.y)) == List.filled(4, "#758054")
+}
+
 test "someone with only a keyboard is told that the arrow keys move things, and what an ink is called" {
   tab = open_page()
   tab.press("tab")
