@@ -69,6 +69,14 @@ table skeleton(character: Char) -> (Str, Str)? {
   else        => none
 }
 
+// The letters that have no drawing of their own, and the ones that are drawn in their place.
+pub table plainer_letters(character: Char) -> List<Char>? {
+  'Œ'  => ['O', 'E']
+  'Þ'  => ['T', 'H']
+  'Ħ'  => ['H']
+  else => none
+}
+
 pub const horn = '\u{31B}'
 
 // The accents, as Unicode writes them apart from their letters. Each is centered on x = 0, apart

@@ -55,10 +55,27 @@ test "the page says what was typed and what was drawn, when a letter is drawn mo
   (name, notes) = each(
     ("\u{1E34}alil", "\u{1E34} is drawn as K."),
     ("a\u{300}\u{301}\u{303}", "À\u{301}\u{303} is drawn as À\u{301}."),
+    ("Sœur", "Œ is drawn as OE."),
+    ("Þórunn Þórsd", "Þ is drawn as TH. Only the first 12 letters fit."),
+    (
+      "Ħal ♥ Þór",
+      "Ħ is drawn as H. Þ is drawn as TH. Left out, since it isn't in this alphabet: ♥",
+    ),
   )
 
   tab.type("Name", name)
   expect tab.texts(css("#name-notes p")).join(" ") == notes
+}
+
+test "there's no note under a name that's drawn as it was typed" {
+  set_time_limit(2m)
+  tab = open_page()
+  for name in "Việt, Phạm Thảo, Trường, Đức, Đorđe, Sigurður, Olúṣẹ́gun, Nguyễn, Strauß".split(',') {
+    tab.type("Name", "Иван")
+    expect tab.texts(css("#name-notes p")) == ["Left out, since it isn't in this alphabet: ИВАН"]
+    tab.type("Name", name.trim())
+    expect tab.texts(css("#name-notes p")).is_empty()
+  }
 }
 
 test "the canvas shows each of the eight arms where it was grown" {

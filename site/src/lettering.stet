@@ -1,8 +1,8 @@
 // Spells out a name, and sets it across a frame.
 import unicode
 import ./alphabet {
-  Stroke, accent_strokes, horn, is_accent, is_in_alphabet, letter_height, shoulder_of, strokes_of,
-  telling_parts_of,
+  Stroke, accent_strokes, horn, is_accent, is_in_alphabet, letter_height, plainer_letters,
+  shoulder_of, strokes_of, telling_parts_of,
 }
 import ./frames { Frame }
 import ./geometry { Area, Disc, Point, point, sheet_size }
@@ -113,12 +113,14 @@ fn is_mark(character: Char) -> Bool { unicode.mark_category(character) is not no
 fn signs_for(typed: Str) -> (List<Sign>, List<Char>) {
   parts = unicode.nfd(typed).chars.list()
   (character, marks) = (parts[0], parts[1..])
-  if not is_in_alphabet(character) { return ([], typed.chars.list()) }
-  if not unicode.is_letter(character) { return ([Sign { character }], marks) }
+  var signs = (plainer_letters(character) else [character]).map(it => Sign { character: it })
+  if not signs.all(sign => is_in_alphabet(sign.character)) { return ([], typed.chars.list()) }
+  if not unicode.is_letter(character) { return (signs, marks) }
 
   var accents = marks.filter(is_accent)
   accents.truncate(most_accents)
-  ([Sign { character, accents }], [])
+  signs[signs.size - 1].accents = accents
+  (signs, [])
 }
 
 fn written(signs: [Sign]) -> Text {

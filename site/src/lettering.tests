@@ -396,3 +396,22 @@ test "Đ and Ð are each a D with a bar through its stem" {
   (stem, bar) = (extent(strokes[..1]), extent(strokes[strokes.size - 1..]))
   expect bar.left < stem.left and bar.right > stem.right and bar.top > 28.0 and bar.bottom < 72.0
 }
+
+test "Œ is drawn as OE, Þ as TH and Ħ as H" {
+  (typed, plain, report) = each(
+    ("Sœur", "Soeur", "Œ as OE"),
+    ("Þór", "Thór", "Þ as TH"),
+    ("Ħabib Miħa", "Habib Miha", "Ħ as H"),
+    ("œ\u{301}", "oé", "Œ\u{301} as OÉ"),
+  )
+
+  expect set_name(typed, :round) == set_name(plain, :round)
+  expect stand_ins(typed) == report and spell(typed).left_out == ""
+}
+
+test "the limit of twelve counts what's drawn" {
+  expect spell("Þórunn Þórsd").signs == spell("THÓRUNN THÓR").signs
+  expect spell("Þórunn Þórsd").is_cut_short and not spell("œœœœœœ").is_cut_short
+  expect spelled("aœœœœœœ") == "AOEOEOEOEOEO" and spell("aœœœœœœ").is_cut_short
+  expect is_drawn_whole("e\u{323}\u{302}".repeat(12))
+}
