@@ -12,14 +12,13 @@ It's written in Stet, whose pages are experimental. It has only been tried in Ch
 
 ## Questions for the owner
 
-- **Should a letter whose accent is missing be drawn without it?** Today the whole letter is left out,
-  and the page says so: Việt is drawn as VIT.
+- **Should Ŧ, Ɓ, Ɗ, Ƙ, Ŀ and the like be drawn as plain letters, as Ħ is?** Unicode has each as a
+  letter of its own, and not as a letter and a mark, so today they're left out and named.
 
 ## Using it
 
-- **Type a name** of up to 12 characters. It's set in the page's own capitals, which have A to Z,
-  the common accents, digits and a little punctuation. The page tells you what it leaves out. Two
-  accents on one letter are stacked, and a short name is then set smaller to make room.
+- **Type a name** of up to 12 characters. It's set in the page's own capitals, and a note under it says
+  what's drawn more plainly or left out (see "How a name is spelled").
 - **Choose up to five objects.** Drag them, or the head, or move them with the arrow keys. Whatever
   lands on something else, or outside the frame, slides to the nearest clear water. Moving or turning
   one object never moves another. One that doesn't fit at its new angle turns farther or slides, which
@@ -32,6 +31,27 @@ It's written in Stet, whose pages are experimental. It has only been tried in Ch
 - **The design is kept in the browser,** and there's Undo. Each tab keeps its own through a reload, and
   a new tab opens with the one that changed last. A design that a link or another tab takes the place
   of is set aside. Each time that the page is opened, Undo leads back through the last 50 of those.
+
+## How a name is spelled
+
+- **The page draws** A to Z, Æ, Ø, Ł, the digits and . ' ’ ! - + &. Đ and Ð are a D with a bar through
+  its stem, and ß is SS.
+- **Its marks** are the grave, acute, double acute, circumflex, caron, breve, tilde, macron, ring,
+  diaeresis, dot above, hook above, horn, dot below, comma below, cedilla and ogonek. That covers every
+  Vietnamese name.
+- **A mark belongs to the letter before it,** whether they were typed as one character or apart.
+- **A letter carries two marks at most,** the first two that the page can draw. They're counted in
+  Unicode's order, so that text which looks the same is drawn the same: a cedilla or an ogonek, a horn,
+  the other marks below, and then those above. Marks of one such group count as they were typed.
+- **Two marks that would meet are stacked,** away from the letter. A short name in which a letter has
+  two marks is set smaller to make room.
+- **A letter is drawn without a mark** that the page lacks, or that's one too many. Œ is drawn as OE,
+  Þ as TH and Ħ as H, with any marks on the last letter. In each case the note says what was typed and
+  what was drawn, unless that letter is past the limit.
+- **The limit of 12 counts what's drawn.** A space takes one place, OE takes two and a mark takes none.
+  The name is cut after the twelfth, even if that's the O of an OE.
+- **Anything else is left out and named,** such as Cyrillic, ♥, or a mark with no letter before it. A
+  digit or a punctuation mark isn't a letter.
 
 ## The rules
 
@@ -52,6 +72,11 @@ without a panic.
 
 These are only tested too:
 
+- How a name is spelled. No letter from A to Z is lost to any mark in Unicode.
+- Two marks on a letter keep apart. The dot below, the hook and the horn differ from the other marks,
+  and keep clear of the next letter, the head and the frame.
+- A saved design keeps its picture as the alphabet grows, unless its name had lost a letter or a mark
+  that's now drawn.
 - The arms are smooth, stay in the frame and fill it, the dials do what they say, and suckers show on
   the inside of a bend.
 - An arm changes from behind the name and the objects to in front of them only where it's off their ink.
@@ -69,7 +94,7 @@ That came up in 1 of 3,000 random designs with three objects or more.
 Tangle is a preference and not a limit, so a crowded design may have crossings even at "tidy".
 
 An arm should hook over the name in at least nine random designs in ten. That's measured, and not
-proved. **One did in 979 of 1000** with a name from a list of forty, and in 939 of 1000 with a random
+proved. **One did in 979 of 1000** with a name from a list of forty, and in 948 of 1000 with a random
 jumble of letters, digits, accents and punctuation. A hook counts if the spine of an arm, and not just
 its edge, lies over the name's ink. In the rest the arms only cradle the name, mostly when they're
 stout and the letters are small. A name that's all punctuation needn't be hooked, and & and + count as
@@ -89,8 +114,9 @@ punctuation. To measure again, run this, and then the same with `with_a_jumble`:
 | The bottom of the curve | U | it reads as II |
 | The top bar | T, 5, 7, and Z clear of its corner | T reads as I, 5 as 3, 7 as 1, and Z as L |
 | The flag | 1 | it reads as I |
-| The top of the curve | C, D, G, O, Q, S, 0 | C reads as L, S as 5, and the others as U |
-| The whole mark | every accent, and . ' ’ ! - + & | it's lost |
+| The top of the curve | C, D, Đ, Ð, G, O, Q, S, 0 | C reads as L, S as 5, and the others as U |
+| The bar | Đ, Ð | it reads as D |
+| The whole mark | every mark on a letter, and . ' ’ ! - + & | it's lost |
 
 The protected middle stays a level box when its letter tilts. It's centered on the letter and as wide
 as it, so a band that tilted with the letter would stick out at two corners, by about 14 units for
@@ -98,8 +124,8 @@ WWW in the round frame. Those corners aren't protected. Of 1,200 designs in the 
 frames, with names such as WWW, Wim and Emma, an arm's discs lay on such a corner in 59. The deepest
 was 5% of the letter's height.
 
-The tail, the marks and the feet of E, L and Z were asked for. The rest were found by eye, or by a test
-that tries each character against every other with all its unprotected ink hidden.
+The tail, the marks, the bar and the feet of E, L and Z were asked for. The rest were found by eye, or
+by a test that tries each character against every other with all its unprotected ink hidden.
 
 ## The code
 
