@@ -10,22 +10,19 @@ its eight arms to fill the frame, hold the letters and pick up the objects that 
 
 It's written in Stet, whose pages are experimental. It has only been tried in Chromium.
 
-## Questions for the owner
-
-- **Should Ŧ, Ɓ, Ɗ, Ƙ, Ŀ and the like be drawn as plain letters, as Ħ is?** Unicode has each as a
-  letter of its own, and not as a letter and a mark, so today they're left out and named.
-
 ## Using it
 
-- **Type a name** of up to 12 characters. It's set in the page's own capitals, and a note under it says
-  what's drawn more plainly or left out (see "How a name is spelled").
+- **Type a name,** which takes one or two lines of up to 12 places. It's set in the page's own capitals,
+  and a note under it says what's drawn more plainly, left out or cut off (see "How a name is spelled").
+- **Type a motto** of up to 24 places, or press Ex Libris, and choose Top or Foot for its ribbon. It's
+  spelled as a name is, on one line, and has its own note. With nothing to draw, there's no ribbon.
 - **Choose up to five objects.** Drag them, or the head, or move them with the arrow keys. Whatever
   lands on something else, or outside the frame, slides to the nearest clear water. Moving or turning
   one object never moves another. One that doesn't fit at its new angle turns farther or slides, which
   may take it across the frame. The head can always go back to its first place.
 - **Curl, Taper and Tangle** shape the arms, and **Regrow** gives another answer to the same design.
 - **Choose an ink and a water.** Black has only black and white, so on Deep water its name is white.
-- **Guides** shows the arms' numbers, how far they reach, and the protected parts of the name.
+- **Guides** shows the arms' numbers, how far they reach, and the protected parts of the letters.
 - **Download** a PNG of 3000 pixels or an SVG, or copy a link that opens the same picture. A download
   is the finished art, so it doesn't mark an object that's out of reach. That tag is only on the page.
 - **The design is kept in the browser,** and there's Undo. Each tab keeps its own through a reload, and
@@ -46,12 +43,39 @@ It's written in Stet, whose pages are experimental. It has only been tried in Ch
 - **Two marks that would meet are stacked,** away from the letter. A short name in which a letter has
   two marks is set smaller to make room.
 - **A letter is drawn without a mark** that the page lacks, or that's one too many. Œ is drawn as OE,
-  Þ as TH and Ħ as H, with any marks on the last letter. In each case the note says what was typed and
-  what was drawn, unless that letter is past the limit.
-- **The limit of 12 counts what's drawn.** A space takes one place, OE takes two and a mark takes none.
-  The name is cut after the twelfth, even if that's the O of an OE.
+  Þ as TH, and Ħ, Ŧ, Ɓ, Ɗ, Ƙ, Ƴ and Ŀ as H, T, B, D, K, Y and L, with any marks on the last letter. That
+  list ends there. In each case the note says what was typed and what was drawn, unless that letter is
+  cut off.
+- **The limits count what's drawn.** A space takes one place, OE takes two and a mark takes none. A line
+  is cut after its last place, even if that's the O of an OE.
 - **Anything else is left out and named,** such as Cyrillic, ♥, or a mark with no letter before it. A
   digit or a punctuation mark isn't a letter.
+
+## A long name takes two lines
+
+A name of up to 12 places stays on one line. A longer one may break at a space, which is dropped, or
+after a hyphen, which stays. The first of these that applies is used:
+
+1. Break at a space that leaves both lines within 12. Of several, take the one whose longer line has the
+   fewest places, and the later on a tie.
+2. Break after a hyphen, chosen in the same way.
+3. Take the last break of either kind that leaves the first line within 12, and cut the second after 12.
+4. Keep one line, cut after 12.
+
+Both lines are centered, follow the frame's curve, and have letters of one height.
+
+## Making room
+
+- **The name's lines and the ribbon never overlap** one another, the head or an object, marks included.
+  The name stays inside the frame. The ribbon may lie across the rope, and stays on the sheet.
+- **Typing never changes the spots that were chosen,** so clearing the motto brings the earlier picture
+  back.
+- **An object that finds no clear water is left off the picture,** and listed as out of reach for want
+  of room.
+- **The arms grow round the ribbon,** pass behind it or curl over its edges and ends, and don't waste a
+  coil under it. The motto's letters are protected as the name's are.
+- **A design with no motto keeps its picture,** unless its name was cut short or lost a letter that's
+  now drawn. Old links and saved designs open with no motto.
 
 ## The rules
 
