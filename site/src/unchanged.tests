@@ -5,15 +5,19 @@ import sha256 { sha256 }
 import unicode
 import ./design { Scene }
 import ./frames { Frame }
+import ./geometry { point }
 import ./layout { lay_out }
 import ./picture { Picture }
+import ./samples { any_scene }
 import ./svg { path_data, svg_file }
 
 fn fingerprint(text: Str) -> Text { codec.hex(sha256(text)[..8]) }
 
-fn picture_print(name: Str) -> Text {
-  fingerprint(svg_file(Picture.of(Scene { name }).marks(:vermilion, :waves), :vermilion))
+pub fn scene_print(scene: Scene) -> Text {
+  fingerprint(svg_file(Picture.of(scene).marks(:vermilion, :waves), :vermilion))
 }
+
+fn picture_print(name: Str) -> Text { scene_print(Scene { name }) }
 
 test picture_print {
   "Nemo"   => "49c38b090de808bd"
@@ -51,4 +55,21 @@ test "each character of the first alphabet, with each accent that it took, is se
   drawings = typed.chunks(3).map(name => outlines(name.join(""), :round))
   expect typed.size == 407
   expect fingerprint(drawings.join("")) == "48de7eb61fbc2f2f"
+}
+
+// These have a name of one line and no motto, in every frame, with the head and objects anywhere.
+test "designs from before there were mottoes keep their pictures" {
+  set_time_limit(3m)
+  scenes = List.filled_by(24, any_scene) + [Scene { name: "Ada Lovelace" }]
+  expect fingerprint(scenes.map(scene_print).join("")) == "05060cb2de973e04"
+}
+
+test "designs from before there were mottoes keep their head and objects where they were" {
+  set_time_limit(3m)
+  places = List.filled_by(400, number => {
+    layout = lay_out(any_scene(number))
+    path_data([[layout.hub]] + layout.props.map(prop => [prop.grip, prop.on_sheet(point(0, 99))]))
+  })
+
+  expect fingerprint(places.join("")) == "232344d77a4db164"
 }
