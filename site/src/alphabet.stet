@@ -74,6 +74,12 @@ pub table plainer_letters(character: Char) -> List<Char>? {
   'Œ'  => ['O', 'E']
   'Þ'  => ['T', 'H']
   'Ħ'  => ['H']
+  'Ŧ'  => ['T']
+  'Ɓ'  => ['B']
+  'Ɗ'  => ['D']
+  'Ƙ'  => ['K']
+  'Ƴ'  => ['Y']
+  'Ŀ'  => ['L']
   else => none
 }
 

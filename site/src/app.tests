@@ -56,6 +56,7 @@ test "the page says what was typed and what was drawn, when a letter is drawn mo
     ("\u{1E34}alil", "\u{1E34} is drawn as K."),
     ("a\u{300}\u{301}\u{303}", "À\u{301}\u{303} is drawn as À\u{301}."),
     ("Sœur", "Œ is drawn as OE."),
+    ("Ɗanjuma", "Ɗ is drawn as D."),
     ("Þórunn Þórsd", "Þ is drawn as TH. Only the first 12 letters fit."),
     (
       "Ħal ♥ Þór",

@@ -397,16 +397,22 @@ test "Đ and Ð are each a D with a bar through its stem" {
   expect bar.left < stem.left and bar.right > stem.right and bar.top > 28.0 and bar.bottom < 72.0
 }
 
-test "Œ is drawn as OE, Þ as TH and Ħ as H" {
+test "Œ is drawn as OE, Þ as TH, and Ħ, Ŧ, Ɓ, Ɗ, Ƙ, Ƴ and Ŀ as plain letters" {
   (typed, plain, report) = each(
     ("Sœur", "Soeur", "Œ as OE"),
     ("Þór", "Thór", "Þ as TH"),
     ("Ħabib Miħa", "Habib Miha", "Ħ as H"),
     ("œ\u{301}", "oé", "Œ\u{301} as OÉ"),
+    ("Ɗanjuma", "Danjuma", "Ɗ as D"),
+    ("ŦƁƊƘƳĿŧɓɗƙƴŀ", "TBDKYLTBDKYL", "Ŧ as T, Ɓ as B, Ɗ as D, Ƙ as K, Ƴ as Y, Ŀ as L"),
   )
 
   expect set_name(typed, :round) == set_name(plain, :round)
   expect stand_ins(typed) == report and spell(typed).left_out == ""
+}
+
+test "the list of letters that are drawn more plainly ends there" {
+  expect spelled("ŊƑƓƤƬƗ") == "" and spell("ŊƑƓƤƬƗ").left_out == "ŊƑƓƤƬƗ"
 }
 
 test "the limit of twelve counts what's drawn" {

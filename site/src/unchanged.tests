@@ -73,3 +73,5 @@ test "designs from before there were mottoes keep their head and objects where t
 
   expect fingerprint(places.join("")) == "232344d77a4db164"
 }
+
+expect picture_print("Ɗanjuma") == picture_print("Danjuma")
