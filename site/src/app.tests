@@ -45,9 +45,11 @@ test "the ink and the water change at once" {
 test "the page says what it couldn't draw of a name" {
   tab = open_page()
   expect tab.texts(css("#name-notes p")).is_empty()
-  tab.type("Name", "Maximiliana 李 Jones")
-  expect tab.texts(css("#name-notes p"))
-    == ["Left out, since it isn't in this alphabet: 李", "Only the first 12 letters fit."]
+  tab.type("Name", "Maximiliana 李 Featherstonehaugh")
+  expect tab.texts(css("#name-notes p")) == [
+    "Left out, since it isn't in this alphabet: 李",
+    "Some letters are cut off, since a line holds only 12.",
+  ]
 }
 
 test "the page says what was typed and what was drawn, when a letter is drawn more plainly" {
@@ -57,7 +59,11 @@ test "the page says what was typed and what was drawn, when a letter is drawn mo
     ("a\u{300}\u{301}\u{303}", "À\u{301}\u{303} is drawn as À\u{301}."),
     ("Sœur", "Œ is drawn as OE."),
     ("Ɗanjuma", "Ɗ is drawn as D."),
-    ("Þórunn Þórsd", "Þ is drawn as TH. Only the first 12 letters fit."),
+    ("Þórunn Þórsd", "Þ is drawn as TH."),
+    (
+      "Þórunn Þórsdóttir Ek",
+      "Þ is drawn as TH. Some letters are cut off, since a line holds only 12.",
+    ),
     (
       "Ħal ♥ Þór",
       "Ħ is drawn as H. Þ is drawn as TH. Left out, since it isn't in this alphabet: ♥",

@@ -2,7 +2,8 @@
 import ./design { Design, Dial, Name, Scene }
 import ./frames { Frame }
 import ./inks { Ink, Water }
-import ./lettering { most_letters, spell }
+import ./lettering { spell }
+import ./line_breaks { most_letters }
 import ./studio
 import ./svg { path_data }
 
@@ -13,10 +14,10 @@ pub view NameField() {
     <label for="name">"Name"</label>
     <input
       id="name"
-      maxlength="40"
+      maxlength="80"
       autocomplete="off"
       spellcheck="false"
-      placeholder="A short name"
+      placeholder="A first name, or a full one"
       aria-describedby="name-notes"
       value={studio.scene.name}
       on.input={studio.change_scene(
@@ -32,7 +33,9 @@ pub view NameField() {
       if not @spelling.left_out.is_empty() {
         <p>"Left out, since it isn't in this alphabet: {@spelling.left_out}"</p>
       }
-      if @spelling.is_cut_short { <p>"Only the first {most_letters} letters fit."</p> }
+      if @spelling.is_cut_short {
+        <p>"Some letters are cut off, since a line holds only {most_letters}."</p>
+      }
     </div>
   </div>
 }

@@ -11,7 +11,10 @@ pub const most_objects = 5
 pub type Dial = Int where 0 <= it <= 100
 pub type Coordinate = Int where 0 <= it <= 1000
 pub type Degrees = Int where 0 <= it < 360
-pub type Name = Text where it.size <= 200
+
+// That's room for the 80 characters of a field, which are two full lines with two marks on each
+// letter.
+pub type Name = Text where it.size <= 240
 
 pub data Spot { x: Coordinate, y: Coordinate }
 pub data Item { key kind: Kind, spot: Spot, turn: Degrees = 0 }

@@ -114,3 +114,5 @@ test "a download in Black on Deep water has the white name that the page shows" 
   is_same = tab.downloads()[0].text() == svg_file(marks, :black)
   expect is_same
 }
+
+expect file_stem("Margaret Thompson") == "octopus-margaretthompson"

@@ -4,7 +4,7 @@ import math { tau }
 import ./body { head_of, web_of }
 import ./design { Item, Scene }
 import ./geometry { Area, Disc, Point, point, sheet_size, toward }
-import ./lettering { Letter, middle_of, set_name }
+import ./lettering { Letter, middle_of, set_name, spell }
 import ./objects { Kind, Prop, object_radius }
 import ./paths { Line, depth_in }
 
@@ -24,7 +24,14 @@ const either_way = [0.0, 1.0, -1.0, 2.0]
 const ring_spacing = 12.0
 const sheet = Area { left: 0, top: 0, right: sheet_size, bottom: sheet_size }
 
-pub data Layout { outline: Line, letters: List<Letter>, hub: Point, props: List<Prop> }
+pub data Layout {
+  outline: Line,
+  letters: List<Letter>,
+  // The head and the objects keep out of these, which are round each letter's marks and rim.
+  letter_boxes: List<Area> = [],
+  hub: Point,
+  props: List<Prop>,
+}
 
 pub fn lay_out(scene: Scene) -> Layout {
   // No object is lost, even if it fits nowhere.
@@ -36,6 +43,11 @@ pub fn lay_out(scene: Scene) -> Layout {
     letters: set_name(scene.name, scene.frame),
     hub: scene.frame.home(),
     props: [],
+  }
+
+  // Things may lie closer to a name of one line, since the designs that people have saved do.
+  if spell(scene.name).break_at is not none {
+    layout.letter_boxes = layout.letters.map(letter => letter.box())
   }
 
   if scene.head is some(wanted) { layout.hub = layout.settled_head(wanted.point()) }
@@ -95,7 +107,12 @@ fn nearest(wanted: Point, farthest: F64, is_clear: fn(Point) -> Bool) -> Point? 
 
 fn Layout.is_open_water(self, disc: Disc) -> Bool {
   @letters.all(letter => letter.bounds.distance(disc.center) > disc.radius)
+    and @is_off_lettering(disc)
     and depth_in(@outline, disc.center) > disc.radius
+}
+
+fn Layout.is_off_lettering(self, disc: Disc) -> Bool {
+  @letter_boxes.all(box => box.distance(disc.center) > disc.radius)
 }
 
 pub fn Layout.has_room_for_head(self, hub: Point) -> Bool {
@@ -126,6 +143,7 @@ pub fn Layout.has_room_for(self, prop: Prop, room: F64 = coil_room) -> Bool {
 
   solid = prop.solid()
   solid.all(disc => taken.all(other => other.gap(disc) > object_gap))
+    and solid.all(disc => @is_off_lettering(disc))
     and solid.all(disc => depth_in(@outline, disc.center) > disc.radius + 6.0)
 }
 

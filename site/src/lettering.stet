@@ -4,11 +4,12 @@ import ./alphabet {
   Stroke, accent_strokes, horn, is_accent, is_in_alphabet, letter_height, plainer_letters,
   shoulder_of, strokes_of, telling_parts_of,
 }
+import ./body { hub_radius }
 import ./frames { Frame }
 import ./geometry { Area, Disc, Point, point, sheet_size }
+import ./line_breaks { break_in, first_line_size, most_letters }
 import ./paths { Line, depth_in, resampled }
 
-pub const most_letters = 12
 const most_accents = 2
 
 // The share of a letter's height that's protected, across its full width.
@@ -19,11 +20,24 @@ pub const widest_rim = 11.0
 
 const letter_gap = 11.0
 const space_width = 26.0
+
+// Smaller letters need more than that, or their words run together.
+const wide_space_width = 56.0
+
 const accent_gap = 3.0
 const largest_scale = 1.5
 
 // This leaves room for a letter's second accent between the name and the octopus.
 const largest_scale_with_two_accents = 1.0
+
+const largest_scale_on_two_lines = 1.0
+
+// The water between the ink of two lines, which has room for both their rims.
+const line_gap = 26.0
+
+// The water that two lines leave under the web, and between themselves and the frame.
+const web_room = 60.0
+const frame_room = 40.0
 
 // The water that's left at each end of the name, for an arm to come round.
 const end_room = 52.0
@@ -39,12 +53,18 @@ pub data Sign { character: Char, accents: Accents = [] }
 pub data StandIn { typed: Text, drawn: Text }
 
 // `left_out` has the characters that the alphabet lacks, and `is_cut_short` says that there were
-// more letters than fit.
+// more letters than fit. A second line comes after the space or the hyphen at `break_at`.
 pub data Spelling {
   signs: List<Sign>,
+  break_at: Int?,
   stand_ins: List<StandIn>,
   left_out: Text,
   is_cut_short: Bool,
+}
+
+pub fn Spelling.lines(self) -> List<List<Sign>> {
+  at = @break_at else return [@signs]
+  [@signs[..first_line_size(@signs.map(sign => sign.character), at)], @signs[at + 1..]]
 }
 
 // A letter as it stands on the sheet. `solid` follows its strokes, and `bounds` leaves out accents.
@@ -56,6 +76,11 @@ pub fn Letter.is_under(self, disc: Disc) -> Bool {
   @shapes.any(shape => depth_in(shape + [shape[0]], disc.center) > -(disc.radius + widest_rim))
 }
 
+// The box round a letter's ink, its marks and its rim.
+pub fn Letter.box(self) -> Area {
+  Area.enclosing(@shapes.flat_map(shape => copy shape)).grown(widest_rim)
+}
+
 // The protected middle of a letter that has these bounds.
 pub fn middle_of(bounds: Area) -> Area {
   spare = (bounds.bottom - bounds.top) * (1.0 - middle_share) / 2.0
@@ -63,8 +88,28 @@ pub fn middle_of(bounds: Area) -> Area {
 }
 
 pub fn spell(name: Str) -> Spelling {
-  var signs = List<Sign>(), stand_ins = List<StandIn>(), left_out = ""
-  for word in unicode.words(name) {
+  whole = spell_whole(name)
+  break_at = break_in(whole.signs.map(sign => sign.character))
+  last_line_start = break_at.map(at => at + 1) else 0
+  whole.cut_after(last_line_start + most_letters, break_at: break_at)
+}
+
+// A spelling before any of it is cut off. Each stand-in has the place where it first comes.
+data WholeSpelling { signs: List<Sign>, stand_ins: List<(Int, StandIn)>, left_out: Text }
+
+fn WholeSpelling.cut_after(self, places: Int, break_at: Int? = none) -> Spelling {
+  Spelling {
+    signs: @signs[..min(places, @signs.size)],
+    break_at,
+    stand_ins: @stand_ins.filter(it => it.0 < places).map(it => copy it.1),
+    left_out: @left_out,
+    is_cut_short: @signs.size > places,
+  }
+}
+
+fn spell_whole(text: Str) -> WholeSpelling {
+  var signs = List<Sign>(), stand_ins = List<(Int, StandIn)>(), left_out = ""
+  for word in unicode.words(text) {
     var needs_space = not signs.is_empty()
     for typed in capitals_of(word) {
       (kept, lost) = signs_for(typed)
@@ -78,17 +123,15 @@ pub fn spell(name: Str) -> Spelling {
 
       stand_in = StandIn { typed, drawn: written(kept) }
       is_plainer = lost.is_empty() and stand_in.drawn != typed
-      if is_plainer and signs.size < most_letters and not stand_ins.has(stand_in) {
-        stand_ins.push(stand_in)
+      if is_plainer and not stand_ins.any(it => it.1 == stand_in) {
+        stand_ins.push((signs.size, stand_in))
       }
 
       signs.append(kept)
     }
   }
 
-  is_cut_short = signs.size > most_letters
-  signs.truncate(most_letters)
-  Spelling { signs, stand_ins, left_out, is_cut_short }
+  WholeSpelling { signs, stand_ins, left_out }
 }
 
 // Each character of a word as a capital, together with the marks that follow it.
@@ -128,32 +171,74 @@ fn written(signs: [Sign]) -> Text {
   unicode.nfc(characters.map(character => "{character}").join(""))
 }
 
-// Sets the name as large as will fit. A long one is narrowed as well as shrunk, to keep it bold.
+// Sets the name as large as will fit.
 pub fn set_name(name: Str, frame: Frame) -> List<Letter> {
-  signs = spell(name).signs
-  (glyphs, width) = in_a_row(signs)
-  if glyphs.is_empty() { return [] }
-  has_two_accents = signs.any(sign => sign.accents.size > 1)
-  largest = if has_two_accents { largest_scale_with_two_accents } else { largest_scale }
-  across = min(largest, room_for_name(frame, glyphs) / width)
-  scale = point(across, min(largest, min(across * 1.5, 0.3 + 0.85 * across)))
-  glyphs.map(glyph => {
-    x = (glyph.center - width / 2.0) * scale.x
-    drop = frame.sag / (330.0 * 330.0)
-    center = point(sheet_size / 2.0 + x, frame.name_y - drop * x * x)
-    placed(glyph, center, scale, (-2.0 * drop * x).atan())
-  })
+  spelling = spell(name)
+  if spelling.signs.is_empty() { return [] }
+  space = if spelling.break_at is none { space_width } else { wide_space_width }
+  rows = spelling.lines().map(line => in_a_row(line, space))
+  largest = largest_scale_for(spelling)
+  var across = largest
+  for row in rows { across = min(across, room_for_name(frame, row) / row.width) }
+  if rows.size == 1 { return set_rows(rows, frame, bold_scale(across, largest)) }
+
+  outline = frame.outline()
+  for _ in 0..100 {
+    letters = set_rows(rows, frame, bold_scale(across, largest))
+    corners = letters.flat_map(letter => letter.box().corners())
+    if corners.all(corner => depth_in(outline, corner) > frame_room - widest_rim) { return letters }
+    across *= 0.96
+  }
+
+  panic("the name fits at no size")
+}
+
+fn largest_scale_for(spelling: Spelling) -> F64 {
+  if spelling.break_at is not none { return largest_scale_on_two_lines }
+  has_two_accents = spelling.signs.any(sign => sign.accents.size > 1)
+  if has_two_accents { largest_scale_with_two_accents } else { largest_scale }
+}
+
+// A long line is narrowed as well as shrunk, to keep it bold.
+fn bold_scale(across: F64, largest: F64) -> Point {
+  point(across, min(largest, min(across * 1.5, 0.3 + 0.85 * across)))
+}
+
+fn set_rows(rows: [Row], frame: Frame, scale: Point) -> List<Letter> {
+  drop = frame.sag / (330.0 * 330.0)
+  var letters = List<Letter>()
+  for at, level in levels_of(rows, frame, scale.y) {
+    for glyph in rows[at].glyphs {
+      x = (glyph.center - rows[at].width / 2.0) * scale.x
+      center = point(sheet_size / 2.0 + x, level - drop * x * x)
+      letters.push(placed(glyph, center, scale, (-2.0 * drop * x).atan()))
+    }
+  }
+
+  letters
+}
+
+// How far down the sheet the middle of each row is. Two rows are as far apart as their marks need,
+// and are centered where one would be, unless that crowds the octopus.
+fn levels_of(rows: [Row], frame: Frame, scale: F64) -> List<F64> {
+  [upper, lower] = rows else return [frame.name_y]
+  apart = (upper.descent + lower.ascent) * scale + line_gap
+  height = apart + (upper.ascent + lower.descent) * scale
+  top = max(frame.name_y - height / 2.0, frame.head_y + hub_radius + web_room)
+  [top + upper.ascent * scale, top + upper.ascent * scale + apart]
 }
 
 // A letter's strokes are measured from its own center, and `center` is its place in the row.
 data Glyph { strokes: List<Stroke>, telling_parts: List<List<Point>>, half_width: F64, center: F64 }
 
-// Returns the glyphs, and the width of the whole row.
-fn in_a_row(signs: [Sign]) -> (List<Glyph>, F64) {
+// `ascent` and `descent` are how far the ink reaches above and below the middle, marks included.
+data Row { glyphs: List<Glyph>, width: F64, ascent: F64, descent: F64 }
+
+fn in_a_row(signs: [Sign], space: F64) -> Row {
   var glyphs = List<Glyph>(), x = 0.0, width = 0.0
   for sign in signs {
     if sign.character == ' ' {
-      x = width + letter_gap + space_width
+      x = width + letter_gap + space
       continue
     }
 
@@ -180,7 +265,9 @@ fn in_a_row(signs: [Sign]) -> (List<Glyph>, F64) {
     x = width + letter_gap
   }
 
-  (glyphs, width)
+  ink = extent(glyphs.flat_map(glyph => copy glyph.strokes))
+  half = letter_height / 2.0
+  Row { glyphs, width, ascent: max(half, -ink.top), descent: max(half, ink.bottom) }
 }
 
 // An accent that would land on an earlier one goes past it, away from the letter.
@@ -221,10 +308,9 @@ fn moved(stroke: Stroke, step: Point) -> Stroke {
 }
 
 // The width of the frame at the foot of the name, less the room at each end.
-fn room_for_name(frame: Frame, glyphs: [Glyph]) -> F64 {
+fn room_for_name(frame: Frame, row: Row) -> F64 {
   outline = frame.outline()
-  depth = extent(glyphs.flat_map(glyph => copy glyph.strokes)).bottom
-  foot = frame.name_y - frame.sag + 55.0 + max(0.0, depth - depth_with_one_accent)
+  foot = frame.name_y - frame.sag + 55.0 + max(0.0, row.descent - depth_with_one_accent)
   var half = 0.0
   while depth_in(outline, point(sheet_size / 2.0 + half, foot)) > end_room { half += 4.0 }
   2.0 * half

@@ -1,6 +1,9 @@
 import unicode
+import ./line_breaks { lines_by_the_rules, made_up_name }
 
 fn spelled(name: Str) -> Text { spell(name).signs.map(sign => "{sign.character}").join("") }
+
+fn lines_of(name: Str) -> Text { spell(name).lines().map(line => written(line)).join(" / ") }
 
 expect spelled("  Ada   Mae ") == "ADA MAE"
 expect spelled("Groß") == "GROSS"
@@ -42,7 +45,7 @@ test "the protected middle is a band across the whole letter" {
 }
 
 test "any text can be set" (name: Text, frame: Frame) {
-  expect set_name(name, frame).size <= most_letters
+  expect set_name(name, frame).size <= 2 * most_letters
 }
 
 // Where a place on a stroke's drawing has ended up on the sheet. That's worked out from three
@@ -91,7 +94,7 @@ test "what's left out of a name doesn't cost it a letter, and any kind of space 
 
 type Scrap = letters | missing | space | no_break_space | wide_space
 
-test "a name is its drawable words with one space between them, up to twelve" (
+test "a name is its drawable words with one space between them, up to twelve on a line" (
   scraps: List<Scrap>,
 ) {
   var typed = "", words: List<Text> = [""]
@@ -105,7 +108,9 @@ test "a name is its drawable words with one space between them, up to twelve" (
   }
 
   whole = words.filter(word => not word.is_empty()).join(" ")
-  expect spelled(typed) == whole.first_bytes(12) and spell(typed).is_cut_short == (whole.size > 12)
+  lines = lines_by_the_rules(whole)
+  expect lines_of(typed) == lines.map(line => line.first_bytes(12)).join(" / ")
+  expect spell(typed).is_cut_short == lines.any(line => line.size > 12)
   expect spell(typed).left_out == if scraps.has(:missing) { "♥" } else { "" }
 }
 
@@ -180,7 +185,9 @@ test "a letter carries the first two marks that the page can draw" {
 }
 
 test "a letter that's drawn as it was typed, or isn't drawn at all, has no stand-in" {
-  expect stand_ins("Strauß ǰ ẘ ΐ") == "" and stand_ins("abcdefghijk \u{1E35}") == ""
+  expect stand_ins("Strauß ǰ ẘ ΐ") == "" and stand_ins("abcdefghijkl\u{1E35}") == ""
+  expect stand_ins("jo abcdefghijkl\u{1E35}") == ""
+  expect stand_ins(each("abcdefghijk \u{1E35}", "jo abcdefghijk\u{1E35}")) == "\u{1E34} as K"
   expect stand_ins("abcdefghijk\u{1E35}") == "\u{1E34} as K"
 }
 
@@ -302,7 +309,7 @@ test "Olúṣẹ́gun is the same however its E is typed" {
 }
 
 // Whether two lots of ink come within a unit of each other.
-fn runs_into(shapes: [Line], others: [Line]) -> Bool {
+pub fn runs_into(shapes: [Line], others: [Line]) -> Bool {
   shapes.any(shape => others.any(other => {
     gap_between(Area.enclosing(shape), Area.enclosing(other)) < 1.0
       and (has_edge_on(shape, other) or has_edge_on(other, shape))
@@ -416,8 +423,54 @@ test "the list of letters that are drawn more plainly ends there" {
 }
 
 test "the limit of twelve counts what's drawn" {
-  expect spell("Þórunn Þórsd").signs == spell("THÓRUNN THÓR").signs
-  expect spell("Þórunn Þórsd").is_cut_short and not spell("œœœœœœ").is_cut_short
+  expect lines_of("Þórunn Þórsd") == "THÓRUNN / THÓRSD" and lines_of("Þórunn Þór") == "THÓRUNN THÓR"
+  expect not spell("Þórunn Þórsd").is_cut_short and not spell("œœœœœœ").is_cut_short
   expect spelled("aœœœœœœ") == "AOEOEOEOEOEO" and spell("aœœœœœœ").is_cut_short
   expect is_drawn_whole("e\u{323}\u{302}".repeat(12))
+}
+
+test "a long name takes two lines, and loses letters only where a line is still too long" {
+  (name, lines, is_cut_short) = each(
+    ("Margaret Thompson", "MARGARET / THOMPSON", false),
+    ("J. R. R. Tolkien", "J. R. R. / TOLKIEN", false),
+    ("Anna Maria Ross", "ANNA MARIA / ROSS", false),
+    ("Anne-Marie Li", "ANNE-MARIE / LI", false),
+    ("Jo Smith-Featherstone", "JO SMITH- / FEATHERSTONE", false),
+    ("Ada Lovelace", "ADA LOVELACE", false),
+    ("Nguyễn Thị Phương Thảo", "NGUYỄN THỊ / PHƯƠNG THẢO", false),
+    ("Anna Featherstonehaugh", "ANNA / FEATHERSTONE", true),
+    ("Wolfgang Amadeus Mozart", "WOLFGANG / AMADEUS MOZA", true),
+    ("Featherstonehaugh Jo", "FEATHERSTONE", true),
+  )
+
+  expect lines_of(name) == lines and spell(name).is_cut_short == is_cut_short
+}
+
+test "neither line is empty, or starts with a space" {
+  for name in List.filled_by(2000, made_up_name).filter(name => not name.is_empty()) {
+    expect spell(name).lines().all(line => 1 <= line.size <= 12 and line[0].character != ' ')
+  }
+}
+
+// The letters of each line, as they stand on the sheet.
+pub fn by_line(name: Str, letters: [Letter]) -> List<List<Letter>> {
+  count = spell(name).lines()[0].count(sign => sign.character != ' ')
+  if count == letters.size { [letters] } else { [letters[..count], letters[count..]] }
+}
+
+test "both lines are centered, follow the frame's curve, and have letters of one height" {
+  (name, frame) = (each("Margaret Thompson", "Al Featherstone", "Anne-Marie Li"), each(Frame.all))
+  lines = by_line(name, set_name(name, frame))
+  expect lines.size == 2 and lines[0].all(it => it.bounds.bottom < lines[1][0].bounds.bottom)
+  height = lines[0][0].bounds.bottom - lines[0][0].bounds.top
+  for line in lines {
+    expect (line[0].bounds.left + line[line.size - 1].bounds.right).is_near(1000.0, 0.01)
+    expect line.all(letter => (letter.bounds.bottom - letter.bounds.top).is_near(height, 0.01))
+    levels = line.map(letter => {
+      center = letter.bounds.center()
+      center.y + frame.sag * ((center.x - 500.0) / 330.0).powi(2)
+    })
+
+    expect levels.all(level => level.is_near(levels[0], 0.01))
+  }
 }

@@ -1,0 +1,128 @@
+// Checks that the name's lines, the head and the objects keep apart. These tests measure the ink
+// itself, and not the discs and boxes that the layout goes by.
+import random { Rng }
+import ./alphabet { is_accent, is_in_alphabet }
+import ./design { Scene }
+import ./draw_head { draw_head }
+import ./draw_name { draw_name }
+import ./draw_object { draw_object }
+import ./frames { Frame }
+import ./geometry { Area }
+import ./layout { lay_out }
+import ./lettering { by_line }
+import ./marks { Mark, filled, stroked }
+import ./paths { Line, depth_in, path, resampled }
+import ./samples { any_scene }
+
+// One line of a mark. Its ink reaches `spread` from that line, and fills it too if it's
+// `is_filled`.
+data Blot { line: Line, spread: F64, is_filled: Bool, box: Area }
+
+fn blots_of(marks: [Mark]) -> List<Blot> {
+  marks.flat_map(mark => mark.lines.map(line => {
+    (spread, is_filled) = ((mark.pen else 0.0) / 2.0, mark.pen is none)
+    Blot {
+      line: if is_filled { line + [line[0]] } else { copy line },
+      spread,
+      is_filled,
+      box: Area.enclosing(line).grown(spread),
+    }
+  }))
+}
+
+fn Blot.runs_onto(self, other: Blot) -> Bool {
+  near = other.box.grown(@spread)
+  (@line + resampled(@line, 2.0)).any(
+    spot => near.has(spot) and {
+      depth = depth_in(other.line, spot)
+      depth.abs() < @spread + other.spread or (other.is_filled and depth > 0.0)
+    }
+  )
+}
+
+fn do_meet(some_ink: [Blot], other_ink: [Blot]) -> Bool {
+  some_ink.any(
+    a => other_ink.any(b => a.box.overlaps(b.box) and (a.runs_onto(b) or b.runs_onto(a)))
+  )
+}
+
+test "ink meets ink that it crosses, lies inside or brushes with its pen" {
+  disc = blots_of([filled(:skin, path("O 0 0 50"))])
+  expect do_meet(disc, blots_of([stroked(:line, 1, path("M -90 0 L 90 0"))]))
+  expect do_meet(disc, blots_of([filled(:skin, path("O 5 5 5"))]))
+  expect do_meet(disc, blots_of([stroked(:line, 9, path("M 54 -90 L 54 90"))]))
+  expect not do_meet(disc, blots_of([stroked(:line, 7, path("M 54 -90 L 54 90 O 0 0 60"))]))
+}
+
+// Says what lies on what. The name has its widest rim, which is in Black on Deep.
+pub fn overlaps_in(scene: Scene) -> List<Text> {
+  layout = lay_out(scene)
+  var found = List<Text>(), inks = List<(Text, List<Blot>)>()
+  for at, line in by_line(scene.name, layout.letters) {
+    inks.push(("line {at + 1}", blots_of(draw_name(line, :black, :deep))))
+  }
+
+  lettering_count = inks.size
+  inks.push(("the head", blots_of(draw_head(layout.hub))))
+  for prop in layout.props {
+    inks.push(("the {prop.kind.name}", blots_of(draw_object(prop))))
+  }
+
+  for at, (name, ink) in inks[..lettering_count] {
+    for (other, other_ink) in inks[at + 1..] {
+      if do_meet(ink, other_ink) { found.push("{name} meets {other}") }
+    }
+  }
+
+  shapes = layout.letters.flat_map(letter => copy letter.shapes)
+  if shapes.any(shape => shape.any(spot => depth_in(layout.outline, spot) < 13.5)) {
+    found.push("the name meets the frame")
+  }
+
+  found
+}
+
+test "no mark of one line touches the other line, the head or the frame" {
+  set_time_limit(3m)
+  (high, low) = ("I\u{30A}\u{30A}", "O\u{327}\u{328}")
+  name = each(
+    "Nguyễn Thị Phương Thảo",
+    "{low.repeat(each(1, 12))} {high.repeat(12)}",
+    "{high.repeat(12)} {low.repeat(12)}",
+    "{(high + low).repeat(3)} {(low + high).repeat(3)}",
+    "WWWWWWWWWWWW WWWWWWWWWWWW",
+    "- ............",
+  )
+
+  expect overlaps_in(Scene { name, frame: each(Frame.all) }) == []
+}
+
+const characters = List.filled_by(0x2100, code => Char(code)).filter(is_in_alphabet)
+const accents = List.filled_by(0x2100, code => Char(code)).filter(is_accent)
+
+// Some jumbles have no marks, and in others most letters have one or two.
+fn jumble(edit rng: Rng, places: Int) -> Text {
+  var text = ""
+  marked = [0.0, 0.1, 0.7][rng.below(3)]
+  for _ in 0..places {
+    text.push_char(characters[rng.below(characters.size)])
+    for _ in 0..2 {
+      if rng.chance(marked) { text.push_char(accents[rng.below(accents.size)]) }
+    }
+  }
+
+  text
+}
+
+// A name of two lines, with the head and the objects dropped anywhere.
+pub fn crowded(number: Int) -> Scene {
+  var rng = random.stream(number, 2)
+  first = 1 + rng.below(12)
+  name = "{jumble(edit rng, first)} {jumble(edit rng, max(12 - first, 1 + rng.below(12)))}"
+  Scene { ..any_scene(number), name }
+}
+
+test "whatever is typed, and wherever things are dropped, nothing lies on the lettering" {
+  set_time_limit(5m)
+  expect overlaps_in(crowded(each(0..150))) == []
+}
