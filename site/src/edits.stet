@@ -16,21 +16,16 @@ const perches = [
 ]
 
 pub fn without(scene: Scene, kind: Kind) -> Scene {
-  with_props(scene, lay_out(scene).props.filter(prop => prop.kind != kind))
+  with_props(scene, every_prop(lay_out(scene)).filter(prop => prop.kind != kind))
 }
 
 // Puts a new object within reach, and as far as it can from the others.
 pub fn with_added(scene: Scene, kind: Kind) -> Scene {
   if scene.has(kind) or scene.items.size == most_objects { return scene }
   layout = lay_out(scene)
-  choices = perches.map(perch => layout.settled(Prop {
-    kind,
-    grip: layout.hub + perch,
-    turn: perch.x / 1000.0,
-  }))
-
-  best = choices.max_by(prop => elbow_room(layout, prop)) else panic("there are no perches")
-  with_props(scene, layout.props + [best])
+  wishes = perches.map(perch => Prop { kind, grip: layout.hub + perch, turn: perch.x / 1000.0 })
+  best = wishes.filter_map(wish => layout.settled(wish)).max_by(prop => elbow_room(layout, prop))
+  with_props(scene, layout.props + [best else wishes[0]] + layout.left_off)
 }
 
 fn elbow_room(layout: Layout, prop: Prop) -> Int {
@@ -38,10 +33,15 @@ fn elbow_room(layout: Layout, prop: Prop) -> Int {
   (layout.props.map(other => other.grip.distance(prop.grip)).min() else 1.0).to_int_clamped()
 }
 
-// Changes one object, and leaves the others where they are.
-fn with_changed(scene: Scene, layout: Layout, kind: Kind, change: fn(Prop) -> Prop) -> Scene {
-  with_props(scene, layout.props.map(prop => if prop.kind == kind { change(prop) } else { prop }))
+// Changes one object, unless it would then fit nowhere, and leaves the others where they are.
+fn with_changed(scene: Scene, layout: Layout, kind: Kind, change: fn(Prop) -> Prop?) -> Scene {
+  with_props(scene, every_prop(layout).map(prop => {
+    if prop.kind == kind { change(prop) else prop } else { prop }
+  }))
 }
+
+// Those that are left off come last, so that one which later finds room pushes no other aside.
+fn every_prop(layout: Layout) -> List<Prop> { layout.props + layout.left_off }
 
 // An object that doesn't fit at its new angle may turn farther, but never back.
 pub fn with_turned(scene: Scene, kind: Kind, degrees: F64) -> Scene {
@@ -73,7 +73,10 @@ pub fn with_moved(scene: Scene, piece: Piece, step: Point) -> Scene {
   wanted = Spot.near(layout.hub + step)
   drop = wanted.point()
   is_home_nearest = drop.distance(scene.frame.home()) < drop.distance(layout.settled_head(drop))
-  Scene { ..with_props(scene, layout.props), head: if is_home_nearest { none } else { wanted } }
+  Scene {
+    ..with_props(scene, every_prop(layout)),
+    head: if is_home_nearest { none } else { wanted },
+  }
 }
 
 // Moves a piece one step, or as many as it takes to get past whatever is in the way. An object

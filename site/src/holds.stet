@@ -9,7 +9,8 @@ pub const reach = 450.0
 // How closely an arm has to pass an object to be part of the grip.
 const grip_radius = 64.0
 
-pub type Hold = held(arm: ArmNumber) | too_far | no_way_through
+// `no_room` is for an object that's left off the picture, so it's never true of one that's in it.
+pub type Hold = held(arm: ArmNumber) | too_far | no_way_through | no_room
 
 pub fn can_reach(root: Point, object: Point) -> Bool { root.distance(object) <= reach }
 
@@ -71,6 +72,7 @@ pub spec fn is_true_of(hold: Hold, object: Point, arms: Arms, holds: [Hold]) -> 
         holds.has(:held(number))
           or not (is_in_reach(arms[number], object) and grips(arms[number], object))
       }
+    :no_room => false
   }
 }
 

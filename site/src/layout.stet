@@ -31,12 +31,13 @@ pub data Layout {
   letter_boxes: List<Area> = [],
   hub: Point,
   props: List<Prop>,
+  // The objects that found no clear water, as they were put. They aren't in the picture.
+  left_off: List<Prop> = [],
 }
 
 pub fn lay_out(scene: Scene) -> Layout {
   // No object is lost, even if it fits nowhere.
-  claim result.props.size == scene.items.size
-  claim every at, item in scene.items { result.props[at].kind == item.kind }
+  claim accounts_for(result, scene.items)
 
   var layout = Layout {
     outline: scene.frame.outline(),
@@ -51,8 +52,23 @@ pub fn lay_out(scene: Scene) -> Layout {
   }
 
   if scene.head is some(wanted) { layout.hub = layout.settled_head(wanted.point()) }
-  for item in scene.items { layout.props.push(layout.settled(prop_of(item))) }
+  for item in scene.items {
+    wanted = prop_of(item)
+    match layout.settled(wanted) {
+      some(prop) => layout.props.push(prop)
+      none => layout.left_off.push(wanted)
+    }
+  }
+
   layout
+}
+
+// Whether the layout has just these objects, each either in the picture or left off it.
+pub spec fn accounts_for(layout: Layout, items: [Item]) -> Bool {
+  every kind: Kind {
+    layout.props.count(prop => prop.kind == kind) + layout.left_off.count(prop => prop.kind == kind)
+      == items.count(item => item.kind == kind)
+  }
 }
 
 // A head that fits nowhere stays at home.
@@ -60,10 +76,10 @@ pub fn Layout.settled_head(self, wanted: Point) -> Point {
   nearest(wanted, sheet_size, hub => @has_room_for_head(hub)) else @hub
 }
 
-// An object would rather turn a little than move far, and rather move far than be cramped. If it
-// fits nowhere at all, it stays where it was. `turns` are the eighths of a turn that it may try.
-pub fn Layout.settled(self, wanted: Prop, turns: [F64] = either_way) -> Prop {
-  claim result.kind == wanted.kind
+// An object would rather turn a little than move far, and rather move far than be cramped. It's
+// none if it fits nowhere at all. `turns` are the eighths of a turn that it may try.
+pub fn Layout.settled(self, wanted: Prop, turns: [F64] = either_way) -> Prop? {
+  claim if result is some(prop) { prop.kind == wanted.kind }
 
   for (distance, room) in [(120.0, coil_room), (sheet_size, coil_room), (sheet_size, 20.0)] {
     for eighths in turns {
@@ -74,7 +90,7 @@ pub fn Layout.settled(self, wanted: Prop, turns: [F64] = either_way) -> Prop {
     }
   }
 
-  wanted
+  none
 }
 
 pub fn prop_of(item: Item) -> Prop {

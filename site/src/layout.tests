@@ -51,17 +51,16 @@ fn pond(radius: F64) -> Layout {
   Layout { outline: circle(point(500, 700), radius), letters: [], hub: point(500, 300), props: [] }
 }
 
-test "an object is cramped if it has to be, and if it fits nowhere it stays just as it was" {
+test "an object is cramped if it has to be, and if it fits nowhere it's given no place" {
   set_time_limit(2m)
   key = Prop { kind: :key, grip: point(200, 650), turn: 0.3 }
-  expect pond(80).settled(key) == key
+  expect pond(80).settled(key) is none
 
   // This channel is wide enough for the key, and not for a coil round it.
   corners = Area.around(point(500, 700), 55, 200).corners()
   channel = Layout { ..pond(80), outline: corners + [corners[0]] }
-  expect channel.settled(key)
-    .solid()
-    .all(disc => depth_in(channel.outline, disc.center) > disc.radius)
+  cramped = channel.settled(key) else panic("the key was left off")
+  expect cramped.solid().all(disc => depth_in(channel.outline, disc.center) > disc.radius)
 }
 
 test "a head that fits nowhere goes home, and not to where it was dropped" {

@@ -27,6 +27,7 @@ table status(hold: Hold?) -> Text {
   some(:held(arm))      => "Held by arm {shown_number(arm)}"
   some(:too_far)        => "Out of reach: too far from the head"
   some(:no_way_through) => "Out of reach: no free arm can get round it"
+  some(:no_room)        => "Out of reach: there's no room for it"
 }
 
 pub view ObjectList() {

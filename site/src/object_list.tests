@@ -6,6 +6,7 @@ import ./page { open_page, settle }
 with test_tabs
 
 expect status(:no_way_through) == "Out of reach: no free arm can get round it"
+expect status(:no_room) == "Out of reach: there's no room for it"
 
 test "the list says which arm has each object, once the arms have grown" {
   tab = open_page()

@@ -4,7 +4,7 @@ import ./arm { Arms }
 import ./design { Scene }
 import ./growth { grow }
 import ./holds { Hold, assign, is_true_of, no_arm_holds_two }
-import ./layout { Layout, lay_out }
+import ./layout { Layout, accounts_for, lay_out }
 import ./lettering { middle_of }
 import ./plait { plait }
 import ./weave { Weave, is_cut_cleanly, paints_each_arm_once, spares_letters, weave }
@@ -33,9 +33,8 @@ pub type Octopus {
   }
 
 pub fn Octopus.new(scene: Scene) -> Octopus {
-  // Each object that was chosen gets a verdict.
-  claim result.layout.props.size == scene.items.size
-  claim every at, item in scene.items { result.layout.props[at].kind == item.kind }
+  // Each object that was chosen gets a verdict, unless it's left off for want of room.
+  claim accounts_for(result.layout, scene.items)
 
   layout = lay_out(scene)
   arms = grow(scene, layout)

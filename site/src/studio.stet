@@ -33,10 +33,13 @@ pub live is_current = @picture?.scene == @scene
 pub fn hold_of(kind: Kind) -> Hold? {
   if not @is_current { return none }
   octopus = try @picture?.octopus
+  if octopus.layout.left_off.any(prop => prop.kind == kind) { return :no_room }
   octopus.holds[try octopus.layout.props.find_where(prop => prop.kind == kind)]
 }
 
-pub fn is_out_of_reach(kind: Kind) -> Bool { hold_of(kind) is some(:too_far | :no_way_through) }
+pub fn is_out_of_reach(kind: Kind) -> Bool {
+  hold_of(kind) is some(:too_far | :no_way_through | :no_room)
+}
 
 // Undo leads back through the designs that were set aside.
 fn opening_history() -> undo.History<Design> {
