@@ -5,7 +5,7 @@ import ./draw_head { draw_head }
 import ./frames { Frame }
 import ./geometry { Area }
 import ./layout { lay_out }
-import ./lettering { Letter, middle_of, twice_accented }
+import ./lettering { Letter, twice_accented }
 import ./marks { Mark, filled, stroked }
 import ./paths { depth_in, path, resampled }
 import ./picture { Picture, marks_near, marks_over_name, tone_at }
@@ -30,7 +30,7 @@ test "ink counts as on an area even when none of its own points are" {
 }
 
 fn boxes_of(letters: [Letter]) -> List<Area> {
-  letters.map(letter => middle_of(letter.bounds)) + letters.flat_map(letter => letter.telling_parts)
+  letters.map(letter => letter.middle) + letters.flat_map(letter => letter.telling_parts)
 }
 
 const names = ["Emma", "Quiz", "Çağrı", "J.R.", "WWWW", "Łukasz 2", "Zoë O'Neil", "Bartholomew!"]

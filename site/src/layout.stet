@@ -4,7 +4,7 @@ import math { tau }
 import ./body { head_of, web_of }
 import ./design { Item, Scene }
 import ./geometry { Area, Disc, Point, point, sheet_size, toward }
-import ./lettering { Letter, middle_of, set_name, spell }
+import ./lettering { Letter, set_name, spell }
 import ./objects { Kind, Prop, object_radius }
 import ./paths { Line, depth_in }
 
@@ -99,7 +99,7 @@ pub fn prop_of(item: Item) -> Prop {
 
 // The parts of the name that no arm may cover.
 pub fn Layout.protected(self) -> List<Area> {
-  @letters.flat_map(letter => [middle_of(letter.bounds)] + letter.telling_parts)
+  @letters.flat_map(letter => [letter.middle] + letter.telling_parts)
 }
 
 // Discs that cover the letters and the objects.

@@ -10,6 +10,7 @@ import ./geometry { Area, Disc, Point, point, sheet_size }
 import ./line_breaks { break_in, first_line_size, most_letters }
 import ./paths { Line, depth_in, resampled }
 
+pub const most_motto_letters = 24
 const most_accents = 2
 
 // The share of a letter's height that's protected, across its full width.
@@ -22,7 +23,7 @@ const letter_gap = 11.0
 const space_width = 26.0
 
 // Smaller letters need more than that, or their words run together.
-const wide_space_width = 56.0
+pub const wide_space_width = 56.0
 
 const accent_gap = 3.0
 const largest_scale = 1.5
@@ -69,7 +70,14 @@ pub fn Spelling.lines(self) -> List<List<Sign>> {
 
 // A letter as it stands on the sheet. `solid` follows its strokes, and `bounds` leaves out accents.
 // `telling_parts` are what tell it from another character, such as the foot of an E or an accent.
-pub data Letter { shapes: List<Line>, solid: List<Disc>, bounds: Area, telling_parts: List<Area> }
+// No arm may cover those, or its `middle`.
+pub data Letter {
+  shapes: List<Line>,
+  solid: List<Disc>,
+  bounds: Area,
+  middle: Area,
+  telling_parts: List<Area>,
+}
 
 // Whether any of the letter's ink, or of its rim, lies under the disc.
 pub fn Letter.is_under(self, disc: Disc) -> Bool {
@@ -82,7 +90,7 @@ pub fn Letter.box(self) -> Area {
 }
 
 // The protected middle of a letter that has these bounds.
-pub fn middle_of(bounds: Area) -> Area {
+fn middle_of(bounds: Area) -> Area {
   spare = (bounds.bottom - bounds.top) * (1.0 - middle_share) / 2.0
   Area { ..bounds, top: bounds.top + spare, bottom: bounds.bottom - spare }
 }
@@ -93,6 +101,8 @@ pub fn spell(name: Str) -> Spelling {
   last_line_start = break_at.map(at => at + 1) else 0
   whole.cut_after(last_line_start + most_letters, break_at: break_at)
 }
+
+pub fn spell_motto(motto: Str) -> Spelling { spell_whole(motto).cut_after(most_motto_letters) }
 
 // A spelling before any of it is cut off. Each stand-in has the place where it first comes.
 data WholeSpelling { signs: List<Sign>, stand_ins: List<(Int, StandIn)>, left_out: Text }
@@ -200,7 +210,7 @@ fn largest_scale_for(spelling: Spelling) -> F64 {
 }
 
 // A long line is narrowed as well as shrunk, to keep it bold.
-fn bold_scale(across: F64, largest: F64) -> Point {
+pub fn bold_scale(across: F64, largest: F64) -> Point {
   point(across, min(largest, min(across * 1.5, 0.3 + 0.85 * across)))
 }
 
@@ -229,12 +239,17 @@ fn levels_of(rows: [Row], frame: Frame, scale: F64) -> List<F64> {
 }
 
 // A letter's strokes are measured from its own center, and `center` is its place in the row.
-data Glyph { strokes: List<Stroke>, telling_parts: List<List<Point>>, half_width: F64, center: F64 }
+pub data Glyph {
+  strokes: List<Stroke>,
+  telling_parts: List<List<Point>>,
+  half_width: F64,
+  center: F64,
+}
 
 // `ascent` and `descent` are how far the ink reaches above and below the middle, marks included.
-data Row { glyphs: List<Glyph>, width: F64, ascent: F64, descent: F64 }
+pub data Row { glyphs: List<Glyph>, width: F64, ascent: F64, descent: F64 }
 
-fn in_a_row(signs: [Sign], space: F64) -> Row {
+pub fn in_a_row(signs: [Sign], space: F64) -> Row {
   var glyphs = List<Glyph>(), x = 0.0, width = 0.0
   for sign in signs {
     if sign.character == ' ' {
@@ -316,17 +331,19 @@ fn room_for_name(frame: Frame, row: Row) -> F64 {
   2.0 * half
 }
 
-fn placed(glyph: Glyph, center: Point, scale: Point, tilt: F64) -> Letter {
+pub fn placed(glyph: Glyph, center: Point, scale: Point, tilt: F64) -> Letter {
   (half_width, half_height) = (glyph.half_width * scale.x, letter_height / 2.0 * scale.y)
   spines =
     glyph.strokes.map(stroke => stroke.spine.map(spot => on_sheet(spot, center, scale, tilt)))
+  bounds = Area.around(center, half_width, half_height)
   Letter {
     shapes: glyph.strokes.map(
       stroke => stroke.shape.map(spot => on_sheet(spot, center, scale, tilt))
     ),
     solid: spines.flat_map(spine => resampled(spine, 9.0)
       .map(spot => Disc { center: spot, radius: 8.0 + 11.0 * scale.x })),
-    bounds: Area.around(center, half_width, half_height),
+    bounds,
+    middle: middle_of(bounds),
     telling_parts: glyph.telling_parts.map(
       part => Area.enclosing(part.map(spot => on_sheet(spot, center, scale, tilt)))
     ),

@@ -41,7 +41,7 @@ test "a name fits its frame, in order and centered" {
 test "the protected middle is a band across the whole letter" {
   letter = set_name("H", :plate)[0]
   expect letter.bounds.top == 640.0 and letter.bounds.bottom == 790.0
-  expect middle_of(letter.bounds) == Area { ..letter.bounds, top: 682, bottom: 748 }
+  expect letter.middle == Area { ..letter.bounds, top: 682, bottom: 748 }
 }
 
 test "any text can be set" (name: Text, frame: Frame) {
@@ -50,7 +50,7 @@ test "any text can be set" (name: Text, frame: Frame) {
 
 // Where a place on a stroke's drawing has ended up on the sheet. That's worked out from three
 // points of the ink, so it owes nothing to the letter's bounds.
-fn carried(place: Point, drawn: Line, inked: Line) -> Point {
+pub fn carried(place: Point, drawn: Line, inked: Line) -> Point {
   (b, c) = (drawn.size / 8, drawn.size * 6 / 8)
   (to_b, to_c, step) = (drawn[b] - drawn[0], drawn[c] - drawn[0], place - drawn[0])
   inked[0]
@@ -69,7 +69,7 @@ test "however a character tilts, its middle is centered on it, as wide as it, an
     for letter in set_name("{character}".repeat(count), frame) {
       band = Area { ..ink, top: 28, bottom: 72 }.corners()
         .map(corner => carried(corner, strokes[0].shape, letter.shapes[0]))
-      middle = middle_of(letter.bounds)
+      middle = letter.middle
       expect middle.center().distance((band[0] + band[2]) / 2.0) < 0.001
       expect (middle.right - middle.left).is_near(band[0].distance(band[1]), 0.001)
       expect (middle.bottom - middle.top).is_near(band[1].distance(band[2]), 0.001)
@@ -83,8 +83,8 @@ test "however a character tilts, its middle is centered on it, as wide as it, an
 
 test "an accent doesn't move a letter's middle" {
   frame = each(Frame.all)
-  expect set_name("ÅÇEŐ", frame).map(letter => middle_of(letter.bounds))
-    == set_name("ACEO", frame).map(letter => middle_of(letter.bounds))
+  expect set_name("ÅÇEŐ", frame).map(letter => letter.middle)
+    == set_name("ACEO", frame).map(letter => letter.middle)
 }
 
 test "what's left out of a name doesn't cost it a letter, and any kind of space parts its words" {
@@ -473,4 +473,17 @@ test "both lines are centered, follow the frame's curve, and have letters of one
 
     expect levels.all(level => level.is_near(levels[0], 0.01))
   }
+}
+
+test "a motto is spelled as a name is, on one line of up to 24 places" {
+  (motto, drawn, is_cut_short) = each(
+    ("From the library of", "FROM THE LIBRARY OF", false),
+    ("Not all those who wander", "NOT ALL THOSE WHO WANDER", false),
+    ("Not all those who wander are lost", "NOT ALL THOSE WHO WANDER", true),
+    ("  Þór ♥ Việt ", "THÓR VIỆT", false),
+  )
+
+  spelling = spell_motto(motto)
+  expect spelling.lines().map(line => written(line)) == [drawn]
+  expect spelling.is_cut_short == is_cut_short
 }

@@ -5,7 +5,6 @@ import ./design { Scene }
 import ./growth { grow }
 import ./holds { Hold, assign, is_true_of, no_arm_holds_two }
 import ./layout { Layout, accounts_for, lay_out }
-import ./lettering { middle_of }
 import ./plait { plait }
 import ./weave { Weave, is_cut_cleanly, paints_each_arm_once, spares_letters, weave }
 
@@ -27,7 +26,7 @@ pub type Octopus {
   // No arm covers a letter's middle, or a part that tells it from another.
   claim every stretch in @weave.in_front {
     every letter in @layout.letters {
-      spares_letters(stretch, @arms, [middle_of(letter.bounds)])
+      spares_letters(stretch, @arms, [letter.middle])
         and spares_letters(stretch, @arms, letter.telling_parts)
     }
   }
