@@ -4,6 +4,7 @@ import ./frames { Frame }
 import ./geometry { Point, point }
 import ./inks { Ink, Water }
 import ./objects { Kind }
+import ./ribbon { Place }
 
 // Three arms are always left for the name and the empty water.
 pub const most_objects = 5
@@ -26,6 +27,8 @@ pub type Items = List<Item>
 pub data Scene {
   frame: Frame = :round,
   name: Name = "Nemo",
+  motto: Name = "",
+  motto_place: Place = :top,
   items: Items = [
     Item { kind: :key, spot: Spot { x: 165, y: 470 }, turn: 350 },
     Item { kind: :anchor, spot: Spot { x: 825, y: 450 }, turn: 15 },

@@ -35,7 +35,12 @@ pub fn ribbon_rim(ribbon: Ribbon) -> Mark {
 fn lower_hem(band: Band) -> Line {
   (right, bottom) = (band.half_length, band.half_width)
   top = bottom - 0.55 * hem
-  band.arc.bent([point(-right, top), point(right, top), point(right, bottom), point(-right, bottom)])
+  band.arc.bent([
+    point(-right, top),
+    point(right, top),
+    point(right, bottom),
+    point(-right, bottom),
+  ])
 }
 
 // The face darkens at each end, where it turns away.

@@ -3,7 +3,7 @@
 import ./design { Item, Scene, Spot, most_objects }
 import ./geometry { Point, point, sheet_size }
 import ./holds { can_reach }
-import ./layout { Layout, lay_out }
+import ./layout { Layout, home_in, lay_out }
 import ./objects { Kind, Prop }
 
 // Something on the sheet that can be moved.
@@ -72,7 +72,8 @@ pub fn with_moved(scene: Scene, piece: Piece, step: Point) -> Scene {
   // The head may always go home, even where that has less room than it needs anywhere else.
   wanted = Spot.near(layout.hub + step)
   drop = wanted.point()
-  is_home_nearest = drop.distance(scene.frame.home()) < drop.distance(layout.settled_head(drop))
+  home = home_in(scene.frame, layout.ribbon)
+  is_home_nearest = drop.distance(home) < drop.distance(layout.settled_head(drop))
   Scene {
     ..with_props(scene, every_prop(layout)),
     head: if is_home_nearest { none } else { wanted },

@@ -15,7 +15,7 @@ pub table Frame | label: Str | head_y: F64 | name_y: F64 | sag: F64 {
 
 pub Frame is Json
 
-// Where the hub is until the head is moved.
+// Where the hub is until the head is moved, if no ribbon is in the way.
 pub fn Frame.home(self) -> Point { point(sheet_size / 2.0, @head_y) }
 
 table right_half(frame: Frame) -> Str {

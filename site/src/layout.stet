@@ -1,12 +1,15 @@
-// Places everything but the arms. The name comes first, then the head and then each object, and
-// whatever would land on something else or outside the frame slides to the nearest clear water.
+// Places everything but the arms. The ribbon and the name come first, then the head and then each
+// object, and whatever would land on something else or outside the frame slides to the nearest
+// clear water.
 import math { tau }
 import ./body { head_of, web_of }
 import ./design { Item, Scene }
+import ./frames { Frame }
 import ./geometry { Area, Disc, Point, point, sheet_size, toward }
 import ./lettering { Letter, set_name, spell }
 import ./objects { Kind, Prop, object_radius }
 import ./paths { Line, depth_in }
+import ./ribbon { Ribbon, ribbon_for }
 
 // The water that an arm needs round an object's grip, to coil there.
 const coil_room = 60.0
@@ -29,6 +32,7 @@ pub data Layout {
   letters: List<Letter>,
   // The head and the objects keep out of these, which are round each letter's marks and rim.
   letter_boxes: List<Area> = [],
+  ribbon: Ribbon? = none,
   hub: Point,
   props: List<Prop>,
   // The objects that found no clear water, as they were put. They aren't in the picture.
@@ -39,15 +43,24 @@ pub fn lay_out(scene: Scene) -> Layout {
   // No object is lost, even if it fits nowhere.
   claim accounts_for(result, scene.items)
 
+  ribbon = ribbon_for(scene.motto, scene.frame, scene.motto_place)
+  home = home_in(scene.frame, ribbon)
   var layout = Layout {
     outline: scene.frame.outline(),
-    letters: set_name(scene.name, scene.frame),
-    hub: scene.frame.home(),
+    letters: set_name(
+      scene.name,
+      scene.frame,
+      ribbon: ribbon?.solid else [],
+      lowered: home.y - scene.frame.head_y,
+    ),
+    ribbon,
+    hub: home,
     props: [],
   }
 
-  // Things may lie closer to a name of one line, since the designs that people have saved do.
-  if spell(scene.name).break_at is not none {
+  // Things may lie closer to one line with no motto, since they do in designs that people have
+  // saved.
+  if layout.ribbon is not none or spell(scene.name).break_at is not none {
     layout.letter_boxes = layout.letters.map(letter => letter.box())
   }
 
@@ -69,6 +82,18 @@ pub spec fn accounts_for(layout: Layout, items: [Item]) -> Bool {
     layout.props.count(prop => prop.kind == kind) + layout.left_off.count(prop => prop.kind == kind)
       == items.count(item => item.kind == kind)
   }
+}
+
+// Where the hub is until the head is moved. It sinks as far as it has to, to get out from under a
+// ribbon.
+pub fn home_in(frame: Frame, ribbon: Ribbon?) -> Point {
+  var home = frame.home()
+  while head_of(home).any(disc => is_on(ribbon, disc.grown(4))) { home.y += 4.0 }
+  home
+}
+
+fn is_on(ribbon: Ribbon?, disc: Disc) -> Bool {
+  ribbon is some(it) and it.solid.any(other => other.gap(disc) <= 0.0)
 }
 
 // A head that fits nowhere stays at home.
@@ -97,14 +122,20 @@ pub fn prop_of(item: Item) -> Prop {
   Prop { kind: item.kind, grip: item.spot.point(), turn: F64(item.turn).to_radians() }
 }
 
-// The parts of the name that no arm may cover.
+// The parts of the name and the motto that no arm may cover.
 pub fn Layout.protected(self) -> List<Area> {
-  @letters.flat_map(letter => [letter.middle] + letter.telling_parts)
+  protected_parts(@letters) + protected_parts(@ribbon?.letters else [])
 }
 
-// Discs that cover the letters and the objects.
+fn protected_parts(letters: [Letter]) -> List<Area> {
+  letters.flat_map(letter => [letter.middle] + letter.telling_parts)
+}
+
+// Discs that cover the letters, the objects and the ribbon.
 pub fn Layout.solids(self) -> List<Disc> {
-  @letters.flat_map(letter => letter.solid) + @props.flat_map(prop => prop.solid())
+  @letters.flat_map(letter => letter.solid)
+    + @props.flat_map(prop => prop.solid())
+    + (@ribbon?.solid else [])
 }
 
 // Searches outward in rings. The spots are whole numbers, so that one can be saved as it is.
@@ -128,7 +159,7 @@ fn Layout.is_open_water(self, disc: Disc) -> Bool {
 }
 
 fn Layout.is_off_lettering(self, disc: Disc) -> Bool {
-  @letter_boxes.all(box => box.distance(disc.center) > disc.radius)
+  @letter_boxes.all(box => box.distance(disc.center) > disc.radius) and not is_on(@ribbon, disc)
 }
 
 pub fn Layout.has_room_for_head(self, hub: Point) -> Bool {

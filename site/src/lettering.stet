@@ -36,9 +36,12 @@ const largest_scale_on_two_lines = 1.0
 // The water between the ink of two lines, which has room for both their rims.
 const line_gap = 26.0
 
-// The water that two lines leave under the web, and between themselves and the frame.
+// The water that two lines leave under the web.
 const web_room = 60.0
-const frame_room = 40.0
+
+// A name that has had to move or shrink keeps its rim this far from the frame and from a ribbon.
+const frame_room = 29.0
+const ribbon_room = 8.0
 
 // The water that's left at each end of the name, for an arm to come round.
 const end_room = 52.0
@@ -181,8 +184,9 @@ fn written(signs: [Sign]) -> Text {
   unicode.nfc(characters.map(character => "{character}").join(""))
 }
 
-// Sets the name as large as will fit.
-pub fn set_name(name: Str, frame: Frame) -> List<Letter> {
+// Sets the name as large as will fit. It keeps off the discs of any ribbon, and is `lowered` by as
+// much as the head was, to make room for that.
+pub fn set_name(name: Str, frame: Frame, ribbon: [Disc] = [], lowered: F64 = 0.0) -> List<Letter> {
   spelling = spell(name)
   if spelling.signs.is_empty() { return [] }
   space = if spelling.break_at is none { space_width } else { wide_space_width }
@@ -190,13 +194,18 @@ pub fn set_name(name: Str, frame: Frame) -> List<Letter> {
   largest = largest_scale_for(spelling)
   var across = largest
   for row in rows { across = min(across, room_for_name(frame, row) / row.width) }
-  if rows.size == 1 { return set_rows(rows, frame, bold_scale(across, largest)) }
 
+  // One line in its usual place has already been fitted to the frame.
+  is_in_frame = rows.size == 1 and lowered == 0.0
   outline = frame.outline()
   for _ in 0..100 {
-    letters = set_rows(rows, frame, bold_scale(across, largest))
-    corners = letters.flat_map(letter => letter.box().corners())
-    if corners.all(corner => depth_in(outline, corner) > frame_room - widest_rim) { return letters }
+    letters = set_rows(rows, frame, bold_scale(across, largest), lowered)
+    fits = letters.map(letter => letter.box()).all(box => {
+      (is_in_frame or box.corners().all(corner => depth_in(outline, corner) > frame_room))
+        and ribbon.all(disc => box.distance(disc.center) > disc.radius + ribbon_room)
+    })
+
+    if fits { return letters }
     across *= 0.96
   }
 
@@ -214,13 +223,13 @@ pub fn bold_scale(across: F64, largest: F64) -> Point {
   point(across, min(largest, min(across * 1.5, 0.3 + 0.85 * across)))
 }
 
-fn set_rows(rows: [Row], frame: Frame, scale: Point) -> List<Letter> {
+fn set_rows(rows: [Row], frame: Frame, scale: Point, lowered: F64) -> List<Letter> {
   drop = frame.sag / (330.0 * 330.0)
   var letters = List<Letter>()
   for at, level in levels_of(rows, frame, scale.y) {
     for glyph in rows[at].glyphs {
       x = (glyph.center - rows[at].width / 2.0) * scale.x
-      center = point(sheet_size / 2.0 + x, level - drop * x * x)
+      center = point(sheet_size / 2.0 + x, level + lowered - drop * x * x)
       letters.push(placed(glyph, center, scale, (-2.0 * drop * x).atan()))
     }
   }

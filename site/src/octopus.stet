@@ -30,6 +30,15 @@ pub type Octopus {
         and spares_letters(stretch, @arms, letter.telling_parts)
     }
   }
+  // Nor does one on the ribbon.
+  claim if @layout.ribbon is some(ribbon) {
+    every stretch in @weave.in_front {
+      every letter in ribbon.letters {
+        spares_letters(stretch, @arms, [letter.middle])
+          and spares_letters(stretch, @arms, letter.telling_parts)
+      }
+    }
+  }
 
 pub fn Octopus.new(scene: Scene) -> Octopus {
   // Each object that was chosen gets a verdict, unless it's left off for want of room.

@@ -4,6 +4,7 @@ import ./draw_arm { arm_rim, draw_stretch }
 import ./draw_head { draw_head, head_rim }
 import ./draw_name { draw_name }
 import ./draw_object { draw_object, object_rim }
+import ./draw_ribbon { draw_ribbon, ribbon_rim }
 import ./inks { Ink, Water }
 import ./marks { Mark }
 import ./octopus { Octopus }
@@ -25,7 +26,9 @@ pub fn Picture.marks(self, ink: Ink, water: Water, growth: F64 = 1.0) -> List<Ma
   var marks = skins.map(arm_rim)
   marks.push(head_rim(layout.hub))
   marks.append(layout.props.flat_map(object_rim))
+  if layout.ribbon is some(ribbon) { marks.push(ribbon_rim(ribbon)) }
   marks.append(draw_stretches(@octopus.weave.behind, skins))
+  if layout.ribbon is some(ribbon) { marks.append(draw_ribbon(ribbon)) }
   marks.append(layout.props.flat_map(draw_object))
   marks.append(draw_name(layout.letters, ink, water))
   marks.append(draw_stretches(@octopus.weave.in_front, skins))

@@ -1,17 +1,22 @@
-// Checks that the name's lines, the head and the objects keep apart. These tests measure the ink
-// itself, and not the discs and boxes that the layout goes by.
+// Checks that the name's lines, the ribbon, the head and the objects keep apart. These tests
+// measure the ink itself, and not the discs and boxes that the layout goes by.
 import random { Rng }
 import ./alphabet { is_accent, is_in_alphabet }
-import ./design { Scene }
+import ./design { Item, Scene, Spot }
 import ./draw_head { draw_head }
 import ./draw_name { draw_name }
 import ./draw_object { draw_object }
+import ./draw_ribbon { draw_ribbon, ribbon_rim }
+import ./edits { Piece, place_of, with_moved }
 import ./frames { Frame }
-import ./geometry { Area }
+import ./geometry { Area, point }
 import ./layout { lay_out }
 import ./lettering { by_line }
 import ./marks { Mark, filled, stroked }
+import ./objects { Kind }
+import ./octopus { Octopus }
 import ./paths { Line, depth_in, path, resampled }
+import ./ribbon { Place, odd_mottoes }
 import ./samples { any_scene }
 
 // One line of a mark. Its ink reaches `spread` from that line, and fills it too if it's
@@ -60,6 +65,10 @@ pub fn overlaps_in(scene: Scene) -> List<Text> {
   var found = List<Text>(), inks = List<(Text, List<Blot>)>()
   for at, line in by_line(scene.name, layout.letters) {
     inks.push(("line {at + 1}", blots_of(draw_name(line, :black, :deep))))
+  }
+
+  if layout.ribbon is some(ribbon) {
+    inks.push(("the ribbon", blots_of([ribbon_rim(ribbon)] + draw_ribbon(ribbon))))
   }
 
   lettering_count = inks.size
@@ -122,7 +131,80 @@ pub fn crowded(number: Int) -> Scene {
   Scene { ..any_scene(number), name }
 }
 
+// A motto, with a name of one line or two.
+pub fn with_a_motto(number: Int) -> Scene {
+  var rng = random.stream(number, 3)
+  name = if rng.chance(0.5) { crowded(number).name } else { jumble(edit rng, rng.below(13)) }
+  motto = jumble(edit rng, 1 + rng.below(24))
+  Scene { ..any_scene(number), name, motto, motto_place: Place.all[rng.below(2)] }
+}
+
 test "whatever is typed, and wherever things are dropped, nothing lies on the lettering" {
   set_time_limit(5m)
-  expect overlaps_in(crowded(each(0..150))) == []
+  number = each(0..150)
+  expect overlaps_in(each(crowded(number), with_a_motto(number))) == []
+}
+
+test "the tallest and widest names and ribbons keep apart, and off the head and the frame" {
+  set_time_limit(5m)
+  (frame, motto_place) = (each(Frame.all), each(Place.all))
+  marked = "I\u{30A}\u{30A}O\u{327}\u{328}"
+  for name in ["ÅÇ", "ÇÅÅÅÇ", marked, marked.repeat(6), "{marked.repeat(3)} {marked.repeat(6)}"] {
+    for motto in odd_mottoes {
+      expect overlaps_in(Scene { frame, name, motto, motto_place, items: [] }) == []
+    }
+  }
+}
+
+const bookplate = Scene { name: "Margaret Thompson", motto: "Ex Libris" }
+
+test "Margaret Thompson's bookplate has tall letters, and its key and anchor are held" {
+  set_time_limit(2m)
+  scene = Scene { ..bookplate, frame: each(Frame.all), motto_place: each(Place.all) }
+  octopus = Octopus(scene)
+  expect overlaps_in(scene) == [] and octopus.holds is [:held(_), :held(_)]
+  expect octopus.layout.letters.size == 16 and octopus.layout.ribbon?.letters.size == 8
+  expect octopus.layout.letters.all(letter => letter.bounds.bottom - letter.bounds.top >= 60.0)
+}
+
+test "what's dropped on the ribbon, between the lines or at the top of the sheet slides clear" {
+  var scene = Scene { ..bookplate, frame: :plate }
+  drops = [
+    (Piece.object(:key), point(500, 50)),
+    (Piece.object(:anchor), point(500, 730)),
+    (Piece.head, point(420, 0)),
+  ]
+
+  for (piece, drop) in drops {
+    start = place_of(lay_out(scene), piece) else panic("a piece was left off")
+    scene = with_moved(scene, piece, drop - start)
+    end = place_of(lay_out(scene), piece) else panic("a piece was left off")
+    expect overlaps_in(scene) == [] and end.distance(drop) < start.distance(drop)
+  }
+}
+
+test "the head can go back to its first place, when a ribbon has moved that" {
+  scene = Scene { ..bookplate, frame: each(Frame.all), motto: "Ỗ Ç", items: [] }
+  home = lay_out(scene).hub
+  away = with_moved(scene, :head, point(-120, 30))
+  expect home.y > scene.frame.head_y
+  expect lay_out(with_moved(away, :head, home - lay_out(away).hub)).hub == home
+}
+
+test "a heart full of Ws still has all its letters, and nothing lies on them" {
+  set_time_limit(2m)
+  kinds: List<Kind> = [:key, :anchor, :bottle, :rose, :trident]
+  spot = each(Spot { x: 500, y: 100 }, Spot { x: 500, y: 650 }, Spot { x: 500, y: 880 })
+  scene = Scene {
+    frame: :heart,
+    name: "{"W".repeat(12)} {"W".repeat(12)}",
+    motto: "W".repeat(24),
+    motto_place: each(Place.all),
+    items: kinds.map(kind => Item { kind, spot }),
+  }
+
+  octopus = Octopus(scene)
+  expect octopus.layout.letters.size == 24 and octopus.layout.ribbon?.letters.size == 24
+  expect octopus.arms.size == 8 and octopus.holds.size + octopus.layout.left_off.size == 5
+  expect overlaps_in(scene) == []
 }

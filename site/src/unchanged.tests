@@ -8,6 +8,7 @@ import ./frames { Frame }
 import ./geometry { point }
 import ./layout { lay_out }
 import ./picture { Picture }
+import ./ribbon { Place }
 import ./samples { any_scene }
 import ./svg { path_data, svg_file }
 
@@ -75,3 +76,14 @@ test "designs from before there were mottoes keep their head and objects where t
 }
 
 expect picture_print("Ɗanjuma") == picture_print("Danjuma")
+
+test "with nothing to draw for a motto, Mom has the picture from before there were mottoes" {
+  scene = Scene {
+    frame: :heart,
+    name: "Mom",
+    motto: each("", "Иван"),
+    motto_place: each(Place.all),
+  }
+
+  expect scene_print(scene) == "261fd0eb8937b9ef"
+}
