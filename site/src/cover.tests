@@ -2,6 +2,8 @@
 import unicode
 import ./design { Scene, Spot }
 import ./draw_head { draw_head }
+import ./draw_name { draw_name }
+import ./draw_ribbon { draw_ribbon }
 import ./frames { Frame }
 import ./geometry { Area }
 import ./layout { lay_out }
@@ -9,7 +11,7 @@ import ./lettering { Letter, twice_accented }
 import ./marks { Mark, filled, stroked }
 import ./paths { depth_in, path, resampled }
 import ./picture { Picture, marks_near, marks_over_name, tone_at }
-import ./samples { any_scene }
+import ./samples { any_scene, lettered }
 
 // Either the ink's edge passes through the area, or the ink is over one of its corners.
 fn is_inked(area: Area, marks: [Mark]) -> Bool {
@@ -87,4 +89,25 @@ test "the highest and the lowest marks keep clear of the head and the frame, in 
       expect boxes.filter(box => is_inked(box, marks)) == []
     }
   }
+}
+
+test "no fill or pen line lies on a protected part of either line or of the motto" {
+  set_time_limit(5m)
+  picture = Picture.of(lettered(each(0..24)))
+  layout = picture.octopus.layout
+  boxes = boxes_of(layout.letters + (layout.ribbon else panic("there's no ribbon")).letters)
+  for growth in [0.4, 0.7, 0.9, 1.0] {
+    over = marks_over_ribbon(picture, growth)
+    expect boxes.filter(box => is_inked(box, over)) == []
+  }
+}
+
+// Everything that's painted after the ribbon, apart from the name itself.
+fn marks_over_ribbon(picture: Picture, growth: F64) -> List<Mark> {
+  layout = picture.octopus.layout
+  marks = picture.marks(:vermilion, :waves, growth: growth)
+  motto = draw_ribbon(layout.ribbon else panic("there's no ribbon")).last()
+  name = draw_name(layout.letters, :vermilion, :waves)
+  ribbon_end = marks.find_last_where(mark => mark == motto) else panic("the motto isn't painted")
+  marks[ribbon_end + 1..].filter(mark => not name.has(mark))
 }

@@ -7,11 +7,15 @@ import ./geometry { Area, Point }
 import ./holds { is_coiled_round, reach }
 import ./jobs { Job }
 import ./layout { Layout }
+import ./ribbon { fringe }
 import ./spiral { Curve, Sample }
 import ./weave { inked_area }
 
 const spacing = 11.0
 const missed_grip = 20_000.0
+
+// This much of an arm's end should be in sight, even if its coil is loose and short.
+const end_length = 160.0
 
 // An arm is packed in among the others for this far from its root.
 const packed_length = 60.0
@@ -23,6 +27,7 @@ pub data Surroundings {
   walls: Field,
   letters: Field,
   objects: Field,
+  ribbon: Field,
   arms: Field,
   tangle: F64,
   strictness: F64 = 1.0,
@@ -37,6 +42,7 @@ pub fn Surroundings.of(layout: Layout, tangle: F64) -> Surroundings {
     walls,
     letters: Field.of(layout.letters.flat_map(letter => letter.solid)),
     objects: Field.of(layout.props.flat_map(prop => prop.solid())),
+    ribbon: Field.of(layout.ribbon?.solid else []),
     arms: Field(),
     tangle,
   }
@@ -45,7 +51,8 @@ pub fn Surroundings.of(layout: Layout, tangle: F64) -> Surroundings {
 // The distance from a spot to the nearest thing of any kind.
 pub fn Surroundings.room_at(self, spot: Point) -> F64 {
   cell = cell_at(spot)
-  min(min(@walls.gap(cell), @arms.gap(cell)), min(@letters.gap(cell), @objects.gap(cell)))
+  to_solid = min(@letters.gap(cell), min(@objects.gap(cell), @ribbon.gap(cell)))
+  min(min(@walls.gap(cell), @arms.gap(cell)), to_solid)
 }
 
 // Lower is better.
@@ -64,6 +71,7 @@ pub fn Surroundings.cost(self, curve: Curve, job: Job) -> F64 {
     + @tangling(samples)
     + @self_crossing(samples, curve.reach)
     + missing(curve, samples)
+    + @hiding(samples, min(curve.reach, curve.length() - end_length))
     + @shirking(curve, samples, job)
     + 0.002 * (curve.length() - 760.0 - 160.0 * @tangle).powi(2)
 }
@@ -94,6 +102,27 @@ fn Surroundings.trespass(self, sample: Sample, job: Job, is_coil: Bool) -> F64 {
   }
 
   cost
+}
+
+// An arm may pass behind the ribbon, but its end should be in sight. That may curl over the ribbon
+// if it keeps off what's protected, all the way back to the last place where it was in the clear.
+fn Surroundings.hiding(self, samples: [Sample], end_start: F64) -> F64 {
+  var passing = 0.0, ending = 0.0
+  for sample in samples {
+    if @ribbon.gap(cell_at(sample.disc.center)) > 4.0 - fringe { continue }
+    if sample.along < end_start { passing += 1.0 } else { ending += 1.0 }
+  }
+
+  if ending == 0.0 { return 7.0 * passing }
+  for sample in reverse samples {
+    disc = sample.disc
+    if @protected.any(area => inked_area(disc.grown(2)).overlaps(area)) { break }
+    if sample.along < end_start and @room_at(disc.center) > disc.radius + 16.0 {
+      return 7.0 * passing - 50.0 * min(ending, 4.0)
+    }
+  }
+
+  7.0 * passing + 400.0 + 200.0 * ending
 }
 
 // Arms should cross squarely and get clear again, and should leave one another's coils in view.

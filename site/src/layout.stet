@@ -23,6 +23,9 @@ const least_hub_depth = 220.0
 // The water that an object keeps between itself and whatever was placed before it.
 const object_gap = 2.0
 
+// An object's ink may stand out this far from its discs, at the end of a rod.
+const object_spill = 8.0
+
 const either_way = [0.0, 1.0, -1.0, 2.0]
 const ring_spacing = 12.0
 const sheet = Area { left: 0, top: 0, right: sheet_size, bottom: sheet_size }
@@ -190,7 +193,7 @@ pub fn Layout.has_room_for(self, prop: Prop, room: F64 = coil_room) -> Bool {
 
   solid = prop.solid()
   solid.all(disc => taken.all(other => other.gap(disc) > object_gap))
-    and solid.all(disc => @is_off_lettering(disc))
+    and solid.all(disc => @is_off_lettering(disc.grown(object_spill)))
     and solid.all(disc => depth_in(@outline, disc.center) > disc.radius + 6.0)
 }
 

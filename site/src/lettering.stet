@@ -36,8 +36,10 @@ const largest_scale_on_two_lines = 1.0
 // The water between the ink of two lines, which has room for both their rims.
 const line_gap = 26.0
 
-// The water that two lines leave under the web.
+// Two lines leave this much water under the web, and are centered no lower than this on the sheet,
+// so that an arm can hook them from above or below.
 const web_room = 60.0
+const lowest_middle = 695.0
 
 // A name that has had to move or shrink keeps its rim this far from the frame and from a ribbon.
 const frame_room = 29.0
@@ -238,12 +240,12 @@ fn set_rows(rows: [Row], frame: Frame, scale: Point, lowered: F64) -> List<Lette
 }
 
 // How far down the sheet the middle of each row is. Two rows are as far apart as their marks need,
-// and are centered where one would be, unless that crowds the octopus.
+// and are centered about where one would be, unless that crowds the octopus.
 fn levels_of(rows: [Row], frame: Frame, scale: F64) -> List<F64> {
   [upper, lower] = rows else return [frame.name_y]
   apart = (upper.descent + lower.ascent) * scale + line_gap
   height = apart + (upper.ascent + lower.descent) * scale
-  top = max(frame.name_y - height / 2.0, frame.head_y + hub_radius + web_room)
+  top = max(min(frame.name_y, lowest_middle) - height / 2.0, frame.head_y + hub_radius + web_room)
   [top + upper.ascent * scale, top + upper.ascent * scale + apart]
 }
 

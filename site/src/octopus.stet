@@ -48,7 +48,13 @@ pub fn Octopus.new(scene: Scene) -> Octopus {
   arms = grow(scene, layout)
   protected = layout.protected()
   holds = assign(arms, layout.props.map(prop => prop.grip))
-  wishes = plait(arms, layout.solids(), protected, letters: layout.letters)
+  wishes = plait(
+    arms,
+    layout.solids(),
+    protected,
+    letters: layout.letters,
+    ribbon: layout.ribbon?.solid else [],
+  )
   woven = weave(arms, protected, wishes)
   Octopus { layout, arms, holds, weave: woven }
 }

@@ -2,7 +2,7 @@ import ./design { Item, Spot }
 import ./frames { Frame }
 import ./geometry { Disc, point, wrapped }
 import ./paths { depth_in }
-import ./samples { any_scene }
+import ./samples { any_scene, lettered }
 
 test "an object in the far corner is out of reach, until the head moves toward it" {
   items: List<Item> = [Item { kind: :key, spot: Spot { x: 800, y: 840 } }]
@@ -13,7 +13,8 @@ test "an object in the far corner is out of reach, until the head moves toward i
 
 test "whatever the scene, every object within reach is held, and the arms keep inside the frame" {
   set_time_limit(2m)
-  octopus = Octopus(any_scene(each(0..24)))
+  number = each(0..24)
+  octopus = Octopus(each(any_scene(number), lettered(number)))
   expect not octopus.holds.has(:no_way_through)
   for arm in octopus.arms {
     expect arm.beads.all(bead => depth_in(octopus.layout.outline, bead.center) > bead.radius)
@@ -106,4 +107,44 @@ test "an object is held if the other arms can move along to free one for it" {
   ]
   scene = Scene { frame: :shield, name: "", head: Spot { x: 681, y: 543 }, items }
   expect Octopus(scene).holds == [:held(1), :held(2), :held(0)]
+}
+
+// How far inside the ribbon's face or one of its tails a bead's center is.
+fn depth_in_ribbon(octopus: Octopus, bead: Disc) -> F64 {
+  band = (octopus.layout.ribbon else panic("there's no ribbon")).band
+  (face, left, right) = (band.face(), band.tail(-1), band.tail(1))
+  max(depth_in(face, bead.center), max(depth_in(left, bead.center), depth_in(right, bead.center)))
+}
+
+// The last 40 beads are about a lap of a small coil.
+test "no coil is wasted under the ribbon, and no arm changes sides while it's on it" {
+  set_time_limit(5m)
+  octopus = Octopus(lettered(each(0..60)))
+  for number, arm in octopus.arms {
+    hidden = List.filled_by(40, back => arm.last() - 1 - back).count(at => {
+      octopus.weave.behind.any(stretch => stretch.paints(number, at))
+        and depth_in_ribbon(octopus, arm.beads[at]) > 0.0
+    })
+
+    expect hidden <= 10
+  }
+
+  for stretch in octopus.weave.behind + octopus.weave.in_front {
+    bead = octopus.arms[stretch.arm].beads[stretch.from]
+    expect stretch.from == 0 or depth_in_ribbon(octopus, bead) < -(bead.radius + 5.0)
+  }
+}
+
+test "some arms pass behind the ribbon, and some curl over it" {
+  set_time_limit(5m)
+  var behind = 0, in_front = 0
+  for octopus in List.filled_by(40, number => Octopus(lettered(number))) {
+    for stretch in octopus.weave.behind + octopus.weave.in_front {
+      beads = octopus.arms[stretch.arm].beads[stretch.from..stretch.to]
+      if not beads.any(bead => depth_in_ribbon(octopus, bead) > 0.0) { continue }
+      if stretch.height > 0 { in_front += 1 } else { behind += 1 }
+    }
+  }
+
+  expect behind > 0 and in_front > 0
 }

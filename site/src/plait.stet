@@ -9,7 +9,10 @@ const lowest = -3
 const highest = 4
 const thickest_grip = 17.0
 
-// What a bead touches: a bead of an arm, or else a letter or an object.
+// About a lap of a wide coil.
+const end_beads = 80
+
+// What a bead touches: a bead of an arm, or else a letter, an object or the ribbon.
 type Contact = bead(arm: ArmNumber, at: Int) | solid
 
 // `meets` has the positions of the parts that this one crosses, in order, with none for a solid.
@@ -28,6 +31,7 @@ pub fn plait(
   solids: [Disc],
   protected: [Area],
   letters: [Letter] = [],
+  ribbon: [Disc] = [],
 ) -> List<List<Wish>> {
   contacts = all_arms.map(
     arm => List.filled_by(arms[arm].beads.size, at => contacts_of(arms, arm, at, solids))
@@ -36,6 +40,7 @@ pub fn plait(
   for arm in all_arms {
     var own = parts_of(arms[arm].beads, arm, contacts[arm], protected, letters)
     mark_grip(edit own, arms[arm].beads, solids)
+    mark_curl(edit own, arms[arm].beads, ribbon)
     parts.append(own)
   }
 
@@ -163,4 +168,14 @@ fn mark_grip(edit parts: List<Part>, beads: [Disc], solids: [Disc]) {
   }
 
   if grip is some(at) { parts[at].is_grip = true }
+}
+
+// The end of an arm grips the ribbon wherever it's allowed to, so that it isn't lost behind it.
+fn mark_curl(edit parts: List<Part>, beads: [Disc], ribbon: [Disc]) {
+  for edit part in parts {
+    end = beads[min(max(part.from, beads.size - end_beads), part.to)..part.to]
+    if part.ceiling > 0 and end.any(bead => ribbon.any(disc => touches(bead, disc))) {
+      part.is_grip = true
+    }
+  }
 }

@@ -25,8 +25,8 @@ pub const tail_shift = 20.0
 const tail_length = 62.0
 const notch_depth = 24.0
 
-// The discs along an edge are this large, which covers its line and its rim.
-const edge_radius = 12.0
+// A ribbon's discs stand out this far from its edge, which covers its line and its rim.
+pub const fringe = 12.0
 
 // `edge_y` is where the ribbon's outer edge crosses the middle of the sheet, so a ribbon that's
 // wider for its marks grows inward. `bend` is one over its radius, and is positive for an arch.
@@ -150,6 +150,6 @@ fn Band.discs_over(self, shape: Line, from: Point, to: Point) -> List<Disc> {
       spot => [-0.55, 0.0, 0.55].map(share => @arc.at(spot.x, spot.y + share * @half_width))
     )
     .map(center => Disc { center, radius: depth_in(shape, center) })
-  shape.map(center => Disc { center, radius: edge_radius })
-    + inside.filter(disc => disc.radius > edge_radius)
+  shape.map(center => Disc { center, radius: fringe })
+    + inside.filter(disc => disc.radius > 0.0).map(disc => disc.grown(fringe))
 }

@@ -5,6 +5,7 @@ import ./design { Item, Scene, Spot }
 import ./frames { Frame }
 import ./geometry { Disc, Point, point }
 import ./objects { Kind }
+import ./ribbon { Place }
 
 // An arm that runs straight from each corner to the next.
 pub fn arm_through(corners: [Point], radius: F64 = 8.0) -> Arm {
@@ -42,6 +43,19 @@ pub fn any_scene(number: Int) -> Scene {
     taper: 25 * rng.below(5),
     tangle: 25 * rng.below(5),
     seed: u16(rng.below(1000)),
+  }
+}
+
+const mottoes = ["Ex Libris", "From the library of", "1950 - 2020", "Hold fast", "Sức khỏe là vàng"]
+
+// The same, with a motto, and most often a name of two lines.
+pub fn lettered(number: Int) -> Scene {
+  name = ["Margaret Thompson", "Nguyễn Thị Phương Thảo", "Eve"][number % 3]
+  Scene {
+    ..any_scene(number),
+    name,
+    motto: mottoes[number % 5],
+    motto_place: Place.all[number % 2],
   }
 }
 
