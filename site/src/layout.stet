@@ -6,7 +6,7 @@ import ./body { head_of, web_of }
 import ./design { Item, Scene }
 import ./frames { Frame }
 import ./geometry { Area, Disc, Point, point, sheet_size, toward }
-import ./lettering { Letter, set_name, spell }
+import ./lettering { Letter, set_name, spell, spell_motto }
 import ./objects { Kind, Prop, object_radius }
 import ./paths { Line, depth_in }
 import ./ribbon { Ribbon, ribbon_for }
@@ -61,9 +61,7 @@ pub fn lay_out(scene: Scene) -> Layout {
     props: [],
   }
 
-  // Things may lie closer to one line with no motto, since they do in designs that people have
-  // saved.
-  if layout.ribbon is not none or spell(scene.name).break_at is not none {
+  if not has_one_line_only(scene) {
     layout.letter_boxes = layout.letters.map(letter => letter.box())
   }
 
@@ -77,6 +75,12 @@ pub fn lay_out(scene: Scene) -> Layout {
   }
 
   layout
+}
+
+// People have saved designs like these, which have to keep their pictures. So things may lie closer
+// to their letters, and their arms are only grown once.
+pub fn has_one_line_only(scene: Scene) -> Bool {
+  spell(scene.name).break_at is none and spell_motto(scene.motto).signs.is_empty()
 }
 
 // Whether the layout has just these objects, each either in the picture or left off it.

@@ -12,7 +12,7 @@ import ./lettering { spell }
 import ./octopus { Octopus }
 import ./paths { Line, depth_in }
 import ./picture { Picture, marks_over_name, tone_at }
-import ./samples { any_scene }
+import ./samples { any_scene, lettered }
 
 fn is_in_full_view(picture: Picture, part: [Point]) -> Bool {
   [0.8, 0.9, 1.0].all(growth => {
@@ -243,6 +243,33 @@ fn with_a_jumble(number: Int) -> Scene {
   Scene { ..any_scene(number), name }
 }
 
+const first_names = """
+  Margaret, James, Mary, Robert, Patricia, John, Jennifer, Michael, Elizabeth, David, Anne-Marie,
+  Christopher, Zoë, José, Łukasz, Nguyễn Thị, J. R. R., Alexandra, Oliver, Mohammed
+  """.split(',')
+  .list()
+  .map(name => "{name.trim()}")
+
+const last_names = """
+  Thompson, Smith, Johnson, Williams, Brown, Garcia, Miller, Rodriguez, Martinez, Lee, O'Connor,
+  Featherstone, Müller, Phương Thảo, Kowalski, Taylor, Anderson, Smith-Jones, Wright, Patel
+  """.split(',')
+  .list()
+  .map(name => "{name.trim()}")
+
+const long_names = first_names
+  .flat_map(first => last_names.map(last => "{first} {last}"))
+  .filter(name => spell(name).break_at is not none)
+
+fn with_two_lines(number: Int) -> Scene {
+  var rng = random.stream(number, 4)
+  Scene { ..any_scene(number), name: long_names[rng.below(long_names.size)] }
+}
+
+fn with_two_lines_and_a_motto(number: Int) -> Scene {
+  Scene { ..lettered(number), name: with_two_lines(number).name }
+}
+
 fn is_hooked(scene: Scene) -> Bool { hooks_over_name(Octopus(scene)) }
 
 // README.md has the figures for 1000 designs of each kind. Jumbles are hooked so little more often
@@ -253,6 +280,17 @@ test "an arm hooks over the name in at least nine random designs in ten" {
     List.filled_by(80, with_a_name)
   } else {
     List.filled_by(500, with_a_jumble)
+  }
+
+  expect 10 * scenes.count(is_hooked) >= 9 * scenes.size
+}
+
+test "an arm hooks over one of two lines in at least nine designs in ten, with a motto or without" {
+  set_time_limit(10m)
+  scenes = if each(true, false) {
+    List.filled_by(80, with_two_lines)
+  } else {
+    List.filled_by(80, with_two_lines_and_a_motto)
   }
 
   expect 10 * scenes.count(is_hooked) >= 9 * scenes.size

@@ -89,6 +89,10 @@ pub fn Letter.is_under(self, disc: Disc) -> Bool {
   @shapes.any(shape => depth_in(shape + [shape[0]], disc.center) > -(disc.radius + widest_rim))
 }
 
+pub fn Letter.is_inked_at(self, spot: Point) -> Bool {
+  @shapes.any(shape => depth_in(shape + [shape[0]], spot) > 0.0)
+}
+
 // The box round a letter's ink, its marks and its rim.
 pub fn Letter.box(self) -> Area {
   Area.enclosing(@shapes.flat_map(shape => copy shape)).grown(widest_rim)

@@ -4,9 +4,13 @@ import ./arm { Arms }
 import ./design { Scene }
 import ./growth { grow }
 import ./holds { Hold, assign, is_true_of, no_arm_holds_two }
-import ./layout { Layout, accounts_for, lay_out }
+import ./jobs { share_jobs }
+import ./layout { Layout, accounts_for, has_one_line_only, lay_out }
 import ./plait { plait }
 import ./weave { Weave, is_cut_cleanly, paints_each_arm_once, spares_letters, weave }
+
+const spare_seed_steps: List<u16> = [20_011, 40_009]
+const least_hook_beads = 4
 
 pub type Octopus {
   pub readonly layout: Layout,
@@ -45,6 +49,34 @@ pub fn Octopus.new(scene: Scene) -> Octopus {
   claim accounts_for(result.layout, scene.items)
 
   layout = lay_out(scene)
+  first = grown(scene, layout)
+  if has_one_line_only(scene) or first.hooks_name() { return first }
+  if not share_jobs(layout).any(job => job is :clasp(_, _)) { return first }
+
+  // Small letters are hard to hook, so try again from seeds that Regrow won't soon come to. A hook
+  // isn't worth letting go of an object for.
+  for step in spare_seed_steps {
+    other = grown(Scene { ..scene, seed: scene.seed +% step }, layout)
+    if other.hooks_name() and other.held_count() >= first.held_count() { return other }
+  }
+
+  first
+}
+
+// Whether the spine of an arm runs over the name's ink, for more than a bead or two.
+fn Octopus.hooks_name(self) -> Bool {
+  beads = @weave.in_front.flat_map(it => @arms[it.arm].beads[it.from..it.to])
+  @layout.letters.sum(letter => {
+    box = letter.box()
+    beads.count(bead => box.has(bead.center) and letter.is_inked_at(bead.center))
+  }) >= least_hook_beads
+}
+
+fn Octopus.held_count(self) -> Int { @holds.count(hold => hold is :held(_)) }
+
+fn grown(scene: Scene, layout: Layout) -> Octopus {
+  claim result.layout == layout
+
   arms = grow(scene, layout)
   protected = layout.protected()
   holds = assign(arms, layout.props.map(prop => prop.grip))
