@@ -110,9 +110,12 @@ main > header p { margin: 0.25rem 0 0; color: var(--muted-foreground) }
 
 .control > legend { margin-bottom: 0.35rem }
 
-#name { width: 100%; height: 2.5rem; font: 700 1.25rem var(--font-heading) }
-#name-notes:empty { position: absolute }
-#name-notes p { margin: 0; color: var(--primary-text); font-size: 0.85rem; overflow-wrap: anywhere }
+#name, #motto { width: 100%; height: 2.5rem; font: 700 1.25rem var(--font-heading) }
+.notes:empty { position: absolute }
+.notes p { margin: 0; color: var(--primary-text); font-size: 0.85rem; overflow-wrap: anywhere }
+.motto { display: grid; grid-template-columns: minmax(0, 1fr) auto; gap: 0.4rem }
+.motto button { height: 2.5rem }
+.control > .segmented { justify-self: start }
 
 .tiles { display: grid; grid-auto-flow: column; grid-auto-columns: minmax(0, 1fr); gap: 0.25rem }
 
@@ -175,8 +178,8 @@ main > header p { margin: 0.25rem 0 0; color: var(--muted-foreground) }
 /* A tall phone keeps the sheet in view over the dials, unless the keyboard needs the room. */
 @media (max-width: 30rem) and (min-height: 44rem) {
   main { display: block }
-  main:not(:has(#name:focus)) .desk { position: sticky; z-index: 1 }
+  main:not(:has(#name:focus, #motto:focus)) .desk { position: sticky; z-index: 1 }
 
   /* A control that gets the focus is scrolled out from under the sheet and its toolbar. */
-  html:has(.panel :focus-visible:not(#name)) { scroll-padding-top: calc(100vw + 7rem) }
+  html:has(.panel :focus-visible:not(#name, #motto)) { scroll-padding-top: calc(100vw + 7rem) }
 }

@@ -2,7 +2,7 @@
 import site
 import widgets/toasts
 import widgets/tooltips
-import ./controls { Dials, Finish, FramePicker, NameField }
+import ./controls { Dials, Finish, FramePicker, MottoField, NameField }
 import ./object_list { ObjectList }
 import ./stage { Stage }
 import ./toolbar { Toolbar }
@@ -24,6 +24,7 @@ view Page() {
     </section>
     <section class="panel" aria-label="Choices">
       <NameField/>
+      <MottoField/>
       <FramePicker/>
       <ObjectList/>
       <Dials/>

@@ -1,15 +1,14 @@
-// The controls for the name, the frame, the arms and the ink.
+// The controls for the name, the motto, the frame, the arms and the ink.
 import ./design { Design, Dial, Name, Scene }
 import ./frames { Frame }
 import ./inks { Ink, Water }
-import ./lettering { spell }
+import ./lettering { Spelling, most_motto_letters, spell, spell_motto }
 import ./line_breaks { most_letters }
+import ./ribbon { Place }
 import ./studio
 import ./svg { path_data }
 
 pub view NameField() {
-  live spelling = spell(studio.scene.name)
-
   <div class="control">
     <label for="name">"Name"</label>
     <input
@@ -26,17 +25,58 @@ pub view NameField() {
       )}
       on.change={studio.end_burst()}
     />
-    <div id="name-notes" aria-live="polite">
-      for stand_in in @spelling.stand_ins key stand_in.typed {
-        <p>"{stand_in.typed} is drawn as {stand_in.drawn}."</p>
-      }
-      if not @spelling.left_out.is_empty() {
-        <p>"Left out, since it isn't in this alphabet: {@spelling.left_out}"</p>
-      }
-      if @spelling.is_cut_short {
-        <p>"Some letters are cut off, since a line holds only {most_letters}."</p>
+    <Notes id="name-notes" spelling={spell(studio.scene.name)} limit={most_letters}/>
+  </div>
+}
+
+pub view MottoField() {
+  <div class="control">
+    <label for="motto">"Motto"</label>
+    <div class="motto">
+      <input
+        id="motto"
+        maxlength="80"
+        autocomplete="off"
+        spellcheck="false"
+        placeholder="Words for a ribbon"
+        aria-describedby="motto-notes"
+        value={studio.scene.motto}
+        on.input={studio.change_scene(
+          Scene { ..studio.scene, motto: Name.of(value) else return },
+          burst: :motto,
+        )}
+        on.change={studio.end_burst()}
+      />
+      <button on.click={studio.change_scene(Scene { ..studio.scene, motto: "Ex Libris" })}>
+        "Ex Libris"
+      </button>
+    </div>
+    <Notes id="motto-notes" spelling={spell_motto(studio.scene.motto)} limit={most_motto_letters}/>
+    <div class="segmented" role="group" aria-label="Place of the ribbon">
+      for place in Place.all {
+        <button
+          aria-pressed={place == studio.scene.motto_place}
+          on.click={studio.change_scene(Scene { ..studio.scene, motto_place: place })}
+        >
+          {place.label}
+        </button>
       }
     </div>
+  </div>
+}
+
+// Says what's drawn more plainly than it was typed, or isn't drawn.
+view Notes(id: Literal, spelling: Spelling, limit: Int) {
+  <div id={id} class="notes" aria-live="polite">
+    for stand_in in spelling.stand_ins key stand_in.typed {
+      <p>"{stand_in.typed} is drawn as {stand_in.drawn}."</p>
+    }
+    if not spelling.left_out.is_empty() {
+      <p>"Left out, since it isn't in this alphabet: {spelling.left_out}"</p>
+    }
+    if spelling.is_cut_short {
+      <p>"Some letters are cut off, since a line holds only {limit}."</p>
+    }
   </div>
 }
 

@@ -2,6 +2,7 @@ import test_tabs { BrowserTab, TestFile, becomes_true, wait }
 import ./design { Design, Scene }
 import ./geometry { Area, point }
 import ./inks { Tone }
+import ./layout { lay_out }
 import ./lettering { set_name }
 import ./page { along_last_stroke, color_at, open_design, open_page, settle }
 import ./picture { Picture, difference, flat_tone_at, marks_near }
@@ -116,3 +117,17 @@ test "a download in Black on Deep water has the white name that the page shows" 
 }
 
 expect file_stem("Margaret Thompson") == "octopus-margaretthompson"
+
+test "the PNG shows the ribbon, and is named for the name alone" {
+  set_time_limit(3m)
+  scene = Scene { name: "Margaret Thompson", motto: "Ex Libris" }
+  file = download_png(open_design(Design { scene }))
+  expect file.name == "octopus-margaretthompson.png"
+
+  // The rope would be here, but for the ribbon.
+  image = Png.read(file.body)
+  letter = (lay_out(scene).ribbon else panic("there's no ribbon")).letters[3]
+  stem = along_last_stroke(letter, 0.5) * 3.0
+  (x, y) = (stem.x.to_int_clamped(), stem.y.to_int_clamped())
+  expect image.color_at(x, y) == "#17565c" and image.color_at(x - 28, y) == "#f7eedb"
+}

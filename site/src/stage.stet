@@ -59,5 +59,6 @@ pub view Stage() {
 fn description() -> Text {
   scene = studio.scene
   name = if scene.name.is_blank() { "" } else { ", holding the name {scene.name.trim()}" }
-  "An octopus in the {scene.frame.name} frame{name}"
+  motto = if studio.layout.ribbon is none { "" } else { ", with the motto {scene.motto.trim()}" }
+  "An octopus in the {scene.frame.name} frame{name}{motto}"
 }

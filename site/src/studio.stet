@@ -13,7 +13,7 @@ const settling_time = 90ms
 const growing_ms = 1100.0
 
 // A run of changes to one control, which Undo takes back as one step.
-pub type Burst = name | curl | taper | tangle
+pub type Burst = name | motto | curl | taper | tangle
 
 pub var design = keeping.opening_design
 pub var history = opening_history()
