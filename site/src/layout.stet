@@ -161,12 +161,13 @@ fn nearest(wanted: Point, farthest: F64, is_clear: fn(Point) -> Bool) -> Point? 
 
 fn Layout.is_open_water(self, disc: Disc) -> Bool {
   @letters.all(letter => letter.bounds.distance(disc.center) > disc.radius)
-    and @is_off_lettering(disc)
+    and @is_off_name(disc)
     and depth_in(@outline, disc.center) > disc.radius
+    and not is_on(@ribbon, disc)
 }
 
-fn Layout.is_off_lettering(self, disc: Disc) -> Bool {
-  @letter_boxes.all(box => box.distance(disc.center) > disc.radius) and not is_on(@ribbon, disc)
+fn Layout.is_off_name(self, disc: Disc) -> Bool {
+  @letter_boxes.all(box => box.distance(disc.center) > disc.radius)
 }
 
 pub fn Layout.has_room_for_head(self, hub: Point) -> Bool {
@@ -191,14 +192,18 @@ pub fn Layout.has_room_for(self, prop: Prop, room: F64 = coil_room) -> Bool {
     return false
   }
 
-  for letter in @letters {
-    if letter.bounds.distance(prop.grip) < object_radius + 60.0 { taken.extend(letter.solid) }
+  // The letters' boxes take in their discs, and are far quicker to check.
+  if @letter_boxes.is_empty() {
+    for letter in @letters {
+      if letter.bounds.distance(prop.grip) < object_radius + 60.0 { taken.extend(letter.solid) }
+    }
   }
 
   solid = prop.solid()
-  solid.all(disc => taken.all(other => other.gap(disc) > object_gap))
-    and solid.all(disc => @is_off_lettering(disc.grown(object_spill)))
+  solid.all(disc => @is_off_name(disc.grown(object_spill)))
+    and solid.all(disc => taken.all(other => other.gap(disc) > object_gap))
     and solid.all(disc => depth_in(@outline, disc.center) > disc.radius + 6.0)
+    and solid.all(disc => not is_on(@ribbon, disc.grown(object_spill)))
 }
 
 // The objects that come after one are laid out round it, so they'd move if its coil came this near.
