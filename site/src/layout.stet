@@ -5,7 +5,7 @@ import math { tau }
 import ./body { head_of, web_of }
 import ./design { Item, Scene }
 import ./frames { Frame }
-import ./geometry { Area, Disc, Point, point, sheet_size, toward }
+import ./geometry { Area, Disc, Point, apart, point, sheet_size, toward }
 import ./lettering { Letter, set_name, spell, spell_motto }
 import ./objects { Kind, Prop, object_radius }
 import ./paths { Line, depth_in }
@@ -45,6 +45,9 @@ pub data Layout {
 pub fn lay_out(scene: Scene) -> Layout {
   // No object is lost, even if it fits nowhere.
   claim accounts_for(result, scene.items)
+
+  // No object that's in the picture lies on the ribbon.
+  claim every prop in result.props { keeps_off(prop, result.ribbon) }
 
   ribbon = ribbon_for(scene.motto, scene.frame, scene.motto_place)
   home = home_in(scene.frame, ribbon)
@@ -91,16 +94,27 @@ pub spec fn accounts_for(layout: Layout, items: [Item]) -> Bool {
   }
 }
 
+// The claim has its own measure and README.md's number, so a slip in the code can't change both.
+spec fn keeps_off(prop: Prop, ribbon: Ribbon?) -> Bool {
+  if ribbon is some(it) {
+    every disc in prop.solid() {
+      every other in it.solid {
+        apart(other.center, disc.center) - other.radius - (disc.radius + 8.0) > 0.0
+      }
+    }
+  }
+}
+
 // Where the hub is until the head is moved. It sinks as far as it has to, to get out from under a
 // ribbon.
 pub fn home_in(frame: Frame, ribbon: Ribbon?) -> Point {
   var home = frame.home()
-  while head_of(home).any(disc => is_on(ribbon, disc.grown(4))) { home.y += 4.0 }
+  while not head_of(home).all(disc => is_off(ribbon, disc.grown(4))) { home.y += 4.0 }
   home
 }
 
-fn is_on(ribbon: Ribbon?, disc: Disc) -> Bool {
-  ribbon is some(it) and it.solid.any(other => other.gap(disc) <= 0.0)
+fn is_off(ribbon: Ribbon?, disc: Disc) -> Bool {
+  ribbon is none or (ribbon is some(it) and it.solid.all(other => other.gap(disc) > 0.0))
 }
 
 // A head that fits nowhere stays at home.
@@ -111,7 +125,7 @@ pub fn Layout.settled_head(self, wanted: Point) -> Point {
 // An object would rather turn a little than move far, and rather move far than be cramped. It's
 // none if it fits nowhere at all. `turns` are the eighths of a turn that it may try.
 pub fn Layout.settled(self, wanted: Prop, turns: [F64] = either_way) -> Prop? {
-  claim if result is some(prop) { prop.kind == wanted.kind }
+  claim if result is some(prop) { prop.kind == wanted.kind and keeps_off(prop, @ribbon) }
 
   for (distance, room) in [(120.0, coil_room), (sheet_size, coil_room), (sheet_size, 20.0)] {
     for eighths in turns {
@@ -163,7 +177,7 @@ fn Layout.is_open_water(self, disc: Disc) -> Bool {
   @letters.all(letter => letter.bounds.distance(disc.center) > disc.radius)
     and @is_off_name(disc)
     and depth_in(@outline, disc.center) > disc.radius
-    and not is_on(@ribbon, disc)
+    and is_off(@ribbon, disc)
 }
 
 fn Layout.is_off_name(self, disc: Disc) -> Bool {
@@ -178,6 +192,8 @@ pub fn Layout.has_room_for_head(self, hub: Point) -> Bool {
 
 // Whether an object is clear of everything else, apart from itself, and has `room` round its grip.
 pub fn Layout.has_room_for(self, prop: Prop, room: F64 = coil_room) -> Bool {
+  claim if result { keeps_off(prop, @ribbon) }
+
   coil = Disc { center: prop.grip, radius: room }
   if web_of(@hub).gap(coil) < turning_room or not @is_open_water(coil) { return false }
 
@@ -203,7 +219,7 @@ pub fn Layout.has_room_for(self, prop: Prop, room: F64 = coil_room) -> Bool {
   solid.all(disc => @is_off_name(disc.grown(object_spill)))
     and solid.all(disc => taken.all(other => other.gap(disc) > object_gap))
     and solid.all(disc => depth_in(@outline, disc.center) > disc.radius + 6.0)
-    and solid.all(disc => not is_on(@ribbon, disc.grown(object_spill)))
+    and solid.all(disc => is_off(@ribbon, disc.grown(object_spill)))
 }
 
 // The objects that come after one are laid out round it, so they'd move if its coil came this near.

@@ -75,7 +75,7 @@ fn Octopus.hooks_name(self) -> Bool {
 fn Octopus.held_count(self) -> Int { @holds.count(hold => hold is :held(_)) }
 
 fn grown(scene: Scene, layout: Layout) -> Octopus {
-  claim result.layout == layout
+  claim identical(result.layout, layout)
 
   arms = grow(scene, layout)
   protected = layout.protected()
