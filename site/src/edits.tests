@@ -1,5 +1,5 @@
 import ./geometry { wrapped }
-import ./samples { any_scene }
+import ./samples { any_scene, lettered, overfull }
 import ./frames { Frame }
 import ./octopus { Octopus }
 
@@ -45,8 +45,8 @@ test "a key that's dropped beside the anchor doesn't push it aside" {
 }
 
 test "whatever is done to one object, the others stay where they were" {
-  set_time_limit(3m)
-  scene = any_scene(each(0..40))
+  set_time_limit(5m)
+  scene = each(List.filled_by(40, any_scene) + List.filled_by(12, lettered))
   props = lay_out(scene).props
   for prop in props {
     (piece, others) = (Piece.object(prop.kind), props.filter(it => it.kind != prop.kind))
@@ -93,4 +93,24 @@ test "an arrow key moves a piece its own way whenever a drag that way would, and
       expect headway(scene, stepped, piece, way) > 0.0 or (stepped == scene and not can_drag)
     }
   }
+}
+
+test "an object that's left off keeps its spot, whatever is done to the rest" {
+  set_time_limit(3m)
+  expect lay_out(overfull).left_off.map(prop => prop.kind) == [:anchor]
+  next = match each(0..4) {
+    0 => with_moved(overfull, :object(:key), point(0, -30))
+    1 => with_moved(overfull, :head, point(10, 10))
+    2 => with_turned(overfull, :rose, 20.0)
+    else => without(overfull, :dagger)
+  }
+
+  expect next.items.last() == overfull.items[4]
+}
+
+test "an object can be added where there's no room for it, and taken away again" {
+  set_time_limit(3m)
+  four = without(overfull, :anchor)
+  five = with_added(four, :anchor)
+  expect four.items.size == 4 and five.items[..4] == four.items and five.has(:anchor)
 }

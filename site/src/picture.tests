@@ -3,7 +3,7 @@ import ./draw_frame { draw_frame }
 import ./geometry { Area, Point, point, toward }
 import ./inks { Ink, Tone, Water }
 import ./paths { depth_in, resampled }
-import ./samples { any_scene, arm_through }
+import ./samples { any_scene, arm_through, overfull }
 import ./skin { skin_of }
 
 // The tone that ends up on top at a spot. This is a slow, plain painter.
@@ -90,6 +90,14 @@ test "every object is painted whole, whether or not it's held" {
   expect picture.octopus.holds is [:too_far, :no_way_through, :held(_), :held(_)]
   marks = picture.marks(:vermilion, :waves)
   expect picture.octopus.layout.props.all(prop => draw_object(prop).all(mark => marks.has(mark)))
+}
+
+test "an object that's left off isn't painted" {
+  set_time_limit(2m)
+  picture = Picture.of(overfull)
+  marks = picture.marks(:vermilion, :waves)
+  anchor = draw_object(picture.octopus.layout.left_off[0]).filter(mark => not mark.lines.is_empty())
+  expect not anchor.any(mark => marks.has(mark))
 }
 
 test "suckers are inked on the inside of a bend, and not on its outside or along a straight" {

@@ -2,7 +2,7 @@
 // measure the ink itself, and not the discs and boxes that the layout goes by.
 import random { Rng }
 import ./alphabet { is_accent, is_in_alphabet }
-import ./design { Item, Scene, Spot }
+import ./design { Item, Name, Scene, Spot }
 import ./draw_head { draw_head }
 import ./draw_name { draw_name }
 import ./draw_object { draw_object }
@@ -207,4 +207,14 @@ test "a heart full of Ws still has all its letters, and nothing lies on them" {
   expect octopus.layout.letters.size == 24 and octopus.layout.ribbon?.letters.size == 24
   expect octopus.arms.size == 8 and octopus.holds.size + octopus.layout.left_off.size == 5
   expect overlaps_in(scene) == []
+}
+
+test "any name and motto can be laid out" (
+  name: Name,
+  motto: Name,
+  frame: Frame,
+  motto_place: Place,
+) {
+  layout = lay_out(Scene { name, motto, frame, motto_place, items: [] })
+  expect (layout.ribbon?.letters.size else 0) <= 24
 }

@@ -59,4 +59,19 @@ pub fn lettered(number: Int) -> Scene {
   }
 }
 
+// A search found this. The first four objects are spread so that the anchor fits nowhere.
+pub const overfull = Scene {
+  frame: :oval,
+  name: "Featherstone Featherstone",
+  motto: "Nguyễn Thị Phương Thảo Ç",
+  head: Spot { x: 500, y: 380 },
+  items: [
+    Item { kind: :key, spot: Spot { x: 47, y: 632 }, turn: 32 },
+    Item { kind: :trident, spot: Spot { x: 380, y: 705 }, turn: 351 },
+    Item { kind: :dagger, spot: Spot { x: 642, y: 243 }, turn: 246 },
+    Item { kind: :rose, spot: Spot { x: 1000, y: 668 }, turn: 112 },
+    Item { kind: :anchor, spot: Spot { x: 500, y: 500 } },
+  ],
+}
+
 fn any_spot(edit rng: Rng) -> Spot { Spot { x: rng.below(1001), y: rng.below(1001) } }

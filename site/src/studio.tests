@@ -3,6 +3,7 @@ import test_tabs { css }
 import ./design { Item, Spot }
 import ./geometry { point }
 import ./page { middle_on_sheet, open_design, settle }
+import ./samples { overfull }
 
 with test_tabs
 
@@ -44,4 +45,16 @@ test "a verdict goes when the scene changes, and an arm that's freed takes the o
   settle()
   expect tab.texts(css(".held span"))[1] == "Held by arm 1"
   expect tab.texts(css(".out-of-reach strong")) == ["Anchor"] and tab.count(css(".tag")) == 1
+}
+
+test "an object with no clear water is left off the picture and listed, until there's room again" {
+  set_time_limit(3m)
+  tab = open_design(Design { scene: overfull })
+  expect tab.texts(css(".held span"))[4] == "Out of reach: there's no room for it"
+  expect tab.texts(css(".out-of-reach strong")).has("Anchor")
+  expect tab.count("Move the anchor") == 0 and tab.count("Move the key") == 1
+  tab.type("Motto", "")
+  settle()
+  expect tab.count("Move the anchor") == 1
+  expect tab.texts(css(".held span"))[4] != "Out of reach: there's no room for it"
 }
