@@ -56,7 +56,7 @@ pub fn lay_out(scene: Scene) -> Layout {
     letters: set_name(
       scene.name,
       scene.frame,
-      ribbon: ribbon?.solid else [],
+      taken: ribbon.map(it => it.solid + [web_of(home)]) else [],
       lowered: home.y - scene.frame.head_y,
     ),
     ribbon,

@@ -41,9 +41,9 @@ const line_gap = 26.0
 const web_room = 60.0
 const lowest_middle = 695.0
 
-// A name that has had to move or shrink keeps its rim this far from the frame and from a ribbon.
+// A name that makes room keeps its rim this far from the frame, and from a ribbon and the web.
 const frame_room = 29.0
-const ribbon_room = 8.0
+const taken_room = 8.0
 
 // The water that's left at each end of the name, for an arm to come round.
 const end_room = 52.0
@@ -190,9 +190,9 @@ fn written(signs: [Sign]) -> Text {
   unicode.nfc(characters.map(character => "{character}").join(""))
 }
 
-// Sets the name as large as will fit. It keeps off the discs of any ribbon, and is `lowered` by as
-// much as the head was, to make room for that.
-pub fn set_name(name: Str, frame: Frame, ribbon: [Disc] = [], lowered: F64 = 0.0) -> List<Letter> {
+// Sets the name as large as will fit. Where there's a ribbon, the name keeps off the discs that are
+// `taken`, and is `lowered` by as much as the head was.
+pub fn set_name(name: Str, frame: Frame, taken: [Disc] = [], lowered: F64 = 0.0) -> List<Letter> {
   spelling = spell(name)
   if spelling.signs.is_empty() { return [] }
   space = if spelling.break_at is none { space_width } else { wide_space_width }
@@ -208,7 +208,7 @@ pub fn set_name(name: Str, frame: Frame, ribbon: [Disc] = [], lowered: F64 = 0.0
     letters = set_rows(rows, frame, bold_scale(across, largest), lowered)
     fits = letters.map(letter => letter.box()).all(box => {
       (is_in_frame or box.corners().all(corner => depth_in(outline, corner) > frame_room))
-        and ribbon.all(disc => box.distance(disc.center) > disc.radius + ribbon_room)
+        and taken.all(disc => box.distance(disc.center) > disc.radius + taken_room)
     })
 
     if fits { return letters }

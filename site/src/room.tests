@@ -218,3 +218,9 @@ test "any name and motto can be laid out" (
   layout = lay_out(Scene { name, motto, frame, motto_place, items: [] })
   expect (layout.ribbon?.letters.size else 0) <= 24
 }
+
+test "beside a motto, the rim of a tall accent keeps off the web" {
+  name = each("Ĝ", "Ú", "D\u{309}", "Å")
+  scene = Scene { frame: each(Frame.all), name, motto: "Ex Libris", motto_place: each(Place.all) }
+  expect overlaps_in(scene) == []
+}
