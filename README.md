@@ -1,7 +1,7 @@
 # Octopus in a Frame
 
-A page for designing a bookplate or a tattoo. Choose a frame and type a name, and an octopus grows
-its eight arms to fill the frame, hold the letters and pick up the objects that you give it.
+A page for designing a bookplate or a tattoo. Choose a frame, type a name and a motto, and an octopus
+grows its eight arms to fill the frame, hold the letters and pick up the objects that you give it.
 
     stet run --watch    # serves it at http://127.0.0.1:8080, and needs Node 22.15 or later
     stet test           # runs the tests, some of them in Chromium
@@ -9,6 +9,15 @@ its eight arms to fill the frame, hold the letters and pick up the objects that 
     stet release        # writes the site to site/dist
 
 It's written in Stet, whose pages are experimental. It has only been tried in Chromium.
+
+## Questions for the owner
+
+- **May an old design's picture change, where something brushes its name?** Two rules clash there: nothing
+  may overlap the name, and a design with one line and no motto keeps its picture. Today the picture is
+  kept. In 41 of 1,000 such designs, with objects dropped at random, one touches the name's widest rim,
+  and in 6 of 3,000 it touches a letter. In the heart, the rim of a tall accent can touch the web too.
+  Designs with two lines or a motto keep clear. `has_one_line_only` in layout.stet is what sets the old
+  ones apart.
 
 ## Using it
 
@@ -62,16 +71,22 @@ after a hyphen, which stays. The first of these that applies is used:
 3. Take the last break of either kind that leaves the first line within 12, and cut the second after 12.
 4. Keep one line, cut after 12.
 
-Both lines are centered, follow the frame's curve, and have letters of one height.
+Both lines are centered, follow the frame's curve, and have letters of one height. They're as far apart
+as their marks need. A file is named for the letters that are drawn on both, and never for the motto.
 
 ## Making room
 
 - **The name's lines and the ribbon never overlap** one another, the head or an object, marks included.
-  The name stays inside the frame. The ribbon may lie across the rope, and stays on the sheet.
+  The name stays inside the frame. The ribbon may lie across the rope, and stays on the sheet. The
+  question above has the one exception.
+- **The ribbon is placed first.** It's as long as its words need, and grows wider, toward the middle of
+  the sheet, for their marks. If it's in the way, the head's first place sinks, and the name with it.
+  The name then shrinks until it's clear, and the head and the objects slide off both.
 - **Typing never changes the spots that were chosen,** so clearing the motto brings the earlier picture
-  back.
+  back. Moving, turning, adding or removing something fixes the objects where they're shown.
 - **An object that finds no clear water is left off the picture,** and listed as out of reach for want
-  of room.
+  of room. It keeps its spot and comes back when there's room. It goes to the end of the list when
+  anything is rearranged, so that it pushes no other aside then.
 - **The arms grow round the ribbon,** pass behind it or curl over its edges and ends, and don't waste a
   coil under it. The motto's letters are protected as the name's are.
 - **A design with no motto keeps its picture,** unless its name was cut short or lost a letter that's
@@ -90,27 +105,32 @@ without a panic.
 | Rule | What's proved | What's only tested |
 |-|-|-|
 | There are always exactly eight arms. | An octopus's type allows no other number. Where the compiler can't tell that a list has eight, that's checked at run time. | That all eight are painted, once each from root to tip, and show on the canvas. |
-| Each object is assigned to an arm that can reach it, or is marked out of reach. | Every object that was chosen gets one verdict. If it's held, that arm's root is within 450 units, the arm passes within 64 on all four sides, its tip is within 64, and it holds no other object. "Too far" means that no root is within 450. "No free arm can get round it" means that one is, but no free arm within reach is coiled there. | That as many objects get an arm as any sharing out could manage, and that the search does get each of those arms round its object. That the list shows each verdict, and that an object which isn't held is tagged where it lies, for either reason. |
+| Each object is assigned to an arm that can reach it, or is marked out of reach. | Every object that was chosen is either left off or in the picture, where it gets one verdict. If it's held, that arm's root is within 450 units, the arm passes within 64 on all four sides, its tip is within 64, and it holds no other object. "Too far" means that no root is within 450. "No free arm can get round it" means that one is, but no free arm within reach is coiled there. | That as many objects get an arm as any sharing out could manage, and that the search does get each of those arms round its object. That the list shows each verdict, and that an object which isn't held is tagged where it lies, for either reason. That one which is left off is listed, and isn't painted. |
 | Every crossing has one clear upper arm. | The arms are cut into stretches in one painting order. Each part of an arm is in exactly one stretch, and no cut falls within 5 units of another arm or of another pass of the same one, so the upper arm can't change partway. Two discs of one arm are on different passes if the way between them is over 1.6 times the sum of their radii and those 5 units, counting 4 units for each disc. | That the drawing follows that order, and that the later pass is on top where a single stretch loops over itself. That one arm's skin is on top all through each crossing, which a test finds by its own measure. |
-| No arm covers a letter's middle, or a part that tells it from another. | No stretch that's in front of the letters comes within 5 units of the box round any such part. An arm may pass behind one. | That the boxes are round the parts listed below, and that those are enough to tell each character from the rest. That a stretch's ink keeps within those 5 units, and that no fill or pen line of an arm or of the head lies on a box, grown or growing. |
+| No arm covers a letter's middle, or a part that tells it from another. | No stretch that's in front of the letters comes within 5 units of the box round any such part, on either line or on the ribbon. An arm may pass behind one. | That the boxes are round the parts listed below, and that those are enough to tell each character from the rest. That a stretch's ink keeps within those 5 units, and that no fill or pen line of an arm or of the head lies on a box, grown or growing. |
+| A long name breaks by the four rules. | A name is broken just when it has over 12 places and some space or hyphen leaves the first line within 12, and the break is at one of those. No letter is cut off if some break would keep them all. | Which of several breaks is taken, against a plain model of the rules. Counting the places, and cutting and setting the lines. |
+| The name's lines and the ribbon overlap nothing. | Each disc of an object in the picture is over 8 units from each of the ribbon's discs. | That those discs cover the ink. That the lines and the ribbon keep off one another and the head, and the lines off the objects and the frame, which a test measures on the ink. That the name fits at some size. |
 
 These are only tested too:
 
 - How a name is spelled. No letter from A to Z is lost to any mark in Unicode.
 - Two marks on a letter keep apart. The dot below, the hook and the horn differ from the other marks,
   and keep clear of the next letter, the head and the frame.
-- A saved design keeps its picture as the alphabet grows, unless its name had lost a letter or a mark
-  that's now drawn.
+- A saved design keeps its picture, unless its name was cut short, or had lost a letter or a mark that's
+  now drawn.
+- The ribbon stays on the sheet, carries its letters and their marks, and reads clearly in every ink.
+- No more than a quarter of an arm's last 160 units is behind the ribbon. That held in all of 1,000
+  random designs with two lines, and in 998 of 1,000 with one. None had half of it hidden.
 - The arms are smooth, stay in the frame and fill it, the dials do what they say, and suckers show on
   the inside of a bend.
-- An arm changes from behind the name and the objects to in front of them only where it's off their ink.
+- An arm changes from behind the name, the ribbon and the objects to in front of them only where it's off their ink.
 - No design is lost to a link or to another tab.
 - An object turns the way that it's asked to, and an arrow key moves it wherever a drag that way would.
 - The downloads and the link are of the design on the page. For the PNG, a test compares over 3,000
   pixels of one design with a plain painter.
-- The head and the objects slide to clear water. An object that fits nowhere stays where it was, and
-  a head that fits nowhere goes back to its place in the frame. No real design has been found that
-  does either, so those two are tested in made-up frames.
+- The head and the objects slide to clear water. A head that fits nowhere goes back to its first
+  place, which is tested in a made-up frame. It took a search to find a design that leaves an object
+  off, and laying that one out does some fifty times the usual work.
 
 When objects outnumber the arms that can reach them, one is marked "no free arm can get round it".
 That came up in 1 of 3,000 random designs with three objects or more.
@@ -122,7 +142,13 @@ proved. **One did in 979 of 1000** with a name from a list of forty, and in 948 
 jumble of letters, digits, accents and punctuation. A hook counts if the spine of an arm, and not just
 its edge, lies over the name's ink. In the rest the arms only cradle the name, mostly when they're
 stout and the letters are small. A name that's all punctuation needn't be hooked, and & and + count as
-punctuation. To measure again, run this, and then the same with `with_a_jumble`:
+punctuation.
+
+Two lines have smaller letters, so if no arm hooks over them, or over a name with a motto, the arms are
+grown again up to twice. **An arm hooked one line or the other in 961 of 1000** designs with a full name,
+and in 946 of 1000 with a motto as well. About half of the misses are in the heart, which has the least
+room and is hooked in about 85 of 100. To measure again, run this, and then the same with
+`with_a_jumble`, `with_two_lines` and `with_two_lines_and_a_motto`:
 
     stet eval site/src/legibility.tests --for 9m 'is_hooked(with_a_name(each(0..1000)))'
 
@@ -146,7 +172,8 @@ The protected middle stays a level box when its letter tilts. It's centered on t
 as it, so a band that tilted with the letter would stick out at two corners, by about 14 units for
 WWW in the round frame. Those corners aren't protected. Of 1,200 designs in the round, oval and heart
 frames, with names such as WWW, Wim and Emma, an arm's discs lay on such a corner in 59. The deepest
-was 5% of the letter's height.
+was 5% of the letter's height. A motto's letters tilt much farther, so there the box takes in the whole
+tilted band.
 
 The tail, the marks, the bar and the feet of E, L and Z were asked for. The rest were found by eye, or
 by a test that tries each character against every other with all its unprotected ink hidden.
@@ -158,7 +185,7 @@ It's all in site/src, and a design passes through it in this order.
 | Step | Files |
 |-|-|
 | What a person chooses | design, edits, frames, inks, objects |
-| Placing the name, the head and the objects | alphabet, lettering, body, layout |
+| Placing the ribbon, the name, the head and the objects | alphabet, line_breaks, lettering, ribbon, body, layout |
 | Growing the arms, as Wasm in a worker | jobs, spiral, field, judge, growth |
 | Deciding who holds what, and what's on top | arm, holds, plait, weave, octopus |
 | Turning that into marks of ink | skin, draw_*, marks, picture |
