@@ -10,15 +10,6 @@ grows its eight arms to fill the frame, hold the letters and pick up the objects
 
 It's written in Stet, whose pages are experimental. It has only been tried in Chromium.
 
-## Questions for the owner
-
-- **May an old design's picture change, where something brushes its name?** Two rules clash there: nothing
-  may overlap the name, and a design with one line and no motto keeps its picture. Today the picture is
-  kept. In 41 of 1,000 such designs, with objects dropped at random, one touches the name's widest rim,
-  and in 6 of 3,000 it touches a letter. In the heart, the rim of a tall accent can touch the web too.
-  Designs with two lines or a motto keep clear. `has_one_line_only` in layout.stet is what sets the old
-  ones apart.
-
 ## Using it
 
 - **Type a name,** which takes one or two lines of up to 12 places. It's set in the page's own capitals,
@@ -30,6 +21,7 @@ It's written in Stet, whose pages are experimental. It has only been tried in Ch
   one object never moves another. One that doesn't fit at its new angle turns farther or slides, which
   may take it across the frame. The head can always go back to its first place.
 - **Curl, Taper and Tangle** shape the arms, and **Regrow** gives another answer to the same design.
+- **Flip** mirrors the octopus and its objects, for a matching pair (see "Flipping").
 - **Choose an ink and a water.** Black has only black and white, so on Deep water its name is white.
 - **Guides** shows the arms' numbers, how far they reach, and the protected parts of the letters.
 - **Download** a PNG of 3000 pixels or an SVG, or copy a link that opens the same picture. A download
@@ -77,8 +69,12 @@ as their marks need. A file is named for the letters that are drawn on both, and
 ## Making room
 
 - **The name's lines and the ribbon never overlap** one another, the head or an object, marks included.
-  The name stays inside the frame. The ribbon may lie across the rope, and stays on the sheet. The
-  question above has the one exception.
+  The name stays inside the frame. The ribbon may lie across the rope, and stays on the sheet.
+  - **The one exception** is a design that isn't flipped and has one line and no motto. It keeps its
+    picture, since someone may be working from an old link. There an object may brush the name, and in
+    the heart the rim of a tall accent may touch the web. In 41 of 1,000 such designs, with objects
+    dropped at random, one touches the name's widest rim, and in 6 of 3,000 it touches a letter. The same
+    design keeps clear when it's flipped.
 - **The ribbon is placed first.** It's as long as its words need, and grows wider, toward the middle of
   the sheet, for their marks. If it's in the way, the head's first place sinks, and the name with it.
   The name then shrinks until it's clear, and the head and the objects slide off both.
@@ -91,6 +87,18 @@ as their marks need. A file is named for the letters that are drawn on both, and
   coil under it. The motto's letters are protected as the name's are.
 - **A design with no motto keeps its picture,** unless its name was cut short or lost a letter that's
   now drawn. Old links and saved designs open with no motto.
+
+## Flipping
+
+- **Flip mirrors the octopus and its objects** about the middle of the sheet. The arms keep their curls,
+  their objects and their numbers, which then run from the right.
+- **The name, the ribbon, the frame and the water stay as they are,** so the lettering reads forward.
+- **Flipping twice gives back exactly the same picture,** and a design that isn't flipped keeps its own.
+- **Every other rule holds of a flipped design too.** Where the mirror image would break one, since the
+  lettering isn't mirrored with it, the pose changes as little as it can.
+- **Drags, arrow keys and the turn buttons go the way that they look,** and no other change unflips.
+- **Flip is part of the design,** and one step of Undo. A flipped design's file has -flipped before the
+  dot. Old links and saved designs open unflipped.
 
 ## The rules
 
