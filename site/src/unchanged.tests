@@ -9,7 +9,7 @@ import ./geometry { point }
 import ./layout { lay_out }
 import ./picture { Picture }
 import ./ribbon { Place }
-import ./samples { any_scene }
+import ./samples { any_scene, lettered }
 import ./svg { path_data, svg_file }
 
 fn fingerprint(text: Str) -> Text { codec.hex(sha256(text)[..8]) }
@@ -73,6 +73,12 @@ test "designs from before there were mottoes keep their head and objects where t
   })
 
   expect fingerprint(places.join("")) == "232344d77a4db164"
+}
+
+test "designs with a motto, from before there was a Flip, keep their pictures" {
+  set_time_limit(3m)
+  prints = List.filled_by(18, number => scene_print(lettered(number)))
+  expect fingerprint(prints.join("")) == "3d75bb26702f8971"
 }
 
 expect picture_print("Ɗanjuma") == picture_print("Danjuma")
