@@ -15,9 +15,9 @@ pub fn root_of(hub: Point, number: ArmNumber) -> Point {
 }
 
 // Discs that cover the eyes and the mantle, which the arms keep away from.
-pub fn head_of(hub: Point) -> List<Disc> {
+pub fn head_of(hub: Point, is_flipped: Bool = false) -> List<Disc> {
   [
-    Disc { center: hub + point(14, -164), radius: 96 },
+    Disc { center: hub + point(14, -164).faced(is_flipped), radius: 96 },
     Disc { center: hub + point(-46, -66), radius: 36 },
     Disc { center: hub + point(46, -66), radius: 36 },
   ]

@@ -38,6 +38,10 @@ pub data Scene {
   taper: Dial = 50,
   tangle: Dial = 40,
   seed: u16 = 1,
+  is_flipped: Bool = false,
+  // `items` and `head` are as they looked when they were last arranged, flipped or not. A flip
+  // leaves them alone, so that a second one brings back just what was there.
+  was_arranged_flipped: Bool = false,
 }
 
 pub data Design { scene: Scene = Scene {}, ink: Ink = :vermilion, water: Water = :waves }
@@ -48,6 +52,8 @@ pub Scene is Json
 pub Design is Json
 
 pub fn Scene.has(self, kind: Kind) -> Bool { @items.any(item => item.kind == kind) }
+
+pub fn Scene.flipped(self) -> Scene { Scene { ..self, is_flipped: not @is_flipped } }
 
 pub fn Spot.point(self) -> Point { point(F64(@x), F64(@y)) }
 

@@ -16,7 +16,7 @@ const perches = [
 ]
 
 pub fn without(scene: Scene, kind: Kind) -> Scene {
-  with_props(scene, every_prop(lay_out(scene)).filter(prop => prop.kind != kind))
+  with_props(scene, lay_out(scene).every_prop().filter(prop => prop.kind != kind))
 }
 
 // Puts a new object within reach, and as far as it can from the others.
@@ -35,13 +35,10 @@ fn elbow_room(layout: Layout, prop: Prop) -> Int {
 
 // Changes one object, unless it would then fit nowhere, and leaves the others where they are.
 fn with_changed(scene: Scene, layout: Layout, kind: Kind, change: fn(Prop) -> Prop?) -> Scene {
-  with_props(scene, every_prop(layout).map(prop => {
+  with_props(scene, layout.every_prop().map(prop => {
     if prop.kind == kind { change(prop) else prop } else { prop }
   }))
 }
-
-// Those that are left off come last, so that one which later finds room pushes no other aside.
-fn every_prop(layout: Layout) -> List<Prop> { layout.props + layout.left_off }
 
 // An object that doesn't fit at its new angle may turn farther, but never back.
 pub fn with_turned(scene: Scene, kind: Kind, degrees: F64) -> Scene {
@@ -75,7 +72,7 @@ pub fn with_moved(scene: Scene, piece: Piece, step: Point) -> Scene {
   home = home_in(scene.frame, layout.ribbon)
   is_home_nearest = drop.distance(home) < drop.distance(layout.settled_head(drop))
   Scene {
-    ..with_props(scene, every_prop(layout)),
+    ..with_props(scene, layout.every_prop()),
     head: if is_home_nearest { none } else { wanted },
   }
 }

@@ -29,6 +29,14 @@ pub fn Point.right(self) -> Point { point(-@y, @x) }
 
 pub fn Point.turned(self, angle: F64) -> Point { self * angle.cos() + @right() * angle.sin() }
 
+// The spot that's as far from the other side of the sheet.
+pub fn Point.mirrored(self) -> Point { point(sheet_size - @x, @y) }
+
+// A step that's part of the octopus or of an object goes the other way when they're flipped.
+pub fn Point.faced(self, is_flipped: Bool) -> Point {
+  if is_flipped { point(-@x, @y) } else { self }
+}
+
 // The same direction, one unit long. A point at zero has no direction, and stays as it is.
 pub fn Point.unit(self) -> Point {
   length = @length()

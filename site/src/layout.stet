@@ -1,6 +1,6 @@
 // Places everything but the arms. The ribbon and the name come first, then the head and then each
 // object, and whatever would land on something else or outside the frame slides to the nearest
-// clear water.
+// clear water. Every place is as it's seen on the page, flipped or not.
 import math { tau }
 import ./body { head_of, web_of }
 import ./design { Item, Scene }
@@ -40,6 +40,7 @@ pub data Layout {
   props: List<Prop>,
   // The objects that found no clear water, as they were put. They aren't in the picture.
   left_off: List<Prop> = [],
+  is_flipped: Bool = false,
 }
 
 pub fn lay_out(scene: Scene) -> Layout {
@@ -49,6 +50,25 @@ pub fn lay_out(scene: Scene) -> Layout {
   // No object that's in the picture lies on the ribbon.
   claim every prop in result.props { keeps_off(prop, result.ribbon) }
 
+  empty = lettering_for(scene)
+  is_flipped = scene.was_arranged_flipped
+  arranged = Layout { ..empty, is_flipped }.filled(
+    scene.head.map(spot => spot.point()),
+    scene.items.map(item => prop_of(item, is_flipped)),
+  )
+
+  if scene.is_flipped == is_flipped { return arranged }
+
+  // The lettering isn't mirrored, so it may be in the way of something that was clear of it.
+  Layout { ..empty, is_flipped: scene.is_flipped }.filled(
+    if scene.head is none { none } else { arranged.chosen_hub().map(hub => hub.mirrored()) },
+    arranged.every_prop().map(prop => prop.mirrored()),
+    spares_later: true,
+  )
+}
+
+// The frame, the ribbon and the name, with the head at home and no objects.
+fn lettering_for(scene: Scene) -> Layout {
   ribbon = ribbon_for(scene.motto, scene.frame, scene.motto_place)
   home = home_in(scene.frame, ribbon)
   var layout = Layout {
@@ -68,16 +88,38 @@ pub fn lay_out(scene: Scene) -> Layout {
     layout.letter_boxes = layout.letters.map(letter => letter.box())
   }
 
-  if scene.head is some(wanted) { layout.hub = layout.settled_head(wanted.point()) }
-  for item in scene.items {
-    wanted = prop_of(item)
-    match layout.settled(wanted) {
+  layout
+}
+
+// Adds the head and the objects. With `spares_later`, one that has to slide keeps off the places of
+// those that come after it, and doesn't push them aside.
+fn Layout.filled(self, head: Point?, props: [Prop], spares_later: Bool = false) -> Layout {
+  var layout = self
+  if head is some(wanted) { layout.hub = layout.settled_head(wanted) }
+  for at, wanted in props {
+    found = if spares_later and not layout.has_room_for(wanted) {
+      layout.with_also(props[at..]).settled(wanted)
+    } else {
+      layout.settled(wanted)
+    }
+
+    match found {
       some(prop) => layout.props.push(prop)
       none => layout.left_off.push(wanted)
     }
   }
 
   layout
+}
+
+fn Layout.with_also(self, props: [Prop]) -> Layout { Layout { ..self, props: @props + props } }
+
+// Those that are left off come last, so that one which later finds room pushes no other aside.
+pub fn Layout.every_prop(self) -> List<Prop> { @props + @left_off }
+
+// Where the head that was moved has ended up. It's none if it fit nowhere, and stayed at home.
+pub fn Layout.chosen_hub(self) -> Point? {
+  if @has_room_for_head(@hub) { @hub } else { none }
 }
 
 // People have saved designs like these, which have to keep their pictures. So things may lie closer
@@ -139,8 +181,8 @@ pub fn Layout.settled(self, wanted: Prop, turns: [F64] = either_way) -> Prop? {
   none
 }
 
-pub fn prop_of(item: Item) -> Prop {
-  Prop { kind: item.kind, grip: item.spot.point(), turn: F64(item.turn).to_radians() }
+fn prop_of(item: Item, is_flipped: Bool) -> Prop {
+  Prop { kind: item.kind, grip: item.spot.point(), turn: F64(item.turn).to_radians(), is_flipped }
 }
 
 // The parts of the name and the motto that no arm may cover.
@@ -187,7 +229,7 @@ fn Layout.is_off_name(self, disc: Disc) -> Bool {
 pub fn Layout.has_room_for_head(self, hub: Point) -> Bool {
   depth_in(@outline, hub) > least_hub_depth
     and @is_open_water(web_of(hub).grown(turning_room))
-    and head_of(hub).all(disc => @is_open_water(disc.grown(4)))
+    and head_of(hub, is_flipped: @is_flipped).all(disc => @is_open_water(disc.grown(4)))
 }
 
 // Whether an object is clear of everything else, apart from itself, and has `room` round its grip.
@@ -197,7 +239,7 @@ pub fn Layout.has_room_for(self, prop: Prop, room: F64 = coil_room) -> Bool {
   coil = Disc { center: prop.grip, radius: room }
   if web_of(@hub).gap(coil) < turning_room or not @is_open_water(coil) { return false }
 
-  var taken = head_of(@hub) + [web_of(@hub).grown(40)]
+  var taken = head_of(@hub, is_flipped: @is_flipped) + [web_of(@hub).grown(40)]
   for other in @props {
     if other.kind != prop.kind and other.grip.distance(prop.grip) < 2.0 * object_radius {
       taken.append([Disc { center: other.grip, radius: room }] + other.solid())

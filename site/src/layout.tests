@@ -2,6 +2,7 @@ import ./design { Spot }
 import ./frames { Frame }
 import ./objects { Kind }
 import ./paths { circle }
+import ./samples { any_scene, lettered }
 
 fn with_key_at(x: Int, y: Int) -> Scene {
   Scene { frame: :plate, items: [Item { kind: :key, spot: Spot { x, y } }] }
@@ -76,4 +77,35 @@ test "at home, the head is inside the frame and off the name" {
     expect layout.letters.all(letter => letter.solid.all(stroke => stroke.gap(disc) > 0.0))
     expect depth_in(layout.outline, disc.center) > disc.radius
   }
+}
+
+test "a flip puts the head and the objects as far from the right as they were from the left" {
+  layout = lay_out(Scene { name: "", is_flipped: true })
+  expect layout.props.map(prop => prop.grip) == [point(835, 470), point(175, 450)]
+  moved = Scene { frame: :plate, name: "", items: [], head: Spot { x: 400, y: 400 } }
+  expect lay_out(moved.flipped()).hub == point(600, 400)
+}
+
+test "a flipped key faces the other way, and leans the other way" {
+  scene = Scene { items: [Item { kind: :key, spot: Spot { x: 200, y: 400 }, turn: 30 }] }
+  (tooth, before, after) = (point(36, 52), lay_out(scene), lay_out(scene.flipped()))
+  expect before.props[0].on_sheet(tooth).distance(point(205.2, 463)) < 0.1
+  expect after.props[0].on_sheet(tooth).distance(point(794.8, 463)) < 0.1
+}
+
+test "with no lettering in the way, a flip mirrors all that's shown, even what has slid" {
+  set_time_limit(2m)
+  scene = Scene { ..any_scene(each(0..100)), name: "", was_arranged_flipped: each(false, true) }
+  (before, after) = (lay_out(scene), lay_out(scene.flipped()))
+  expect after.hub == point(1000.0 - before.hub.x, before.hub.y)
+  expect after.props == before.props.map(prop => prop.mirrored())
+}
+
+test "a flip leaves the name, the ribbon and the frame as they are" {
+  set_time_limit(2m)
+  scene = lettered(each(0..20))
+  (before, after) = (lay_out(scene), lay_out(scene.flipped()))
+  is_same =
+    (after.letters, after.ribbon, after.outline) == (before.letters, before.ribbon, before.outline)
+  expect is_same
 }

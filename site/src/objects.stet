@@ -124,10 +124,14 @@ fn covering(figure: Figure) -> List<Disc> {
 
 const coverings: List<List<Disc>> = Kind.all.map(kind => covering(kind.figure()))
 
-// An object on the sheet. `turn` is in radians.
-pub data Prop { kind: Kind, grip: Point, turn: F64 }
+// An object on the sheet. `turn` is in radians, and is clockwise whichever way it faces.
+pub data Prop { kind: Kind, grip: Point, turn: F64, is_flipped: Bool = false }
 
-pub fn Prop.on_sheet(self, spot: Point) -> Point { @grip + spot.turned(@turn) }
+pub fn Prop.on_sheet(self, spot: Point) -> Point { @grip + spot.faced(@is_flipped).turned(@turn) }
+
+pub fn Prop.mirrored(self) -> Prop {
+  Prop { kind: @kind, grip: @grip.mirrored(), turn: -@turn, is_flipped: not @is_flipped }
+}
 
 pub fn Prop.solid(self) -> List<Disc> {
   coverings[Int(@kind)].map(disc => Disc { center: @on_sheet(disc.center), radius: disc.radius })
