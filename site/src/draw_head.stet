@@ -17,14 +17,16 @@ const left_side = path(
 
 const mantle_center = point(6, -172)
 
-pub fn draw_head(hub: Point) -> List<Mark> {
+pub fn draw_head(hub: Point, is_flipped: Bool = false) -> List<Mark> {
   outline = stroked(:line, 5.5, [left_side, right_side])
   marks = [skin()] + mantle_shading() + freckles() + creases() + [outline] + eye(-1.0) + eye(1.0)
-  marks.map(mark => mark.moved(hub))
+  marks.map(mark => mark.faced(is_flipped).moved(hub))
 }
 
 // The paper under the head, which keeps the waves from running into it.
-pub fn head_rim(hub: Point) -> Mark { stroked(:paper, 16, [left_side, right_side]).moved(hub) }
+pub fn head_rim(hub: Point, is_flipped: Bool) -> Mark {
+  stroked(:paper, 16, [left_side, right_side]).faced(is_flipped).moved(hub)
+}
 
 fn skin() -> Mark {
   web = List.filled_by(

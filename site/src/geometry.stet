@@ -106,6 +106,8 @@ pub data Disc { center: Point, radius: F64 }
 
 pub fn Disc.grown(self, by: F64) -> Disc { Disc { center: @center, radius: @radius + by } }
 
+pub fn Disc.mirrored(self) -> Disc { Disc { center: @center.mirrored(), radius: @radius } }
+
 // The room between two discs, which is negative if they overlap.
 pub fn Disc.gap(self, other: Disc) -> F64 {
   @center.distance(other.center) - @radius - other.radius

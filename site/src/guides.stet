@@ -41,7 +41,14 @@ pub fn paint_move(
 
   hub = if piece == :head { layout.hub + step } else { layout.hub }
   paint_reach(pen, hub, ink)
-  if piece == :head { paint(pen, [head_rim(hub)] + draw_head(hub), ink) }
+  if piece == :head {
+    paint(
+      pen,
+      [head_rim(hub, layout.is_flipped)] + draw_head(hub, is_flipped: layout.is_flipped),
+      ink,
+    )
+  }
+
   for prop in layout.props {
     if piece == :object(prop.kind) {
       paint(pen, (object_rim(prop) + draw_object(prop)).map(mark => mark.moved(step)), ink)

@@ -26,6 +26,9 @@ const object_gap = 2.0
 // An object's ink may stand out this far from its discs, at the end of a rod.
 const object_spill = 8.0
 
+// And the head's this far, where a crease runs off the web.
+const head_spill = 6.0
+
 const either_way = [0.0, 1.0, -1.0, 2.0]
 const ring_spacing = 12.0
 const sheet = Area { left: 0, top: 0, right: sheet_size, bottom: sheet_size }
@@ -91,10 +94,12 @@ fn lettering_for(scene: Scene) -> Layout {
   layout
 }
 
-// Adds the head and the objects. With `spares_later`, one that has to slide keeps off the places of
-// those that come after it, and doesn't push them aside.
+// Adds the head and the objects. A flipped head first rises off any tall accent. With
+// `spares_later`, one that has to slide keeps off the places of those that come after it, and
+// doesn't push them aside.
 fn Layout.filled(self, head: Point?, props: [Prop], spares_later: Bool = false) -> Layout {
   var layout = self
+  while layout.is_flipped and layout.is_name_under(head_ink(layout.hub)) { layout.hub.y -= 2.0 }
   if head is some(wanted) { layout.hub = layout.settled_head(wanted) }
   for at, wanted in props {
     found = if spares_later and not layout.has_room_for(wanted) {
@@ -122,8 +127,8 @@ pub fn Layout.chosen_hub(self) -> Point? {
   if @has_room_for_head(@hub) { @hub } else { none }
 }
 
-// People have saved designs like these, which have to keep their pictures. So things may lie closer
-// to their letters, and their arms are only grown once.
+// People have saved designs like these, which have to keep their pictures. So things may brush
+// their letters unless they're flipped, and their arms are only grown once.
 pub fn has_one_line_only(scene: Scene) -> Bool {
   spell(scene.name).break_at is none and spell_motto(scene.motto).signs.is_empty()
 }
@@ -216,20 +221,42 @@ fn nearest(wanted: Point, farthest: F64, is_clear: fn(Point) -> Bool) -> Point? 
 }
 
 fn Layout.is_open_water(self, disc: Disc) -> Bool {
-  @letters.all(letter => letter.bounds.distance(disc.center) > disc.radius)
+  @either_way_round(
+    disc,
+    it => @letters.all(letter => letter.bounds.distance(it.center) > it.radius),
+  )
     and @is_off_name(disc)
     and depth_in(@outline, disc.center) > disc.radius
     and is_off(@ribbon, disc)
 }
 
 fn Layout.is_off_name(self, disc: Disc) -> Bool {
-  @letter_boxes.all(box => box.distance(disc.center) > disc.radius)
+  @either_way_round(disc, it => @letter_boxes.all(box => box.distance(it.center) > it.radius))
+}
+
+// What's flipped may lie as near the name as it could before, so that it needn't slide for the sake
+// of a margin. It's kept off the name's ink by `is_name_under`.
+fn Layout.either_way_round(self, disc: Disc, is_clear: fn(Disc) -> Bool) -> Bool {
+  is_clear(disc) or (@is_flipped and is_clear(disc.mirrored()))
+}
+
+fn Layout.is_name_under(self, discs: [Disc]) -> Bool {
+  @letters.any(letter => {
+    box = letter.box()
+    discs.any(disc => box.distance(disc.center) <= disc.radius and letter.is_under(disc))
+  })
+}
+
+// Discs that cover the ink of a flipped head and its web.
+fn head_ink(hub: Point) -> List<Disc> {
+  (head_of(hub, is_flipped: true) + [web_of(hub)]).map(disc => disc.grown(head_spill))
 }
 
 pub fn Layout.has_room_for_head(self, hub: Point) -> Bool {
   depth_in(@outline, hub) > least_hub_depth
     and @is_open_water(web_of(hub).grown(turning_room))
     and head_of(hub, is_flipped: @is_flipped).all(disc => @is_open_water(disc.grown(4)))
+    and not (@is_flipped and @is_name_under(head_ink(hub)))
 }
 
 // Whether an object is clear of everything else, apart from itself, and has `room` round its grip.
@@ -251,7 +278,7 @@ pub fn Layout.has_room_for(self, prop: Prop, room: F64 = coil_room) -> Bool {
   }
 
   // The letters' boxes take in their discs, and are far quicker to check.
-  if @letter_boxes.is_empty() {
+  if @letter_boxes.is_empty() and not @is_flipped {
     for letter in @letters {
       if letter.bounds.distance(prop.grip) < object_radius + 60.0 { taken.extend(letter.solid) }
     }
@@ -262,6 +289,7 @@ pub fn Layout.has_room_for(self, prop: Prop, room: F64 = coil_room) -> Bool {
     and solid.all(disc => taken.all(other => other.gap(disc) > object_gap))
     and solid.all(disc => depth_in(@outline, disc.center) > disc.radius + 6.0)
     and solid.all(disc => is_off(@ribbon, disc.grown(object_spill)))
+    and not (@is_flipped and @is_name_under(prop.ink()))
 }
 
 // The objects that come after one are laid out round it, so they'd move if its coil came this near.

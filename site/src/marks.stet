@@ -15,6 +15,14 @@ pub fn Mark.moved(self, step: Point) -> Mark {
   Mark { tone: @tone, lines: @lines.map(line => line.map(spot => spot + step)), pen: @pen }
 }
 
+pub fn Mark.faced(self, is_flipped: Bool) -> Mark {
+  Mark {
+    tone: @tone,
+    lines: @lines.map(line => line.map(spot => spot.faced(is_flipped))),
+    pen: @pen,
+  }
+}
+
 // The shape of a quick stroke, which starts at its full width and lifts off to a point. It bends to
 // its right by `bow`, as a share of its length.
 pub fn flick(from: Point, to: Point, width: F64, bow: F64 = 0.0) -> Line {

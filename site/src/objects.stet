@@ -122,7 +122,15 @@ fn covering(figure: Figure) -> List<Disc> {
   discs
 }
 
+// Discs for the ink that stands out from those, at the ends of the rods and at sharp corners.
+fn tips_of(figure: Figure) -> List<Disc> {
+  corners = (figure.pale + figure.brass + figure.colored).flat_map(shape => copy shape)
+  figure.rods.map(rod => Disc { center: rod[rod.size - 1], radius: 9 })
+    + corners.map(center => Disc { center, radius: 3 })
+}
+
 const coverings: List<List<Disc>> = Kind.all.map(kind => covering(kind.figure()))
+const tips: List<List<Disc>> = Kind.all.map(kind => tips_of(kind.figure()))
 
 // An object on the sheet. `turn` is in radians, and is clockwise whichever way it faces.
 pub data Prop { kind: Kind, grip: Point, turn: F64, is_flipped: Bool = false }
@@ -135,6 +143,12 @@ pub fn Prop.mirrored(self) -> Prop {
 
 pub fn Prop.solid(self) -> List<Disc> {
   coverings[Int(@kind)].map(disc => Disc { center: @on_sheet(disc.center), radius: disc.radius })
+}
+
+// Discs that follow the object's ink closely, and leave none of it out.
+pub fn Prop.ink(self) -> List<Disc> {
+  @solid()
+    + tips[Int(@kind)].map(disc => Disc { center: @on_sheet(disc.center), radius: disc.radius })
 }
 
 test "every object has something to grip at its center" (kind: Kind) {

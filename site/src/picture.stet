@@ -24,7 +24,7 @@ pub fn Picture.marks(self, ink: Ink, water: Water, growth: F64 = 1.0) -> List<Ma
   layout = @octopus.layout
   skins = @skins.map(skin => skin.grown_to(growth))
   var marks = skins.map(arm_rim)
-  marks.push(head_rim(layout.hub))
+  marks.push(head_rim(layout.hub, layout.is_flipped))
   marks.append(layout.props.flat_map(object_rim))
   if layout.ribbon is some(ribbon) { marks.push(ribbon_rim(ribbon)) }
   marks.append(draw_stretches(@octopus.weave.behind, skins))
@@ -32,7 +32,7 @@ pub fn Picture.marks(self, ink: Ink, water: Water, growth: F64 = 1.0) -> List<Ma
   marks.append(layout.props.flat_map(draw_object))
   marks.append(draw_name(layout.letters, ink, water))
   marks.append(draw_stretches(@octopus.weave.in_front, skins))
-  marks.append(draw_head(layout.hub))
+  marks.append(draw_head(layout.hub, is_flipped: layout.is_flipped))
   marks
 }
 

@@ -72,7 +72,7 @@ pub fn overlaps_in(scene: Scene) -> List<Text> {
   }
 
   lettering_count = inks.size
-  inks.push(("the head", blots_of(draw_head(layout.hub))))
+  inks.push(("the head", blots_of(draw_head(layout.hub, is_flipped: layout.is_flipped))))
   for prop in layout.props {
     inks.push(("the {prop.kind.name}", blots_of(draw_object(prop))))
   }
@@ -223,4 +223,25 @@ test "beside a motto, the rim of a tall accent keeps off the web" {
   name = each("Ĝ", "Ú", "D\u{309}", "Å")
   scene = Scene { frame: each(Frame.all), name, motto: "Ex Libris", motto_place: each(Place.all) }
   expect overlaps_in(scene) == []
+}
+
+// A name of one line and no motto, which things may brush until it's flipped.
+pub fn one_line(number: Int) -> Scene {
+  var rng = random.stream(number, 5)
+  Scene { ..any_scene(number), name: jumble(edit rng, 1 + rng.below(12)) }
+}
+
+test "nothing lies on the lettering of a flipped design, even one with one line and no motto" {
+  set_time_limit(5m)
+  number = each(0..100)
+  scene = each(any_scene(number), one_line(number), crowded(number), with_a_motto(number))
+  expect overlaps_in(Scene { ..scene, is_flipped: true, was_arranged_flipped: number % 3 == 0 })
+    == []
+}
+
+test "in the heart, a flipped head rises just off the accent that its web would touch" {
+  scene = Scene { frame: :heart, name: each("Å", "Ĝ", "Ú") }
+  expect overlaps_in(scene) == ["line 1 meets the head"] and overlaps_in(scene.flipped()) == []
+  hub = lay_out(scene.flipped()).hub
+  expect hub.x == 500.0 and 390.0 < hub.y < 408.0
 }
