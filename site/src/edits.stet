@@ -16,16 +16,21 @@ const perches = [
 ]
 
 pub fn without(scene: Scene, kind: Kind) -> Scene {
-  with_props(scene, lay_out(scene).every_prop().filter(prop => prop.kind != kind))
+  layout = lay_out(scene)
+  with_props(scene, layout, layout.every_prop().filter(prop => prop.kind != kind))
 }
 
 // Puts a new object within reach, and as far as it can from the others.
 pub fn with_added(scene: Scene, kind: Kind) -> Scene {
   if scene.has(kind) or scene.items.size == most_objects { return scene }
   layout = lay_out(scene)
-  wishes = perches.map(perch => Prop { kind, grip: layout.hub + perch, turn: perch.x / 1000.0 })
+  wishes = perches.map(perch => {
+    step = perch.faced(scene.is_flipped)
+    Prop { kind, grip: layout.hub + step, turn: step.x / 1000.0, is_flipped: scene.is_flipped }
+  })
+
   best = wishes.filter_map(wish => layout.settled(wish)).max_by(prop => elbow_room(layout, prop))
-  with_props(scene, layout.props + [best else wishes[0]] + layout.left_off)
+  with_props(scene, layout, layout.props + [best else wishes[0]] + layout.left_off)
 }
 
 fn elbow_room(layout: Layout, prop: Prop) -> Int {
@@ -35,7 +40,7 @@ fn elbow_room(layout: Layout, prop: Prop) -> Int {
 
 // Changes one object, unless it would then fit nowhere, and leaves the others where they are.
 fn with_changed(scene: Scene, layout: Layout, kind: Kind, change: fn(Prop) -> Prop?) -> Scene {
-  with_props(scene, layout.every_prop().map(prop => {
+  with_props(scene, layout, layout.every_prop().map(prop => {
     if prop.kind == kind { change(prop) else prop } else { prop }
   }))
 }
@@ -72,7 +77,7 @@ pub fn with_moved(scene: Scene, piece: Piece, step: Point) -> Scene {
   home = home_in(scene.frame, layout.ribbon)
   is_home_nearest = drop.distance(home) < drop.distance(layout.settled_head(drop))
   Scene {
-    ..with_props(scene, layout.every_prop()),
+    ..with_props(scene, layout, layout.every_prop()),
     head: if is_home_nearest { none } else { wanted },
   }
 }
@@ -100,12 +105,20 @@ pub fn with_stepped(scene: Scene, piece: Piece, step: Point) -> Scene {
   scene
 }
 
-fn with_props(scene: Scene, props: [Prop]) -> Scene {
+// The spots are saved as they look now, so the head's is too if there's been a flip since it was
+// put.
+fn with_props(scene: Scene, layout: Layout, props: [Prop]) -> Scene {
   items = props.map(prop => Item {
     kind: prop.kind,
     spot: Spot.near(prop.grip),
     turn: prop.turn.to_degrees().round().to_int_clamped().floor_mod(360),
   })
 
-  Scene { ..scene, items }
+  head = if scene.is_flipped == scene.was_arranged_flipped or scene.head is none {
+    scene.head
+  } else {
+    layout.chosen_hub().map(hub => Spot.near(hub))
+  }
+
+  Scene { ..scene, items, head, was_arranged_flipped: scene.is_flipped }
 }

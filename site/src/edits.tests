@@ -1,5 +1,5 @@
 import ./geometry { wrapped }
-import ./samples { any_scene, lettered, overfull }
+import ./samples { any_flipped, any_scene, lettered, overfull }
 import ./frames { Frame }
 import ./octopus { Octopus }
 
@@ -30,7 +30,7 @@ test "a key that's wedged under the name turns right when it's asked to" {
 
 test "wherever an object lies, it turns the way that it's asked to, and at least as far" {
   set_time_limit(2m)
-  scene = any_scene(each(0..40))
+  scene = each(List.filled_by(40, any_scene) + List.filled_by(15, any_flipped))
   for at, before in lay_out(scene).props {
     for way in [-1.0, 1.0] {
       after = lay_out(with_turned(scene, before.kind, 20.0 * way)).props[at]
@@ -46,7 +46,9 @@ test "a key that's dropped beside the anchor doesn't push it aside" {
 
 test "whatever is done to one object, the others stay where they were" {
   set_time_limit(5m)
-  scene = each(List.filled_by(40, any_scene) + List.filled_by(12, lettered))
+  scene = each(
+    List.filled_by(40, any_scene) + List.filled_by(12, lettered) + List.filled_by(30, any_flipped)
+  )
   props = lay_out(scene).props
   for prop in props {
     (piece, others) = (Piece.object(prop.kind), props.filter(it => it.kind != prop.kind))
@@ -55,6 +57,7 @@ test "whatever is done to one object, the others stay where they were" {
       + [removed, with_added(removed, prop.kind), with_turned(scene, prop.kind, 20.0)]
       + [with_stepped(scene, piece, point(20, 0))]
     for next in edited {
+      expect lay_out(next).hub == lay_out(scene).hub and next.is_flipped == scene.is_flipped
       for at, other in lay_out(next).props.filter(it => it.kind != prop.kind) {
         expect other.grip == others[at].grip and wrapped(other.turn - others[at].turn).abs() < 1e-9
       }
@@ -83,7 +86,7 @@ fn headway(before: Scene, after: Scene, piece: Piece, way: Point) -> F64 {
 
 test "an arrow key moves a piece its own way whenever a drag that way would, and never back" {
   set_time_limit(3m)
-  scene = any_scene(each(0..30))
+  scene = each(List.filled_by(30, any_scene) + List.filled_by(9, any_flipped))
   for piece in [Piece.head] + scene.items.map(item => Piece.object(item.kind)) {
     for way in [point(1, 0), point(-1, 0), point(0, 1), point(0, -1)] {
       stepped = with_stepped(scene, piece, way * 20.0)
@@ -113,4 +116,49 @@ test "an object can be added where there's no room for it, and taken away again"
   four = without(overfull, :anchor)
   five = with_added(four, :anchor)
   expect four.items.size == 4 and five.items[..4] == four.items and five.has(:anchor)
+}
+
+test "what's moved or turned while it's flipped goes the way that it looks, and flips back" {
+  dragged = with_moved(Scene { name: "", is_flipped: true }, :object(:key), point(-135, 230))
+  stepped = with_stepped(dragged, :object(:key), point(20, 0))
+  turned = with_turned(stepped, :key, 20.0)
+  expect [dragged, stepped].map(it => lay_out(it).props[0].grip)
+    == [point(700, 700), point(720, 700)]
+  expect lay_out(turned).props[0].turn.to_degrees().is_near(30.0, 1e-9)
+
+  back = lay_out(turned.flipped()).props
+  expect back.map(prop => prop.grip) == [point(280, 700), point(825, 450)]
+  expect back.all(prop => not prop.is_flipped)
+  expect wrapped(back[0].turn).to_degrees().is_near(-30.0, 1e-9)
+  expect wrapped(back[1].turn).to_degrees().is_near(15.0, 1e-9)
+}
+
+test "a flipped head goes where it's dragged" {
+  scene = Scene {
+    frame: :plate,
+    name: "",
+    items: [],
+    head: Spot { x: 400, y: 400 },
+    is_flipped: true,
+  }
+
+  moved = with_moved(scene, :head, point(30, 50))
+  expect lay_out(moved).hub == point(630, 450) and lay_out(moved.flipped()).hub == point(370, 450)
+}
+
+test "an object that's added to a flipped design faces its way, where the mirror would have it" {
+  scene = Scene { name: "" }
+  (plain, flipped) = (with_added(scene, :quill), with_added(scene.flipped(), :quill))
+  (expected, quill) = (lay_out(plain).props[2].mirrored(), lay_out(flipped).props[2])
+  expect quill.grip == expected.grip and quill.is_flipped
+  expect wrapped(quill.turn - expected.turn).abs() < 1e-9
+}
+
+// The mirror image of this spot is too near the ring of the Å.
+test "an object that's dropped in clear water while it's flipped stays there" {
+  scene = Scene { frame: :plate, name: "Åsalinda Lindqvist", items: Scene {}.items[..1] }
+  drop = point(750, 465)
+  expect not lay_out(scene).has_room_for(Prop { kind: :key, grip: drop.mirrored(), turn: -0.17 })
+  moved = with_moved(scene.flipped(), :object(:key), drop - lay_out(scene.flipped()).props[0].grip)
+  expect lay_out(moved).props[0].grip == drop
 }

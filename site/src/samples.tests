@@ -59,6 +59,16 @@ pub fn lettered(number: Int) -> Scene {
   }
 }
 
+// Either of those, with a flip in its past: it's been flipped, or was arranged while it was, or
+// both.
+pub fn any_flipped(number: Int) -> Scene {
+  Scene {
+    ..if number % 4 == 3 { lettered(number) } else { any_scene(number) },
+    is_flipped: number % 3 != 2,
+    was_arranged_flipped: number % 3 != 0,
+  }
+}
+
 // A search found this. The first four objects are spread so that the anchor fits nowhere.
 pub const overfull = Scene {
   frame: :oval,
