@@ -16,7 +16,7 @@ pub data Arm { beads: Beads }
 // No octopus can be made with any other number of arms.
 pub type Arms = List<Arm> where it.size == arm_count
 
-// People count the arms from 1, starting on the left.
+// People count the arms from 1, starting on the left, or on the right of a flipped octopus.
 pub fn shown_number(number: ArmNumber) -> Text { "{number + 1}" }
 
 pub fn Arm.root(self) -> Point { @beads[0].center }

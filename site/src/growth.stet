@@ -2,7 +2,7 @@
 // until they stop improving. It does so again once it can see where the others have gone.
 import math { pi }
 import random { Rng }
-import ./arm { Arms, arm_count }
+import ./arm { arm_count }
 import ./body { heading_of, root_of, root_radius }
 import ./design { Scene, share }
 import ./field { Field }
@@ -27,7 +27,7 @@ const growing_order = [0, 7, 1, 6, 2, 5, 3, 4]
 data Brief { root: Root, job: Job, curl: F64 }
 data Attempt { curve: Curve, cost: F64 }
 
-export fn grow(scene: Scene, layout: Layout) -> Arms {
+export fn grow(scene: Scene, layout: Layout) -> List<Curve> {
   jobs = share_jobs(layout)
   briefs = List.filled_by(arm_count, number => Brief {
     root: Root {
@@ -53,7 +53,7 @@ export fn grow(scene: Scene, layout: Layout) -> Arms {
     }
   }
 
-  curves.map(curve => (curve else panic("an arm wasn't grown")).arm())
+  curves.map(curve => curve else panic("an arm wasn't grown"))
 }
 
 fn is_inside(curve: Curve, layout: Layout) -> Bool {

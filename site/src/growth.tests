@@ -7,7 +7,7 @@ import ./paths { depth_in }
 test "in every frame the arms stay inside, and take hold of both objects" {
   scene = Scene { frame: Frame.all[each(0..6)] }
   layout = lay_out(scene)
-  arms = grow(scene, layout)
+  arms = grow(scene, layout).map(curve => curve.arm())
   expect arms.all(arm => arm.beads.all(bead => depth_in(layout.outline, bead.center) > bead.radius))
   expect assign(arms, layout.props.map(prop => prop.grip)).all(hold => hold is :held(_))
 }
@@ -36,8 +36,9 @@ const wedged = Scene {
 
 fn beads_over_frame(scene: Scene) -> Int {
   layout = lay_out(scene)
-  grow(scene, layout)
-    .sum(arm => arm.beads.count(bead => depth_in(layout.outline, bead.center) <= bead.radius))
+  grow(scene, layout).sum(
+    curve => curve.arm().beads.count(bead => depth_in(layout.outline, bead.center) <= bead.radius)
+  )
 }
 
 test "a stout, tidy arm that's short of room still keeps off the frame" {

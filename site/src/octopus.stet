@@ -7,6 +7,7 @@ import ./holds { Hold, assign, is_true_of, no_arm_holds_two }
 import ./jobs { share_jobs }
 import ./layout { Layout, accounts_for, has_one_line_only, lay_out }
 import ./plait { plait }
+import ./spiral { Curve }
 import ./weave { Weave, is_cut_cleanly, paints_each_arm_once, spares_letters, weave }
 
 const spare_seed_steps: List<u16> = [20_011, 40_009]
@@ -19,6 +20,8 @@ pub type Octopus {
   // There's one of these for each of the layout's objects.
   pub readonly holds: List<Hold>,
   pub readonly weave: Weave,
+  // What the arms were grown from.
+  curves: List<Curve>,
 }
   // Each object is held by an arm that can reach it, or is marked out of reach.
   claim @holds.size == @layout.props.size
@@ -49,14 +52,24 @@ pub fn Octopus.new(scene: Scene) -> Octopus {
   claim accounts_for(result.layout, scene.items)
 
   layout = lay_out(scene)
-  first = grown(scene, layout)
+  if not scene.is_flipped { return grown(scene, layout) }
+
+  // The search would find another pose for a flipped layout, so that takes the unflipped one's.
+  original = grown(scene, lay_out(scene.flipped()))
+  woven(layout, original.curves.map(curve => curve.mirrored()))
+}
+
+fn grown(scene: Scene, layout: Layout) -> Octopus {
+  claim identical(result.layout, layout)
+
+  first = woven(layout, grow(scene, layout))
   if has_one_line_only(scene) or first.hooks_name() { return first }
   if not share_jobs(layout).any(job => job is :clasp(_, _)) { return first }
 
   // Small letters are hard to hook, so try again from seeds that Regrow won't soon come to. A hook
   // isn't worth letting go of an object for.
   for step in spare_seed_steps {
-    other = grown(Scene { ..scene, seed: scene.seed +% step }, layout)
+    other = woven(layout, grow(Scene { ..scene, seed: scene.seed +% step }, layout))
     if other.hooks_name() and other.held_count() >= first.held_count() { return other }
   }
 
@@ -74,10 +87,10 @@ fn Octopus.hooks_name(self) -> Bool {
 
 fn Octopus.held_count(self) -> Int { @holds.count(hold => hold is :held(_)) }
 
-fn grown(scene: Scene, layout: Layout) -> Octopus {
+fn woven(layout: Layout, curves: [Curve]) -> Octopus {
   claim identical(result.layout, layout)
 
-  arms = grow(scene, layout)
+  arms: Arms = curves.map(curve => curve.arm())
   protected = layout.protected()
   holds = assign(arms, layout.props.map(prop => prop.grip))
   wishes = plait(
@@ -87,6 +100,5 @@ fn grown(scene: Scene, layout: Layout) -> Octopus {
     letters: layout.letters,
     ribbon: layout.ribbon?.solid else [],
   )
-  woven = weave(arms, protected, wishes)
-  Octopus { layout, arms, holds, weave: woven }
+  Octopus { layout, weave: weave(arms, protected, wishes), arms, holds, curves }
 }

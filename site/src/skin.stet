@@ -6,7 +6,7 @@ import ./octopus { Octopus }
 import ./paths { direction_at }
 import ./weave { Stretch, has_doubled_back }
 
-// The direction in which shadows fall.
+// The direction in which shadows fall. It's flipped with the octopus, for a true mirror image.
 const shadow_side = point(0.6, 0.8)
 
 const shadow_length = 20.0
@@ -34,23 +34,24 @@ pub data Skin { sections: List<Section>, suckers: List<Int> }
 pub fn sucker_radius(arm_radius: F64) -> F64 { 0.27 * arm_radius + 1.1 }
 
 pub fn skins_of(octopus: Octopus) -> List<Skin> {
-  var skins = octopus.arms.map(skin_of)
+  shadow_way = shadow_side.faced(octopus.layout.is_flipped)
+  var skins = octopus.arms.map(arm => skin_of(arm, shadow_way: shadow_way))
   order = octopus.weave.behind + octopus.weave.in_front
   for at, lower in order {
     for upper in order[at + 1..] {
-      cast_shadow(edit skins[lower.arm], lower, octopus.arms[upper.arm], upper)
+      cast_shadow(edit skins[lower.arm], lower, octopus.arms[upper.arm], upper, shadow_way)
     }
   }
 
   skins
 }
 
-pub fn skin_of(arm: Arm) -> Skin {
+pub fn skin_of(arm: Arm, shadow_way: Point = shadow_side) -> Skin {
   spine = arm.beads.map(bead => bead.center)
   directions = List.filled_by(spine.size, at => direction_at(spine, at))
   sections = List.filled_by(spine.size, at => {
     pattern = ((F64(at) - 2.0) * bead_spacing / plain_length).clamp(0.0, 1.0)
-    facing = directions[at].right().dot(shadow_side)
+    facing = directions[at].right().dot(shadow_way)
     Section {
       center: spine[at],
       along: directions[at],
@@ -97,7 +98,7 @@ fn sucker_places(sections: [Section], directions: [Point]) -> List<Int> {
   places
 }
 
-fn cast_shadow(edit skin: Skin, lower: Stretch, upper_arm: Arm, upper: Stretch) {
+fn cast_shadow(edit skin: Skin, lower: Stretch, upper_arm: Arm, upper: Stretch, shadow_way: Point) {
   for at in lower.from..=lower.to {
     edit section = skin.sections[at]
     here = Disc { center: section.center, radius: section.radius }
@@ -111,15 +112,15 @@ fn cast_shadow(edit skin: Skin, lower: Stretch, upper_arm: Arm, upper: Stretch) 
 
       side = section.along.right() * (0.5 * section.radius)
       section.left_dark =
-        max(section.left_dark, section.pattern * darkness(section.center - side, bead))
+        max(section.left_dark, section.pattern * darkness(section.center - side, bead, shadow_way))
       section.right_dark =
-        max(section.right_dark, section.pattern * darkness(section.center + side, bead))
+        max(section.right_dark, section.pattern * darkness(section.center + side, bead, shadow_way))
     }
   }
 }
 
-fn darkness(spot: Point, bead: Disc) -> F64 {
-  gap = spot.distance(bead.center + shadow_side * 4.0) - bead.radius
+fn darkness(spot: Point, bead: Disc, shadow_way: Point) -> F64 {
+  gap = spot.distance(bead.center + shadow_way * 4.0) - bead.radius
   (1.15 - gap / shadow_length).clamp(0.0, 1.0)
 }
 

@@ -123,6 +123,23 @@ pub fn Curve.samples(self, spacing: F64) -> List<Sample> {
   samples
 }
 
+// The same curve, on the other side of the sheet.
+pub fn Curve.mirrored(self) -> Curve {
+  Curve {
+    root: Root { ..@root, spot: @root.spot.mirrored(), heading: pi - @root.heading },
+    gesture: Gesture {
+      ..@gesture,
+      center: @gesture.center.mirrored(),
+      spin: -@gesture.spin,
+      turn: -@gesture.turn,
+      sway: -@gesture.sway,
+      ripple: -@gesture.ripple,
+    },
+    arch: -@arch,
+    reach: @reach,
+  }
+}
+
 pub fn Curve.arm(self) -> Arm {
   Arm { beads: @samples(bead_spacing).map(sample => sample.disc) }
 }
