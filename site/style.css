@@ -175,11 +175,16 @@ main > header p { margin: 0.25rem 0 0; color: var(--muted-foreground) }
   .panel { padding-inline: 1rem }
 }
 
+/* This keeps the toolbar to two rows on all but the narrowest phones. */
+@media (max-width: 30rem) {
+  .toolbar button:not(.icon) { padding-inline: 0.55rem }
+}
+
 /* A tall phone keeps the sheet in view over the dials, unless the keyboard needs the room. */
 @media (max-width: 30rem) and (min-height: 44rem) {
   main { display: block }
   main:not(:has(#name:focus, #motto:focus)) .desk { position: sticky; z-index: 1 }
 
   /* A control that gets the focus is scrolled out from under the sheet and its toolbar. */
-  html:has(.panel :focus-visible:not(#name, #motto)) { scroll-padding-top: calc(100vw + 7rem) }
+  html:has(.panel :focus-visible:not(#name, #motto)) { scroll-padding-top: calc(100vw + 9rem) }
 }

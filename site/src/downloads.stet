@@ -22,7 +22,8 @@ pub action save(format: Format) {
   picture = studio.picture else return
   (ink, water) = (studio.design.ink, studio.design.water)
   marks = draw_frame(picture.octopus.layout.outline, water) + picture.marks(ink, water)
-  name = "{file_stem(picture.scene.name)}.{format.name}"
+  suffix = if picture.scene.is_flipped { "-flipped" } else { "" }
+  name = "{file_stem(picture.scene.name)}{suffix}.{format.name}"
   match format {
     :svg => Files.download(File([svg_file(marks, ink)], name, type: "image/svg+xml"))
     :png => if await png_of(marks, ink) is some(image) {

@@ -27,17 +27,18 @@ test "the SVG is of the latest design without its guides, even if it's asked for
   expect is_same
 }
 
-fn download_png(tab: BrowserTab) -> TestFile {
+pub fn download_png(tab: BrowserTab) -> TestFile {
+  earlier = tab.downloads().size
   tab.click("Download PNG")
 
   // The browser encodes it in real time, which the test's clock skips over, so keep asking.
   for _ in 0..10_000 {
-    if not tab.downloads().is_empty() { break }
+    if tab.downloads().size > earlier { break }
     wait(10ms)
   }
 
-  expect tab.downloads().size == 1
-  tab.downloads()[0]
+  expect tab.downloads().size == earlier + 1
+  tab.downloads()[earlier]
 }
 
 test "the PNG is 3000 pixels square" {

@@ -68,7 +68,7 @@ pub view Handles() {
     <Handle
       piece={:head}
       label="Move the head"
-      center={studio.layout.hub + point(10, -115)}
+      center={studio.layout.hub + point(10, -115).faced(studio.layout.is_flipped)}
       turn={0.0}
     />
     for prop in studio.layout.props key prop.kind {

@@ -60,5 +60,6 @@ fn description() -> Text {
   scene = studio.scene
   name = if scene.name.is_blank() { "" } else { ", holding the name {scene.name.trim()}" }
   motto = if studio.layout.ribbon is none { "" } else { ", with the motto {scene.motto.trim()}" }
-  "An octopus in the {scene.frame.name} frame{name}{motto}"
+  octopus = if scene.is_flipped { "A flipped octopus" } else { "An octopus" }
+  "{octopus} in the {scene.frame.name} frame{name}{motto}"
 }

@@ -92,6 +92,8 @@ pub fn step_forward() {
 
 pub fn regrow() { change_scene(Scene { ..@scene, seed: @scene.seed +% 1 }) }
 
+pub fn flip() { change_scene(@scene.flipped()) }
+
 task follow_scene {
   restart on @scene
 

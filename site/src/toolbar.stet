@@ -32,6 +32,13 @@ pub view Toolbar() {
       <Icon name={icons.refresh_cw}/>"Regrow"
     </button>
     <button
+      aria-pressed={studio.scene.is_flipped}
+      data-tip="Mirror the octopus and its objects, but not the lettering"
+      on.click={studio.flip()}
+    >
+      <Icon name={icons.flip_vertical_2}/>"Flip"
+    </button>
+    <button
       class="icon"
       aria-label="Undo"
       data-tip="Undo"
