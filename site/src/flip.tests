@@ -1,5 +1,5 @@
 // Checks that a flipped octopus is the same octopus. Other files check that it keeps the rules.
-import ./arm { all_arms }
+import ./arm { ArmNumber, all_arms }
 import ./design { Item, Scene, Spot }
 import ./draw_name { draw_name }
 import ./draw_ribbon { draw_ribbon }
@@ -8,11 +8,11 @@ import ./marks { Mark }
 import ./octopus { Octopus }
 import ./paths { Line }
 import ./picture { Picture }
-import ./samples { any_scene }
+import ./samples { any_scene, lettered }
 
 // The numbers of the arms that aren't the mirror image of what they were, bead for bead.
-fn changed_arms(before: Octopus, after: Octopus) -> List<Int> {
-  all_arms.map(number => Int(number)).filter(number => {
+fn changed_arms(before: Octopus, after: Octopus) -> List<ArmNumber> {
+  all_arms.filter(number => {
     (ours, theirs) = (before.arms[number].beads, after.arms[number].beads)
     ours.size != theirs.size or List.filled_by(ours.size, at => Int(at)).any(at => {
       expected = point(1000.0 - ours[at].center.x, ours[at].center.y)
@@ -72,4 +72,43 @@ test "a quill that's too far from the head is too far on the other side too" {
   (before, after) = (Octopus(scene), Octopus(scene.flipped()))
   expect before.holds == [:too_far] and before.layout.props[0].grip == point(200, 844)
   expect after.holds == [:too_far] and after.layout.props[0].grip == point(800, 844)
+}
+
+// For each place where the spines of two of these arms cross, whether the one with the lower number
+// is on top.
+fn uppers(octopus: Octopus, numbers: [ArmNumber]) -> List<Bool> {
+  var found = List<Bool>()
+  order = octopus.weave.behind + octopus.weave.in_front
+  for later, arm in octopus.arms {
+    for number, other in octopus.arms[..later] {
+      if not numbers.has(number) or not numbers.has(later) { continue }
+      var was_crossing = false
+      for at, bead in arm.beads[..arm.last()] {
+        met = other.beads[..other.last()].find_where(it => it.center.distance(bead.center) < 3.0)
+        if not was_crossing and met is some(other_at) {
+          ours = order.find_where(it => it.paints(later, at)) else panic("an arm isn't painted")
+          found.push(order[ours..].any(it => it.paints(number, other_at)))
+        }
+
+        was_crossing = met is not none
+      }
+    }
+  }
+
+  found
+}
+
+// An arm that now has to go behind a letter may take another down with it.
+test "a flip leaves the same arm on top at nineteen crossings in twenty, whatever the lettering" {
+  set_time_limit(3m)
+  var crossings = 0, kept = 0
+  for scene in List.filled_by(20, any_scene) + List.filled_by(20, lettered) {
+    (before, after) = (Octopus(scene), Octopus(scene.flipped()))
+    steady = all_arms.filter(number => not changed_arms(before, after).has(number))
+    (ours, theirs) = (uppers(before, steady), uppers(after, steady))
+    crossings += ours.size
+    kept += List.filled_by(ours.size, at => ours[at] == theirs[at]).count(is_same => is_same)
+  }
+
+  expect crossings > 80 and 20 * kept >= 19 * crossings
 }

@@ -8,7 +8,7 @@ import ./jobs { share_jobs }
 import ./layout { Layout, accounts_for, has_one_line_only, lay_out }
 import ./plait { plait }
 import ./spiral { Curve }
-import ./weave { Weave, is_cut_cleanly, paints_each_arm_once, spares_letters, weave }
+import ./weave { Stretch, Weave, is_cut_cleanly, paints_each_arm_once, spares_letters, weave }
 
 const spare_seed_steps: List<u16> = [20_011, 40_009]
 const least_hook_beads = 4
@@ -56,7 +56,7 @@ pub fn Octopus.new(scene: Scene) -> Octopus {
 
   // The search would find another pose for a flipped layout, so that takes the unflipped one's.
   original = grown(scene, lay_out(scene.flipped()))
-  woven(layout, original.curves.map(curve => curve.mirrored()))
+  woven(layout, original.curves.map(curve => curve.mirrored()), earlier: original.weave.order())
 }
 
 fn grown(scene: Scene, layout: Layout) -> Octopus {
@@ -87,7 +87,7 @@ fn Octopus.hooks_name(self) -> Bool {
 
 fn Octopus.held_count(self) -> Int { @holds.count(hold => hold is :held(_)) }
 
-fn woven(layout: Layout, curves: [Curve]) -> Octopus {
+fn woven(layout: Layout, curves: [Curve], earlier: [Stretch] = []) -> Octopus {
   claim identical(result.layout, layout)
 
   arms: Arms = curves.map(curve => curve.arm())
@@ -99,6 +99,7 @@ fn woven(layout: Layout, curves: [Curve]) -> Octopus {
     protected,
     letters: layout.letters,
     ribbon: layout.ribbon?.solid else [],
+    earlier: earlier,
   )
   Octopus { layout, weave: weave(arms, protected, wishes), arms, holds, curves }
 }

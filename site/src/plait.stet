@@ -3,7 +3,7 @@
 import ./arm { ArmNumber, Arms, all_arms }
 import ./geometry { Area, Disc }
 import ./lettering { Letter }
-import ./weave { Wish, covers_any, crosses, touches }
+import ./weave { Stretch, Wish, covers_any, crosses, touches }
 
 const lowest = -3
 const highest = 4
@@ -16,6 +16,7 @@ const end_beads = 80
 type Contact = bead(arm: ArmNumber, at: Int) | solid
 
 // `meets` has the positions of the parts that this one crosses, in order, with none for a solid.
+// `kept` has those that it crossed before a flip too, and whether it was on top.
 data Part {
   arm: ArmNumber,
   from: Int,
@@ -24,14 +25,18 @@ data Part {
   height: Int = 0,
   is_grip: Bool = false,
   meets: List<Int?> = [],
+  kept: List<(Int, Bool)> = [],
 }
 
+// `earlier` has the stretches from before a flip, in the order in which they were painted. The arms
+// then cross as they did, so far as the lettering allows.
 pub fn plait(
   arms: Arms,
   solids: [Disc],
   protected: [Area],
   letters: [Letter] = [],
   ribbon: [Disc] = [],
+  earlier: [Stretch] = [],
 ) -> List<List<Wish>> {
   contacts = all_arms.map(
     arm => List.filled_by(arms[arm].beads.size, at => contacts_of(arms, arm, at, solids))
@@ -46,6 +51,8 @@ pub fn plait(
 
   for at in 0..parts.size {
     parts[at].meets = meetings(parts[at], parts, contacts[parts[at].arm])
+    parts[at].kept = earlier_crossings(parts[at], parts, contacts[parts[at].arm], earlier)
+    parts[at].height = earlier_height(parts[at], earlier)
   }
 
   for _ in 0..3 {
@@ -111,7 +118,7 @@ fn meetings(part: Part, parts: [Part], contacts: [List<Contact>]) -> List<Int?> 
     for contact in touched {
       other = match contact {
         :solid => none
-        :bead(arm, at) => parts.find_where(it => it.arm == arm and it.from <= at <= it.to)
+        :bead(arm, at) => part_with(parts, arm, at)
       }
 
       if not met.has(other) { met.push(other) }
@@ -119,6 +126,36 @@ fn meetings(part: Part, parts: [Part], contacts: [List<Contact>]) -> List<Int?> 
   }
 
   met
+}
+
+fn part_with(parts: [Part], arm: ArmNumber, at: Int) -> Int? {
+  parts.find_where(it => it.arm == arm and it.from <= at <= it.to)
+}
+
+fn earlier_height(part: Part, earlier: [Stretch]) -> Int {
+  stretch = earlier.first_where(it => it.paints(part.arm, (part.from + part.to) / 2))
+  min(stretch?.height else 0, part.ceiling)
+}
+
+fn earlier_crossings(
+  part: Part,
+  parts: [Part],
+  contacts: [List<Contact>],
+  earlier: [Stretch],
+) -> List<(Int, Bool)> {
+  var kept = List<(Int, Bool)>()
+  for at in part.from..=part.to {
+    ours = earlier.find_where(it => it.paints(part.arm, at)) else continue
+    for contact in contacts[at] {
+      :bead(arm, other_at) = contact else continue
+      other = part_with(parts, arm, other_at) else continue
+      if kept.any(it => it.0 == other) { continue }
+      theirs = earlier.find_where(it => it.paints(arm, other_at)) else continue
+      kept.push((other, ours > theirs))
+    }
+  }
+
+  kept
 }
 
 // Gives one part the height that's best while the others stay as they are.
@@ -133,7 +170,7 @@ fn settle(edit parts: List<Part>, at: Int) {
 }
 
 // Each change between over and under counts. So does passing behind a solid, except that an arm's
-// grip should be in front of what it holds.
+// grip should be in front of what it holds. A crossing that a flip leaves as it was counts too.
 fn merit(parts: [Part]) -> Int {
   var total = 0, was_over: Bool? = none
   for at, part in parts {
@@ -150,6 +187,10 @@ fn merit(parts: [Part]) -> Int {
       }
 
       was_over = is_over
+    }
+
+    for (other, was_on_top) in part.kept {
+      if was_on_top == ((part.height, at) > (parts[other].height, other)) { total += 4 }
     }
   }
 

@@ -17,6 +17,8 @@ pub data Wish { to: Int, height: Int }
 // The lists are in the order in which they're painted.
 pub data Weave { behind: List<Stretch>, in_front: List<Stretch> }
 
+pub fn Weave.order(self) -> List<Stretch> { @behind + @in_front }
+
 // Whether the stretch paints an arm from this bead to the next.
 pub fn Stretch.paints(self, arm: Int, bead: Int) -> Bool { @arm == arm and @from <= bead < @to }
 
