@@ -1,11 +1,9 @@
 // Checks that a flipped octopus is the same octopus. Other files check that it keeps the rules.
-import ./arm { ArmNumber, all_arms }
-import ./design { Item, Scene, Spot }
+import ./design { Item, Spot }
 import ./draw_name { draw_name }
 import ./draw_ribbon { draw_ribbon }
 import ./geometry { Area, point }
 import ./marks { Mark }
-import ./octopus { Octopus }
 import ./paths { Line }
 import ./picture { Picture }
 import ./samples { any_scene, lettered }
@@ -111,4 +109,42 @@ test "a flip leaves the same arm on top at nineteen crossings in twenty, whateve
   }
 
   expect crossings > 80 and 20 * kept >= 19 * crossings
+}
+
+// The farthest that any bead of a flipped arm is from the mirror image of that arm as it was.
+fn drift(before: Octopus, after: Octopus, number: ArmNumber) -> F64 {
+  mirror = before.arms[number].beads.map(bead => point(1000.0 - bead.center.x, bead.center.y))
+  gaps =
+    after.arms[number].beads.map(bead => mirror.map(it => it.distance(bead.center)).min() else 0.0)
+  gaps.max() else 0.0
+}
+
+// In each of these, the mirror image of one object would lie on the name.
+test "an object that a flip would put on the name slides off, and only its own arm follows it" {
+  scene = any_scene(each(102, 202, 216, 260))
+  (before, after) = (Octopus(scene), Octopus(scene.flipped()))
+  slid = List
+    .filled_by(before.holds.size, at => Int(at))
+    .filter(at => after.layout.props[at] != before.layout.props[at].mirrored())
+  expect slid.size == 1 and after.holds == before.holds
+  :held(number) = after.holds[slid[0]] else panic("the object isn't held")
+  expect changed_arms(before, after) == [number] and drift(before, after, number) < 25.0
+  expect after.curves[number].gesture.center == after.layout.props[slid[0]].grip
+}
+
+test "an object that slides into reach is taken by a free arm" {
+  scene = any_scene(245)
+  expect Octopus(scene).holds == [:held(3), :held(2), :too_far]
+  expect Octopus(scene.flipped()).holds == [:held(3), :held(2), :held(1)]
+}
+
+test "when the head rises off an accent, the arms stay on it and keep their pose" {
+  scene = Scene { frame: :heart, name: "Å" }
+  (before, after) = (Octopus(scene), Octopus(scene.flipped()))
+  rise = after.layout.hub - before.layout.hub
+  expect rise.y < 0.0 and after.holds == before.holds
+  for number in all_arms {
+    expect after.arms[number].root().distance(before.arms[number].root().mirrored() + rise) < 1e-6
+    expect drift(before, after, number) < 25.0
+  }
 }

@@ -2,7 +2,7 @@
 // until they stop improving. It does so again once it can see where the others have gone.
 import math { pi }
 import random { Rng }
-import ./arm { arm_count }
+import ./arm { ArmNumber, arm_count }
 import ./body { heading_of, root_of, root_radius }
 import ./design { Scene, share }
 import ./field { Field }
@@ -23,8 +23,16 @@ const nudges = 70
 // From the outside in, since the outer arms have the most water to fill.
 const growing_order = [0, 7, 1, 6, 2, 5, 3, 4]
 
-// What one arm has to do. `curl` is from 0 to 1.
-data Brief { root: Root, job: Job, curl: F64 }
+// An arm that's mended has only one round, so it minds the walls from the start.
+const mending_strictness = 8.0
+
+// What one arm has to do. `curl` is from 0 to 1. An arm that's being mended has a `model` to keep
+// to.
+data Brief { root: Root, job: Job, curl: F64, model: Model? = none }
+
+// A curve as it was, and the cost of each unit that the arm strays from it.
+data Model { gesture: Gesture, beads: List<Disc>, stiffness: F64 }
+
 data Attempt { curve: Curve, cost: F64 }
 
 export fn grow(scene: Scene, layout: Layout) -> List<Curve> {
@@ -56,7 +64,31 @@ export fn grow(scene: Scene, layout: Layout) -> List<Curve> {
   curves.map(curve => curve else panic("an arm wasn't grown"))
 }
 
-fn is_inside(curve: Curve, layout: Layout) -> Bool {
+// Grows one arm of a flipped octopus again, for a job, and as near as it can to where it was.
+export fn mend(
+  scene: Scene,
+  layout: Layout,
+  curves: List<Curve>,
+  number: ArmNumber,
+  job: Job,
+  stiffness: F64,
+) -> Curve {
+  curve = curves[number]
+  brief = Brief {
+    root: Root { ..curve.root, spot: root_of(layout.hub, arm_count - 1 - number) },
+    job,
+    curl: share(scene.curl),
+    model: Model { gesture: curve.gesture, beads: curve.arm().beads, stiffness },
+  }
+
+  var around = Surroundings.of(layout, share(scene.tangle))
+  around.strictness = mending_strictness
+  around.arms = other_arms(curves.map(it => some(it)), [], number)
+  var rng = random.stream(scene.seed, number)
+  best_curve(brief, none, around, edit rng)
+}
+
+pub fn is_inside(curve: Curve, layout: Layout) -> Bool {
   curve.arm().beads.all(bead => depth_in(layout.outline, bead.center) > bead.radius)
 }
 
@@ -103,10 +135,27 @@ fn best_curve(brief: Brief, earlier: Curve?, around: Surroundings, edit rng: Rng
 
 fn attempt(brief: Brief, gesture: Gesture, around: Surroundings) -> Attempt {
   curve = aim(brief.root, gesture)
-  Attempt { cost: around.cost(curve, brief.job), curve }
+  var cost = around.cost(curve, brief.job)
+  if brief.model is some(model) { cost += model.stiffness * straying(curve, model.beads) }
+  Attempt { cost, curve }
+}
+
+// The mean distance from a place on the curve to the bead that's the same share of the way along.
+fn straying(curve: Curve, beads: [Disc]) -> F64 {
+  samples = curve.samples(16.0)
+  var total = 0.0
+  for at, sample in samples {
+    total += sample.disc.center.distance(beads[at * (beads.size - 1) / (samples.size - 1)].center)
+  }
+
+  total / F64(samples.size)
 }
 
 fn guess(brief: Brief, around: Surroundings, edit rng: Rng) -> Gesture {
+  if brief.model is some(model) and rng.chance(0.7) {
+    return nudged(brief, model.gesture, 2.0 * rng.float(), edit rng)
+  }
+
   (center, radius) = match brief.job {
     :hold(grip) => (grip, between(edit rng, 36, 46))
     :clasp(letters, handholds) => {

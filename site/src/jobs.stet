@@ -16,15 +16,61 @@ pub type Job = hold(grip: Point) | clasp(letters: Area, handholds: List<Point>) 
 
 // Returns a job for each arm.
 pub fn share_jobs(layout: Layout) -> List<Job> {
-  var jobs = layout.props.map(prop => Job.hold(prop.grip)).filter(job => {
-    all_arms.any(number => is_within_reach(job, layout.hub, number))
-  })
-
+  var jobs = holding_jobs(layout)
   jobs.append(clasps(layout, arm_count - jobs.size))
   while jobs.size < arm_count { jobs.push(:roam) }
   while trade(edit jobs, layout.hub) or rescue(edit jobs, layout.hub) {}
+  those_in_reach(jobs, layout.hub)
+}
+
+// The jobs of a flipped octopus. An arm keeps its object if it can still reach it, and otherwise
+// that goes to the arm that it suits best.
+pub fn flipped_jobs(original: Layout, layout: Layout) -> List<Job> {
+  // The rest of this file counts the arms from the left.
+  var jobs = share_jobs(original).reversed().map(job => carried_over(job, original, layout))
+  for number in all_arms {
+    if not is_within_reach(jobs[number], layout.hub, number) { jobs[number] = :roam }
+  }
+
+  for job in holding_jobs(layout) {
+    if jobs.has(job) { continue }
+    free = all_arms.filter(number => jobs[number] is not :hold(_))
+    jobs[free.min_by(number => strain(job, layout.hub, number)) else panic("no arm is free")] = job
+  }
+
+  while rescue(edit jobs, layout.hub) {}
+  those_in_reach(jobs, layout.hub).reversed()
+}
+
+// The root of the arm that's sent for the object at `grip`, if one is.
+pub fn root_sent_to(layout: Layout, grip: Point) -> Point? {
+  jobs = share_jobs(layout)
+  root_of(layout.hub, try all_arms.first_where(number => jobs[number] == :hold(grip)))
+}
+
+fn carried_over(job: Job, original: Layout, layout: Layout) -> Job {
+  match job {
+    :hold(grip) => {
+      kind = original.props.first_where(prop => prop.grip == grip)?.kind
+      layout.props.first_where(prop => prop.kind == kind).map(prop => Job.hold(prop.grip))
+        else :roam
+    }
+    // Other letters are now where this arm is, so it may choose among them all.
+    :clasp(_, _) => clasp_of(layout.letters, layout.protected())
+    :roam => :roam
+  }
+}
+
+// There's one for each object that some arm can reach.
+fn holding_jobs(layout: Layout) -> List<Job> {
+  layout.props.map(prop => Job.hold(prop.grip)).filter(job => {
+    all_arms.any(number => is_within_reach(job, layout.hub, number))
+  })
+}
+
+fn those_in_reach(jobs: [Job], hub: Point) -> List<Job> {
   List.filled_by(arm_count, number => {
-    if is_within_reach(jobs[number], layout.hub, number) { jobs[number] } else { :roam }
+    if is_within_reach(jobs[number], hub, number) { jobs[number] } else { :roam }
   })
 }
 
@@ -35,10 +81,13 @@ fn clasps(layout: Layout, spare_arms: Int) -> List<Job> {
   letters = layout.letters.filter(letter => not handholds_on(letter, protected).is_empty())
   count = if letters.size >= 6 and spare_arms >= 6 { 3 } else { min(2, letters.size) }
   List.filled_by(count, at => {
-    run = letters[at * letters.size / count..(at + 1) * letters.size / count]
-    bounds = Area.enclosing(run.flat_map(letter => letter.bounds.corners()))
-    :clasp(bounds, run.flat_map(letter => handholds_on(letter, protected)))
+    clasp_of(letters[at * letters.size / count..(at + 1) * letters.size / count], protected)
   })
+}
+
+fn clasp_of(run: [Letter], protected: [Area]) -> Job {
+  bounds = Area.enclosing(run.flat_map(letter => letter.bounds.corners()))
+  :clasp(bounds, run.flat_map(letter => handholds_on(letter, protected)))
 }
 
 // The spots on a letter's strokes where an arm could lie without covering anything protected.

@@ -35,7 +35,7 @@ pub data Surroundings {
 
 pub fn Surroundings.of(layout: Layout, tangle: F64) -> Surroundings {
   var walls = Field.inside(layout.outline)
-  for disc in head_of(layout.hub) { walls.add(disc) }
+  for disc in head_of(layout.hub, is_flipped: layout.is_flipped) { walls.add(disc) }
   Surroundings {
     hub: layout.hub,
     protected: layout.protected(),

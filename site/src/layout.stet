@@ -6,6 +6,8 @@ import ./body { head_of, web_of }
 import ./design { Item, Scene }
 import ./frames { Frame }
 import ./geometry { Area, Disc, Point, apart, point, sheet_size, toward }
+import ./holds { can_reach }
+import ./jobs { root_sent_to }
 import ./lettering { Letter, set_name, spell, spell_motto }
 import ./objects { Kind, Prop, object_radius }
 import ./paths { Line, depth_in }
@@ -30,6 +32,7 @@ const object_spill = 8.0
 const head_spill = 6.0
 
 const either_way = [0.0, 1.0, -1.0, 2.0]
+const short_slide = 120.0
 const ring_spacing = 12.0
 const sheet = Area { left: 0, top: 0, right: sheet_size, bottom: sheet_size }
 
@@ -66,7 +69,7 @@ pub fn lay_out(scene: Scene) -> Layout {
   Layout { ..empty, is_flipped: scene.is_flipped }.filled(
     if scene.head is none { none } else { arranged.chosen_hub().map(hub => hub.mirrored()) },
     arranged.every_prop().map(prop => prop.mirrored()),
-    spares_later: true,
+    original: arranged,
   )
 }
 
@@ -94,16 +97,16 @@ fn lettering_for(scene: Scene) -> Layout {
   layout
 }
 
-// Adds the head and the objects. A flipped head first rises off any tall accent. With
-// `spares_later`, one that has to slide keeps off the places of those that come after it, and
-// doesn't push them aside.
-fn Layout.filled(self, head: Point?, props: [Prop], spares_later: Bool = false) -> Layout {
+// Adds the head and the objects. A flipped head first rises off any tall accent. `original` is the
+// layout that they're the mirror image of, if there is one.
+fn Layout.filled(self, head: Point?, props: [Prop], original: Layout? = none) -> Layout {
   var layout = self
   while layout.is_flipped and layout.is_name_under(head_ink(layout.hub)) { layout.hub.y -= 2.0 }
   if head is some(wanted) { layout.hub = layout.settled_head(wanted) }
   for at, wanted in props {
-    found = if spares_later and not layout.has_room_for(wanted) {
-      layout.with_also(props[at..]).settled(wanted)
+    found = if original is some(it) and not layout.has_room_for(wanted) {
+      root = root_sent_to(it, wanted.grip.mirrored()).map(spot => spot.mirrored())
+      layout.slid_aside(wanted, props[at + 1..], root)
     } else {
       layout.settled(wanted)
     }
@@ -117,7 +120,16 @@ fn Layout.filled(self, head: Point?, props: [Prop], spares_later: Bool = false) 
   layout
 }
 
-fn Layout.with_also(self, props: [Prop]) -> Layout { Layout { ..self, props: @props + props } }
+// Settles an object that a flip has left with no room. It keeps off the places of the `later` ones,
+// so as not to push them aside, and within reach of its own arm's `root` if it can.
+fn Layout.slid_aside(self, wanted: Prop, later: [Prop], root: Point?) -> Prop? {
+  crowded = Layout { ..self, props: @props + [wanted] + later }
+  found = nearest(wanted.grip, short_slide, grip => {
+    can_reach(root else grip, grip) and crowded.has_room_for(Prop { ..wanted, grip })
+  })
+
+  if found is some(grip) { Prop { ..wanted, grip } } else { crowded.settled(wanted) }
+}
 
 // Those that are left off come last, so that one which later finds room pushes no other aside.
 pub fn Layout.every_prop(self) -> List<Prop> { @props + @left_off }
@@ -174,7 +186,7 @@ pub fn Layout.settled_head(self, wanted: Point) -> Point {
 pub fn Layout.settled(self, wanted: Prop, turns: [F64] = either_way) -> Prop? {
   claim if result is some(prop) { prop.kind == wanted.kind and keeps_off(prop, @ribbon) }
 
-  for (distance, room) in [(120.0, coil_room), (sheet_size, coil_room), (sheet_size, 20.0)] {
+  for (distance, room) in [(short_slide, coil_room), (sheet_size, coil_room), (sheet_size, 20.0)] {
     for eighths in turns {
       turned = Prop { ..wanted, turn: wanted.turn + eighths * tau / 8.0 }
       found =

@@ -2,6 +2,7 @@
 // up with, an Octopus can't be made unless it keeps the rules.
 import ./arm { Arms }
 import ./design { Scene }
+import ./flip { flipped }
 import ./growth { grow }
 import ./holds { Hold, assign, is_true_of, no_arm_holds_two }
 import ./jobs { share_jobs }
@@ -21,7 +22,7 @@ pub type Octopus {
   pub readonly holds: List<Hold>,
   pub readonly weave: Weave,
   // What the arms were grown from.
-  curves: List<Curve>,
+  pub readonly curves: List<Curve>,
 }
   // Each object is held by an arm that can reach it, or is marked out of reach.
   claim @holds.size == @layout.props.size
@@ -55,8 +56,7 @@ pub fn Octopus.new(scene: Scene) -> Octopus {
   if not scene.is_flipped { return grown(scene, layout) }
 
   // The search would find another pose for a flipped layout, so that takes the unflipped one's.
-  original = grown(scene, lay_out(scene.flipped()))
-  woven(layout, original.curves.map(curve => curve.mirrored()), earlier: original.weave.order())
+  flipped(grown(scene, lay_out(scene.flipped())), scene, layout)
 }
 
 fn grown(scene: Scene, layout: Layout) -> Octopus {
@@ -85,9 +85,9 @@ fn Octopus.hooks_name(self) -> Bool {
   }) >= least_hook_beads
 }
 
-fn Octopus.held_count(self) -> Int { @holds.count(hold => hold is :held(_)) }
+pub fn Octopus.held_count(self) -> Int { @holds.count(hold => hold is :held(_)) }
 
-fn woven(layout: Layout, curves: [Curve], earlier: [Stretch] = []) -> Octopus {
+pub fn woven(layout: Layout, curves: [Curve], earlier: [Stretch] = []) -> Octopus {
   claim identical(result.layout, layout)
 
   arms: Arms = curves.map(curve => curve.arm())

@@ -2,7 +2,7 @@ import ./design { Item, Spot }
 import ./frames { Frame }
 import ./geometry { Disc, point, wrapped }
 import ./paths { depth_in }
-import ./samples { any_scene, lettered }
+import ./samples { any_flipped, any_scene, lettered }
 
 test "an object in the far corner is out of reach, until the head moves toward it" {
   items: List<Item> = [Item { kind: :key, spot: Spot { x: 800, y: 840 } }]
@@ -12,9 +12,9 @@ test "an object in the far corner is out of reach, until the head moves toward i
 }
 
 test "whatever the scene, every object within reach is held, and the arms keep inside the frame" {
-  set_time_limit(2m)
+  set_time_limit(3m)
   number = each(0..24)
-  octopus = Octopus(each(any_scene(number), lettered(number)))
+  octopus = Octopus(each(any_scene(number), lettered(number), any_flipped(number)))
   expect not octopus.holds.has(:no_way_through)
   for arm in octopus.arms {
     expect arm.beads.all(bead => depth_in(octopus.layout.outline, bead.center) > bead.radius)
