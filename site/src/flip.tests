@@ -3,6 +3,8 @@ import ./design { Item, Spot }
 import ./draw_name { draw_name }
 import ./draw_ribbon { draw_ribbon }
 import ./geometry { Area, point }
+import ./legibility { hooks_over_name }
+import ./layout { lay_out }
 import ./marks { Mark }
 import ./paths { Line }
 import ./picture { Picture }
@@ -121,7 +123,7 @@ fn drift(before: Octopus, after: Octopus, number: ArmNumber) -> F64 {
 
 // In each of these, the mirror image of one object would lie on the name.
 test "an object that a flip would put on the name slides off, and only its own arm follows it" {
-  scene = any_scene(each(102, 202, 216, 260))
+  scene = any_scene(each(102, 202, 362))
   (before, after) = (Octopus(scene), Octopus(scene.flipped()))
   slid = List
     .filled_by(before.holds.size, at => Int(at))
@@ -130,6 +132,14 @@ test "an object that a flip would put on the name slides off, and only its own a
   :held(number) = after.holds[slid[0]] else panic("the object isn't held")
   expect changed_arms(before, after) == [number] and drift(before, after, number) < 25.0
   expect after.curves[number].gesture.center == after.layout.props[slid[0]].grip
+}
+
+// The nearest clear water is just out of arm 4's reach. Arm 3 shifts too, to keep its hook.
+test "an object slides a way that keeps it with its own arm" {
+  (before, after) = (Octopus(any_scene(216)), Octopus(any_scene(216).flipped()))
+  expect after.layout.props[1] != before.layout.props[1].mirrored() and after.holds[1] == :held(3)
+  expect after.holds == before.holds and changed_arms(before, after) == [2, 3]
+  expect drift(before, after, 3) < 25.0
 }
 
 test "an object that slides into reach is taken by a free arm" {
@@ -147,4 +157,31 @@ test "when the head rises off an accent, the arms stay on it and keep their pose
     expect after.arms[number].root().distance(before.arms[number].root().mirrored() + rise) < 1e-6
     expect drift(before, after, number) < 25.0
   }
+}
+
+fn plain_mirror_image(scene: Scene) -> Octopus {
+  original = Octopus(scene)
+  curves = original.curves.map(curve => curve.mirrored())
+  woven(lay_out(scene.flipped()), curves, earlier: original.weave.order())
+}
+
+test "one arm shifts a little, where the mirror image would lose its hook on the name" {
+  scene = Scene { name: each("Elizabeth", "Liam", "Ella", "Mom") }
+  (before, after) = (Octopus(scene), Octopus(scene.flipped()))
+  expect hooks_over_name(before) and not hooks_over_name(plain_mirror_image(scene))
+  expect hooks_over_name(after) and after.holds == before.holds
+  [number] = changed_arms(before, after) else panic("it isn't just one arm")
+  expect drift(before, after, number) < 25.0
+}
+
+test "no arm changes, unless something has slid or the mirror image has a flaw that's new" {
+  set_time_limit(3m)
+  number = each(0..15)
+  scene = each(any_scene(number), lettered(number))
+  (before, mirror) = (Octopus(scene), plain_mirror_image(scene))
+  has_slid = mirror.layout.hub != before.layout.hub.mirrored()
+    or mirror.layout.props != before.layout.props.map(prop => prop.mirrored())
+  expect has_slid
+    or flaws(mirror) > flaws(before)
+    or changed_arms(before, Octopus(scene.flipped())) == []
 }

@@ -11,6 +11,7 @@ import ./holds { reach }
 import ./jobs { Job, share_jobs }
 import ./judge { Surroundings }
 import ./layout { Layout }
+import ./lettering { Letter }
 import ./paths { depth_in }
 import ./spiral { Curve, Gesture, Root, aim, tip_radius }
 
@@ -25,13 +26,14 @@ const growing_order = [0, 7, 1, 6, 2, 5, 3, 4]
 
 // An arm that's mended has only one round, so it minds the walls from the start.
 const mending_strictness = 8.0
+const hook_worth = 3000.0
 
 // What one arm has to do. `curl` is from 0 to 1. An arm that's being mended has a `model` to keep
 // to.
 data Brief { root: Root, job: Job, curl: F64, model: Model? = none }
 
 // A curve as it was, and the cost of each unit that the arm strays from it.
-data Model { gesture: Gesture, beads: List<Disc>, stiffness: F64 }
+data Model { gesture: Gesture, beads: List<Disc>, stiffness: F64, name: List<Letter> }
 
 data Attempt { curve: Curve, cost: F64 }
 
@@ -78,13 +80,18 @@ export fn mend(
     root: Root { ..curve.root, spot: root_of(layout.hub, arm_count - 1 - number) },
     job,
     curl: share(scene.curl),
-    model: Model { gesture: curve.gesture, beads: curve.arm().beads, stiffness },
+    model: Model {
+      gesture: curve.gesture,
+      beads: curve.arm().beads,
+      stiffness,
+      name: layout.letters,
+    },
   }
 
   var around = Surroundings.of(layout, share(scene.tangle))
   around.strictness = mending_strictness
   around.arms = other_arms(curves.map(it => some(it)), [], number)
-  var rng = random.stream(scene.seed, number)
+  var rng = random.stream(scene.seed, stiffness.to_int_clamped() * arm_count + number)
   best_curve(brief, none, around, edit rng)
 }
 
@@ -136,7 +143,13 @@ fn best_curve(brief: Brief, earlier: Curve?, around: Surroundings, edit rng: Rng
 fn attempt(brief: Brief, gesture: Gesture, around: Surroundings) -> Attempt {
   curve = aim(brief.root, gesture)
   var cost = around.cost(curve, brief.job)
-  if brief.model is some(model) { cost += model.stiffness * straying(curve, model.beads) }
+  if brief.model is some(model) {
+    cost += model.stiffness * straying(curve, model.beads)
+    if brief.job is :clasp(_, _) and around.is_hook(curve.arm().beads, model.name) {
+      cost -= hook_worth
+    }
+  }
+
   Attempt { cost, curve }
 }
 

@@ -3,13 +3,17 @@
 import ./arm { Arm }
 import ./body { head_of, hub_radius }
 import ./field { Field, cell_at }
-import ./geometry { Area, Point }
+import ./geometry { Area, Disc, Point }
 import ./holds { is_coiled_round, reach }
 import ./jobs { Job }
 import ./layout { Layout }
+import ./lettering { Letter }
 import ./ribbon { fringe }
 import ./spiral { Curve, Sample }
-import ./weave { inked_area }
+import ./weave { covers_any, has_doubled_back, inked_area, touches }
+
+// An arm hooks the name if its spine is on the ink for this many beads.
+pub const least_hook_beads = 4
 
 const spacing = 11.0
 const missed_grip = 20_000.0
@@ -221,4 +225,40 @@ fn Surroundings.slipping(self, samples: [Sample], coil_start: Int, letters: Area
 
   if on_protected > 0 { return 700.0 + 25.0 * F64(on_protected) }
   if on_letter > 0 { -900.0 - 110.0 * F64(min(on_letter, 5)) } else { 0.0 }
+}
+
+// A slower and surer test of a hook, for an arm that may only move a little to find one. Its spine
+// has to run over the name's ink, and keep off what's protected between two places in the clear.
+pub fn Surroundings.is_hook(self, beads: [Disc], name: [Letter]) -> Bool {
+  var over_name = List<Point>(), is_blocked = false
+  for at, bead in beads {
+    if covers_any(beads[at..at + 1], @protected) {
+      is_blocked = true
+    } else if @letters.gap(cell_at(bead.center)) < 0.0 {
+      over_name.push(bead.center)
+    } else if (is_blocked or not over_name.is_empty()) and @is_in_the_clear(beads, at) {
+      if not is_blocked and are_on_ink(over_name, name) { return true }
+      (over_name, is_blocked) = ([], false)
+    }
+  }
+
+  not is_blocked and are_on_ink(over_name, name)
+}
+
+fn Surroundings.is_in_the_clear(self, beads: [Disc], at: Int) -> Bool {
+  bead = beads[at]
+  if @room_at(bead.center) < bead.radius + 9.0 { return false }
+  for other_at, other in beads {
+    if touches(bead, other) and has_doubled_back(bead, other, (at - other_at).abs()) {
+      return false
+    }
+  }
+
+  true
+}
+
+fn are_on_ink(spots: [Point], name: [Letter]) -> Bool {
+  spots.count(
+    spot => name.any(letter => letter.bounds.distance(spot) < 30.0 and letter.is_inked_at(spot))
+  ) >= least_hook_beads
 }

@@ -35,7 +35,7 @@ fn clear_of_corner(stroke: Line) -> Line {
 fn foot(layout: Layout, letter: Int) -> Line { clear_of_corner(last_stroke(layout, letter)) }
 
 // Whether the spine of an arm runs over the ink of the name, for three beads or more in all.
-fn hooks_over_name(octopus: Octopus) -> Bool {
+pub fn hooks_over_name(octopus: Octopus) -> Bool {
   shapes = octopus.layout.letters.flat_map(letter => letter.shapes.map(it => it + [it[0]]))
   in_front = octopus.weave.in_front.flat_map(it => octopus.arms[it.arm].beads[it.from..it.to])
   in_front.count(bead => shapes.any(shape => depth_in(shape, bead.center) > 0.0)) >= 3
@@ -294,4 +294,15 @@ test "an arm hooks over one of two lines in at least nine designs in ten, with a
   }
 
   expect 10 * scenes.count(is_hooked) >= 9 * scenes.size
+}
+
+test "an arm hooks over the name in at least nine flipped designs in ten" {
+  set_time_limit(10m)
+  scenes = if each(true, false) {
+    List.filled_by(80, with_a_name)
+  } else {
+    List.filled_by(80, with_two_lines_and_a_motto)
+  }
+
+  expect 10 * scenes.count(scene => is_hooked(scene.flipped())) >= 9 * scenes.size
 }

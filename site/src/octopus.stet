@@ -6,13 +6,13 @@ import ./flip { flipped }
 import ./growth { grow }
 import ./holds { Hold, assign, is_true_of, no_arm_holds_two }
 import ./jobs { share_jobs }
+import ./judge { least_hook_beads }
 import ./layout { Layout, accounts_for, has_one_line_only, lay_out }
 import ./plait { plait }
 import ./spiral { Curve }
 import ./weave { Stretch, Weave, is_cut_cleanly, paints_each_arm_once, spares_letters, weave }
 
 const spare_seed_steps: List<u16> = [20_011, 40_009]
-const least_hook_beads = 4
 
 pub type Octopus {
   pub readonly layout: Layout,
@@ -77,7 +77,7 @@ fn grown(scene: Scene, layout: Layout) -> Octopus {
 }
 
 // Whether the spine of an arm runs over the name's ink, for more than a bead or two.
-fn Octopus.hooks_name(self) -> Bool {
+pub fn Octopus.hooks_name(self) -> Bool {
   beads = @weave.in_front.flat_map(it => @arms[it.arm].beads[it.from..it.to])
   @layout.letters.sum(letter => {
     box = letter.box()

@@ -116,10 +116,19 @@ fn depth_in_ribbon(octopus: Octopus, bead: Disc) -> F64 {
   max(depth_in(face, bead.center), max(depth_in(left, bead.center), depth_in(right, bead.center)))
 }
 
+// The plain mirror image of each of these would have a coil behind the ribbon.
+const lost_by_a_flip = [35, 146, 269].map(number => lettered(number).flipped())
+
 // The last 40 beads are about a lap of a small coil.
 test "no coil is wasted under the ribbon, and no arm changes sides while it's on it" {
   set_time_limit(5m)
-  octopus = Octopus(lettered(each(0..60)))
+  octopus = Octopus(
+    each(
+      List.filled_by(60, lettered)
+        + List.filled_by(20, at => lettered(at).flipped())
+        + lost_by_a_flip
+    )
+  )
   for number, arm in octopus.arms {
     hidden = List.filled_by(40, back => arm.last() - 1 - back).count(at => {
       octopus.weave.behind.any(stretch => stretch.paints(number, at))

@@ -122,6 +122,8 @@ pub fn Band.tail(self, side: F64) -> Line {
   ])
 }
 
+pub fn Band.outlines(self) -> List<Line> { [@face(), @tail(-1), @tail(1)] }
+
 // The back of the ribbon, which shows between the face and a tail.
 pub fn Band.fold(self, side: F64) -> Line {
   @arc.bent([
