@@ -43,7 +43,8 @@ fn named(number: Int) -> Scene {
 
 test "no fill or pen line lies on a protected part, whether the arms are grown or growing" {
   set_time_limit(3m)
-  picture = Picture.of(named(each(0..16)))
+  picture =
+    Picture.of(each(List.filled_by(16, named) + List.filled_by(8, at => named(at).flipped())))
   for growth in [0.0, 0.2, 0.4, 0.6, 0.7, 0.8, 0.9, 1.0] {
     over = marks_over_name(picture, growth: growth)
     expect boxes_of(picture.octopus.layout.letters).filter(box => is_inked(box, over)) == []
@@ -93,7 +94,9 @@ test "the highest and the lowest marks keep clear of the head and the frame, in 
 
 test "no fill or pen line lies on a protected part of either line or of the motto" {
   set_time_limit(5m)
-  picture = Picture.of(lettered(each(0..24)))
+  picture = Picture.of(
+    each(List.filled_by(24, lettered) + List.filled_by(10, at => lettered(at).flipped()))
+  )
   layout = picture.octopus.layout
   boxes = boxes_of(layout.letters + (layout.ribbon else panic("there's no ribbon")).letters)
   for growth in [0.4, 0.7, 0.9, 1.0] {

@@ -105,7 +105,8 @@ test "eight arms are painted, each of them once from its root to its tip" {
 
 test "one arm is on top all through each crossing" {
   set_time_limit(3m)
-  picture = Picture.of(knotted(each(0..16)))
+  picture =
+    Picture.of(each(List.filled_by(16, knotted) + List.filled_by(8, at => knotted(at).flipped())))
   expect muddles(picture) == []
 
   // The roots always overlap, so ask for a crossing that's well away from them.
@@ -156,7 +157,8 @@ test "an arm doesn't come out from behind Max halfway across a letter's edge" {
 // Black on Deep water has the broadest rim.
 test "an arm changes sides only in open water, and never on the ink of the name or an object" {
   set_time_limit(3m)
-  octopus = Octopus(any_scene(each(0..40)))
+  octopus =
+    Octopus(each(List.filled_by(40, any_scene) + List.filled_by(20, at => any_scene(at).flipped())))
   layout = octopus.layout
   ink = draw_name(layout.letters, :black, :deep) + layout.props.flat_map(draw_object)
   expect slices(octopus, ink) == []
