@@ -55,6 +55,11 @@ pub fn Scene.has(self, kind: Kind) -> Bool { @items.any(item => item.kind == kin
 
 pub fn Scene.flipped(self) -> Scene { Scene { ..self, is_flipped: not @is_flipped } }
 
+pub proof fn a_second_flip_undoes_the_first(scene: Scene) {
+  claim scene.flipped().is_flipped != scene.is_flipped
+  claim identical(scene.flipped().flipped(), scene)
+}
+
 pub fn Spot.point(self) -> Point { point(F64(@x), F64(@y)) }
 
 // The nearest spot on the sheet.

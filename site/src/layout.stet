@@ -56,6 +56,10 @@ pub fn lay_out(scene: Scene) -> Layout {
   // No object that's in the picture lies on the ribbon.
   claim every prop in result.props { keeps_off(prop, result.ribbon) }
 
+  // Placing the head and the objects, flipped or not, leaves the lettering as it was set.
+  claim identical(result.letters, lettering_for(scene).letters)
+  claim identical(result.ribbon, lettering_for(scene).ribbon)
+
   empty = lettering_for(scene)
   is_flipped = scene.was_arranged_flipped
   arranged = Layout { ..empty, is_flipped }.filled(
@@ -73,8 +77,18 @@ pub fn lay_out(scene: Scene) -> Layout {
   )
 }
 
+pub proof fn a_flip_never_moves_the_lettering(scene: Scene) {
+  claim if lay_out(scene) returns before {
+    if lay_out(scene.flipped()) returns after {
+      identical(after.letters, before.letters) and identical(after.ribbon, before.ribbon)
+    }
+  }
+}
+
 // The frame, the ribbon and the name, with the head at home and no objects.
 fn lettering_for(scene: Scene) -> Layout {
+  claim result.props.is_empty() and result.left_off.is_empty()
+
   ribbon = ribbon_for(scene.motto, scene.frame, scene.motto_place)
   home = home_in(scene.frame, ribbon)
   var layout = Layout {
@@ -99,7 +113,15 @@ fn lettering_for(scene: Scene) -> Layout {
 
 // Adds the head and the objects. A flipped head first rises off any tall accent. `original` is the
 // layout that they're the mirror image of, if there is one.
-fn Layout.filled(self, head: Point?, props: [Prop], original: Layout? = none) -> Layout {
+fn Layout.filled(take self, head: Point?, props: [Prop], original: Layout? = none) -> Layout {
+  proved require @props.is_empty() and @left_off.is_empty()
+
+  claim identical(result.letters, @letters) and identical(result.ribbon, @ribbon)
+  claim every prop in result.props { keeps_off(prop, @ribbon) }
+  claim every kind: Kind {
+    count_of(kind, result.props) + count_of(kind, result.left_off) == count_of(kind, props)
+  }
+
   var layout = self
   while layout.is_flipped and layout.is_name_under(head_ink(layout.hub)) { layout.hub.y -= 2.0 }
   if head is some(wanted) { layout.hub = layout.settled_head(wanted) }
@@ -123,6 +145,8 @@ fn Layout.filled(self, head: Point?, props: [Prop], original: Layout? = none) ->
 // Settles an object that a flip has left with no room. It keeps off the places of the `later` ones,
 // so as not to push them aside, and within reach of its own arm's `root` if it can.
 fn Layout.slid_aside(self, wanted: Prop, later: [Prop], root: Point?) -> Prop? {
+  claim if result is some(prop) { prop.kind == wanted.kind and keeps_off(prop, @ribbon) }
+
   crowded = Layout { ..self, props: @props + [wanted] + later }
   found = nearest(wanted.grip, short_slide, grip => {
     can_reach(root else grip, grip) and crowded.has_room_for(Prop { ..wanted, grip })
@@ -152,6 +176,8 @@ pub spec fn accounts_for(layout: Layout, items: [Item]) -> Bool {
       == items.count(item => item.kind == kind)
   }
 }
+
+spec fn count_of(kind: Kind, props: [Prop]) -> Int { props.count(prop => prop.kind == kind) }
 
 // The claim has its own measure and README.md's number, so a slip in the code can't change both.
 spec fn keeps_off(prop: Prop, ribbon: Ribbon?) -> Bool {

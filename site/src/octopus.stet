@@ -52,6 +52,9 @@ pub fn Octopus.new(scene: Scene) -> Octopus {
   // Each object that was chosen gets a verdict, unless it's left off for want of room.
   claim accounts_for(result.layout, scene.items)
 
+  // So the rules above are about the lettering where it's painted, even when the rest is flipped.
+  claim identical(result.layout, lay_out(scene))
+
   layout = lay_out(scene)
   if not scene.is_flipped { return grown(scene, layout) }
 
