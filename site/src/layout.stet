@@ -70,11 +70,15 @@ pub fn lay_out(scene: Scene) -> Layout {
   if scene.is_flipped == is_flipped { return arranged }
 
   // The lettering isn't mirrored, so it may be in the way of something that was clear of it.
-  Layout { ..empty, is_flipped: scene.is_flipped }.filled(
+  var mirror = Layout { ..empty, is_flipped: scene.is_flipped }.filled(
     if scene.head is none { none } else { arranged.chosen_hub().map(hub => hub.mirrored()) },
-    arranged.every_prop().map(prop => prop.mirrored()),
+    arranged.props.map(prop => prop.mirrored()),
     original: arranged,
   )
+
+  // The two of a pair should match, so a flip brings no object into the picture.
+  mirror.left_off.append(arranged.left_off.map(prop => prop.mirrored()))
+  mirror
 }
 
 pub proof fn a_flip_never_moves_the_lettering(scene: Scene) {

@@ -2,7 +2,7 @@ import ./design { Spot }
 import ./frames { Frame }
 import ./objects { Kind }
 import ./paths { circle }
-import ./samples { any_scene, lettered }
+import ./samples { any_scene, lettered, overfull }
 
 fn with_key_at(x: Int, y: Int) -> Scene {
   Scene { frame: :plate, items: [Item { kind: :key, spot: Spot { x, y } }] }
@@ -108,4 +108,11 @@ test "a flip leaves the name, the ribbon and the frame as they are" {
   is_same =
     (after.letters, after.ribbon, after.outline) == (before.letters, before.ribbon, before.outline)
   expect is_same
+}
+
+test "an object that's left off stays off at a flip, and the others are mirrored" {
+  set_time_limit(2m)
+  (before, after) = (lay_out(overfull), lay_out(overfull.flipped()))
+  expect after.left_off.map(prop => prop.kind) == [:anchor]
+  expect after.props == before.props.map(prop => prop.mirrored())
 }
