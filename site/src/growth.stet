@@ -75,6 +75,7 @@ export fn mend(
   job: Job,
   stiffness: F64,
 ) -> Curve {
+  // A flipped octopus's arms are numbered from the right, so each has its opposite's root.
   curve = curves[number]
   brief = Brief {
     root: Root { ..curve.root, spot: root_of(layout.hub, arm_count - 1 - number) },

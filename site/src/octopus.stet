@@ -88,7 +88,7 @@ pub fn Octopus.hooks_name(self) -> Bool {
   }) >= least_hook_beads
 }
 
-pub fn Octopus.held_count(self) -> Int { @holds.count(hold => hold is :held(_)) }
+fn Octopus.held_count(self) -> Int { @holds.count(hold => hold is :held(_)) }
 
 pub fn woven(layout: Layout, curves: [Curve], earlier: [Stretch] = []) -> Octopus {
   claim identical(result.layout, layout)
