@@ -95,10 +95,25 @@ as their marks need. A file is named for the letters that are drawn on both, and
 - **The name, the ribbon, the frame and the water stay as they are,** so the lettering reads forward.
 - **Flipping twice gives back exactly the same picture,** and a design that isn't flipped keeps its own.
 - **Every other rule holds of a flipped design too.** Where the mirror image would break one, since the
-  lettering isn't mirrored with it, the pose changes as little as it can.
+  lettering isn't mirrored with it, the pose changes as little as it can. With no lettering, it's exact.
+  - **An arm that would cover a protected part** passes behind the letters instead. The same arm stays on
+    top at each crossing, unless that takes it under.
+  - **An object that would lie on the lettering** slides to clear water, and pushes no other aside. Its
+    arm follows it. It changes arms, or goes out of reach or comes into it, only if the slide makes it.
+  - **In the heart, the head rises** a few units if its web would touch a tall accent.
+  - **If the name would lose its hook, or a coil would be lost under the ribbon,** one arm shifts. It
+    tries a small shift first, and a larger one only if that fails.
+  - **An object that's left off** for want of room is left off the mirror image too.
+- **What's arranged while it's flipped stays where it's put.** It's then the unflipped picture in which
+  something may have to slide.
 - **Drags, arrow keys and the turn buttons go the way that they look,** and no other change unflips.
 - **Flip is part of the design,** and one step of Undo. A flipped design's file has -flipped before the
   dot. Old links and saved designs open unflipped.
+
+Of 4,000 random designs with a name, every arm was the exact mirror image in 62 in 100. In 23 more no arm
+strayed over 25 units from that, in 12 no more than 100, and in 3 an arm strayed farther. All but 9 of
+the 4,000 kept the same arm on each object. A flipped picture takes a fifth more work than an unflipped
+one, and up to four times as much where arms have to shift.
 
 ## The rules
 
@@ -118,6 +133,7 @@ without a panic.
 | No arm covers a letter's middle, or a part that tells it from another. | No stretch that's in front of the letters comes within 5 units of the box round any such part, on either line or on the ribbon. An arm may pass behind one. | That the boxes are round the parts listed below, and that those are enough to tell each character from the rest. That a stretch's ink keeps within those 5 units, and that no fill or pen line of an arm or of the head lies on a box, grown or growing. |
 | A long name breaks by the four rules. | A name is broken just when it has over 12 places and some space or hyphen leaves the first line within 12, and the break is at one of those. No letter is cut off if some break would keep them all. | Which of several breaks is taken, against a plain model of the rules. Counting the places, and cutting and setting the lines. |
 | The name's lines and the ribbon overlap nothing. | Each disc of an object in the picture is over 8 units from each of the ribbon's discs. | That those discs cover the ink. That the lines and the ribbon keep off one another and the head, and the lines off the objects and the frame, which a test measures on the ink. That the name fits at some size. |
+| Flip never moves the lettering, and flipping twice gives back the same picture. | A design and its flip are laid out with just the same letters and ribbon, and the rows above hold of both. A second flip gives back the very same design. | That those letters are painted as they're laid out, and that the same design always gives the same picture. That the rest is mirrored, and keeps its pose. That a design which isn't flipped keeps its picture. |
 
 These are only tested too:
 
@@ -128,7 +144,8 @@ These are only tested too:
   now drawn.
 - The ribbon stays on the sheet, carries its letters and their marks, and reads clearly in every ink.
 - No more than a quarter of an arm's last 160 units is behind the ribbon. That held in all of 1,000
-  random designs with two lines, and in 998 of 1,000 with one. None had half of it hidden.
+  random designs with two lines, and in 998 of 1,000 with one. None had half of it hidden. It held in all
+  of 1,000 flipped designs with two lines too.
 - The arms are smooth, stay in the frame and fill it, the dials do what they say, and suckers show on
   the inside of a bend.
 - An arm changes from behind the name, the ribbon and the objects to in front of them only where it's off their ink.
@@ -155,8 +172,10 @@ punctuation.
 Two lines have smaller letters, so if no arm hooks over them, or over a name with a motto, the arms are
 grown again up to twice. **An arm hooked one line or the other in 961 of 1000** designs with a full name,
 and in 946 of 1000 with a motto as well. About half of the misses are in the heart, which has the least
-room and is hooked in about 85 of 100. To measure again, run this, and then the same with
-`with_a_jumble`, `with_two_lines` and `with_two_lines_and_a_motto`:
+room and is hooked in about 85 of 100. **Flipped, those four kinds were hooked in 973, 934, 942 and
+927 of 1000.** A plain mirror image would be in only about two of three. To measure again, run this, and
+then the same with `with_a_jumble`, `with_two_lines` and `with_two_lines_and_a_motto`. For the flipped
+figures, put `.flipped()` before the last bracket:
 
     stet eval site/src/legibility.tests --for 9m 'is_hooked(with_a_name(each(0..1000)))'
 
@@ -196,6 +215,7 @@ It's all in site/src, and a design passes through it in this order.
 | Placing the ribbon, the name, the head and the objects | alphabet, line_breaks, lettering, ribbon, body, layout |
 | Growing the arms, as Wasm in a worker | jobs, spiral, field, judge, growth |
 | Deciding who holds what, and what's on top | arm, holds, plait, weave, octopus |
+| Mirroring that, for a flipped design | flip |
 | Turning that into marks of ink | skin, draw_*, marks, picture |
 | Painting the marks | canvas, svg, guides |
 | The page | studio, keeping, app, stage, handles, controls, object_list, toolbar, links, downloads |
