@@ -49,7 +49,7 @@ fn is_mirror_image(before: [Mark], after: [Mark]) -> Bool {
 
 test "with no lettering, every mark of a flipped picture is the mirror image of what it was" {
   set_time_limit(3m)
-  scene = Scene { ..each([Scene {}] + List.filled_by(24, any_scene)), name: "" }
+  scene = Scene { ..each([Scene {}, any_scene(208)] + List.filled_by(24, any_scene)), name: "" }
   (before, after) = (Picture.of(scene), Picture.of(scene.flipped()))
   expect changed_arms(before.octopus, after.octopus) == []
   expect after.octopus.holds == before.octopus.holds

@@ -55,7 +55,9 @@ pub fn plait(
     parts[at].height = earlier_height(parts[at], earlier)
   }
 
-  for _ in 0..3 {
+  // With no lettering, a flip gives no cause to change any height.
+  rounds = if protected.is_empty() and not earlier.is_empty() { 0 } else { 3 }
+  for _ in 0..rounds {
     for at in 0..parts.size { settle(edit parts, at) }
   }
 
