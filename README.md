@@ -95,11 +95,11 @@ as their marks need. A file is named for the letters that are drawn on both, and
 - **The name, the ribbon, the frame and the water stay as they are,** so the lettering reads forward.
 - **Flipping twice gives back exactly the same picture,** and a design that isn't flipped keeps its own.
 - **Every other rule holds of a flipped design too.** Where the mirror image would break one, since the
-  lettering isn't mirrored with it, the pose changes as little as it can. With no lettering, it's exact.
-  - **An arm that would cover a protected part** passes behind the letters instead. The same arm stays on
-    top at each crossing, unless that takes it under.
-  - **An object that would lie on the lettering** slides to clear water, and pushes no other aside. Its
-    arm follows it. It changes arms, or goes out of reach or comes into it, only if the slide makes it.
+  lettering isn't mirrored with it, the pose gives way there. With no lettering, the image is exact.
+  - **An arm that would cover a protected part** passes behind the letters instead. That may take it under
+    another arm, but the same one stays on top at about 98 crossings in 100.
+  - **An object that would touch the lettering, or all but,** slides to clear water and pushes no other
+    aside. Its arm follows it. It changes arms, or goes out of reach or into it, only if the slide makes it.
   - **In the heart, the head rises** a few units if its web would touch a tall accent.
   - **If the name would lose its hook, or a coil would be lost under the ribbon,** one arm shifts. It
     tries a small shift first, and a larger one only if that fails.
