@@ -117,23 +117,34 @@ one, and up to four times as much where arms have to shift.
 
 ## The rules
 
-A search proposes the arms, and nothing about it is proved. Two small files, holds.stet and
-weave.stet, then decide, and the claims on the type in octopus.stet cover every octopus that's drawn.
-They treat an arm as a string of overlapping discs, and have their own measures of distance and their
-own limits. They take two things from the code, which are only tested: which disc is an arm's last, and
-where a letter's middle is. The proofs stop at those discs, and at the boxes round the protected parts.
-The ink, the page and the downloads are only tested. Nor is it proved that growing an octopus ends
-without a panic.
+A search proposes the arms, and nothing about it is proved. Proved code, in holds.stet and weave.stet,
+then decides which arm holds what and which is on top, for every octopus that's drawn, flipped or not.
+
+The proofs are about simple shapes. An arm is a string of overlapping discs, an object and the ribbon
+are clusters of discs, and a protected part is a box. That those shapes match the ink is only tested,
+and so are the page and the downloads. Nor is it proved that growing an octopus ends without a panic.
+Distances are in units, of which the sheet is 1000 wide.
 
 | Rule | What's proved | What's only tested |
 |-|-|-|
-| There are always exactly eight arms. | An octopus's type allows no other number. Where the compiler can't tell that a list has eight, that's checked at run time. | That all eight are painted, once each from root to tip, and show on the canvas. |
-| Each object is assigned to an arm that can reach it, or is marked out of reach. | Every object that was chosen is either left off or in the picture, where it gets one verdict. If it's held, that arm's root is within 450 units, the arm passes within 64 on all four sides, its tip is within 64, and it holds no other object. "Too far" means that no root is within 450. "No free arm can get round it" means that one is, but no free arm within reach is coiled there. | That as many objects get an arm as any sharing out could manage, and that the search does get each of those arms round its object. That the list shows each verdict, and that an object which isn't held is tagged where it lies, for either reason. That one which is left off is listed, and isn't painted. |
-| Every crossing has one clear upper arm. | The arms are cut into stretches in one painting order. Each part of an arm is in exactly one stretch, and no cut falls within 5 units of another arm or of another pass of the same one, so the upper arm can't change partway. Two discs of one arm are on different passes if the way between them is over 1.6 times the sum of their radii and those 5 units, counting 4 units for each disc. | That the drawing follows that order, and that the later pass is on top where a single stretch loops over itself. That one arm's skin is on top all through each crossing, which a test finds by its own measure. |
-| No arm covers a letter's middle, or a part that tells it from another. | No stretch that's in front of the letters comes within 5 units of the box round any such part, on either line or on the ribbon. An arm may pass behind one. | That the boxes are round the parts listed below, and that those are enough to tell each character from the rest. That a stretch's ink keeps within those 5 units, and that no fill or pen line of an arm or of the head lies on a box, grown or growing. |
-| A long name breaks by the four rules. | A name is broken just when it has over 12 places and some space or hyphen leaves the first line within 12, and the break is at one of those. No letter is cut off if some break would keep them all. | Which of several breaks is taken, against a plain model of the rules. Counting the places, and cutting and setting the lines. |
-| The name's lines and the ribbon overlap nothing. | Each disc of an object in the picture is over 8 units from each of the ribbon's discs. | That those discs cover the ink. That the lines and the ribbon keep off one another and the head, and the lines off the objects and the frame, which a test measures on the ink. That the name fits at some size. |
-| Flip never moves the lettering, and flipping twice gives back the same picture. | A design and its flip are laid out with just the same letters and ribbon, and the rows above hold of both. A second flip gives back the very same design. | That those letters are painted as they're laid out, and that the same design always gives the same picture. That the rest is mirrored, and keeps its pose. That a design which isn't flipped keeps its picture. |
+| There are always exactly eight arms. | No octopus can be made with another number. Where the compiler can't tell that there are eight, that's checked at run time. | That all eight are painted, once each from root to tip, and show on the canvas. |
+| Each object is assigned to an arm that can reach it, or is marked out of reach. | Each chosen object is either left off the picture or gets one true verdict, as set out below. | That objects do get held: one is left off only for want of room, as many as possible get an arm, and those arms get round them. That the list shows each verdict, and that an object which isn't held is tagged. That one which is left off is listed, and isn't painted. |
+| Every crossing has one clear upper arm. | The arms are cut into stretches, which have one painting order, and each part of an arm is in just one. No cut is within 5 units of another arm, or of the same arm where it has looped back. So the upper arm can't change partway through a crossing. | That the drawing follows that order, with one arm's skin on top all through each crossing. That the later pass is on top where one stretch loops over itself. |
+| No arm covers a letter's middle, or a part that tells it from another. | An arm that's in front of the letters keeps over 5 units from each protected box, on either line and on the ribbon. An arm may pass behind one. | That the boxes are round the parts listed below, and that those are enough to tell each character from the rest. That no ink of an arm or of the head lies on a box, grown or growing. |
+| A long name breaks by the four rules. | A name is broken just when it has over 12 places and some space or hyphen leaves the first line within 12, and the break is at one of those. If some break leaves both lines within 12, so does the one that's taken. | Which of several breaks is taken. Counting the places, and cutting and setting the lines, so that the right letters are drawn. |
+| The name's lines and the ribbon overlap nothing, with the exception under "Making room". | Only that each object in the picture is over 8 units from the ribbon. | All the rest: that the lines and the ribbon keep off one another and the head, and the lines off the objects and the frame. That the name fits at some size. |
+| Flip never moves the lettering, and flipping twice gives back the same picture. | A design and its flip are laid out with just the same letters and ribbon. A second flip gives back the very same design. | That the same design always gives the same picture. That the octopus and its objects are mirrored, and keep their pose. That a design which isn't flipped keeps its picture. |
+
+What's proved of each verdict is measured from the spot where the object is gripped:
+
+- **"Held":** the arm's root is within 450 units. It passes within 64 on all four sides, ends within 64,
+  and holds no other object. Its coil may still be behind the object, or under another arm.
+- **"Too far from the head":** no arm's root is within 450.
+- **"No free arm can get round it":** some root is within 450, but no free arm within reach is coiled
+  there. That's about the arms as they grew, and isn't a proof that none could have been.
+
+For the proof about crossings, an arm has looped back if the way along it between two discs is over 1.6
+times the sum of their radii and those 5 units. Each disc on the way counts as 4 units.
 
 These are only tested too:
 
