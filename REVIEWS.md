@@ -18,8 +18,11 @@ one object never moves another", so in each case only the object that's named sh
   up arrow once on the anchor. The trident jumps from 181, 269 to 827, 213.
 - Type Åsa, and press Oval, Ex Libris, Foot, Dagger, Rose and Candle. Drag the key to 117, 715. The
   candle jumps from 647, 498 to 279, 442.
+- Removing one can do it too, though README.md says that this fixes the rest where they're shown. Open
+  the page with this after `?design=`, and press Anchor. The bottle jumps from 701, 428 to 283, 466.
 
-Removing an object can do the same, though README.md says that it fixes the rest where they're shown.
+      {"scene":{"frame":"arch","name":"Nguyễn Thị Phương Thảo","is_flipped":true,"items":[{"kind":"key","spot":{"x":177,"y":470},"turn":350},{"kind":"anchor","spot":{"x":813,"y":450},"turn":15},{"kind":"dagger","spot":{"x":294,"y":241},"turn":350},{"kind":"quill","spot":{"x":685,"y":225},"turn":345},{"kind":"bottle","spot":{"x":299,"y":428},"turn":28}]}}
+
 I made 2,000 designs with five objects by buttons alone, half of them flipped. In 120, one arrow key or
 up to three presses of a turn button moved some other object.
 
@@ -49,7 +52,7 @@ gives octopus-lfred.svg.
 - **How far may a flip slide something?** README.md sets no limit, and the pair may then not match.
   - Type Émile, and press Dagger, Bottle, Trident and Flip. The trident's mirror image is at 320, 535,
     but it goes from 680, 535 to 712, 479, so it's on the right in both pictures. An object ended over
-    100 units from its mirror image in 8 of 1,000 designs with five objects.
+    300 units from its mirror image in 8 of 1,000 designs with five objects.
   - Type Åsa, press Shield, Ex Libris and Flip, and drag the head right, until the middle of its web is at
     600, 393. Flip back, and that's at 519, 374, and not at 400, 393.
 - **Must a grip show?** "Held" allows an arm that's wholly behind its object. For Émile with Dagger,
