@@ -29,6 +29,7 @@ It's written in Stet, whose pages are experimental. It has only been tried in Ch
 - **The design is kept in the browser,** and there's Undo. Each tab keeps its own through a reload, and
   a new tab opens with the one that changed last. A design that a link or another tab takes the place
   of is set aside. Each time that the page is opened, Undo leads back through the last 50 of those.
+  Varying a design in a second tab is an ordinary change, so the earlier version needn't be kept.
 
 ## How a name is spelled
 
@@ -50,7 +51,9 @@ It's written in Stet, whose pages are experimental. It has only been tried in Ch
 - **The limits count what's drawn.** A space takes one place, OE takes two and a mark takes none. A line
   is cut after its last place, even if that's the O of an OE.
 - **Anything else is left out and named,** such as Cyrillic, ♥, or a mark with no letter before it. A
-  digit or a punctuation mark isn't a letter.
+  digit or a punctuation mark isn't a letter. Look-alikes, such as the dash of 1950–2020, are left out
+  and named too.
+- **A space is narrower in a name of one line** than in two lines or a motto, and keeps that width.
 
 ## A long name takes two lines
 
@@ -100,7 +103,7 @@ as their marks need. A file is named for the letters that are drawn on both, and
     another arm, but the same one stays on top at about 98 crossings in 100.
   - **An object that would touch the lettering, or all but,** slides to clear water and pushes no other
     aside. Its arm follows it. It changes arms, or goes out of reach or into it, only if the slide makes it.
-  - **In the heart, the head rises** a few units if its web would touch a tall accent.
+  - **The head may slide too.** In the heart, it rises a few units if its web would touch a tall accent.
   - **If the name would lose its hook, or a coil would be lost under the ribbon,** one arm shifts. It
     tries a small shift first, and a larger one only if that fails.
   - **An object that's left off** for want of room is left off the mirror image too.
@@ -171,10 +174,13 @@ These are only tested too:
 When objects outnumber the arms that can reach them, one is marked "no free arm can get round it".
 That came up in 1 of 3,000 random designs with three objects or more.
 
+A grip needn't show, and an arm may hide an object or another arm's end. Regrow is the remedy.
+
 Tangle is a preference and not a limit, so a crowded design may have crossings even at "tidy".
 
-An arm should hook over the name in at least nine random designs in ten. That's measured, and not
-proved. **One did in 979 of 1000** with a name from a list of forty, and in 948 of 1000 with a random
+An arm should hook over the name in at least nine random designs in ten, over all the frames together.
+That's measured, and not proved.
+**One did in 979 of 1000** with a name from a list of forty, and in 948 of 1000 with a random
 jumble of letters, digits, accents and punctuation. A hook counts if the spine of an arm, and not just
 its edge, lies over the name's ink. In the rest the arms only cradle the name, mostly when they're
 stout and the letters are small. A name that's all punctuation needn't be hooked, and & and + count as
