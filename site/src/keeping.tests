@@ -87,3 +87,20 @@ test "the last fifty designs that were set aside are kept" {
   tab.reload()
   expect names_within_undo(tab) == List.filled_by(51, back => "{51 - back}")
 }
+
+test "fifty mottoes that are tried and undone cost no design, and don't come back" {
+  set_time_limit(3m)
+  tab = open_tab("/")
+  tab.type("Name", "Mine")
+  for name in ["Friend", "Other"] { tab.visit(link_to(name)) }
+  tab.click("Undo")
+  for number in 0..50 {
+    tab.type("Motto", "No {number}")
+    tab.click("Undo")
+  }
+
+  tab.close()
+  later = open_tab("/")
+  expect later.value("Motto") == ""
+  expect names_within_undo(later) == ["Friend", "Other", "Mine"]
+}
