@@ -6,9 +6,9 @@ import ./design { Scene }
 
 with test_tabs
 
-fn link_to(name: Str) -> Text {
-  "/?design={json.encode(Design { scene: Scene { name } }).percent_encode()}"
-}
+fn named(name: Str) -> Design { Design { scene: Scene { name } } }
+
+fn link_to(name: Str) -> Text { "/?design={json.encode(named(name)).percent_encode()}" }
 
 // The name that's showing, and each one that Undo leads back to.
 fn names_within_undo(tab: BrowserTab) -> List<Text> {
@@ -103,4 +103,55 @@ test "fifty mottoes that are tried and undone cost no design, and don't come bac
   later = open_tab("/")
   expect later.value("Motto") == ""
   expect names_within_undo(later) == ["Friend", "Other", "Mine"]
+}
+
+// With fifty set aside already, any other that counted would push one out. Each tab may first go
+// back past the design that it opened with, and a change may happen to give one of the fifty.
+test "whatever is tried and undone, in one tab or two, a later visit has just the same designs" {
+  set_time_limit(5m)
+  number = each(0..4)
+  var rng = random.new(number)
+  names = List.filled_by(50, at => "Old {at}")
+  first = open_tab(link_to("Opening"))
+  first.store(:local, "shelf", json.encode(Shelf { designs: names.map(name => named(name)) }))
+  first.close()
+
+  tabs = List.filled_by(1 + number % 2, _ => open_tab("/"))
+  for tab in tabs {
+    for _ in 0..rng.below(3) { tab.click("Undo") }
+  }
+
+  var depths = List.filled(tabs.size, 0)
+  for step in 0..20 {
+    at = rng.below(tabs.size)
+    choice = rng.below(6)
+    if choice < 2 and depths[at] > 0 {
+      tabs[at].click("Undo")
+      depths[at] -= 1
+      continue
+    }
+
+    if choice == 2 and depths[at] > 0 {
+      for label in ["Undo", "Redo"] { tabs[at].click(label) }
+      continue
+    }
+
+    tabs[at].type("Name", if choice == 3 { names[step] } else { "Trial {step}" })
+    tabs[at].press("enter")
+    depths[at] += 1
+  }
+
+  for at, tab in tabs {
+    for _ in 0..depths[at] { tab.click("Undo") }
+    tab.close()
+  }
+
+  expect names_within_undo(open_tab("/")).sorted() == (names + ["Opening"]).sorted()
+}
+
+test "Undo past a link keeps its design, even on a first visit" {
+  tab = open_tab(link_to("Friend"))
+  tab.click("Undo")
+  tab.close()
+  expect names_within_undo(open_tab("/")) == ["Nemo", "Friend"]
 }
