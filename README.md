@@ -29,7 +29,10 @@ It's written in Stet, whose pages are experimental. It has only been tried in Ch
 - **The design is kept in the browser,** and there's Undo. Each tab keeps its own through a reload, and
   a new tab opens with the one that changed last. A design that a link or another tab takes the place
   of is set aside. Each time that the page is opened, Undo leads back through the last 50 of those.
-  Varying a design in a second tab is an ordinary change, so the earlier version needn't be kept.
+  - **A change that's made and undone never counts among the 50,** even if another tab set it aside
+    meanwhile. The browser keeps 200 more behind them, which move up as such changes are undone.
+  - **If Undo goes back past the design that the page opened with,** that one is set aside.
+  - **Varying a design in a second tab** is an ordinary change, so the earlier version needn't be kept.
 
 ## How a name is spelled
 
@@ -163,7 +166,7 @@ These are only tested too:
 - The arms are smooth, stay in the frame and fill it, the dials do what they say, and suckers show on
   the inside of a bend.
 - An arm changes from behind the name, the ribbon and the objects to in front of them only where it's off their ink.
-- No design is lost to a link or to another tab.
+- No design is lost to a link, to another tab or to changes that are undone.
 - An object turns the way that it's asked to, and an arrow key moves it wherever a drag that way would.
 - The downloads and the link are of the design on the page. For the PNG, a test compares over 3,000
   pixels of one design with a plain painter.

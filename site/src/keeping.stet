@@ -5,6 +5,10 @@ import ./design { Design }
 
 const most_set_aside = 50
 
+// The shelf is longer than that, so that none of the fifty is lost to a design that's only there
+// for a while: one that's on the page again, or another tab's change that's about to be undone.
+const shelf_size = 250
+
 // The designs that another has taken the place of, with the oldest first.
 data Shelf { designs: List<Design> = [] }
 Shelf is Json
@@ -15,7 +19,14 @@ live latest = storage.slot("design", Design {})
 live shelf = storage.slot("shelf", Shelf {})
 
 pub live opening_design = @in_this_tab.found else @latest.value
-pub live shelved = @shelf.value.designs
+
+// The last fifty designs that were set aside, apart from the one that's showing.
+pub fn others_than(showing: Design) -> List<Design> {
+  others = @shelf.value.designs.filter(design => design != showing)
+  others[max(0, others.size - most_set_aside)..]
+}
+
+pub fn is_set_aside(design: Design) -> Bool { @shelf.value.designs.has(design) }
 
 pub fn keep_in_tab(design: Design) { @in_this_tab.set(design) }
 
@@ -32,6 +43,10 @@ pub fn set_aside(design: Design) {
   @shelf.change(shelf => {
     shelf.designs.retain(other => other != design)
     shelf.designs.push(copy design)
-    if shelf.designs.size > most_set_aside { _ = shelf.designs.remove(0) }
+    if shelf.designs.size > shelf_size { _ = shelf.designs.remove(0) }
   })
+}
+
+pub fn take_back(design: Design) {
+  @shelf.change(shelf => shelf.designs.retain(other => other != design))
 }

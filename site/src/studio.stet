@@ -15,7 +15,12 @@ const growing_ms = 1100.0
 // A run of changes to one control, which Undo takes back as one step.
 pub type Burst = name | motto | curl | taper | tangle
 
-pub var design = keeping.opening_design
+// How a design came to be on the page. It was opened from what's kept or from a link, or was made
+// here by a change, which may happen to give one that has been set aside.
+type Origin = opened | made | made_again
+pub type Step { design: Design, origin: Origin = :opened }
+
+var step = Step { design: keeping.opening_design }
 pub var history = opening_history()
 var burst: Burst? = none
 
@@ -25,6 +30,7 @@ pub var picture: Picture? = none
 // How far the picture's arms have grown, from 0 to 1.
 pub var growth = 0.0
 
+pub live design = @step.design
 pub live scene = @design.scene
 pub live layout = lay_out(@scene)
 pub live is_current = @picture?.scene == @scene
@@ -42,10 +48,10 @@ pub fn is_out_of_reach(kind: Kind) -> Bool {
 }
 
 // Undo leads back through the designs that were set aside.
-fn opening_history() -> undo.History<Design> {
-  var steps = undo.History<Design>.new(max_steps: 200)
-  for earlier in keeping.shelved {
-    if earlier != keeping.opening_design { steps.record(earlier) }
+fn opening_history() -> undo.History<Step> {
+  var steps = undo.History<Step>.new(max_steps: 200)
+  for earlier in keeping.others_than(keeping.opening_design) {
+    steps.record(Step { design: earlier })
   }
 
   steps
@@ -56,16 +62,20 @@ task keep_opening_design { keeping.keep_in_tab(@design) }
 
 pub fn change(take next: Design, burst: Burst? = none) {
   if next == @design { return }
-  if burst is none or burst != @burst { @history.record(@design) }
+  if burst is none or burst != @burst { @history.record(@step) }
   @burst = burst
   keeping.save(@design, next)
-  @design = next
+  @step = Step {
+    origin: if keeping.is_set_aside(next) { :made_again } else { :made },
+    design: next,
+  }
 }
 
 // Takes up a design from elsewhere, in place of the one that's being worked on.
 pub fn open(take next: Design) {
   if next != @design { keeping.set_aside(@design) }
   change(next)
+  @step.origin = :opened
 }
 
 pub fn change_scene(take next: Scene, burst: Burst? = none) {
@@ -76,18 +86,23 @@ pub fn end_burst() { @burst = none }
 
 pub fn step_back() {
   end_burst()
-  before = @design
-  if not @history.undo(edit @design) { return }
+  before = @step
+  if not @history.undo(edit @step) { return }
+  match before.origin {
+    // Redo wouldn't outlast a change to the design that's been brought back, or a reload.
+    :opened => keeping.set_aside(before.design)
+    // Another tab may have set it aside meanwhile.
+    :made => keeping.take_back(before.design)
+    :made_again => {}
+  }
 
-  // Redo wouldn't outlast a change to the design that's been brought back, or a reload.
-  if keeping.shelved.has(@design) { keeping.set_aside(before) }
-  keeping.save(before, @design)
+  keeping.save(before.design, @design)
 }
 
 pub fn step_forward() {
   end_burst()
   before = @design
-  if @history.redo(edit @design) { keeping.save(before, @design) }
+  if @history.redo(edit @step) { keeping.save(before, @design) }
 }
 
 pub fn regrow() { change_scene(Scene { ..@scene, seed: @scene.seed +% 1 }) }
