@@ -1,5 +1,5 @@
 import ./geometry { wrapped }
-import ./samples { any_flipped, any_scene, lettered, overfull }
+import ./samples { any_flipped, any_scene, lettered, overfull, pressing }
 import ./frames { Frame }
 import ./octopus { Octopus }
 
@@ -161,4 +161,43 @@ test "an object that's dropped in clear water while it's flipped stays there" {
   expect not lay_out(scene).has_room_for(Prop { kind: :key, grip: drop.mirrored(), turn: -0.17 })
   moved = with_moved(scene.flipped(), :object(:key), drop - lay_out(scene.flipped()).props[0].grip)
   expect lay_out(moved).props[0].grip == drop
+}
+
+// Where each object is shown, and its angle in degrees.
+pub fn shown(scene: Scene) -> Map<Kind, (F64, F64, Int)> {
+  Map.of(lay_out(scene).props, prop => {
+    degrees = prop.turn.to_degrees().round().to_int_clamped().floor_mod(360)
+    (prop.kind, (prop.grip.x, prop.grip.y, degrees))
+  })
+}
+
+fn all_but(kind: Kind, scene: Scene) -> Map<Kind, (F64, F64, Int)> {
+  var places = shown(scene)
+  places.retain((other, _) => other != kind)
+  places
+}
+
+test "turning the trident leaves the quill, the candle, the key and the anchor alone" {
+  set_time_limit(2m)
+  oval = Scene { frame: :oval, motto: "Ex Libris", motto_place: :foot }
+  scene = pressing([:trident, :quill, :candle], oval)
+  after = shown(with_turned(scene, :trident, 20.0))
+  expect shown(scene)[:trident].2 == 35 and 55 <= after[:trident].2 <= 145
+  expect after[:quill] == (682.0, 201.0, 326) and after[:candle] == (257.0, 324.0, 350)
+  expect after[:key] == (177.0, 470.0, 350) and after[:anchor] == (813.0, 450.0, 15)
+}
+
+test "an arrow key on a flipped anchor leaves the trident, and all the rest, alone" {
+  set_time_limit(2m)
+  scene = pressing([:dagger, :quill, :trident], Scene {
+    name: "Margaret Thompson",
+    frame: :shield,
+    motto: "Ex Libris",
+    motto_place: :foot,
+  }).flipped()
+
+  stepped = with_stepped(scene, :object(:anchor), point(0, -20))
+  expect shown(stepped)[:trident] == (181.0, 269.0, 343)
+  expect all_but(:anchor, stepped) == all_but(:anchor, scene)
+  expect shown(stepped)[:anchor].2 == shown(scene)[:anchor].2
 }

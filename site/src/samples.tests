@@ -2,6 +2,7 @@
 import random { Rng }
 import ./arm { Arm, Arms, arm_count, bead_spacing }
 import ./design { Item, Scene, Spot }
+import ./edits { with_added }
 import ./frames { Frame }
 import ./geometry { Disc, Point, point }
 import ./objects { Kind }
@@ -67,6 +68,13 @@ pub fn any_flipped(number: Int) -> Scene {
     is_flipped: number % 3 != 2,
     was_arranged_flipped: number % 3 != 0,
   }
+}
+
+// The scene after a press of each of these objects' buttons.
+pub fn pressing(kinds: [Kind], take scene: Scene) -> Scene {
+  var next = scene
+  for kind in kinds { next = with_added(next, kind) }
+  next
 }
 
 // A search found this. The first four objects are spread so that the anchor fits nowhere.
