@@ -1,5 +1,6 @@
+import random
 import ./geometry { wrapped }
-import ./samples { any_flipped, any_scene, lettered, overfull, pressing }
+import ./samples { any_flipped, any_scene, lettered, overfull, packed, pressing }
 import ./frames { Frame }
 import ./octopus { Octopus }
 
@@ -200,4 +201,26 @@ test "an arrow key on a flipped anchor leaves the trident, and all the rest, alo
   expect shown(stepped)[:trident] == (181.0, 269.0, 343)
   expect all_but(:anchor, stepped) == all_but(:anchor, scene)
   expect shown(stepped)[:anchor].2 == shown(scene)[:anchor].2
+}
+
+test "however tightly they're packed, a run of changes to single objects never disturbs another" {
+  set_time_limit(5m)
+  number = each(0..30)
+  var rng = random.new(number), scene = packed(number)
+  for _ in 0..6 {
+    if rng.chance(0.2) { scene = scene.flipped() }
+    kind = Kind.all[rng.below(Kind.all.size)]
+    way = [point(1, 0), point(-1, 0), point(0, 1), point(0, -1)][rng.below(4)]
+    next = match rng.below(4) {
+      _ if not scene.has(kind) => with_added(scene, kind)
+      0 => without(scene, kind)
+      1 => with_turned(scene, kind, 20.0 * (way.x + way.y))
+      2 => with_stepped(scene, :object(kind), way * 20.0)
+      else => with_moved(scene, :object(kind), way * F64(rng.below(400)))
+    }
+
+    after = shown(next)
+    for other, place in all_but(kind, scene) { expect after.get(other) == place }
+    scene = next
+  }
 }

@@ -5,6 +5,7 @@ import ./design { Item, Scene, Spot }
 import ./edits { with_added }
 import ./frames { Frame }
 import ./geometry { Disc, Point, point }
+import ./layout { lay_out }
 import ./objects { Kind }
 import ./ribbon { Place }
 
@@ -67,6 +68,33 @@ pub fn any_flipped(number: Int) -> Scene {
     ..if number % 4 == 3 { lettered(number) } else { any_scene(number) },
     is_flipped: number % 3 != 2,
     was_arranged_flipped: number % 3 != 0,
+  }
+}
+
+// Five objects that are dropped anywhere, with little water left for them.
+pub fn five_dropped(number: Int) -> Scene {
+  var rng = random.stream(number, 7)
+  kinds = rng.sample(Kind.all, 5)
+  Scene {
+    ..lettered(number),
+    frame: [Frame.oval, :oval, :arch, :shield, :heart][rng.below(5)],
+    items: kinds.map(kind => Item { kind, spot: any_spot(edit rng), turn: rng.below(360) }),
+  }
+}
+
+// One of those in which some object is in a tight place. It may have been flipped, or arranged
+// while it was.
+pub fn packed(number: Int) -> Scene {
+  var rng = random.stream(number, 8)
+  loop {
+    scene = Scene {
+      ..five_dropped(rng.below(100_000)),
+      is_flipped: rng.chance(0.5),
+      was_arranged_flipped: rng.chance(0.3),
+    }
+
+    layout = lay_out(scene)
+    if layout.props.any(prop => not layout.has_room_for(prop)) { return scene }
   }
 }
 
