@@ -9,7 +9,7 @@ import ./geometry { point }
 import ./layout { lay_out }
 import ./picture { Picture }
 import ./ribbon { Place }
-import ./samples { any_scene, lettered }
+import ./samples { any_scene, five_dropped, lettered }
 import ./svg { path_data, svg_file }
 
 fn fingerprint(text: Str) -> Text { codec.hex(sha256(text)[..8]) }
@@ -65,13 +65,14 @@ test "designs from before there were mottoes keep their pictures" {
   expect fingerprint(scenes.map(scene_print).join("")) == "05060cb2de973e04"
 }
 
+fn places_in(scene: Scene) -> Text {
+  layout = lay_out(scene)
+  path_data([[layout.hub]] + layout.props.map(prop => [prop.grip, prop.on_sheet(point(0, 99))]))
+}
+
 test "designs from before there were mottoes keep their head and objects where they were" {
   set_time_limit(3m)
-  places = List.filled_by(400, number => {
-    layout = lay_out(any_scene(number))
-    path_data([[layout.hub]] + layout.props.map(prop => [prop.grip, prop.on_sheet(point(0, 99))]))
-  })
-
+  places = List.filled_by(400, number => places_in(any_scene(number)))
   expect fingerprint(places.join("")) == "232344d77a4db164"
 }
 
@@ -79,6 +80,14 @@ test "designs with a motto, from before there was a Flip, keep their pictures" {
   set_time_limit(3m)
   prints = List.filled_by(18, number => scene_print(lettered(number)))
   expect fingerprint(prints.join("")) == "3d75bb26702f8971"
+}
+
+// The flip of number 6 turned an object or slid it over 120 units, so that one needn't be kept.
+test "crowded designs from before tight places were saved keep their objects, flipped or not" {
+  set_time_limit(3m)
+  scenes = List.filled_by(200, five_dropped)
+  flips = (scenes[..6] + scenes[7..]).map(scene => scene.flipped())
+  expect fingerprint((scenes + flips).map(places_in).join("")) == "f0303d845568e567"
 }
 
 expect picture_print("Ɗanjuma") == picture_print("Danjuma")
