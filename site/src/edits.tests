@@ -224,3 +224,20 @@ test "however tightly they're packed, a run of changes to single objects never d
     scene = next
   }
 }
+
+// How far an object has turned clockwise, from -180 to 179 degrees.
+fn turned_by(kind: Kind, before: Scene, after: Scene) -> Int {
+  (shown(after)[kind].2 - shown(before)[kind].2 + 180).floor_mod(360) - 180
+}
+
+test "each of six presses turns a wedged rose right, and leaves the other four" {
+  set_time_limit(2m)
+  var scene = pressing([:candle, :dagger, :rose], Scene { name: "Margaret Thompson", frame: :oval })
+  expect shown(scene)[:rose].2 == 281
+  for _ in 0..6 {
+    next = with_turned(scene, :rose, 20.0)
+    expect 20 <= turned_by(:rose, scene, next) <= 110
+    expect all_but(:rose, next) == all_but(:rose, scene)
+    scene = next
+  }
+}
