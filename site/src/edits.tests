@@ -241,3 +241,22 @@ test "each of six presses turns a wedged rose right, and leaves the other four" 
     scene = next
   }
 }
+
+test "however tightly they're packed, a press turns an object 20 to 110 degrees its way, or does nothing" {
+  set_time_limit(5m)
+  number = each(0..16)
+  (start, way) = (packed(number), [-1, 1][number % 2])
+  var turns = 0
+  for kind, _ in shown(start) {
+    var scene = copy start
+    for _ in 0..3 {
+      next = with_turned(scene, kind, 20.0 * F64(way))
+      if next == scene { break }
+      expect 20 <= way * turned_by(kind, scene, next) <= 110
+      scene = next
+      turns += 1
+    }
+  }
+
+  expect turns >= 9
+}
