@@ -17,8 +17,8 @@ It's written in Stet, whose pages are experimental. It has only been tried in Ch
 - **Type a motto** of up to 24 places, or press Ex Libris, and choose Top or Foot for its ribbon. It's
   spelled as a name is, on one line, and has its own note. With nothing to draw, there's no ribbon.
 - **Choose up to five objects.** Drag them, or the head, or move them with the arrow keys. Whatever
-  lands on something else, or outside the frame, slides to the nearest clear water. Moving or turning
-  one object never moves another. One that doesn't fit at its new angle turns farther or slides, which
+  lands on something else, or outside the frame, slides to the nearest clear water. Moving, turning,
+  adding or removing one object never moves or turns another, flipped or not. One that doesn't fit at its new angle turns farther or slides, which
   may take it across the frame. The head can always go back to its first place.
 - **Curl, Taper and Tangle** shape the arms, and **Regrow** gives another answer to the same design.
 - **Flip** mirrors the octopus and its objects, for a matching pair (see "Flipping").
@@ -86,7 +86,10 @@ as their marks need. A file is named for the letters that are drawn on both, and
   The name then shrinks until it's clear, and the head and the objects slide off both.
 - **Typing never changes the spots that were chosen,** so clearing the motto brings the earlier picture
   back. Moving, turning, adding or removing something fixes the objects where they're shown.
-- **An object that finds no clear water is left off the picture,** and listed as out of reach for want
+- **Clear water has 60 units round an object's grip,** for an arm to coil in. An object that finds none
+  makes do with a tight place, which has 20. Once it's fixed there, it stays for as long as it fits,
+  even if more room opens up elsewhere.
+- **An object that fits nowhere is left off the picture,** and listed as out of reach for want
   of room. It keeps its spot and comes back when there's room. It goes to the end of the list when
   anything is rearranged, so that it pushes no other aside then.
 - **The arms grow round the ribbon,** pass behind it or curl over its edges and ends, and don't waste a

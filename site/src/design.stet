@@ -23,6 +23,8 @@ pub data Item { key kind: Kind, spot: Spot, turn: Degrees = 0 }
 pub type Items = List<Item>
   where it.size <= most_objects and it.all(item => it.count(other => other.kind == item.kind) == 1)
 
+pub type Kinds = List<Kind> where it.size <= most_objects
+
 // All that the arms depend on. `head` is none until it has been moved from its place in the frame.
 pub data Scene {
   frame: Frame = :round,
@@ -33,6 +35,9 @@ pub data Scene {
     Item { kind: :key, spot: Spot { x: 165, y: 470 }, turn: 350 },
     Item { kind: :anchor, spot: Spot { x: 825, y: 450 }, turn: 15 },
   ],
+  // The objects that were in tight places when they were last arranged. Each stays for as long as
+  // it fits there, where any other would look for more room.
+  cramped: Kinds = [],
   head: Spot? = none,
   curl: Dial = 60,
   taper: Dial = 50,

@@ -30,7 +30,11 @@ pub fn with_added(scene: Scene, kind: Kind) -> Scene {
   })
 
   best = wishes.filter_map(wish => layout.settled(wish)).max_by(prop => elbow_room(layout, prop))
-  with_props(scene, layout, layout.props + [best else wishes[0]] + layout.left_off)
+  var added = with_props(scene, layout, layout.props + [best else wishes[0]] + layout.left_off)
+
+  // Nobody has seen it yet, so it may still look for more room.
+  added.cramped.retain(other => other != kind)
+  added
 }
 
 fn elbow_room(layout: Layout, prop: Prop) -> Int {
@@ -40,9 +44,10 @@ fn elbow_room(layout: Layout, prop: Prop) -> Int {
 
 // Changes one object, unless it would then fit nowhere, and leaves the others where they are.
 fn with_changed(scene: Scene, layout: Layout, kind: Kind, change: fn(Prop) -> Prop?) -> Scene {
-  with_props(scene, layout, layout.every_prop().map(prop => {
-    if prop.kind == kind { change(prop) else prop } else { prop }
-  }))
+  var props = layout.every_prop()
+  at = props.find_where(prop => prop.kind == kind) else return scene
+  props[at] = change(props[at]) else return scene
+  with_props(scene, layout, props)
 }
 
 // An object that doesn't fit at its new angle may turn farther, but never back.
@@ -120,5 +125,6 @@ fn with_props(scene: Scene, layout: Layout, props: [Prop]) -> Scene {
     layout.chosen_hub().map(hub => Spot.near(hub))
   }
 
-  Scene { ..scene, items, head, was_arranged_flipped: scene.is_flipped }
+  cramped = layout.cramped_among(items)
+  Scene { ..scene, items, cramped, head, was_arranged_flipped: scene.is_flipped }
 }

@@ -21,7 +21,7 @@ fn flip(tab: BrowserTab) {
 
 fn is_pressed(tab: BrowserTab) -> Bool { tab.attribute("Flip", "aria-pressed") == "true" }
 
-fn download_svg(tab: BrowserTab) -> TestFile {
+pub fn download_svg(tab: BrowserTab) -> TestFile {
   earlier = tab.downloads().size
   tab.click("Download SVG")
   expect becomes_true(2s, () => tab.downloads().size == earlier + 1)

@@ -16,6 +16,9 @@ import ./ribbon { Ribbon, ribbon_for }
 // The water that an arm needs round an object's grip, to coil there.
 const coil_room = 60.0
 
+// And the least that an object makes do with, in a tight place.
+const tight_room = 20.0
+
 // The water that the arms need round the web, to turn aside.
 const turning_room = 72.0
 
@@ -65,6 +68,7 @@ pub fn lay_out(scene: Scene) -> Layout {
   arranged = Layout { ..empty, is_flipped }.filled(
     scene.head.map(spot => spot.point()),
     scene.items.map(item => prop_of(item, is_flipped)),
+    scene.cramped,
   )
 
   if scene.is_flipped == is_flipped { return arranged }
@@ -73,6 +77,7 @@ pub fn lay_out(scene: Scene) -> Layout {
   var mirror = Layout { ..empty, is_flipped: scene.is_flipped }.filled(
     if scene.head is none { none } else { arranged.chosen_hub().map(hub => hub.mirrored()) },
     arranged.props.map(prop => prop.mirrored()),
+    scene.cramped,
     original: arranged,
   )
 
@@ -117,7 +122,13 @@ fn lettering_for(scene: Scene) -> Layout {
 
 // Adds the head and the objects. A flipped head first rises off any tall accent. `original` is the
 // layout that they're the mirror image of, if there is one.
-fn Layout.filled(take self, head: Point?, props: [Prop], original: Layout? = none) -> Layout {
+fn Layout.filled(
+  take self,
+  head: Point?,
+  props: [Prop],
+  cramped: [Kind],
+  original: Layout? = none,
+) -> Layout {
   proved require @props.is_empty() and @left_off.is_empty()
 
   claim identical(result.letters, @letters) and identical(result.ribbon, @ribbon)
@@ -130,7 +141,10 @@ fn Layout.filled(take self, head: Point?, props: [Prop], original: Layout? = non
   while layout.is_flipped and layout.is_name_under(head_ink(layout.hub)) { layout.hub.y -= 2.0 }
   if head is some(wanted) { layout.hub = layout.settled_head(wanted) }
   for at, wanted in props {
-    found = if original is some(it) and not layout.has_room_for(wanted) {
+    room = if cramped.has(wanted.kind) { tight_room } else { coil_room }
+    found = if layout.has_room_for(wanted, room: room) {
+      wanted
+    } else if original is some(it) {
       root = root_sent_to(it, wanted.grip.mirrored()).map(spot => spot.mirrored())
       layout.slid_aside(wanted, props[at + 1..], root)
     } else {
@@ -161,6 +175,19 @@ fn Layout.slid_aside(self, wanted: Prop, later: [Prop], root: Point?) -> Prop? {
 
 // Those that are left off come last, so that one which later finds room pushes no other aside.
 pub fn Layout.every_prop(self) -> List<Prop> { @props + @left_off }
+
+// Which of these items fit only tightly, when they're laid out in order in place of the objects.
+pub fn Layout.cramped_among(self, items: [Item]) -> List<Kind> {
+  var cramped = List<Kind>(), so_far = Layout { ..self, props: [] }
+  for item in items {
+    prop = prop_of(item, @is_flipped)
+    if not so_far.has_room_for(prop, room: tight_room) { continue }
+    if not so_far.has_room_for(prop) { cramped.push(item.kind) }
+    so_far.props.push(prop)
+  }
+
+  cramped
+}
 
 // Where the head that was moved has ended up. It's none if it fit nowhere, and stayed at home.
 pub fn Layout.chosen_hub(self) -> Point? {
@@ -216,7 +243,8 @@ pub fn Layout.settled_head(self, wanted: Point) -> Point {
 pub fn Layout.settled(self, wanted: Prop, turns: [F64] = either_way) -> Prop? {
   claim if result is some(prop) { prop.kind == wanted.kind and keeps_off(prop, @ribbon) }
 
-  for (distance, room) in [(short_slide, coil_room), (sheet_size, coil_room), (sheet_size, 20.0)] {
+  searches = [(short_slide, coil_room), (sheet_size, coil_room), (sheet_size, tight_room)]
+  for (distance, room) in searches {
     for eighths in turns {
       turned = Prop { ..wanted, turn: wanted.turn + eighths * tau / 8.0 }
       found =

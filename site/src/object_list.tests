@@ -1,7 +1,8 @@
 import json
 import test_tabs { BrowserTab, css }
 import ./design { Design }
-import ./page { open_page, settle }
+import ./flip_button { download_svg }
+import ./page { is_at, open_page, settle }
 
 with test_tabs
 
@@ -38,4 +39,25 @@ test "the buttons turn an object the way that they say" {
 
 fn saved_turns(tab: BrowserTab) -> List<Int> {
   json.decode<Design>(tab.stored(:local, "design") else "").scene.items.map(item => Int(item.turn))
+}
+
+test "turning the trident moves nothing else, and a reload and a link give the same picture" {
+  set_time_limit(3m)
+  tab = open_page()
+  for label in ["Oval", "Ex Libris", "Foot", "Trident", "Quill", "Candle"] { tab.click(label) }
+  tab.click("Turn the trident right")
+  tab.click("Copy link")
+  (_, query) = (tab.copied() else "").cut('?')
+  before = download_svg(tab).text()
+  if each(true, false) {
+    tab.reload()
+  } else {
+    tab.click("Quill")
+    tab.visit("/?{query else ""}")
+  }
+
+  expect is_at(tab, "Move the quill", 682, 201) and is_at(tab, "Move the candle", 257, 324)
+  expect is_at(tab, "Move the key", 177, 470) and is_at(tab, "Move the anchor", 813, 450)
+  is_same = download_svg(tab).text() == before
+  expect is_same
 }
