@@ -260,3 +260,27 @@ test "however tightly they're packed, a press turns an object 20 to 110 degrees 
 
   expect turns >= 9
 }
+
+fn grip_of(kind: Kind, scene: Scene) -> Point { point(shown(scene)[kind].0, shown(scene)[kind].1) }
+
+test "a bottle or a candle that's nudged ends within the nudge, at the same angle" {
+  set_time_limit(2m)
+  (scene, kind, start, drop) = each(
+    (
+      pressing([:quill, :bottle, :rose], Scene { frame: :arch }),
+      Kind.bottle,
+      point(666, 165),
+      point(666, 175),
+    ),
+    (pressing([:quill, :rose, :candle], Scene {}), Kind.candle, point(868, 603), point(878, 603)),
+  )
+
+  moved = with_moved(scene, :object(kind), drop - start)
+  expect grip_of(kind, scene) == start and grip_of(kind, moved).distance(drop) <= 10.0
+  expect turned_by(kind, scene, moved) == 0
+}
+
+test "the down arrow doesn't turn the anchor" {
+  scene = Scene { name: "Margaret Thompson", frame: :plate }
+  expect shown(with_stepped(scene, :object(:anchor), point(0, 20)))[:anchor].2 == 15
+}
