@@ -1,6 +1,6 @@
 import random
-import ./geometry { wrapped }
-import ./samples { any_flipped, any_scene, lettered, overfull, packed, pressing }
+import ./geometry { toward, wrapped }
+import ./samples { any_flipped, any_scene, five_dropped, lettered, overfull, packed, pressing }
 import ./frames { Frame }
 import ./octopus { Octopus }
 
@@ -283,4 +283,40 @@ test "a bottle or a candle that's nudged ends within the nudge, at the same angl
 test "the down arrow doesn't turn the anchor" {
   scene = Scene { name: "Margaret Thompson", frame: :plate }
   expect shown(with_stepped(scene, :object(:anchor), point(0, 20)))[:anchor].2 == 15
+}
+
+// The drop may be off the sheet, and needn't be a whole spot.
+test "no drag leaves an object farther from the drop than it began, and no drag or key turns it" {
+  set_time_limit(5m)
+  number = each(0..12)
+  scene = each(packed(number), five_dropped(number), any_flipped(number))
+  var rng = random.new(number)
+  for kind, _ in shown(scene) {
+    start = grip_of(kind, scene)
+    for far in [6.0, 10.0, 35.0, 150.0, 900.0] {
+      drop = start + toward(7.0 * rng.float()) * far
+      moved = with_moved(scene, :object(kind), drop - start)
+      expect grip_of(kind, moved).distance(drop) <= start.distance(drop)
+      expect turned_by(kind, scene, moved) == 0
+    }
+
+    step = [point(20, 0), point(-20, 0), point(0, 20), point(0, -20)][rng.below(4)]
+    expect turned_by(kind, scene, with_stepped(scene, :object(kind), step)) == 0
+  }
+}
+
+test "an object that's nudged stays put only if no spot nearer the drop is clear" {
+  set_time_limit(5m)
+  scene = five_dropped(each(0..12))
+  layout = lay_out(scene)
+  for prop in layout.props {
+    for step in [point(10, 0), point(-10, 0), point(0, 10), point(0, -10)] {
+      if grip_of(prop.kind, with_moved(scene, :object(prop.kind), step)) != prop.grip { continue }
+      for at in 0..441 {
+        off = point(F64(at % 21 - 10), F64(at / 21 - 10))
+        expect off.length() >= 10.0
+          or not layout.has_room_for(Prop { ..prop, grip: prop.grip + step + off })
+      }
+    }
+  }
 }
