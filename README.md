@@ -17,9 +17,14 @@ It's written in Stet, whose pages are experimental. It has only been tried in Ch
 - **Type a motto** of up to 24 places, or press Ex Libris, and choose Top or Foot for its ribbon. It's
   spelled as a name is, on one line, and has its own note. With nothing to draw, there's no ribbon.
 - **Choose up to five objects.** Drag them, or the head, or move them with the arrow keys. Whatever
-  lands on something else, or outside the frame, slides to the nearest clear water. Moving, turning,
-  adding or removing one object never moves or turns another, flipped or not. One that doesn't fit at its new angle turns farther or slides, which
-  may take it across the frame. The head can always go back to its first place.
+  lands on something else, or outside the frame, slides to the nearest clear water. The head can always
+  go back to its first place.
+  - **Moving, turning, adding or removing one object** never moves or turns another, flipped or not.
+  - **An object never ends a drag farther from where it's dropped** than the spot that it came from is.
+    If nothing nearer is clear, it stays. A tight place (see "Making room") counts only for an object
+    that's in one already. Neither a drag nor an arrow key turns it.
+  - **A turn button turns its object 20° to 110°** its own way. One that doesn't fit at 20° turns farther
+    or slides, which may take it across the frame. If it fits nowhere, nothing changes.
 - **Curl, Taper and Tangle** shape the arms, and **Regrow** gives another answer to the same design.
 - **Flip** mirrors the octopus and its objects, for a matching pair (see "Flipping").
 - **Choose an ink and a water.** Black has only black and white, so on Deep water its name is white.

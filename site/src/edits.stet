@@ -66,14 +66,12 @@ pub fn place_of(layout: Layout, piece: Piece) -> Point? {
   }
 }
 
-// Moves a piece, which then slides to the nearest clear water. Objects make way for the head.
+// Moves a piece, which then slides to the nearest clear water, or stays if that's where it was.
+// Objects make way for the head.
 pub fn with_moved(scene: Scene, piece: Piece, step: Point) -> Scene {
   layout = lay_out(scene)
   if piece is :object(kind) {
-    return with_changed(scene, layout, kind, prop => layout.settled(Prop {
-      ..prop,
-      grip: Spot.near(prop.grip + step).point(),
-    }))
+    return with_changed(scene, layout, kind, prop => layout.dropped(prop, prop.grip + step))
   }
 
   // The head may always go home, even where that has less room than it needs anywhere else.

@@ -1,5 +1,6 @@
 import test_tabs { css }
-import ./page { color_at, drag, is_at, open_page, point_at, settle }
+import ./geometry { point }
+import ./page { color_at, drag, is_at, middle_on_sheet, open_page, point_at, settle }
 
 with test_tabs
 
@@ -72,4 +73,13 @@ test "the arrow keys move the head in the heart, where no clear water is in line
   expect tab.bounding_box("Move the head").x < home.x - 5.0
   tab.press_in("Move the head", "right")
   expect tab.bounding_box("Move the head") == home
+}
+
+test "a bottle with little room that's dragged down by ten ends within ten of there" {
+  set_time_limit(2m)
+  tab = open_page()
+  for label in ["Arch", "Quill", "Bottle", "Rose"] { tab.click(label) }
+  expect is_at(tab, "Move the bottle", 666, 165)
+  drag(tab, (666.0, 165.0), (666.0, 175.0))
+  expect middle_on_sheet(tab, tab.bounding_box("Move the bottle")).distance(point(666, 175)) < 10.5
 }

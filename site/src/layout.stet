@@ -3,7 +3,7 @@
 // clear water. Every place is as it's seen on the page, flipped or not.
 import math { tau }
 import ./body { head_of, web_of }
-import ./design { Item, Scene }
+import ./design { Item, Scene, Spot }
 import ./frames { Frame }
 import ./geometry { Area, Disc, Point, apart, point, sheet_size, toward }
 import ./holds { can_reach }
@@ -37,6 +37,10 @@ const head_spill = 6.0
 const either_way = [0.0, 1.0, -1.0, 2.0]
 const short_slide = 120.0
 const ring_spacing = 12.0
+
+// The rings can miss the little water that a small drag has, so every spot this near is tried too.
+const nudge = 40.0
+
 const sheet = Area { left: 0, top: 0, right: sheet_size, bottom: sheet_size }
 
 pub data Layout {
@@ -256,6 +260,30 @@ pub fn Layout.settled(self, wanted: Prop, turns: [F64] = either_way) -> Prop? {
   none
 }
 
+// Where an object that's dragged to `drop` ends up. It's none if nothing is clear that's nearer
+// than where it came from. Only one that's in a tight place already is put in another.
+pub fn Layout.dropped(self, prop: Prop, drop: Point) -> Prop? {
+  claim if result is some(moved) {
+    identical(moved, Prop { ..prop, grip: moved.grip })
+      and apart(moved.grip, drop) < apart(prop.grip, drop)
+  }
+
+  (aim, away) = (Spot.near(drop).point(), prop.grip.distance(drop))
+  rooms: List<F64> = if @has_room_for(prop) { [coil_room] } else { [coil_room, tight_room] }
+  for room in rooms {
+    found = nearest(aim, away + ring_spacing, grip => @is_nearer_place(prop, grip, drop, room))
+      else nearest_of_all(aim, nudge, grip => @is_nearer_place(prop, grip, drop, room))
+    if found is some(grip) { return Prop { ..prop, grip } }
+  }
+
+  none
+}
+
+fn Layout.is_nearer_place(self, prop: Prop, grip: Point, drop: Point, room: F64) -> Bool {
+  grip.distance(drop) < prop.grip.distance(drop)
+    and @has_room_for(Prop { ..prop, grip }, room: room)
+}
+
 fn prop_of(item: Item, is_flipped: Bool) -> Prop {
   Prop { kind: item.kind, grip: item.spot.point(), turn: F64(item.turn).to_radians(), is_flipped }
 }
@@ -288,6 +316,25 @@ fn nearest(wanted: Point, farthest: F64, is_clear: fn(Point) -> Bool) -> Point? 
   }
 
   none
+}
+
+// Tries every whole spot, which is some two hundred times as many as the rings have.
+fn nearest_of_all(wanted: Point, farthest: F64, is_clear: fn(Point) -> Bool) -> Point? {
+  claim if result is some(spot) { is_clear(spot) }
+
+  var best: Point? = none, limit = farthest
+  most = farthest.to_int_clamped(0, 1000)
+  for down in -most..=most {
+    for across in -most..=most {
+      spot = wanted + point(F64(across), F64(down))
+      if spot.distance(wanted) <= limit and sheet.has(spot) and is_clear(spot) {
+        best = spot
+        limit = spot.distance(wanted)
+      }
+    }
+  }
+
+  best
 }
 
 fn Layout.is_open_water(self, disc: Disc) -> Bool {
