@@ -2,7 +2,7 @@ import ./design { Spot }
 import ./frames { Frame }
 import ./objects { Kind }
 import ./paths { circle }
-import ./samples { any_scene, lettered, overfull }
+import ./samples { any_scene, lettered, overfull, pressing }
 
 fn with_key_at(x: Int, y: Int) -> Scene {
   Scene { frame: :plate, items: [Item { kind: :key, spot: Spot { x, y } }] }
@@ -115,4 +115,17 @@ test "an object that's left off stays off at a flip, and the others are mirrored
   (before, after) = (lay_out(overfull), lay_out(overfull.flipped()))
   expect after.left_off.map(prop => prop.kind) == [:anchor]
   expect after.props == before.props.map(prop => prop.mirrored())
+}
+
+test "a rose, a dagger and a trident keep their mirrored angles at a flip, and stay near" {
+  set_time_limit(2m)
+  (scene, degrees, mirror) = each(
+    (pressing([:dagger, :quill, :rose], Scene {}), -15.0, point(326, 518)),
+    (pressing([:bottle, :quill, :dagger], Scene { frame: :oval }), -17.0, point(320, 530)),
+    (pressing([:dagger, :bottle, :trident], Scene { name: "Émile" }), -17.0, point(320, 535)),
+  )
+
+  last = lay_out(scene.flipped()).props[4]
+  expect last.turn.to_degrees().is_near(degrees, 1e-9) and last.grip.distance(mirror) <= 120.0
+  expect lay_out(scene.flipped().flipped()).props == lay_out(scene).props
 }
