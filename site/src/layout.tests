@@ -2,7 +2,7 @@ import ./design { Spot }
 import ./frames { Frame }
 import ./objects { Kind }
 import ./paths { circle }
-import ./samples { any_scene, lettered, overfull, pressing }
+import ./samples { any_scene, by_buttons, lettered, overfull, packed, pressing }
 
 fn with_key_at(x: Int, y: Int) -> Scene {
   Scene { frame: :plate, items: [Item { kind: :key, spot: Spot { x, y } }] }
@@ -128,4 +128,29 @@ test "a rose, a dagger and a trident keep their mirrored angles at a flip, and s
   last = lay_out(scene.flipped()).props[4]
   expect last.turn.to_degrees().is_near(degrees, 1e-9) and last.grip.distance(mirror) <= 120.0
   expect lay_out(scene.flipped().flipped()).props == lay_out(scene).props
+}
+
+// Whether any whole spot within 120 units would take the object as it stands, even tightly.
+fn fits_nearby(layout: Layout, prop: Prop) -> Bool {
+  steps = List.filled_by(241 * 241, at => point(F64(at % 241 - 120), F64(at / 241 - 120)))
+  steps.any(step => {
+    step.length() <= 120.0
+      and layout.has_room_for(Prop { ..prop, grip: prop.grip + step }, room: 20)
+  })
+}
+
+test "a flip turns an object, or slides it over 120 units, only if no place that near will take it" {
+  set_time_limit(5m)
+  number = each(0..180)
+  scene = if number < 150 { by_buttons(number) } else { packed(number) }
+  arranged = Scene { ..scene, is_flipped: scene.was_arranged_flipped }
+  after = lay_out(arranged.flipped())
+  for prop in lay_out(arranged).props {
+    mirror = prop.mirrored()
+    matches = after.props.any(it => {
+      it.kind == prop.kind and it.turn == mirror.turn and it.grip.distance(mirror.grip) <= 120.0
+    })
+
+    expect matches or not fits_nearby(after, mirror)
+  }
 }

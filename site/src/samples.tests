@@ -105,6 +105,13 @@ pub fn pressing(kinds: [Kind], take scene: Scene) -> Scene {
   next
 }
 
+// Five objects round a name of one line, as the buttons alone would place them.
+pub fn by_buttons(number: Int) -> Scene {
+  var rng = random.stream(number, 9)
+  name = ["Nemo", "Émile", "Åsa", "José García", "Quincy", "Bartholomew!"][rng.below(6)]
+  pressing(rng.sample(Kind.all[2..], 3), Scene { name, frame: Frame.all[rng.below(6)] })
+}
+
 // A search found this. The first four objects are spread so that the anchor fits nowhere.
 pub const overfull = Scene {
   frame: :oval,
