@@ -112,8 +112,10 @@ as their marks need. A file is named for the letters that are drawn on both, and
   lettering isn't mirrored with it, the pose gives way there. With no lettering, the image is exact.
   - **An arm that would cover a protected part** passes behind the letters instead. That may take it under
     another arm, but the same one stays on top at about 98 crossings in 100.
-  - **An object that would touch the lettering, or all but,** slides to clear water and pushes no other
-    aside. Its arm follows it. It changes arms, or goes out of reach or into it, only if the slide makes it.
+  - **An object that would touch the lettering, or all but,** keeps its mirrored angle and slides 120
+    units at most. It turns or goes farther only if no place that near will take it, even a tight one. It
+    pushes no other aside, though a neighbor of a tight place may slide to make room for its own coil.
+    Its arm follows it. It changes arms, or goes out of reach or into it, only if the slide makes it.
   - **The head may slide too.** In the heart, it rises a few units if its web would touch a tall accent.
   - **If the name would lose its hook, or a coil would be lost under the ribbon,** one arm shifts. It
     tries a small shift first, and a larger one only if that fails.
@@ -166,7 +168,7 @@ These are only tested too:
 - Two marks on a letter keep apart. The dot below, the hook and the horn differ from the other marks,
   and keep clear of the next letter, the head and the frame.
 - A saved design keeps its picture, unless its name was cut short, or had lost a letter or a mark that's
-  now drawn.
+  now drawn, or a flip had turned one of its objects or slid it over 120 units.
 - The ribbon stays on the sheet, carries its letters and their marks, and reads clearly in every ink.
 - No more than a quarter of an arm's last 160 units is behind the ribbon. That held in all of 1,000
   random designs with two lines, and in 998 of 1,000 with one. None had half of it hidden. It held in all

@@ -165,16 +165,38 @@ fn Layout.filled(
 }
 
 // Settles an object that a flip has left with no room. It keeps off the places of the `later` ones,
-// so as not to push them aside, and within reach of its own arm's `root` if it can.
+// so as not to push them aside, and within reach of its own arm's `root` if it can. The pair should
+// match, so it would rather be cramped than turn or move far.
 fn Layout.slid_aside(self, wanted: Prop, later: [Prop], root: Point?) -> Prop? {
   claim if result is some(prop) { prop.kind == wanted.kind and keeps_off(prop, @ribbon) }
 
   crowded = Layout { ..self, props: @props + [wanted] + later }
-  found = nearest(wanted.grip, short_slide, grip => {
-    can_reach(root else grip, grip) and crowded.has_room_for(Prop { ..wanted, grip })
+  for (arm_root, room) in [(root, coil_room), (none, coil_room), (none, tight_room)] {
+    found = nearest(wanted.grip, short_slide, grip => {
+      grip.distance(wanted.grip) <= short_slide
+        and can_reach(arm_root else grip, grip)
+        and crowded.has_room_for(Prop { ..wanted, grip }, room: room)
+    })
+
+    if found is some(grip) { return Prop { ..wanted, grip } }
+  }
+
+  // The last near place may lie between the rings, or be one that a later object has to leave.
+  staying = later.filter(prop => @has_room_for(prop, room: tight_room))
+  Layout { ..self, props: @props + [wanted] + staying }.squeezed_in(wanted)
+    else crowded.settled(wanted)
+}
+
+// The nearest place of all that takes an object at its own angle, however tightly. It's none if
+// there isn't one within a short slide.
+pub fn Layout.squeezed_in(self, wanted: Prop) -> Prop? {
+  claim if result is some(prop) { prop.kind == wanted.kind and keeps_off(prop, @ribbon) }
+
+  grip = try nearest_of_all(wanted.grip, short_slide, grip => {
+    @has_room_for(Prop { ..wanted, grip }, room: tight_room)
   })
 
-  if found is some(grip) { Prop { ..wanted, grip } } else { crowded.settled(wanted) }
+  Prop { ..wanted, grip }
 }
 
 // Those that are left off come last, so that one which later finds room pushes no other aside.

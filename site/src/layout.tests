@@ -154,3 +154,27 @@ test "a flip turns an object, or slides it over 120 units, only if no place that
     expect matches or not fits_nearby(after, mirror)
   }
 }
+
+test "a flip finds a place that lies between the rings, and turns an object only for want of one" {
+  set_time_limit(2m)
+  key = Prop { kind: :key, grip: point(500, 650), turn: 0 }
+
+  // This slot has only a unit or two to spare each way.
+  corners = Area { left: 486, top: 572, right: 581, bottom: 787 }.corners()
+  slot = Layout { ..pond(80), outline: corners + [corners[0]] }
+  expect nearest(key.grip, 120, grip => slot.has_room_for(Prop { ..key, grip }, room: 20)) is none
+  upright = slot.slid_aside(key, [], none) else panic("the key was left off")
+  expect upright.turn == 0.0 and upright.grip.distance(key.grip) < 50.0
+
+  level = Area.around(point(500, 700), 200, 65).corners()
+  channel = Layout { ..pond(80), outline: level + [level[0]] }
+  expect channel.slid_aside(key, [], none)?.turn == tau / 4.0
+}
+
+test "with no lettering, an object that was fixed in a tight place is mirrored exactly" {
+  items: List<Item> = [Item { kind: :key, spot: Spot { x: 160, y: 500 } }]
+  scene = Scene { frame: :plate, name: "", items, cramped: [:key] }
+  expect lay_out(Scene { ..scene, cramped: [] }).props[0].grip != point(160, 500)
+  expect [scene, scene.flipped()].map(it => lay_out(it).props[0].grip)
+    == [point(160, 500), point(840, 500)]
+}
