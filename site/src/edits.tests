@@ -320,3 +320,26 @@ test "an object that's nudged stays put only if no spot nearer the drop is clear
     }
   }
 }
+
+// A search found this. The only places for the turned anchor lie between the layout's rings.
+test "an object turns if it fits close by, however little room it has there" {
+  set_time_limit(2m)
+  scene = Scene {
+    frame: :arch,
+    name: "Nguyễn Thị Phương Thảo",
+    motto: "Ex Libris",
+    head: Spot { x: 400, y: 375 },
+    items: [
+      Item { kind: :key, spot: Spot { x: 177, y: 447 }, turn: 350 },
+      Item { kind: :anchor, spot: Spot { x: 813, y: 450 }, turn: 15 },
+      Item { kind: :quill, spot: Spot { x: 639, y: 300 }, turn: 35 },
+      Item { kind: :rose, spot: Spot { x: 682, y: 416 }, turn: 56 },
+      Item { kind: :bottle, spot: Spot { x: 671, y: 527 }, turn: 90 },
+    ],
+    cramped: [:bottle],
+  }
+
+  turned = with_turned(scene, :anchor, 20.0)
+  expect turned_by(:anchor, scene, turned) == 20
+  expect all_but(:anchor, turned) == all_but(:anchor, scene)
+}
