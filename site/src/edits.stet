@@ -1,5 +1,6 @@
 // The ways to rearrange a scene. Each starts from where things are shown, which isn't always where
 // they were put, and leaves everything else standing there.
+import math { tau }
 import ./design { Item, Scene, Spot, most_objects }
 import ./geometry { Point, point, sheet_size }
 import ./holds { can_reach }
@@ -50,12 +51,20 @@ fn with_changed(scene: Scene, layout: Layout, kind: Kind, change: fn(Prop) -> Pr
   with_props(scene, layout, props)
 }
 
-// An object that doesn't fit at its new angle may turn farther, but never back.
+// An object that doesn't fit at its new angle may turn farther, but never back. Before it gives up,
+// it tries every spot nearby.
 pub fn with_turned(scene: Scene, kind: Kind, degrees: F64) -> Scene {
   layout = lay_out(scene)
   onward = [0.0, 1.0, 2.0].map(eighths => eighths * degrees.sign())
   with_changed(scene, layout, kind, prop => {
-    layout.settled(Prop { ..prop, turn: prop.turn + degrees.to_radians() }, turns: onward)
+    turned = Prop { ..prop, turn: prop.turn + degrees.to_radians() }
+    if layout.settled(turned, turns: onward) is some(found) { return found }
+    for eighths in onward {
+      farther = Prop { ..turned, turn: turned.turn + eighths * tau / 8.0 }
+      if layout.squeezed_in(farther) is some(found) { return found }
+    }
+
+    none
   })
 }
 

@@ -343,3 +343,11 @@ test "an object turns if it fits close by, however little room it has there" {
   expect turned_by(:anchor, scene, turned) == 20
   expect all_but(:anchor, turned) == all_but(:anchor, scene)
 }
+
+test "an object that's left off comes into the picture at the angle that it's turned to" {
+  set_time_limit(3m)
+  (degrees, expected) = each((20.0, 20), (-20.0, 340))
+  turned = with_turned(overfull, :anchor, degrees)
+  expect shown(turned)[:anchor].2 == expected
+  expect all_but(:anchor, turned) == all_but(:anchor, overfull)
+}
