@@ -1,5 +1,6 @@
 import test_tabs { BrowserTab, TestFile, becomes_true, wait }
 import ./design { Design, Scene }
+import ./flip_button { download_svg }
 import ./geometry { Area, point }
 import ./inks { Tone }
 import ./layout { lay_out }
@@ -131,4 +132,20 @@ test "the PNG shows the ribbon, and is named for the name alone" {
   stem = along_last_stroke(letter, 0.5) * 3.0
   (x, y) = (stem.x.to_int_clamped(), stem.y.to_int_clamped())
   expect image.color_at(x, y) == "#17565c" and image.color_at(x - 28, y) == "#f7eedb"
+}
+
+test "a file's name has Ł as l, Ø as o and Æ as ae" {
+  set_time_limit(3m)
+  tab = open_page()
+  for name in ["Łukasz", "Søren", "Ælfred"] {
+    tab.type("Name", name)
+    _ = download_svg(tab)
+  }
+
+  tab.type("Name", "Michał")
+  tab.click("Flip")
+  _ = download_png(tab)
+  expect tab.downloads().map(file => copy file.name) == [
+    "octopus-lukasz.svg", "octopus-soren.svg", "octopus-aelfred.svg", "octopus-michal-flipped.png",
+  ]
 }
