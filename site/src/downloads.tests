@@ -1,4 +1,5 @@
 import test_tabs { BrowserTab, TestFile, becomes_true, wait }
+import unicode
 import ./design { Design, Scene }
 import ./flip_button { download_svg }
 import ./geometry { Area, point }
@@ -148,4 +149,16 @@ test "a file's name has Ł as l, Ø as o and Æ as ae" {
   expect tab.downloads().map(file => copy file.name) == [
     "octopus-lukasz.svg", "octopus-soren.svg", "octopus-aelfred.svg", "octopus-michal-flipped.png",
   ]
+}
+
+test "every letter and digit that the page draws is in a file's name, in plain letters" {
+  for code in 0..0x2100 {
+    typed = "{Char(code)}"
+    drawn = spell(typed).signs
+      .count(sign => unicode.is_letter(sign.character) or sign.character.is_digit())
+    if drawn == 0 { continue }
+    plain = file_stem(typed).strip_prefix("octopus-") else ""
+    expect plain.size >= drawn
+    expect plain.bytes.all(byte => byte is 'a'..='z' | '0'..='9')
+  }
 }
