@@ -76,6 +76,7 @@ after a hyphen, which stays. The first of these that applies is used:
 
 Both lines are centered, follow the frame's curve, and have letters of one height. They're as far apart
 as their marks need. A file is named for the letters that are drawn on both, and never for the motto.
+It has them all, without their marks, and with Đ and Ð as d, Ł as l, Ø as o and Æ as ae.
 
 ## Making room
 

@@ -45,15 +45,18 @@ fn png_of(marks: List<Mark>, ink: Ink) -> Blob? {
 }
 
 fn file_stem(name: Str) -> Text {
-  letters = spell(name).signs.filter_map(sign => in_file_name(sign.character))
+  letters = spell(name).signs.map(sign => in_file_name(sign.character)).join("")
   if letters.is_empty() { return "octopus" }
-  "octopus-{letters.map(letter => "{letter}").join("").lower_ascii()}"
+  "octopus-{letters.lower_ascii()}"
 }
 
-fn in_file_name(character: Char) -> Char? {
+fn in_file_name(character: Char) -> Text {
   match character {
-    'A'..='Z' | '0'..='9' => character
-    'Đ' | 'Ð' => 'D'
-    else => none
+    'A'..='Z' | '0'..='9' => "{character}"
+    'Đ' | 'Ð' => "D"
+    'Ł' => "L"
+    'Ø' => "O"
+    'Æ' => "AE"
+    else => ""
   }
 }
