@@ -351,3 +351,14 @@ test "an object that's left off comes into the picture at the angle that it's tu
   expect shown(turned)[:anchor].2 == expected
   expect all_but(:anchor, turned) == all_but(:anchor, overfull)
 }
+
+test "a drag with no clear water nearer than its start leaves the design as it was" {
+  scene = Scene {
+    frame: :plate,
+    name: "",
+    items: [Item { kind: :key, spot: Spot { x: 171, y: 500 } }],
+  }
+
+  expect with_moved(scene, :object(:key), point(each(-10.0, -25.0, -150.0, -900.0), 0)) == scene
+  expect grip_of(:key, with_moved(scene, :object(:key), point(10, 0))) == point(181, 500)
+}

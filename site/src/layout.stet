@@ -38,8 +38,8 @@ const either_way = [0.0, 1.0, -1.0, 2.0]
 const short_slide = 120.0
 const ring_spacing = 12.0
 
-// The rings can miss the little water that a small drag has, so every spot this near is tried too.
-const nudge = 40.0
+// The rings can miss the little water that a drag this short has, so then every spot is tried.
+const nudge = 30.0
 
 const sheet = Area { left: 0, top: 0, right: sheet_size, bottom: sheet_size }
 
@@ -293,8 +293,11 @@ pub fn Layout.dropped(self, prop: Prop, drop: Point) -> Prop? {
   (aim, away) = (Spot.near(drop).point(), prop.grip.distance(drop))
   rooms: List<F64> = if @has_room_for(prop) { [coil_room] } else { [coil_room, tight_room] }
   for room in rooms {
-    found = nearest(aim, away + ring_spacing, grip => @is_nearer_place(prop, grip, drop, room))
-      else nearest_of_all(aim, nudge, grip => @is_nearer_place(prop, grip, drop, room))
+    var found = nearest(aim, away + ring_spacing, grip => @is_nearer_place(prop, grip, drop, room))
+    if found is none and away <= nudge {
+      found = nearest_of_all(aim, nudge, grip => @is_nearer_place(prop, grip, drop, room))
+    }
+
     if found is some(grip) { return Prop { ..prop, grip } }
   }
 
