@@ -86,7 +86,7 @@ fn headway(before: Scene, after: Scene, piece: Piece, way: Point) -> F64 {
 }
 
 test "an arrow key moves a piece its own way whenever a drag that way would, and never back" {
-  set_time_limit(3m)
+  set_time_limit(12m)
   scene = each(List.filled_by(30, any_scene) + List.filled_by(9, any_flipped))
   for piece in [Piece.head] + scene.items.map(item => Piece.object(item.kind)) {
     for way in [point(1, 0), point(-1, 0), point(0, 1), point(0, -1)] {

@@ -343,18 +343,21 @@ fn nearest(wanted: Point, farthest: F64, is_clear: fn(Point) -> Bool) -> Point? 
   none
 }
 
-// Tries every whole spot, which is some two hundred times as many as the rings have.
+// Searches outward in squares, through every whole spot. That's some two hundred times as many as
+// the rings have.
 fn nearest_of_all(wanted: Point, farthest: F64, is_clear: fn(Point) -> Bool) -> Point? {
   claim if result is some(spot) { is_clear(spot) }
 
   var best: Point? = none, limit = farthest
-  most = farthest.to_int_clamped(0, 1000)
-  for down in -most..=most {
-    for across in -most..=most {
-      spot = wanted + point(F64(across), F64(down))
-      if spot.distance(wanted) <= limit and sheet.has(spot) and is_clear(spot) {
-        best = spot
-        limit = spot.distance(wanted)
+  for half in 0..=farthest.to_int_clamped(0, 1000) {
+    if F64(half) > limit { break }
+    for along in -half..=half {
+      step = point(F64(along), F64(half))
+      for spot in [wanted + step, wanted - step, wanted + step.right(), wanted - step.right()] {
+        if spot.distance(wanted) <= limit and sheet.has(spot) and is_clear(spot) {
+          best = spot
+          limit = spot.distance(wanted)
+        }
       }
     }
   }
