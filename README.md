@@ -151,6 +151,7 @@ Distances are in units, of which the sheet is 1000 wide.
 | A long name breaks by the four rules. | A name is broken just when it has over 12 places and some space or hyphen leaves the first line within 12, and the break is at one of those. If some break leaves both lines within 12, so does the one that's taken. | Which of several breaks is taken. Counting the places, and cutting and setting the lines, so that the right letters are drawn. |
 | The name's lines and the ribbon overlap nothing, with the exception under "Making room". | Only that each object in the picture is over 8 units from the ribbon. | All the rest: that the lines and the ribbon keep off one another and the head, and the lines off the objects and the frame. That the name fits at some size. |
 | Flip never moves the lettering, and flipping twice gives back the same picture. | A design and its flip are laid out with just the same letters and ribbon. A second flip gives back the very same design. | That the same design always gives the same picture. That the octopus and its objects are mirrored, and keep their pose. That a design which isn't flipped keeps its picture. |
+| A drag never turns an object, or ends farther from the drop than it began. | If a new place is found for a dragged object, it's nearer the drop than the old one, and at the same angle. | That the object is saved and shown at that place, and stays if there's none. That a place is found when there is one. |
 
 What's proved of each verdict is measured from the spot where the object is gripped:
 
@@ -178,12 +179,17 @@ These are only tested too:
   the inside of a bend.
 - An arm changes from behind the name, the ribbon and the objects to in front of them only where it's off their ink.
 - No design is lost to a link, to another tab or to changes that are undone.
-- An object turns the way that it's asked to, and an arrow key moves it wherever a drag that way would.
+- Moving, turning, adding or removing one object moves and turns no other.
+- An object turns 20° to 110° the way that it's asked to, and an arrow key moves it wherever a drag that
+  way would. A turn tries 20°, 65° and 110°, and no angle between them.
+- A flip turns an object, or slides it over 120 units, only if no whole spot that near will take it.
+- A file's name has every letter that's drawn in the name.
 - The downloads and the link are of the design on the page. For the PNG, a test compares over 3,000
   pixels of one design with a plain painter.
 - The head and the objects slide to clear water. A head that fits nowhere goes back to its first
   place, which is tested in a made-up frame. It took a search to find a design that leaves an object
-  off, and laying that one out does some fifty times the usual work.
+  off, and laying that one out does some fifty times the usual work. The search goes out in rings 12
+  units apart, so a drag of over 30 can miss a pocket of water that's narrower than that.
 
 When objects outnumber the arms that can reach them, one is marked "no free arm can get round it".
 That came up in 1 of 3,000 random designs with three objects or more.
@@ -193,12 +199,11 @@ A grip needn't show, and an arm may hide an object or another arm's end. Regrow 
 Tangle is a preference and not a limit, so a crowded design may have crossings even at "tidy".
 
 An arm should hook over the name in at least nine random designs in ten, over all the frames together.
-That's measured, and not proved.
-**One did in 979 of 1000** with a name from a list of forty, and in 948 of 1000 with a random
-jumble of letters, digits, accents and punctuation. A hook counts if the spine of an arm, and not just
-its edge, lies over the name's ink. In the rest the arms only cradle the name, mostly when they're
-stout and the letters are small. A name that's all punctuation needn't be hooked, and & and + count as
-punctuation.
+That's measured, and not proved. **One did in 979 of 1000** with a name from a list of forty, and in 948
+of 1000 with a random jumble of letters, digits, accents and punctuation. A hook counts if the spine of
+an arm, and not just its edge, lies over the name's ink. In the rest the arms only cradle the name,
+mostly when they're stout and the letters are small. A name that's all punctuation needn't be hooked,
+and & and + count as punctuation.
 
 Two lines have smaller letters, so if no arm hooks over them, or over a name with a motto, the arms are
 grown again up to twice. **An arm hooked one line or the other in 961 of 1000** designs with a full name,
