@@ -305,6 +305,8 @@ pub fn Layout.dropped(self, prop: Prop, drop: Point) -> Prop? {
 }
 
 fn Layout.is_nearer_place(self, prop: Prop, grip: Point, drop: Point, room: F64) -> Bool {
+  claim if result { apart(grip, drop) < apart(prop.grip, drop) }
+
   grip.distance(drop) < prop.grip.distance(drop)
     and @has_room_for(Prop { ..prop, grip }, room: room)
 }
@@ -331,6 +333,8 @@ pub fn Layout.solids(self) -> List<Disc> {
 
 // Searches outward in rings. The spots are whole numbers, so that one can be saved as it is.
 fn nearest(wanted: Point, farthest: F64, is_clear: fn(Point) -> Bool) -> Point? {
+  claim if result is some(spot) { is_clear(spot) }
+
   for ring in 0..=(farthest / ring_spacing).to_int_clamped(0, 100) {
     count = max(1, 4 * ring)
     for step in 0..count {
