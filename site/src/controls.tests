@@ -1,27 +1,9 @@
 // Checks the motto's controls, and that the page, its link and its downloads keep what they choose.
-import test_tabs { BrowserTab, becomes_true, css }
-import ./draw_frame { draw_frame }
+import test_tabs { css }
 import ./layout { lay_out }
-import ./page { color_at, open_design, open_page, settle }
-import ./picture { Picture }
-import ./svg { svg_file }
+import ./page { color_at, copy_link, is_chosen, link_with, open_design, open_page, settle, shows }
 
 with test_tabs
-
-fn downloaded_svg(tab: BrowserTab) -> Text {
-  before = tab.downloads().size
-  tab.click("Download SVG")
-  expect becomes_true(2s, () => tab.downloads().size > before)
-  tab.downloads()[before].text()
-}
-
-fn svg_of(design: Design) -> Text {
-  marks = draw_frame(design.scene.frame.outline(), design.water)
-    + Picture.of(design.scene).marks(design.ink, design.water)
-  svg_file(marks, design.ink)
-}
-
-fn is_chosen(tab: BrowserTab, label: Str) -> Bool { tab.attribute(label, "aria-pressed") == "true" }
 
 test "the motto is empty at first and goes at the top, and a button fills in Ex Libris" {
   tab = open_page()
@@ -81,7 +63,6 @@ test "Mom's dates are kept by a reload, a link and Undo, and clearing them bring
     scene: Scene { ..plain.scene, motto: "1950 - 2020", motto_place: :foot },
   }
 
-  wanted = svg_of(dated)
   tab = open_design(plain)
   tab.type("Motto", "1950 - 2020")
   tab.click("Foot")
@@ -92,26 +73,24 @@ test "Mom's dates are kept by a reload, a link and Undo, and clearing them bring
     and color_at(tab, stem.x - 14.0, stem.y) == "#ffffff"
 
   tab.reload()
-  is_reloaded = downloaded_svg(tab) == wanted
-  tab.click("Copy link")
-  (_, query) = (tab.copied() else "").cut('?')
+  expect shows(tab, dated)
+  link = copy_link(tab)
   tab.type("Motto", "Other")
-  tab.visit("/?{query else ""}")
-  is_linked = downloaded_svg(tab) == wanted
+  tab.visit(link)
+  expect shows(tab, dated)
   tab.click("Top")
-  is_moved = downloaded_svg(tab) != wanted
+  expect not shows(tab, dated)
   tab.click("Undo")
-  is_undone = is_chosen(tab, "Foot") and downloaded_svg(tab) == wanted
+  expect is_chosen(tab, "Foot") and shows(tab, dated)
   tab.type("Motto", "")
-  is_cleared = downloaded_svg(tab) == svg_of(plain)
-  expect is_reloaded and is_linked and is_moved and is_undone and is_cleared
+  expect shows(tab, plain)
 }
 
 test "a link from before there were mottoes opens with none" {
   tab = open_page()
   tab.click("Ex Libris")
   tab.click("Foot")
-  tab.visit("/?design={`{"scene":{"frame":"heart","name":"Mom"},"ink":"black"}`.percent_encode()}")
+  tab.visit(link_with(`{"scene":{"frame":"heart","name":"Mom"},"ink":"black"}`))
   expect tab.value("Name") == "Mom" and tab.value("Motto") == "" and is_chosen(tab, "Top")
 }
 

@@ -1,13 +1,13 @@
-import test_tabs { BrowserTab, TestFile, becomes_true, wait }
+import test_tabs
 import unicode
 import ./design { Design, Scene }
-import ./flip_button { download_svg }
-import ./geometry { Area, point }
 import ./inks { Tone }
 import ./layout { lay_out }
 import ./lettering { set_name }
-import ./page { along_last_stroke, color_at, open_design, open_page, settle }
-import ./picture { Picture, difference, flat_tone_at, marks_near }
+import ./page {
+  along_last_stroke, color_at, compare_png, download_png, download_svg, is_svg_of, open_design,
+  open_page, settle, shows,
+}
 import ./png { Png }
 
 with test_tabs
@@ -19,28 +19,10 @@ test "the SVG is of the latest design without its guides, even if it's asked for
   tab.click("Guides")
   tab.type("Curl", "20")
   tab.type("Name", "Zoë/Al")
-  tab.click("Download SVG")
-  expect becomes_true(2s, () => tab.downloads().size == 1)
-
+  file = download_svg(tab)
   scene = Scene { name: "Zoë/Al", curl: 20 }
-  marks = draw_frame(scene.frame.outline(), :deep) + Picture.of(scene).marks(:verdigris, :deep)
-  expect tab.downloads()[0].name == "octopus-zoeal.svg"
-  is_same = tab.downloads()[0].text() == svg_file(marks, :verdigris)
-  expect is_same
-}
-
-pub fn download_png(tab: BrowserTab) -> TestFile {
-  earlier = tab.downloads().size
-  tab.click("Download PNG")
-
-  // The browser encodes it in real time, which the test's clock skips over, so keep asking.
-  for _ in 0..10_000 {
-    if tab.downloads().size > earlier { break }
-    wait(10ms)
-  }
-
-  expect tab.downloads().size == earlier + 1
-  tab.downloads()[earlier]
+  expect file.name == "octopus-zoeal.svg"
+  expect is_svg_of(file, Design { scene, ink: :verdigris, water: :deep })
 }
 
 test "the PNG is 3000 pixels square" {
@@ -63,27 +45,7 @@ test "the PNG has the colors that a plain painter gives the design, and none of 
   design = Design { scene: Scene { name: "Zoë", tangle: 80 }, ink: :verdigris, water: :waves }
   tab = open_design(design)
   tab.click("Guides")
-  image = Png.read(download_png(tab).body)
-
-  marks = draw_frame(design.scene.frame.outline(), :waves)
-    + Picture.of(design.scene).marks(:verdigris, :waves)
-  var seen = List<Tone>(), wrong = List<Text>()
-  for y in 20..3000 by 47 {
-    strip = marks_near(marks, Area.around(point(500, F64(y) / 3.0), 500, 1))
-    for x in 20..3000 by 47 {
-      spot = point(F64(x) + 0.5, F64(y) + 0.5) / 3.0
-      tone = flat_tone_at(marks_near(strip, Area.around(spot, 1, 1)), spot, 0.4) else continue
-      seen.push(tone)
-
-      // Where the pieces of a path meet, the browser's rounding can put each channel off by one.
-      color = image.color_at(x, y)
-      if difference(color, design.ink.color(tone)) > 3 {
-        wrong.push("{color} for {tone.name} at {x}, {y}")
-      }
-    }
-  }
-
-  expect wrong.join("; ") == ""
+  seen = compare_png(download_png(tab), design, 47)
   expect seen.size > 3000 and Tone.all.all(tone => seen.has(tone))
 }
 
@@ -102,21 +64,13 @@ test "Elizabeth's feet show on the page after each Regrow, and the SVG is of tha
     }
   }
 
-  tab.click("Download SVG")
-  expect becomes_true(2s, () => tab.downloads().size == 1)
-  scene = Scene { name: "Elizabeth", seed: 6 }
-  marks = draw_frame(scene.frame.outline(), :waves) + Picture.of(scene).marks(:vermilion, :waves)
-  is_same = tab.downloads()[0].text() == svg_file(marks, :vermilion)
-  expect is_same
+  expect shows(tab, Design { scene: Scene { name: "Elizabeth", seed: 6 } })
 }
 
 test "a download in Black on Deep water has the white name that the page shows" {
   tab = open_page()
-  for label in ["Black", "Deep", "Download SVG"] { tab.click(label) }
-  expect becomes_true(2s, () => tab.downloads().size == 1)
-  marks = draw_frame(Scene {}.frame.outline(), :deep) + Picture.of(Scene {}).marks(:black, :deep)
-  is_same = tab.downloads()[0].text() == svg_file(marks, :black)
-  expect is_same
+  for label in ["Black", "Deep"] { tab.click(label) }
+  expect shows(tab, Design { ink: :black, water: :deep })
 }
 
 expect file_stem("Margaret Thompson") == "octopus-margaretthompson"

@@ -1,16 +1,12 @@
 // Checks Flip on the page, and in what leaves it.
-import test_tabs { BrowserTab, TestFile, becomes_true, css }
+import test_tabs { BrowserTab, css }
 import ./design { Design, Item, Scene, Spot }
-import ./downloads { download_png }
-import ./draw_frame { draw_frame }
-import ./geometry { Area, point }
-import ./inks { Ink }
-import ./marks { Mark }
+import ./geometry { point }
 import ./octopus { Octopus }
-import ./page { color_at, drag, is_at, middle_on_sheet, open_design, open_page, settle }
-import ./picture { Picture, difference, flat_tone_at, marks_near }
-import ./png { Png }
-import ./svg { svg_file }
+import ./page {
+  color_at, compare_png, copy_link, download_png, download_svg, drag, is_at, is_chosen, is_svg_of,
+  link_with, middle_on_sheet, open_design, open_page, settle, shows,
+}
 
 with test_tabs
 
@@ -19,30 +15,14 @@ fn flip(tab: BrowserTab) {
   settle()
 }
 
-fn is_pressed(tab: BrowserTab) -> Bool { tab.attribute("Flip", "aria-pressed") == "true" }
-
-pub fn download_svg(tab: BrowserTab) -> TestFile {
-  earlier = tab.downloads().size
-  tab.click("Download SVG")
-  expect becomes_true(2s, () => tab.downloads().size == earlier + 1)
-  tab.downloads()[earlier]
-}
-
-fn marks_of(scene: Scene) -> List<Mark> {
-  draw_frame(scene.frame.outline(), :waves) + Picture.of(scene).marks(:vermilion, :waves)
-}
-
-fn shows(tab: BrowserTab, scene: Scene) -> Bool {
-  download_svg(tab).text() == svg_file(marks_of(scene), :vermilion)
-}
-
 test "Flip takes the key and the anchor across, with their arms, and Guides follows" {
   set_time_limit(2m)
   tab = open_page()
   tab.type("Name", "")
-  expect not is_pressed(tab)
+  expect not is_chosen(tab, "Flip")
   flip(tab)
-  expect is_pressed(tab) and shows(tab, Scene { name: "", is_flipped: true })
+  expect is_chosen(tab, "Flip")
+    and shows(tab, Design { scene: Scene { name: "", is_flipped: true } })
   expect tab.attribute(css("canvas"), "aria-label") == "A flipped octopus in the round frame"
   expect is_at(tab, "Move the key", 835, 470) and is_at(tab, "Move the anchor", 175, 450)
   expect tab.texts(css(".held span")) == ["Held by arm 2", "Held by arm 7"]
@@ -54,59 +34,45 @@ test "Flip takes the key and the anchor across, with their arms, and Guides foll
   expect [13.0, 17.5].map(down => color_at(tab, tip.x, tip.y + down)) == ["#1d1715", "#f7eedb"]
 }
 
-const nina = Scene { name: "Nina", motto: "Hold fast" }
+const nina = Design { scene: Scene { name: "Nina", motto: "Hold fast" } }
+const nina_flipped = Design { scene: nina.scene.flipped() }
 
 test "both downloads show the flipped picture, and say so in their names" {
   set_time_limit(3m)
-  tab = open_design(Design { scene: nina })
+  tab = open_design(nina)
   tab.click("Flip")
-  (svg, png, marks) = (download_svg(tab), download_png(tab), marks_of(nina.flipped()))
+  (svg, png) = (download_svg(tab), download_png(tab))
   expect (svg.name, png.name) == ("octopus-nina-flipped.svg", "octopus-nina-flipped.png")
-  is_same = svg.text() == svg_file(marks, :vermilion)
-  expect is_same
-
-  image = Png.read(png.body)
-  var seen = 0
-  for y in 20..3000 by 149 {
-    strip = marks_near(marks, Area.around(point(500, F64(y) / 3.0), 500, 1))
-    for x in 20..3000 by 47 {
-      spot = point(F64(x) + 0.5, F64(y) + 0.5) / 3.0
-      tone = flat_tone_at(marks_near(strip, Area.around(spot, 1, 1)), spot, 0.4) else continue
-      expect difference(image.color_at(x, y), Ink.vermilion.color(tone)) <= 3
-      seen += 1
-    }
-  }
-
-  expect seen > 900
+  expect is_svg_of(svg, nina_flipped)
+  expect compare_png(png, nina_flipped, 149).size > 900
 }
 
 test "a reload and a link keep the flip, a second one takes it back, and each is one step of Undo" {
   set_time_limit(3m)
-  tab = open_design(Design { scene: nina })
+  tab = open_design(nina)
   flip(tab)
-  tab.click("Copy link")
-  (_, query) = (tab.copied() else "").cut('?')
+  link = copy_link(tab)
   if each(true, false) {
     tab.reload()
   } else {
     tab.click("Regrow")
     flip(tab)
-    tab.visit("/?{query else ""}")
+    tab.visit(link)
   }
 
-  expect is_pressed(tab) and shows(tab, nina.flipped())
+  expect is_chosen(tab, "Flip") and shows(tab, nina_flipped)
   flip(tab)
-  expect not is_pressed(tab) and shows(tab, nina)
+  expect not is_chosen(tab, "Flip") and shows(tab, nina)
   expect download_png(tab).name == "octopus-nina.png"
   tab.click("Undo")
-  expect is_pressed(tab) and shows(tab, nina.flipped())
+  expect is_chosen(tab, "Flip") and shows(tab, nina_flipped)
 }
 
 test "a link from before there was a Flip opens unflipped, even over a flipped design" {
   tab = open_page()
   flip(tab)
-  tab.visit("/?design={`{"scene":{"name":"Nina","motto":"Hold fast"}}`.percent_encode()}")
-  expect not is_pressed(tab) and shows(tab, nina)
+  tab.visit(link_with(`{"scene":{"name":"Nina","motto":"Hold fast"}}`))
+  expect not is_chosen(tab, "Flip") and shows(tab, nina)
 }
 
 test "a drag, an arrow key and a turn go the way that they look, while it's flipped" {
@@ -122,7 +88,7 @@ test "a drag, an arrow key and a turn go the way that they look, while it's flip
   tab.click("Turn the key right")
   settle()
   bow = point(720, 700) + point(0, -95).turned(30.0.to_radians())
-  expect color_at(tab, bow.x, bow.y) == "#e9b44c" and is_pressed(tab)
+  expect color_at(tab, bow.x, bow.y) == "#e9b44c" and is_chosen(tab, "Flip")
   flip(tab)
   expect is_at(tab, "Move the key", 280, 700) and is_at(tab, "Move the anchor", 825, 450)
 }
@@ -138,7 +104,7 @@ test "the head goes across too, and Regrow leaves it flipped" {
   tab.click("Regrow")
   after = download_svg(tab)
   has_changed = after.text() != before.text()
-  expect has_changed and is_pressed(tab) and after.name == "octopus-flipped.svg"
+  expect has_changed and is_chosen(tab, "Flip") and after.name == "octopus-flipped.svg"
 }
 
 test "every other change leaves it flipped" {
@@ -148,7 +114,7 @@ test "every other change leaves it flipped" {
   for label in ["Heart", "Ex Libris", "Foot", "Rose", "Key", "Indigo", "Deep"] { tab.click(label) }
   for (label, text) in [("Name", "Al"), ("Motto", "Ho"), ("Curl", "10")] { tab.type(label, text) }
   tab.press_in("Move the head", "left")
-  expect is_pressed(tab)
+  expect is_chosen(tab, "Flip")
 }
 
 test "a flipped quill that's out of reach is still listed, and has its tag on it" {

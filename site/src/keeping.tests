@@ -3,12 +3,11 @@ import json
 import random
 import test_tabs { BrowserTab, open_tab }
 import ./design { Scene }
+import ./page { link_to }
 
 with test_tabs
 
-fn named(name: Str) -> Design { Design { scene: Scene { name } } }
-
-fn link_to(name: Str) -> Text { "/?design={json.encode(named(name)).percent_encode()}" }
+fn design_for(name: Str) -> Design { Design { scene: Scene { name } } }
 
 // The name that's showing, and each one that Undo leads back to.
 fn names_within_undo(tab: BrowserTab) -> List<Text> {
@@ -25,7 +24,7 @@ test "a look at a friend's link doesn't cost you your own design" {
   mine = open_tab("/")
   mine.type("Name", "Mine")
   mine.close()
-  open_tab(link_to("Friend")).close()
+  open_tab(link_to(design_for("Friend"))).close()
   expect names_within_undo(open_tab("/")) == ["Friend", "Mine"]
 }
 
@@ -50,7 +49,7 @@ test "whatever two tabs do by turns, each keeps its design, and a later visit ca
         _ = made.swap_remove(shown[at])
         made.add("N{step}")
       }
-      2 => tabs[at].visit(link_to("L{step}"))
+      2 => tabs[at].visit(link_to(design_for("L{step}")))
       3 => {
         tabs[at].close()
         tabs[at] = open_tab("/")
@@ -70,8 +69,8 @@ test "whatever two tabs do by turns, each keeps its design, and a later visit ca
 }
 
 test "going back to a design that was set aside doesn't lose the one that's left" {
-  tab = open_tab(link_to("First"))
-  tab.visit(link_to("Second"))
+  tab = open_tab(link_to(design_for("First")))
+  tab.visit(link_to(design_for("Second")))
   tab.type("Name", "Second try")
   tab.reload()
   tab.click("Undo")
@@ -83,7 +82,7 @@ test "going back to a design that was set aside doesn't lose the one that's left
 test "the last fifty designs that were set aside are kept" {
   set_time_limit(3m)
   tab = open_tab("/")
-  for number in 0..=51 { tab.visit(link_to("{number}")) }
+  for number in 0..=51 { tab.visit(link_to(design_for("{number}"))) }
   tab.reload()
   expect names_within_undo(tab) == List.filled_by(51, back => "{51 - back}")
 }
@@ -92,7 +91,7 @@ test "fifty mottoes that are tried and undone cost no design, and don't come bac
   set_time_limit(3m)
   tab = open_tab("/")
   tab.type("Name", "Mine")
-  for name in ["Friend", "Other"] { tab.visit(link_to(name)) }
+  for name in ["Friend", "Other"] { tab.visit(link_to(design_for(name))) }
   tab.click("Undo")
   for number in 0..50 {
     tab.type("Motto", "No {number}")
@@ -112,8 +111,8 @@ test "whatever is tried and undone, in one tab or two, a later visit has just th
   number = each(0..4)
   var rng = random.new(number)
   names = List.filled_by(50, at => "Old {at}")
-  first = open_tab(link_to("Opening"))
-  first.store(:local, "shelf", json.encode(Shelf { designs: names.map(name => named(name)) }))
+  first = open_tab(link_to(design_for("Opening")))
+  first.store(:local, "shelf", json.encode(Shelf { designs: names.map(name => design_for(name)) }))
   first.close()
 
   tabs = List.filled_by(1 + number % 2, _ => open_tab("/"))
@@ -150,7 +149,7 @@ test "whatever is tried and undone, in one tab or two, a later visit has just th
 }
 
 test "Undo past a link keeps its design, even on a first visit" {
-  tab = open_tab(link_to("Friend"))
+  tab = open_tab(link_to(design_for("Friend")))
   tab.click("Undo")
   tab.close()
   expect names_within_undo(open_tab("/")) == ["Nemo", "Friend"]

@@ -1,8 +1,5 @@
-import json
 import test_tabs { BrowserTab, css }
-import ./design { Design }
-import ./flip_button { download_svg }
-import ./page { is_at, open_page, settle }
+import ./page { copy_link, download_svg, is_at, open_page, saved_design, settle }
 
 with test_tabs
 
@@ -38,7 +35,7 @@ test "the buttons turn an object the way that they say" {
 }
 
 fn saved_turns(tab: BrowserTab) -> List<Int> {
-  json.decode<Design>(tab.stored(:local, "design") else "").scene.items.map(item => Int(item.turn))
+  saved_design(tab).scene.items.map(item => Int(item.turn))
 }
 
 test "turning the trident moves nothing else, and a reload and a link give the same picture" {
@@ -46,14 +43,13 @@ test "turning the trident moves nothing else, and a reload and a link give the s
   tab = open_page()
   for label in ["Oval", "Ex Libris", "Foot", "Trident", "Quill", "Candle"] { tab.click(label) }
   tab.click("Turn the trident right")
-  tab.click("Copy link")
-  (_, query) = (tab.copied() else "").cut('?')
+  link = copy_link(tab)
   before = download_svg(tab).text()
   if each(true, false) {
     tab.reload()
   } else {
     tab.click("Quill")
-    tab.visit("/?{query else ""}")
+    tab.visit(link)
   }
 
   expect is_at(tab, "Move the quill", 682, 201) and is_at(tab, "Move the candle", 257, 324)

@@ -2,7 +2,10 @@ import json
 import test_tabs { css, role }
 import ./design { Design }
 import ./lettering { set_name }
-import ./page { along_last_stroke, color_at, is_at, open_design, open_page, point_at, settle }
+import ./page {
+  along_last_stroke, color_at, copy_link, is_at, is_chosen, link_with, open_design, open_page,
+  point_at, settle,
+}
 import ./samples { any_scene }
 
 with test_tabs
@@ -17,9 +20,9 @@ test "Undo and Redo step through the changes, by button or by key" {
   tab.click("Undo")
   expect tab.texts(css(".held strong")) == ["Key", "Anchor"]
   tab.press("ctrl+z")
-  expect tab.attribute("Round", "aria-pressed") == "true" and tab.is_disabled("Undo")
+  expect is_chosen(tab, "Round") and tab.is_disabled("Undo")
   tab.press("ctrl+shift+z")
-  expect tab.attribute("Heart", "aria-pressed") == "true"
+  expect is_chosen(tab, "Heart")
   tab.click("Redo")
   expect tab.texts(css(".held strong")) == ["Key", "Anchor", "Rose"]
 }
@@ -58,13 +61,12 @@ test "a link opens the same design, and Undo brings back the one that it replace
   tab = open_page()
   tab.type("Name", "Zoë & Al #1")
   tab.click("Shield")
-  tab.click("Copy link")
+  link = copy_link(tab)
   expect tab.is_visible("Copied a link to this design.")
-  (_, query) = (tab.copied() else "").cut('?')
   tab.type("Name", "Mine")
 
-  tab.visit("/?{query else ""}")
-  expect tab.value("Name") == "Zoë & Al #1" and tab.attribute("Shield", "aria-pressed") == "true"
+  tab.visit(link)
+  expect tab.value("Name") == "Zoë & Al #1" and is_chosen(tab, "Shield")
   expect tab.address() == "/"
   tab.click("Undo")
   expect tab.value("Name") == "Mine"
@@ -73,17 +75,14 @@ test "a link opens the same design, and Undo brings back the one that it replace
 test "a link carries every choice in the design" {
   design = Design { scene: any_scene(1600), ink: :indigo, water: :deep }
   tab = open_design(design)
-  tab.click("Copy link")
-  expect (tab.copied() else "").ends_with("/?design={json.encode(design).percent_encode()}")
+  expect copy_link(tab) == "/?design={json.encode(design).percent_encode()}"
   expect json.decode<Design>(json.encode(design)) == design
 }
 
 test "a broken link is reported, and changes nothing" {
   twins =
     `{"scene":{"items":[{"kind":"key","spot":{"x":1,"y":1}},{"kind":"key","spot":{"x":9,"y":9}}]}}`
-  tab = open_page(
-    address: "/?design={each("nonsense", `{"scene":{"curl":900}}`, twins).percent_encode()}"
-  )
+  tab = open_page(address: link_with(each("nonsense", `{"scene":{"curl":900}}`, twins)))
   expect tab.is_visible("That link doesn't hold a design that this page can read.")
   expect tab.value("Curl") == "60" and tab.is_disabled("Undo")
 }
