@@ -105,6 +105,20 @@ test "a file's name has Ł as l, Ø as o and Æ as ae" {
   ]
 }
 
+test "a file's name leaves out punctuation, and whatever isn't drawn" {
+  set_time_limit(3m)
+  tab = open_page()
+  for name in ["J.R. & Co", "Anne-Marie 1987", "♥"] {
+    tab.type("Name", name)
+    _ = download_svg(tab)
+  }
+
+  tab.click("Flip")
+  _ = download_svg(tab)
+  expect tab.downloads().map(file => copy file.name)
+    == ["octopus-jrco.svg", "octopus-annemarie1987.svg", "octopus.svg", "octopus-flipped.svg"]
+}
+
 test "every letter and digit that the page draws is in a file's name, in plain letters" {
   for code in 0..0x2100 {
     typed = "{Char(code)}"

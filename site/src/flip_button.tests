@@ -5,7 +5,7 @@ import ./geometry { point }
 import ./octopus { Octopus }
 import ./page {
   color_at, compare_png, copy_link, download_png, download_svg, drag, is_at, is_chosen, is_svg_of,
-  link_with, middle_on_sheet, open_design, open_page, settle, shows,
+  link_with, middle_on_sheet, open_design, open_page, saved_design, settle, shows,
 }
 
 with test_tabs
@@ -91,6 +91,16 @@ test "a drag, an arrow key and a turn go the way that they look, while it's flip
   expect color_at(tab, bow.x, bow.y) == "#e9b44c" and is_chosen(tab, "Flip")
   flip(tab)
   expect is_at(tab, "Move the key", 280, 700) and is_at(tab, "Move the anchor", 825, 450)
+}
+
+test "a turn and a turn back, while it's flipped, leave the unflipped picture as it was" {
+  tab = open_page()
+  for label in ["Flip", "Turn the key right", "Turn the key left"] { tab.click(label) }
+  expect is_at(tab, "Move the key", 835, 470)
+  expect saved_design(tab).scene.items[0]
+    == Item { kind: :key, spot: Spot { x: 835, y: 470 }, turn: 10 }
+  flip(tab)
+  expect shows(tab, Design {})
 }
 
 test "the head goes across too, and Regrow leaves it flipped" {

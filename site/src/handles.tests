@@ -1,6 +1,9 @@
 import test_tabs { css }
+import ./design { Spot }
 import ./geometry { point }
-import ./page { color_at, drag, is_at, middle_on_sheet, open_page, point_at, settle }
+import ./page {
+  color_at, drag, is_at, link_with, middle_on_sheet, open_page, point_at, saved_design, settle,
+}
 
 with test_tabs
 
@@ -46,6 +49,12 @@ test "a click moves nothing, and Escape calls a drag off" {
   expect is_at(tab, "Move the key", 165, 470) and color_at(tab, 500, 320) == "#e0532f"
 }
 
+test "a drag of four units is only a click" {
+  tab = open_page()
+  drag(tab, (165.0, 470.0), (165.0, 466.0))
+  expect is_at(tab, "Move the key", 165, 470) and tab.is_disabled("Undo")
+}
+
 test "a touch that's interrupted moves nothing, and doesn't block the next drag" {
   tab = open_page()
   tab.finger_down("Move the key", 60, 60)
@@ -82,4 +91,17 @@ test "a bottle with little room that's dragged down by ten ends within ten of th
   expect is_at(tab, "Move the bottle", 666, 165)
   drag(tab, (666.0, 165.0), (666.0, 175.0))
   expect middle_on_sheet(tab, tab.bounding_box("Move the bottle")).distance(point(666, 175)) < 10.5
+}
+
+test "a cramped key that's dragged into clear water is no longer saved as cramped" {
+  tab = open_page(
+    address: link_with(
+      `{"scene":{"frame":"plate","name":"","items":[{"kind":"key","spot":{"x":160,"y":500}}],"cramped":["key"]}}`
+    )
+  )
+  expect is_at(tab, "Move the key", 160, 500) and tab.texts(css(".held span")) == ["Held by arm 2"]
+  drag(tab, (160.0, 500.0), (160.0, 560.0))
+  scene = saved_design(tab).scene
+  expect is_at(tab, "Move the key", 172, 560)
+  expect scene.items[0].spot == Spot { x: 172, y: 560 } and scene.cramped.is_empty()
 }

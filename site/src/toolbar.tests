@@ -1,10 +1,10 @@
 import json
 import test_tabs { css, role }
-import ./design { Design }
+import ./design { Design, Scene }
 import ./lettering { set_name }
 import ./page {
   along_last_stroke, color_at, copy_link, is_at, is_chosen, link_with, open_design, open_page,
-  point_at, settle,
+  point_at, shows, settle,
 }
 import ./samples { any_scene }
 
@@ -25,6 +25,25 @@ test "Undo and Redo step through the changes, by button or by key" {
   expect is_chosen(tab, "Heart")
   tab.click("Redo")
   expect tab.texts(css(".held strong")) == ["Key", "Anchor", "Rose"]
+}
+
+test "Guides is no step of Undo and isn't kept, but a new ink ends Redo and is kept" {
+  tab = open_page()
+  for label in ["Heart", "Undo", "Guides"] { tab.click(label) }
+  expect is_chosen(tab, "Guides") and tab.is_enabled("Redo") and tab.is_disabled("Undo")
+  tab.click("Indigo")
+  expect tab.is_disabled("Redo")
+  tab.reload()
+  expect is_chosen(tab, "Round") and is_chosen(tab, "Indigo") and not is_chosen(tab, "Guides")
+}
+
+test "Regrow goes round from the last seed to the first, and Undo goes back" {
+  set_time_limit(2m)
+  tab = open_page(address: link_with(`{"scene":{"seed":65535}}`))
+  tab.click("Regrow")
+  expect shows(tab, Design { scene: Scene { seed: 0 } })
+  tab.click("Undo")
+  expect shows(tab, Design { scene: Scene { seed: 65_535 } })
 }
 
 test "a name that's typed letter by letter is one step" {
@@ -85,6 +104,17 @@ test "a broken link is reported, and changes nothing" {
   tab = open_page(address: link_with(each("nonsense", `{"scene":{"curl":900}}`, twins)))
   expect tab.is_visible("That link doesn't hold a design that this page can read.")
   expect tab.value("Curl") == "60" and tab.is_disabled("Undo")
+}
+
+test "a link with six objects is reported, and the design on the page stays" {
+  items = ["key", "anchor", "quill", "bottle", "rose", "dagger"].map(
+    kind => `{"kind":"` + kind + `","spot":{"x":200,"y":400}}`
+  )
+  tab = open_page()
+  tab.type("Name", "Mine")
+  tab.visit(link_with(`{"scene":{"items":[` + items.join(",") + "]}}"))
+  expect tab.is_visible("That link doesn't hold a design that this page can read.")
+  expect tab.value("Name") == "Mine"
 }
 
 test "the page still works when nothing can be saved" {
