@@ -3,6 +3,7 @@ import json { Json }
 import ./frames { Frame }
 import ./geometry { Point, point }
 import ./inks { Ink, Water }
+import ./lettering { spell, spell_motto }
 import ./objects { Kind }
 import ./ribbon { Place }
 
@@ -57,6 +58,11 @@ pub Scene is Json
 pub Design is Json
 
 pub fn Scene.has(self, kind: Kind) -> Bool { @items.any(item => item.kind == kind) }
+
+// This goes by what's drawn, so a motto that's all left out counts as none.
+pub fn Scene.has_one_line_and_no_motto(self) -> Bool {
+  spell(@name).break_at is none and spell_motto(@motto).signs.is_empty()
+}
 
 pub fn Scene.flipped(self) -> Scene { Scene { ..self, is_flipped: not @is_flipped } }
 

@@ -2,14 +2,15 @@
 // object, and whatever would land on something else or outside the frame slides to the nearest
 // clear water. Every place is as it's seen on the page, flipped or not.
 import math { tau }
-import ./body { head_of, web_of }
+import ./body { head_ink, head_of, web_of }
 import ./design { Item, Scene, Spot }
 import ./frames { Frame }
 import ./geometry { Area, Disc, Point, apart, point, sheet_size, toward }
 import ./holds { can_reach }
 import ./jobs { root_sent_to }
-import ./lettering { Letter, set_name, spell, spell_motto }
-import ./objects { Kind, Prop, object_radius }
+import ./lettering { Letter, set_name }
+import ./name_rule { NameRule }
+import ./objects { Kind, Prop, object_gap, object_radius, object_spill }
 import ./paths { Line, depth_in }
 import ./ribbon { Ribbon, ribbon_for }
 
@@ -25,15 +26,6 @@ const turning_room = 72.0
 // Any nearer to the frame than this, and the arms on that side are crushed together.
 const least_hub_depth = 220.0
 
-// The water that an object keeps between itself and whatever was placed before it.
-const object_gap = 2.0
-
-// An object's ink may stand out this far from its discs, at the end of a rod.
-const object_spill = 8.0
-
-// And the head's this far, where a crease runs off the web.
-const head_spill = 6.0
-
 const either_way = [0.0, 1.0, -1.0, 2.0]
 const short_slide = 120.0
 const ring_spacing = 12.0
@@ -46,8 +38,7 @@ const sheet = Area { left: 0, top: 0, right: sheet_size, bottom: sheet_size }
 pub data Layout {
   outline: Line,
   letters: List<Letter>,
-  // The head and the objects keep out of these, which are round each letter's marks and rim.
-  letter_boxes: List<Area> = [],
+  name_rule: NameRule,
   ribbon: Ribbon? = none,
   hub: Point,
   props: List<Prop>,
@@ -69,7 +60,7 @@ pub fn lay_out(scene: Scene) -> Layout {
 
   empty = lettering_for(scene)
   is_flipped = scene.was_arranged_flipped
-  arranged = Layout { ..empty, is_flipped }.filled(
+  arranged = empty.facing(is_flipped).filled(
     scene.head.map(spot => spot.point()),
     scene.items.map(item => prop_of(item, is_flipped)),
     scene.cramped,
@@ -78,7 +69,7 @@ pub fn lay_out(scene: Scene) -> Layout {
   if scene.is_flipped == is_flipped { return arranged }
 
   // The lettering isn't mirrored, so it may be in the way of something that was clear of it.
-  var mirror = Layout { ..empty, is_flipped: scene.is_flipped }.filled(
+  var mirror = empty.facing(scene.is_flipped).filled(
     if scene.head is none { none } else { arranged.chosen_hub().map(hub => hub.mirrored()) },
     arranged.props.map(prop => prop.mirrored()),
     scene.cramped,
@@ -104,24 +95,24 @@ fn lettering_for(scene: Scene) -> Layout {
 
   ribbon = ribbon_for(scene.motto, scene.frame, scene.motto_place)
   home = home_in(scene.frame, ribbon)
-  var layout = Layout {
-    outline: scene.frame.outline(),
-    letters: set_name(
-      scene.name,
-      scene.frame,
-      taken: ribbon.map(it => it.solid + [web_of(home)]) else [],
-      lowered: home.y - scene.frame.head_y,
-    ),
-    ribbon,
-    hub: home,
-    props: [],
-  }
+  letters = set_name(
+    scene.name,
+    scene.frame,
+    taken: ribbon.map(it => it.solid + [web_of(home)]) else [],
+    lowered: home.y - scene.frame.head_y,
+  )
 
-  if not has_one_line_only(scene) {
-    layout.letter_boxes = layout.letters.map(letter => letter.box())
-  }
+  name_rule = NameRule.of(scene, letters)
+  Layout { outline: scene.frame.outline(), letters, name_rule, ribbon, hub: home, props: [] }
+}
 
-  layout
+// Readies an empty layout for an octopus that's flipped, or isn't.
+fn Layout.facing(take self, is_flipped: Bool) -> Layout {
+  if is_flipped {
+    Layout { ..self, is_flipped, name_rule: @name_rule.flipped() }
+  } else {
+    self
+  }
 }
 
 // Adds the head and the objects. A flipped head first rises off any tall accent. `original` is the
@@ -142,7 +133,7 @@ fn Layout.filled(
   }
 
   var layout = self
-  while layout.is_flipped and layout.is_name_under(head_ink(layout.hub)) { layout.hub.y -= 2.0 }
+  while not layout.allows_head_ink(layout.hub) { layout.hub.y -= 2.0 }
   if head is some(wanted) { layout.hub = layout.settled_head(wanted) }
   for at, wanted in props {
     room = if cramped.has(wanted.kind) { tight_room } else { coil_room }
@@ -218,12 +209,6 @@ pub fn Layout.cramped_among(self, items: [Item]) -> List<Kind> {
 // Where the head that was moved has ended up. It's none if it fit nowhere, and stayed at home.
 pub fn Layout.chosen_hub(self) -> Point? {
   if @has_room_for_head(@hub) { @hub } else { none }
-}
-
-// People have saved designs like these, which have to keep their pictures. So things may brush
-// their letters unless they're flipped, and their arms are only grown once.
-pub fn has_one_line_only(scene: Scene) -> Bool {
-  spell(scene.name).break_at is none and spell_motto(scene.motto).signs.is_empty()
 }
 
 // Whether the layout has just these objects, each either in the picture or left off it.
@@ -370,42 +355,20 @@ fn nearest_of_all(wanted: Point, farthest: F64, is_clear: fn(Point) -> Bool) -> 
 }
 
 fn Layout.is_open_water(self, disc: Disc) -> Bool {
-  @either_way_round(
-    disc,
-    it => @letters.all(letter => letter.bounds.distance(it.center) > it.radius),
-  )
-    and @is_off_name(disc)
+  @name_rule.allows_water(@letters, disc)
     and depth_in(@outline, disc.center) > disc.radius
     and is_off(@ribbon, disc)
-}
-
-fn Layout.is_off_name(self, disc: Disc) -> Bool {
-  @either_way_round(disc, it => @letter_boxes.all(box => box.distance(it.center) > it.radius))
-}
-
-// What's flipped may lie as near the name as it could before, so that it needn't slide for the sake
-// of a margin. It's kept off the name's ink by `is_name_under`.
-fn Layout.either_way_round(self, disc: Disc, is_clear: fn(Disc) -> Bool) -> Bool {
-  is_clear(disc) or (@is_flipped and is_clear(disc.mirrored()))
-}
-
-fn Layout.is_name_under(self, discs: [Disc]) -> Bool {
-  @letters.any(letter => {
-    box = letter.box()
-    discs.any(disc => box.distance(disc.center) <= disc.radius and letter.is_under(disc))
-  })
-}
-
-// Discs that cover the ink of a flipped head and its web.
-fn head_ink(hub: Point) -> List<Disc> {
-  (head_of(hub, is_flipped: true) + [web_of(hub)]).map(disc => disc.grown(head_spill))
 }
 
 pub fn Layout.has_room_for_head(self, hub: Point) -> Bool {
   depth_in(@outline, hub) > least_hub_depth
     and @is_open_water(web_of(hub).grown(turning_room))
     and head_of(hub, is_flipped: @is_flipped).all(disc => @is_open_water(disc.grown(4)))
-    and not (@is_flipped and @is_name_under(head_ink(hub)))
+    and @allows_head_ink(hub)
+}
+
+fn Layout.allows_head_ink(self, hub: Point) -> Bool {
+  @name_rule.allows_ink(@letters, () => head_ink(hub, @is_flipped))
 }
 
 // Whether an object is clear of everything else, apart from itself, and has `room` round its grip.
@@ -426,19 +389,12 @@ pub fn Layout.has_room_for(self, prop: Prop, room: F64 = coil_room) -> Bool {
     return false
   }
 
-  // The letters' boxes take in their discs, and are far quicker to check.
-  if @letter_boxes.is_empty() and not @is_flipped {
-    for letter in @letters {
-      if letter.bounds.distance(prop.grip) < object_radius + 60.0 { taken.extend(letter.solid) }
-    }
-  }
-
   solid = prop.solid()
-  solid.all(disc => @is_off_name(disc.grown(object_spill)))
-    and solid.all(disc => taken.all(other => other.gap(disc) > object_gap))
+  solid.all(disc => taken.all(other => other.gap(disc) > object_gap))
+    and @name_rule.allows_object(@letters, prop.grip, solid)
     and solid.all(disc => depth_in(@outline, disc.center) > disc.radius + 6.0)
     and solid.all(disc => is_off(@ribbon, disc.grown(object_spill)))
-    and not (@is_flipped and @is_name_under(prop.ink()))
+    and @name_rule.allows_ink(@letters, () => prop.ink())
 }
 
 // The objects that come after one are laid out round it, so they'd move if its coil came this near.

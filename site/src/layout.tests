@@ -49,7 +49,13 @@ test "the head can't be left on the name or outside the frame" (frame: Frame, he
 
 // The real frames are too roomy for these cases, so here is a round one of any size.
 fn pond(radius: F64) -> Layout {
-  Layout { outline: circle(point(500, 700), radius), letters: [], hub: point(500, 300), props: [] }
+  Layout {
+    outline: circle(point(500, 700), radius),
+    letters: [],
+    name_rule: :may_brush,
+    hub: point(500, 300),
+    props: [],
+  }
 }
 
 test "an object is cramped if it has to be, and if it fits nowhere it's given no place" {

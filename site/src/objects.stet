@@ -20,6 +20,12 @@ pub Kind is Json
 // No part of an object is farther than this from its grip.
 pub const object_radius = 132.0
 
+// An object's ink may stand out this far from its discs, at the end of a rod.
+pub const object_spill = 8.0
+
+// The water that an object keeps between itself and whatever was placed before it.
+pub const object_gap = 2.0
+
 pub const rod_width = 8.0
 
 // The parts are painted in this order. Rods are thick lines of brass, and the next three are

@@ -7,7 +7,7 @@ import ./growth { grow }
 import ./holds { Hold, assign, is_true_of, no_arm_holds_two }
 import ./jobs { share_jobs }
 import ./judge { least_hook_beads }
-import ./layout { Layout, accounts_for, has_one_line_only, lay_out }
+import ./layout { Layout, accounts_for, lay_out }
 import ./plait { plait }
 import ./spiral { Curve }
 import ./weave { Stretch, Weave, is_cut_cleanly, paints_each_arm_once, spares_letters, weave }
@@ -66,7 +66,7 @@ fn grown(scene: Scene, layout: Layout) -> Octopus {
   claim identical(result.layout, layout)
 
   first = woven(layout, grow(scene, layout))
-  if has_one_line_only(scene) or first.hooks_name() { return first }
+  if not may_grow_again(scene) or first.hooks_name() { return first }
   if not share_jobs(layout).any(job => job is :clasp(_, _)) { return first }
 
   // Small letters are hard to hook, so try again from seeds that Regrow won't soon come to. A hook
@@ -78,6 +78,9 @@ fn grown(scene: Scene, layout: Layout) -> Octopus {
 
   first
 }
+
+// Saved designs with one line and no motto were grown just once, and have to keep their pictures.
+fn may_grow_again(scene: Scene) -> Bool { not scene.has_one_line_and_no_motto() }
 
 // Whether the spine of an arm runs over the name's ink, for more than a bead or two.
 pub fn Octopus.hooks_name(self) -> Bool {
