@@ -1,11 +1,13 @@
 // The ways to rearrange a scene. Each starts from where things are shown, which isn't always where
 // they were put, and leaves everything else standing there.
 import math { tau }
+import ./clearance { has_room_for }
 import ./design { Item, Scene, Spot, most_objects }
 import ./geometry { Point, point, sheet_size }
 import ./holds { can_reach }
 import ./layout { Layout, home_in, lay_out }
 import ./objects { Kind, Prop }
+import ./places { dropped, settled, settled_head, squeezed_in }
 
 // Something on the sheet that can be moved.
 pub type Piece = head | object(kind: Kind)
@@ -30,7 +32,7 @@ pub fn with_added(scene: Scene, kind: Kind) -> Scene {
     Prop { kind, grip: layout.hub + step, turn: step.x / 1000.0, is_flipped: scene.is_flipped }
   })
 
-  best = wishes.filter_map(wish => layout.settled(wish)).max_by(prop => elbow_room(layout, prop))
+  best = wishes.filter_map(wish => settled(layout, wish)).max_by(prop => elbow_room(layout, prop))
   var added = with_props(scene, layout, layout.props + [best else wishes[0]] + layout.left_off)
 
   // Nobody has seen it yet, so it may still look for more room.
@@ -58,10 +60,10 @@ pub fn with_turned(scene: Scene, kind: Kind, degrees: F64) -> Scene {
   onward = [0.0, 1.0, 2.0].map(eighths => eighths * degrees.sign())
   with_changed(scene, layout, kind, prop => {
     turned = Prop { ..prop, turn: prop.turn + degrees.to_radians() }
-    if layout.settled(turned, turns: onward) is some(found) { return found }
+    if settled(layout, turned, turns: onward) is some(found) { return found }
     for eighths in onward {
       farther = Prop { ..turned, turn: turned.turn + eighths * tau / 8.0 }
-      if layout.squeezed_in(farther) is some(found) { return found }
+      if squeezed_in(layout, farther) is some(found) { return found }
     }
 
     none
@@ -80,14 +82,14 @@ pub fn place_of(layout: Layout, piece: Piece) -> Point? {
 pub fn with_moved(scene: Scene, piece: Piece, step: Point) -> Scene {
   layout = lay_out(scene)
   if piece is :object(kind) {
-    return with_changed(scene, layout, kind, prop => layout.dropped(prop, prop.grip + step))
+    return with_changed(scene, layout, kind, prop => dropped(layout, prop, prop.grip + step))
   }
 
   // The head may always go home, even where that has less room than it needs anywhere else.
   wanted = Spot.near(layout.hub + step)
   drop = wanted.point()
   home = home_in(scene.frame, layout.ribbon)
-  is_home_nearest = drop.distance(home) < drop.distance(layout.settled_head(drop))
+  is_home_nearest = drop.distance(home) < drop.distance(settled_head(layout, drop))
   Scene {
     ..with_props(scene, layout, layout.every_prop()),
     head: if is_home_nearest { none } else { wanted },
@@ -102,7 +104,7 @@ pub fn with_stepped(scene: Scene, piece: Piece, step: Point) -> Scene {
   for prop in layout.props.filter(prop => piece == :object(prop.kind)) {
     for count in 1..=(sheet_size / step.length()).to_int_clamped(1, 100) {
       drag = step * F64(count)
-      if layout.has_room_for(Prop { ..prop, grip: start + drag }) {
+      if has_room_for(layout, Prop { ..prop, grip: start + drag }) {
         return with_moved(scene, piece, drag)
       }
     }

@@ -159,7 +159,7 @@ test "an object that's added to a flipped design faces its way, where the mirror
 test "an object that's dropped in clear water while it's flipped stays there" {
   scene = Scene { frame: :plate, name: "Åsalinda Lindqvist", items: Scene {}.items[..1] }
   drop = point(750, 465)
-  expect not lay_out(scene).has_room_for(Prop { kind: :key, grip: drop.mirrored(), turn: -0.17 })
+  expect not has_room_for(lay_out(scene), Prop { kind: :key, grip: drop.mirrored(), turn: -0.17 })
   moved = with_moved(scene.flipped(), :object(:key), drop - lay_out(scene.flipped()).props[0].grip)
   expect lay_out(moved).props[0].grip == drop
 }
@@ -315,7 +315,7 @@ test "an object that's nudged stays put only if no spot nearer the drop is clear
       for at in 0..441 {
         off = point(F64(at % 21 - 10), F64(at / 21 - 10))
         expect off.length() >= 10.0
-          or not layout.has_room_for(Prop { ..prop, grip: prop.grip + step + off })
+          or not has_room_for(layout, Prop { ..prop, grip: prop.grip + step + off })
       }
     }
   }

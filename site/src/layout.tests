@@ -1,7 +1,6 @@
 import ./design { Spot }
-import ./frames { Frame }
-import ./objects { Kind }
-import ./paths { circle }
+import ./geometry { point }
+import ./paths { depth_in }
 import ./samples { any_scene, by_buttons, lettered, overfull, packed, pressing }
 
 fn with_key_at(x: Int, y: Int) -> Scene {
@@ -45,34 +44,6 @@ test "the head can't be left on the name or outside the frame" (frame: Frame, he
     expect layout.letters.all(letter => letter.bounds.distance(disc.center) > disc.radius)
     expect depth_in(layout.outline, disc.center) > disc.radius
   }
-}
-
-// The real frames are too roomy for these cases, so here is a round one of any size.
-fn pond(radius: F64) -> Layout {
-  Layout {
-    outline: circle(point(500, 700), radius),
-    letters: [],
-    name_rule: :may_brush,
-    hub: point(500, 300),
-    props: [],
-  }
-}
-
-test "an object is cramped if it has to be, and if it fits nowhere it's given no place" {
-  set_time_limit(2m)
-  key = Prop { kind: :key, grip: point(200, 650), turn: 0.3 }
-  expect pond(80).settled(key) is none
-
-  // This channel is wide enough for the key, and not for a coil round it.
-  corners = Area.around(point(500, 700), 55, 200).corners()
-  channel = Layout { ..pond(80), outline: corners + [corners[0]] }
-  cramped = channel.settled(key) else panic("the key was left off")
-  expect cramped.solid().all(disc => depth_in(channel.outline, disc.center) > disc.radius)
-}
-
-test "a head that fits nowhere goes home, and not to where it was dropped" {
-  expect pond(200).settled_head(point(500, 720)) == point(500, 300)
-  expect pond(290).settled_head(point(500, 720)) == point(500, 720)
 }
 
 test "at home, the head is inside the frame and off the name" {
@@ -141,7 +112,7 @@ fn fits_nearby(layout: Layout, prop: Prop) -> Bool {
   steps = List.filled_by(241 * 241, at => point(F64(at % 241 - 120), F64(at / 241 - 120)))
   steps.any(step => {
     step.length() <= 120.0
-      and layout.has_room_for(Prop { ..prop, grip: prop.grip + step }, room: 20)
+      and has_room_for(layout, Prop { ..prop, grip: prop.grip + step }, room: 20)
   })
 }
 
@@ -159,22 +130,6 @@ test "a flip turns an object, or slides it over 120 units, only if no place that
 
     expect matches or not fits_nearby(after, mirror)
   }
-}
-
-test "a flip finds a place that lies between the rings, and turns an object only for want of one" {
-  set_time_limit(2m)
-  key = Prop { kind: :key, grip: point(500, 650), turn: 0 }
-
-  // This slot has only a unit or two to spare each way.
-  corners = Area { left: 486, top: 572, right: 581, bottom: 787 }.corners()
-  slot = Layout { ..pond(80), outline: corners + [corners[0]] }
-  expect nearest(key.grip, 120, grip => slot.has_room_for(Prop { ..key, grip }, room: 20)) is none
-  upright = slot.slid_aside(key, [], none) else panic("the key was left off")
-  expect upright.turn == 0.0 and upright.grip.distance(key.grip) < 50.0
-
-  level = Area.around(point(500, 700), 200, 65).corners()
-  channel = Layout { ..pond(80), outline: level + [level[0]] }
-  expect channel.slid_aside(key, [], none)?.turn == tau / 4.0
 }
 
 test "with no lettering, an object that was fixed in a tight place is mirrored exactly" {

@@ -1,6 +1,7 @@
 // Arms that are laid out by hand, and scenes that are made up, for the tests of the rules.
 import random { Rng }
 import ./arm { Arm, Arms, arm_count, bead_spacing }
+import ./clearance { has_room_for }
 import ./design { Item, Scene, Spot }
 import ./edits { with_added }
 import ./frames { Frame }
@@ -94,7 +95,7 @@ pub fn packed(number: Int) -> Scene {
     }
 
     layout = lay_out(scene)
-    if layout.props.any(prop => not layout.has_room_for(prop)) { return scene }
+    if layout.props.any(prop => not has_room_for(layout, prop)) { return scene }
   }
 }
 
