@@ -9,8 +9,8 @@ import ./ribbon { Ribbon }
 // The water that an arm needs round an object's grip, to coil there.
 pub const coil_room = 60.0
 
-// And the least that an object makes do with, in a tight place.
-pub const tight_room = 20.0
+// An object that has less than that is cramped, and this is the least that it makes do with.
+pub const cramped_room = 20.0
 
 // The water that the arms need round the web, to turn aside.
 const turning_room = 72.0

@@ -36,8 +36,8 @@ pub data Scene {
     Item { kind: :key, spot: Spot { x: 165, y: 470 }, turn: 350 },
     Item { kind: :anchor, spot: Spot { x: 825, y: 450 }, turn: 15 },
   ],
-  // The objects that were in tight places when they were last arranged. Each stays for as long as
-  // it fits there, where any other would look for more room.
+  // The objects that were cramped when they were last arranged. Each stays for as long as it fits
+  // there, where any other would look for more room.
   cramped: Kinds = [],
   head: Spot? = none,
   curl: Dial = 60,

@@ -1,13 +1,12 @@
 // The ways to rearrange a scene. Each starts from where things are shown, which isn't always where
 // they were put, and leaves everything else standing there.
-import math { tau }
 import ./clearance { has_room_for }
 import ./design { Item, Scene, Spot, most_objects }
 import ./geometry { Point, point, sheet_size }
 import ./holds { can_reach }
 import ./layout { Layout, home_in, lay_out }
 import ./objects { Kind, Prop }
-import ./places { dropped, settled, settled_head, squeezed_in }
+import ./places { dropped, settled, settled_after_turn, settled_head }
 
 // Something on the sheet that can be moved.
 pub type Piece = head | object(kind: Kind)
@@ -17,6 +16,10 @@ const perches = [
   point(-265, -65), point(265, -30), point(-300, 150), point(300, 170), point(0, 480),
   point(-170, -200), point(200, -190),
 ]
+
+// The drags that an arrow key tries, in steps. Each needs a layout of its own, so they double and
+// don't count up. The last is longer than the sheet, for a piece that has the far side to reach.
+const steps_to_drag = [1.0, 2.0, 4.0, 8.0, 16.0, 64.0]
 
 pub fn without(scene: Scene, kind: Kind) -> Scene {
   layout = lay_out(scene)
@@ -53,21 +56,10 @@ fn with_changed(scene: Scene, layout: Layout, kind: Kind, change: fn(Prop) -> Pr
   with_props(scene, layout, props)
 }
 
-// An object that doesn't fit at its new angle may turn farther, but never back. Before it gives up,
-// it tries every spot nearby.
+// An object that doesn't fit at its new angle may turn farther, but never back.
 pub fn with_turned(scene: Scene, kind: Kind, degrees: F64) -> Scene {
   layout = lay_out(scene)
-  onward = [0.0, 1.0, 2.0].map(eighths => eighths * degrees.sign())
-  with_changed(scene, layout, kind, prop => {
-    turned = Prop { ..prop, turn: prop.turn + degrees.to_radians() }
-    if settled(layout, turned, turns: onward) is some(found) { return found }
-    for eighths in onward {
-      farther = Prop { ..turned, turn: turned.turn + eighths * tau / 8.0 }
-      if squeezed_in(layout, farther) is some(found) { return found }
-    }
-
-    none
-  })
+  with_changed(scene, layout, kind, prop => settled_after_turn(layout, prop, degrees))
 }
 
 pub fn place_of(layout: Layout, piece: Piece) -> Point? {
@@ -101,8 +93,11 @@ pub fn with_moved(scene: Scene, piece: Piece, step: Point) -> Scene {
 pub fn with_stepped(scene: Scene, piece: Piece, step: Point) -> Scene {
   layout = lay_out(scene)
   start = place_of(layout, piece) else return scene
+
+  // A key's step crosses the sheet in 50. The limit only keeps a tiny step from taking long.
+  steps_across_sheet = (sheet_size / step.length()).to_int_clamped(1, 100)
   for prop in layout.props.filter(prop => piece == :object(prop.kind)) {
-    for count in 1..=(sheet_size / step.length()).to_int_clamped(1, 100) {
+    for count in 1..=steps_across_sheet {
       drag = step * F64(count)
       if has_room_for(layout, Prop { ..prop, grip: start + drag }) {
         return with_moved(scene, piece, drag)
@@ -110,7 +105,7 @@ pub fn with_stepped(scene: Scene, piece: Piece, step: Point) -> Scene {
     }
   }
 
-  for count in [1.0, 2.0, 4.0, 8.0, 16.0, 64.0] {
+  for count in steps_to_drag {
     moved = with_moved(scene, piece, step * count)
     end = place_of(lay_out(moved), piece) else panic("a piece was lost")
     if (end - start).dot(step) >= step.dot(step) / 2.0 { return moved }

@@ -3,7 +3,8 @@
 // clear water. Every place is as it's seen on the page, flipped or not.
 import ./body { head_of, web_of }
 import ./clearance {
-  allows_head_ink, coil_room, has_room_for, has_room_for_head, is_off_ribbon, keeps_off, tight_room,
+  allows_head_ink, coil_room, has_room_for, has_room_for_head, is_off_ribbon, keeps_off,
+  cramped_room,
 }
 import ./design { Item, Scene }
 import ./frames { Frame }
@@ -117,7 +118,7 @@ fn Layout.filled(
   while not allows_head_ink(layout, layout.hub) { layout.hub.y -= 2.0 }
   if head is some(wanted) { layout.hub = settled_head(layout, wanted) }
   for at, wanted in props {
-    room = if cramped.has(wanted.kind) { tight_room } else { coil_room }
+    room = if cramped.has(wanted.kind) { cramped_room } else { coil_room }
     found = if has_room_for(layout, wanted, room: room) {
       wanted
     } else if original is some(it) {
@@ -139,12 +140,12 @@ fn Layout.filled(
 // Those that are left off come last, so that one which later finds room pushes no other aside.
 pub fn Layout.every_prop(self) -> List<Prop> { @props + @left_off }
 
-// Which of these items fit only tightly, when they're laid out in order in place of the objects.
+// Which of these items are cramped, when they're laid out in order in place of the objects.
 pub fn Layout.cramped_among(self, items: [Item]) -> List<Kind> {
   var cramped = List<Kind>(), so_far = Layout { ..self, props: [] }
   for item in items {
     prop = prop_of(item, @is_flipped)
-    if not has_room_for(so_far, prop, room: tight_room) { continue }
+    if not has_room_for(so_far, prop, room: cramped_room) { continue }
     if not has_room_for(so_far, prop) { cramped.push(item.kind) }
     so_far.props.push(prop)
   }

@@ -36,7 +36,8 @@ test "a flip finds a place that lies between the rings, and turns an object only
   // This slot has only a unit or two to spare each way.
   corners = Area { left: 486, top: 572, right: 581, bottom: 787 }.corners()
   slot = Layout { ..pond(80), outline: corners + [corners[0]] }
-  expect nearest(key.grip, 120, grip => has_room_for(slot, Prop { ..key, grip }, room: 20)) is none
+  expect roughly_nearest(key.grip, 120, grip => has_room_for(slot, Prop { ..key, grip }, room: 20))
+    is none
   upright = slid_aside(slot, key, [], none) else panic("the key was left off")
   expect upright.turn == 0.0 and upright.grip.distance(key.grip) < 50.0
 
