@@ -19,11 +19,12 @@ const end_beads = 40
 const most_hidden_beads = 10
 
 // `layout` is the flipped one.
-pub fn flipped(original: Octopus, scene: Scene, layout: Layout) -> Octopus {
+pub fn mended_mirror_image(original: Octopus, scene: Scene, layout: Layout) -> Octopus {
   claim identical(result.layout, layout)
 
-  (jobs, earlier) = (flipped_jobs(original.layout, layout), original.weave.order())
-  var octopus = woven(layout, mirrored_curves(original, scene, layout, jobs), earlier: earlier)
+  jobs = flipped_jobs(original.layout, layout)
+  var octopus =
+    woven(layout, mirrored_curves(original, scene, layout, jobs), before_flip: original.weave)
 
   // An arm that would now cover a protected part has gone behind the lettering, and may have lost
   // its hook on the name, or its coil under the ribbon.
@@ -39,7 +40,7 @@ pub fn flipped(original: Octopus, scene: Scene, layout: Layout) -> Octopus {
       var curves = copy octopus.curves
       curves[number] = mend(scene, layout, curves, number, job, stiffness)
       if not is_sound(curves[number], job, layout) { continue }
-      other = woven(layout, curves, earlier: earlier)
+      other = woven(layout, curves, before_flip: original.weave)
       if flaws(other) < present { octopus = other }
     }
   }

@@ -162,7 +162,7 @@ test "when the head rises off an accent, the arms stay on it and keep their pose
 fn plain_mirror_image(scene: Scene) -> Octopus {
   original = Octopus(scene)
   curves = original.curves.map(curve => curve.mirrored())
-  woven(lay_out(scene.flipped()), curves, earlier: original.weave.order())
+  woven(lay_out(scene.flipped()), curves, before_flip: original.weave)
 }
 
 test "one arm shifts a little, where the mirror image would lose its hook on the name" {

@@ -37,6 +37,13 @@ data Model { gesture: Gesture, beads: List<Disc>, stiffness: F64, name: List<Let
 
 data Attempt { curve: Curve, cost: F64 }
 
+// An arm that hasn't grown yet is a stump, so that the others leave it a way out.
+type Limb = stump(root: Root) | grown(curve: Curve)
+
+fn Limb.curve(self) -> Curve? {
+  if self is :grown(curve) { curve } else { none }
+}
+
 export fn grow(scene: Scene, layout: Layout) -> List<Curve> {
   jobs = share_jobs(layout)
   briefs = List.filled_by(arm_count, number => Brief {
@@ -50,20 +57,20 @@ export fn grow(scene: Scene, layout: Layout) -> List<Curve> {
   })
 
   var around = Surroundings.of(layout, share(scene.tangle))
-  var curves = List<Curve?>.filled(arm_count, none)
+  var limbs = briefs.map(brief => Limb.stump(brief.root))
   for round in 0..rounds + spare_rounds {
     // The spare rounds are for an arm that has ended up over the frame, and mind the walls more.
     is_spare = round >= rounds
     if is_spare { around.strictness *= 2.0 }
     for number in growing_order.sorted_by(number => jobs[number] == :roam) {
-      if is_spare and curves[number] is some(curve) and is_inside(curve, layout) { continue }
+      if is_spare and limbs[number] is :grown(curve) and is_inside(curve, layout) { continue }
       var rng = random.stream(scene.seed, round * arm_count + number)
-      around.arms = other_arms(curves, briefs, number)
-      curves[number] = best_curve(briefs[number], curves[number], around, edit rng)
+      around.arms = other_arms(limbs, number)
+      limbs[number] = :grown(best_curve(briefs[number], limbs[number].curve(), around, edit rng))
     }
   }
 
-  curves.map(curve => curve else panic("an arm wasn't grown"))
+  limbs.map(limb => limb.curve() else panic("an arm wasn't grown"))
 }
 
 // Grows one arm of a flipped octopus again, for a job, and as near as it can to where it was.
@@ -91,7 +98,7 @@ export fn mend(
 
   var around = Surroundings.of(layout, share(scene.tangle))
   around.strictness = mending_strictness
-  around.arms = other_arms(curves.map(it => some(it)), [], number)
+  around.arms = other_arms(curves.map(it => Limb.grown(it)), number)
   var rng = random.stream(scene.seed, stiffness.to_int_clamped() * arm_count + number)
   best_curve(brief, none, around, edit rng)
 }
@@ -100,16 +107,15 @@ pub fn is_inside(curve: Curve, layout: Layout) -> Bool {
   curve.arm().beads.all(bead => depth_in(layout.outline, bead.center) > bead.radius)
 }
 
-// An arm that hasn't grown yet is marked as a stump, so that the others leave it a way out.
-fn other_arms(curves: [Curve?], briefs: [Brief], except: Int) -> Field {
+fn other_arms(limbs: [Limb], except: Int) -> Field {
   var field = Field()
-  for number, grown in curves {
+  for number, limb in limbs {
     if number == except { continue }
-    if grown is some(curve) {
-      for sample in curve.samples(11.0) { field.add(sample.disc, heading: sample.heading) }
-    } else {
-      root = briefs[number].root
-      for step in 0..6 {
+    match limb {
+      :grown(curve) => for sample in curve.samples(11.0) {
+        field.add(sample.disc, heading: sample.heading)
+      }
+      :stump(root) => for step in 0..6 {
         center = root.spot + toward(root.heading) * (14.0 * F64(step))
         field.add(Disc { center, radius: root_radius - 2.0 * F64(step) }, heading: root.heading)
       }

@@ -2,15 +2,15 @@
 // up with, an Octopus can't be made unless it keeps the rules.
 import ./arm { Arms }
 import ./design { Scene }
-import ./flip { flipped }
+import ./flip { mended_mirror_image }
 import ./growth { grow }
 import ./holds { Hold, assign, is_true_of, no_arm_holds_two }
 import ./jobs { share_jobs }
 import ./judge { least_hook_beads }
 import ./layout { Layout, accounts_for, lay_out }
-import ./plait { plait }
+import ./plait { Scenery, plait, plait_again }
 import ./spiral { Curve }
-import ./weave { Stretch, Weave, is_cut_cleanly, paints_each_arm_once, spares_letters, weave }
+import ./weave { Weave, is_cut_cleanly, paints_each_arm_once, spares_letters, weave }
 
 const spare_seed_steps: List<u16> = [20_011, 40_009]
 
@@ -59,7 +59,7 @@ pub fn Octopus.new(scene: Scene) -> Octopus {
   if not scene.is_flipped { return grown(scene, layout) }
 
   // The search would find another pose for a flipped layout, so that takes the unflipped one's.
-  flipped(grown(scene, lay_out(scene.flipped())), scene, layout)
+  mended_mirror_image(grown(scene, lay_out(scene.flipped())), scene, layout)
 }
 
 fn grown(scene: Scene, layout: Layout) -> Octopus {
@@ -93,19 +93,17 @@ pub fn Octopus.hooks_name(self) -> Bool {
 
 fn Octopus.held_count(self) -> Int { @holds.count(hold => hold is :held(_)) }
 
-pub fn woven(layout: Layout, curves: [Curve], earlier: [Stretch] = []) -> Octopus {
+// `before_flip` is the weave that a flipped octopus keeps to.
+pub fn woven(layout: Layout, curves: [Curve], before_flip: read Weave? = none) -> Octopus {
   claim identical(result.layout, layout)
 
   arms: Arms = curves.map(curve => curve.arm())
-  protected = layout.protected()
   holds = assign(arms, layout.props.map(prop => prop.grip))
-  wishes = plait(
-    arms,
-    layout.solids(),
-    protected,
-    letters: layout.letters,
-    ribbon: layout.ribbon?.solid else [],
-    earlier: earlier,
-  )
-  Octopus { layout, weave: weave(arms, protected, wishes), arms, holds, curves }
+  scenery = Scenery.of(layout)
+  wishes = match before_flip {
+    none => plait(arms, scenery)
+    some(before) => plait_again(arms, scenery, before)
+  }
+
+  Octopus { layout, weave: weave(arms, scenery.protected, wishes), arms, holds, curves }
 }

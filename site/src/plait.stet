@@ -2,8 +2,9 @@
 // under, then over. These are only wishes, and weave.stet has the last word.
 import ./arm { ArmNumber, Arms, all_arms }
 import ./geometry { Area, Disc }
+import ./layout { Layout }
 import ./lettering { Letter }
-import ./weave { Stretch, Wish, covers_any, crosses, touches }
+import ./weave { Stretch, Weave, Wish, covers_any, crosses, touches }
 
 const lowest = -3
 const highest = 4
@@ -11,6 +12,20 @@ const thickest_grip = 17.0
 
 // About a lap of a wide coil.
 const end_beads = 80
+
+const settling_rounds = 3
+
+// All that the arms are woven among. `solids` cover the letters, the objects and the ribbon.
+pub data Scenery { solids: List<Disc>, protected: List<Area>, letters: [Letter], ribbon: [Disc] }
+
+pub fn Scenery.of(layout: Layout) -> Scenery {
+  Scenery {
+    solids: layout.solids(),
+    protected: layout.protected(),
+    letters: layout.letters,
+    ribbon: layout.ribbon?.solid else [],
+  }
+}
 
 // What a bead touches: a bead of an arm, or else a letter, an object or the ribbon.
 type Contact = bead(arm: ArmNumber, at: Int) | solid
@@ -28,42 +43,55 @@ data Part {
   kept: List<(Int, Bool)> = [],
 }
 
-// `earlier` has the stretches from before a flip, in the order in which they were painted. The arms
-// then cross as they did, so far as the lettering allows.
-pub fn plait(
-  arms: Arms,
-  solids: [Disc],
-  protected: [Area],
-  letters: [Letter] = [],
-  ribbon: [Disc] = [],
-  earlier: [Stretch] = [],
-) -> List<List<Wish>> {
-  contacts = all_arms.map(
-    arm => List.filled_by(arms[arm].beads.size, at => contacts_of(arms, arm, at, solids))
-  )
-  var parts = List<Part>()
-  for arm in all_arms {
-    var own = parts_of(arms[arm].beads, arm, contacts[arm], protected, letters)
-    mark_grip(edit own, arms[arm].beads, solids)
-    mark_curl(edit own, arms[arm].beads, ribbon)
-    parts.append(own)
-  }
+pub fn plait(arms: Arms, scenery: Scenery) -> List<List<Wish>> {
+  var parts = cut_up(arms, all_contacts(arms, scenery.solids), scenery)
+  settle_all(edit parts)
+  wishes_of(parts)
+}
 
+// Plaits arms that have been flipped. They cross as they did `before`, so far as the lettering
+// allows.
+pub fn plait_again(arms: Arms, scenery: Scenery, before: Weave) -> List<List<Wish>> {
+  (contacts, earlier) = (all_contacts(arms, scenery.solids), before.order())
+  var parts = cut_up(arms, contacts, scenery)
   for at in 0..parts.size {
-    parts[at].meets = meetings(parts[at], parts, contacts[parts[at].arm])
     parts[at].kept = earlier_crossings(parts[at], parts, contacts[parts[at].arm], earlier)
     parts[at].height = earlier_height(parts[at], earlier)
   }
 
   // With no lettering, a flip gives no cause to change any height.
-  rounds = if protected.is_empty() and not earlier.is_empty() { 0 } else { 3 }
-  for _ in 0..rounds {
-    for at in 0..parts.size { settle(edit parts, at) }
-  }
+  if not scenery.protected.is_empty() { settle_all(edit parts) }
+  wishes_of(parts)
+}
 
+fn wishes_of(parts: [Part]) -> List<List<Wish>> {
   all_arms.map(arm => parts
     .filter(part => part.arm == arm)
     .map(part => Wish { to: part.to, height: part.height }))
+}
+
+// The parts of all the arms, each at height 0.
+fn cut_up(arms: Arms, contacts: [List<List<Contact>>], scenery: Scenery) -> List<Part> {
+  var parts = List<Part>()
+  for arm in all_arms {
+    var own = parts_of(arms[arm].beads, arm, contacts[arm], scenery)
+    mark_grip(edit own, arms[arm].beads, scenery.solids)
+    mark_curl(edit own, arms[arm].beads, scenery.ribbon)
+    parts.append(own)
+  }
+
+  for at in 0..parts.size {
+    parts[at].meets = meetings(parts[at], parts, contacts[parts[at].arm])
+  }
+
+  parts
+}
+
+// What each bead of each arm touches.
+fn all_contacts(arms: Arms, solids: [Disc]) -> List<List<List<Contact>>> {
+  all_arms.map(
+    arm => List.filled_by(arms[arm].beads.size, at => contacts_of(arms, arm, at, solids))
+  )
 }
 
 fn contacts_of(arms: Arms, arm: ArmNumber, at: Size, solids: [Disc]) -> List<Contact> {
@@ -83,13 +111,12 @@ fn parts_of(
   beads: [Disc],
   arm: ArmNumber,
   contacts: [List<Contact>],
-  protected: [Area],
-  letters: [Letter],
+  scenery: Scenery,
 ) -> List<Part> {
   var cuts: List<Int> = [0], last_busy = 0
   for at in 1..beads.size {
-    if contacts[at].is_empty() and not covers_any(beads[at..at + 1], protected) { continue }
-    if place_to_cut(beads, last_busy, at, letters) is some(cut) { cuts.push(cut) }
+    if contacts[at].is_empty() and not covers_any(beads[at..at + 1], scenery.protected) { continue }
+    if place_to_cut(beads, last_busy, at, scenery.letters) is some(cut) { cuts.push(cut) }
     last_busy = at
   }
 
@@ -100,7 +127,7 @@ fn parts_of(
       arm,
       from,
       to,
-      ceiling: if covers_any(beads[from..to + 1], protected) { 0 } else { highest },
+      ceiling: if covers_any(beads[from..to + 1], scenery.protected) { 0 } else { highest },
     }
   })
 }
@@ -158,6 +185,12 @@ fn earlier_crossings(
   }
 
   kept
+}
+
+fn settle_all(edit parts: List<Part>) {
+  for _ in 0..settling_rounds {
+    for at in 0..parts.size { settle(edit parts, at) }
+  }
 }
 
 // Gives one part the height that's best while the others stay as they are.

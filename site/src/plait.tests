@@ -1,6 +1,8 @@
 import ./geometry { point }
 import ./samples { arm_through, eight_with }
 
+fn among(solids: [Disc]) -> Scenery { Scenery { solids, protected: [], letters: [], ribbon: [] } }
+
 test "two arms across two others are woven like a basket" {
   arms = eight_with([
     arm_through([point(0, 100), point(400, 100)]),
@@ -10,7 +12,7 @@ test "two arms across two others are woven like a basket" {
   ])
 
   // Each has a clear start, and then a part for each crossing. A tie goes to the later arm.
-  heights = plait(arms, [], []).map(wishes => wishes.map(wish => wish.height))
+  heights = plait(arms, among([])).map(wishes => wishes.map(wish => wish.height))
   top_left = heights[0][1] > heights[2][1]
   expect (heights[0][2] > heights[3][1]) != top_left
   expect (heights[1][1] > heights[2][2]) != top_left
@@ -21,6 +23,6 @@ test "an arm passes on both sides of what it holds" {
   post = arm_through([point(200, 0), point(200, 300)]).beads
   arms =
     eight_with([arm_through([point(0, 100), point(260, 100), point(260, 160), point(160, 160)])])
-  heights = plait(arms, post, [])[0].map(wish => wish.height)
+  heights = plait(arms, among(post))[0].map(wish => wish.height)
   expect (heights[1] > 0) != (heights[2] > 0)
 }

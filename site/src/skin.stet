@@ -36,7 +36,7 @@ pub fn sucker_radius(arm_radius: F64) -> F64 { 0.27 * arm_radius + 1.1 }
 pub fn skins_of(octopus: Octopus) -> List<Skin> {
   shadow_way = shadow_side.faced(octopus.layout.is_flipped)
   var skins = octopus.arms.map(arm => skin_of(arm, shadow_way: shadow_way))
-  order = octopus.weave.behind + octopus.weave.in_front
+  order = octopus.weave.order()
   for at, lower in order {
     for upper in order[at + 1..] {
       cast_shadow(edit skins[lower.arm], lower, octopus.arms[upper.arm], upper, shadow_way)
