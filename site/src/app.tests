@@ -1,7 +1,7 @@
 import test_tabs { css, open_tab, wait }
 import ./design { Scene }
 import ./geometry { point }
-import ./lettering { set_name }
+import ./name { set_name }
 import ./page { color_at, open_page, settle }
 import ./picture { Picture, tone_at }
 

@@ -2,9 +2,9 @@
 import ./design { Design, Dial, Name, Scene }
 import ./frames { Frame }
 import ./inks { Ink, Water }
-import ./lettering { Spelling, most_motto_letters, spell, spell_motto }
 import ./line_breaks { most_letters }
 import ./ribbon { Place }
+import ./spelling { Spelling, most_motto_letters, spell, spell_motto }
 import ./studio
 import ./svg { path_data }
 

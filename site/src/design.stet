@@ -3,9 +3,9 @@ import json { Json }
 import ./frames { Frame }
 import ./geometry { Point, point }
 import ./inks { Ink, Water }
-import ./lettering { spell, spell_motto }
 import ./objects { Kind }
 import ./ribbon { Place }
+import ./spelling { spell, spell_motto }
 
 // Three arms are always left for the name and the empty water.
 pub const most_objects = 5

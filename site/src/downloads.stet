@@ -4,8 +4,8 @@ import widgets/toasts
 import ./canvas
 import ./draw_frame { draw_frame }
 import ./inks { Ink }
-import ./lettering { spell }
 import ./marks { Mark }
+import ./spelling { spell }
 import ./studio
 import ./svg { svg_file }
 

@@ -3,7 +3,7 @@ import unicode
 import ./design { Design, Scene }
 import ./inks { Tone }
 import ./layout { lay_out }
-import ./lettering { set_name }
+import ./name { set_name }
 import ./page {
   along_last_stroke, color_at, compare_png, download_png, download_svg, is_svg_of, open_design,
   open_page, settle, shows,

@@ -10,7 +10,8 @@ import ./design { Item, Scene }
 import ./frames { Frame }
 import ./geometry { Area, Disc, Point }
 import ./jobs { root_sent_to }
-import ./lettering { Letter, set_name }
+import ./lettering { Letter }
+import ./name { set_name }
 import ./name_rule { NameRule }
 import ./objects { Kind, Prop }
 import ./paths { Line }

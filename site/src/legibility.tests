@@ -8,11 +8,11 @@ import ./draw_head { draw_head }
 import ./frames { Frame }
 import ./geometry { Area, Point, point }
 import ./layout { Layout, lay_out }
-import ./lettering { spell }
 import ./octopus { Octopus }
 import ./paths { Line, depth_in }
 import ./picture { Picture, marks_over_name, tone_at }
 import ./samples { any_scene, lettered }
+import ./spelling { spell }
 
 fn is_in_full_view(picture: Picture, part: [Point]) -> Bool {
   [0.8, 0.9, 1.0].all(growth => {

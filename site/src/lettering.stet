@@ -1,17 +1,11 @@
-// Spells out a name, and sets it across a frame.
-import unicode
+// Lines up signs in a row, and stands each on the sheet as a letter. name.stet and ribbon.stet say
+// where.
 import ./alphabet {
-  Stroke, accent_strokes, horn, is_accent, is_in_alphabet, letter_height, plainer_letters,
-  shoulder_of, strokes_of, telling_parts_of,
+  Stroke, accent_strokes, horn, letter_height, shoulder_of, strokes_of, telling_parts_of,
 }
-import ./body { hub_radius }
-import ./frames { Frame }
-import ./geometry { Area, Disc, Point, point, sheet_size }
-import ./line_breaks { break_in, first_line_size, most_letters }
+import ./geometry { Area, Disc, Point, point }
 import ./paths { Line, depth_in, resampled }
-
-pub const most_motto_letters = 24
-const most_accents = 2
+import ./spelling { Sign }
 
 // The share of a letter's height that's protected, across its full width.
 const middle_share = 0.44
@@ -20,58 +14,12 @@ const middle_share = 0.44
 pub const widest_rim = 11.0
 
 const letter_gap = 11.0
-const space_width = 26.0
+pub const space_width = 26.0
 
 // Smaller letters need more than that, or their words run together.
 pub const wide_space_width = 56.0
 
 const accent_gap = 3.0
-const largest_scale = 1.5
-
-// This leaves room for a letter's second accent between the name and the octopus.
-const largest_scale_with_two_accents = 1.0
-
-const largest_scale_on_two_lines = 1.0
-
-// The water between the ink of two lines, which has room for both their rims.
-const line_gap = 26.0
-
-// Two lines leave this much water under the web, and are centered no lower than this on the sheet,
-// so that an arm can hook them from above or below.
-const web_room = 60.0
-const lowest_middle = 695.0
-
-// A name that makes room keeps its rim this far from the frame, and from a ribbon and the web.
-const frame_room = 29.0
-const taken_room = 8.0
-
-// The water that's left at each end of the name, for an arm to come round.
-const end_room = 52.0
-
-// One accent hangs no lower than this below a letter's center, and the room at the ends allows for
-// it. A second one under it needs more.
-const depth_with_one_accent = 80.0
-
-pub type Accents = List<Char> where it.size <= most_accents
-pub data Sign { character: Char, accents: Accents = [] }
-
-// A letter that's drawn in a plainer form than it was typed in. Both are in capitals.
-pub data StandIn { typed: Text, drawn: Text }
-
-// `left_out` has the characters that the alphabet lacks, and `is_cut_short` says that there were
-// more letters than fit. A second line comes after the space or the hyphen at `break_at`.
-pub data Spelling {
-  signs: List<Sign>,
-  break_at: Int?,
-  stand_ins: List<StandIn>,
-  left_out: Text,
-  is_cut_short: Bool,
-}
-
-pub fn Spelling.lines(self) -> List<List<Sign>> {
-  at = @break_at else return [@signs]
-  [@signs[..first_line_size(@signs.map(sign => sign.character), at)], @signs[at + 1..]]
-}
 
 // A letter as it stands on the sheet. `solid` follows its strokes, and `bounds` leaves out accents.
 // `telling_parts` are what tell it from another character, such as the foot of an E or an accent.
@@ -104,153 +52,9 @@ fn middle_of(bounds: Area) -> Area {
   Area { ..bounds, top: bounds.top + spare, bottom: bounds.bottom - spare }
 }
 
-pub fn spell(name: Str) -> Spelling {
-  whole = spell_whole(name)
-  break_at = break_in(whole.signs.map(sign => sign.character))
-  last_line_start = break_at.map(at => at + 1) else 0
-  whole.cut_after(last_line_start + most_letters, break_at: break_at)
-}
-
-pub fn spell_motto(motto: Str) -> Spelling { spell_whole(motto).cut_after(most_motto_letters) }
-
-// A spelling before any of it is cut off. Each stand-in has the place where it first comes.
-data WholeSpelling { signs: List<Sign>, stand_ins: List<(Int, StandIn)>, left_out: Text }
-
-fn WholeSpelling.cut_after(self, places: Int, break_at: Int? = none) -> Spelling {
-  Spelling {
-    signs: @signs[..min(places, @signs.size)],
-    break_at,
-    stand_ins: @stand_ins.filter(it => it.0 < places).map(it => copy it.1),
-    left_out: @left_out,
-    is_cut_short: @signs.size > places,
-  }
-}
-
-fn spell_whole(text: Str) -> WholeSpelling {
-  var signs = List<Sign>(), stand_ins = List<(Int, StandIn)>(), left_out = ""
-  for word in unicode.words(text) {
-    var needs_space = not signs.is_empty()
-    for typed in capitals_of(word) {
-      (kept, lost) = signs_for(typed)
-      for character in lost {
-        if not left_out.contains("{character}") { left_out.push_char(character) }
-      }
-
-      if kept.is_empty() { continue }
-      if needs_space { signs.push(Sign { character: ' ' }) }
-      needs_space = false
-
-      stand_in = StandIn { typed, drawn: written(kept) }
-      is_plainer = lost.is_empty() and stand_in.drawn != typed
-      if is_plainer and not stand_ins.any(it => it.1 == stand_in) {
-        stand_ins.push((signs.size, stand_in))
-      }
-
-      signs.append(kept)
-    }
-  }
-
-  WholeSpelling { signs, stand_ins, left_out }
-}
-
-// Each character of a word as a capital, together with the marks that follow it.
-fn capitals_of(word: Str) -> List<Text> {
-  var capitals = List<Text>()
-  for typed in unicode.nfc(word).chars {
-    // A mark keeps its case, since the capital of an iota below is a Greek letter.
-    capital = if is_mark(typed) { "{typed}" } else { unicode.upper("{typed}") }
-    for character in capital.chars {
-      if capitals.is_empty() or not is_mark(character) { capitals.push("") }
-      capitals[capitals.size - 1].push_char(character)
-    }
-  }
-
-  capitals.map(capital => unicode.nfc(capital))
-}
-
-fn is_mark(character: Char) -> Bool { unicode.mark_category(character) is not none }
-
-// What's drawn for one capital and its marks, and the characters that are left out. The marks are
-// taken in Unicode's order, so it doesn't matter how they were typed.
-fn signs_for(typed: Str) -> (List<Sign>, List<Char>) {
-  parts = unicode.nfd(typed).chars.list()
-  (character, marks) = (parts[0], parts[1..])
-  var signs = (plainer_letters(character) else [character]).map(it => Sign { character: it })
-  if not signs.all(sign => is_in_alphabet(sign.character)) { return ([], typed.chars.list()) }
-  if not unicode.is_letter(character) { return (signs, marks) }
-
-  var accents = marks.filter(is_accent)
-  accents.truncate(most_accents)
-  signs[signs.size - 1].accents = accents
-  (signs, [])
-}
-
-fn written(signs: [Sign]) -> Text {
-  characters = signs.flat_map(sign => [sign.character] + sign.accents)
-  unicode.nfc(characters.map(character => "{character}").join(""))
-}
-
-// Sets the name as large as will fit. Where there's a ribbon, the name keeps off the discs that are
-// `taken`, and is `lowered` by as much as the head was.
-pub fn set_name(name: Str, frame: Frame, taken: [Disc] = [], lowered: F64 = 0.0) -> List<Letter> {
-  spelling = spell(name)
-  if spelling.signs.is_empty() { return [] }
-  space = if spelling.break_at is none { space_width } else { wide_space_width }
-  rows = spelling.lines().map(line => in_a_row(line, space))
-  largest = largest_scale_for(spelling)
-  var across = largest
-  for row in rows { across = min(across, room_for_name(frame, row) / row.width) }
-
-  // One line in its usual place has already been fitted to the frame.
-  is_in_frame = rows.size == 1 and lowered == 0.0
-  outline = frame.outline()
-  for _ in 0..100 {
-    letters = set_rows(rows, frame, bold_scale(across, largest), lowered)
-    fits = letters.map(letter => letter.box()).all(box => {
-      (is_in_frame or box.corners().all(corner => depth_in(outline, corner) > frame_room))
-        and taken.all(disc => box.distance(disc.center) > disc.radius + taken_room)
-    })
-
-    if fits { return letters }
-    across *= 0.96
-  }
-
-  panic("the name fits at no size")
-}
-
-fn largest_scale_for(spelling: Spelling) -> F64 {
-  if spelling.break_at is not none { return largest_scale_on_two_lines }
-  has_two_accents = spelling.signs.any(sign => sign.accents.size > 1)
-  if has_two_accents { largest_scale_with_two_accents } else { largest_scale }
-}
-
 // A long line is narrowed as well as shrunk, to keep it bold.
 pub fn bold_scale(across: F64, largest: F64) -> Point {
   point(across, min(largest, min(across * 1.5, 0.3 + 0.85 * across)))
-}
-
-fn set_rows(rows: [Row], frame: Frame, scale: Point, lowered: F64) -> List<Letter> {
-  drop = frame.sag / (330.0 * 330.0)
-  var letters = List<Letter>()
-  for at, level in levels_of(rows, frame, scale.y) {
-    for glyph in rows[at].glyphs {
-      x = (glyph.center - rows[at].width / 2.0) * scale.x
-      center = point(sheet_size / 2.0 + x, level + lowered - drop * x * x)
-      letters.push(placed(glyph, center, scale, (-2.0 * drop * x).atan()))
-    }
-  }
-
-  letters
-}
-
-// How far down the sheet the middle of each row is. Two rows are as far apart as their marks need,
-// and are centered about where one would be, unless that crowds the octopus.
-fn levels_of(rows: [Row], frame: Frame, scale: F64) -> List<F64> {
-  [upper, lower] = rows else return [frame.name_y]
-  apart = (upper.descent + lower.ascent) * scale + line_gap
-  height = apart + (upper.ascent + lower.descent) * scale
-  top = max(min(frame.name_y, lowest_middle) - height / 2.0, frame.head_y + hub_radius + web_room)
-  [top + upper.ascent * scale, top + upper.ascent * scale + apart]
 }
 
 // A letter's strokes are measured from its own center, and `center` is its place in the row.
@@ -335,15 +139,6 @@ fn moved(stroke: Stroke, step: Point) -> Stroke {
     spine: stroke.spine.map(spot => spot + step),
     shape: stroke.shape.map(spot => spot + step),
   }
-}
-
-// The width of the frame at the foot of the name, less the room at each end.
-fn room_for_name(frame: Frame, row: Row) -> F64 {
-  outline = frame.outline()
-  foot = frame.name_y - frame.sag + 55.0 + max(0.0, row.descent - depth_with_one_accent)
-  var half = 0.0
-  while depth_in(outline, point(sheet_size / 2.0 + half, foot)) > end_room { half += 4.0 }
-  2.0 * half
 }
 
 pub fn placed(glyph: Glyph, center: Point, scale: Point, tilt: F64) -> Letter {

@@ -2,8 +2,9 @@
 import json { Json }
 import ./frames { Frame }
 import ./geometry { Area, Disc, Point, point, sheet_size }
-import ./lettering { Letter, Row, bold_scale, in_a_row, placed, spell_motto, wide_space_width }
+import ./lettering { Letter, Row, bold_scale, in_a_row, placed, wide_space_width }
 import ./paths { Line, depth_in, resampled }
+import ./spelling { spell_motto }
 
 pub table Place | label: Str {
   top           | "Top"

@@ -11,8 +11,8 @@ import ./edits { Piece, place_of, with_moved }
 import ./frames { Frame }
 import ./geometry { Area, point }
 import ./layout { lay_out }
-import ./lettering { by_line }
 import ./marks { Mark, filled, stroked }
+import ./name { by_line }
 import ./objects { Kind }
 import ./octopus { Octopus }
 import ./paths { Line, depth_in, path, resampled }

@@ -1,7 +1,7 @@
 import json
 import test_tabs { css, role }
 import ./design { Design, Scene }
-import ./lettering { set_name }
+import ./name { set_name }
 import ./page {
   along_last_stroke, color_at, copy_link, is_at, is_chosen, link_with, open_design, open_page,
   point_at, shows, settle,
