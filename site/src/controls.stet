@@ -1,5 +1,5 @@
 // The controls for the name, the motto, the frame, the arms and the ink.
-import ./design { Design, Dial, Name, Scene }
+import ./design { Design, Dial, Wording, Scene }
 import ./frames { Frame }
 import ./inks { Ink, Water }
 import ./line_breaks { most_letters }
@@ -20,7 +20,7 @@ pub view NameField() {
       aria-describedby="name-notes"
       value={studio.scene.name}
       on.input={studio.change_scene(
-        Scene { ..studio.scene, name: Name.of(value) else return },
+        Scene { ..studio.scene, name: Wording.of(value) else return },
         burst: :name,
       )}
       on.change={studio.end_burst()}
@@ -42,7 +42,7 @@ pub view MottoField() {
         aria-describedby="motto-notes"
         value={studio.scene.motto}
         on.input={studio.change_scene(
-          Scene { ..studio.scene, motto: Name.of(value) else return },
+          Scene { ..studio.scene, motto: Wording.of(value) else return },
           burst: :motto,
         )}
         on.change={studio.end_burst()}

@@ -14,9 +14,9 @@ pub type Dial = Int where 0 <= it <= 100
 pub type Coordinate = Int where 0 <= it <= 1000
 pub type Degrees = Int where 0 <= it < 360
 
-// That's room for the 80 characters of a field, which are two full lines with two marks on each
-// letter.
-pub type Name = Text where it.size <= 240
+// A name or a motto, as it was typed. That's room for the 80 characters of a field, which are two
+// full lines with two marks on each letter.
+pub type Wording = Text where it.size <= 240
 
 pub data Spot { x: Coordinate, y: Coordinate }
 pub data Item { key kind: Kind, spot: Spot, turn: Degrees = 0 }
@@ -29,8 +29,8 @@ pub type Kinds = List<Kind> where it.size <= most_objects
 // All that the arms depend on. `head` is none until it has been moved from its place in the frame.
 pub data Scene {
   frame: Frame = :round,
-  name: Name = "Nemo",
-  motto: Name = "",
+  name: Wording = "Nemo",
+  motto: Wording = "",
   motto_place: Place = :top,
   items: Items = [
     Item { kind: :key, spot: Spot { x: 165, y: 470 }, turn: 350 },

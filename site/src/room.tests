@@ -2,7 +2,7 @@
 // measure the ink itself, and not the discs and boxes that the layout goes by.
 import random { Rng }
 import ./alphabet { is_accent, is_in_alphabet }
-import ./design { Item, Name, Scene, Spot }
+import ./design { Item, Wording, Scene, Spot }
 import ./draw_head { draw_head }
 import ./draw_name { draw_name }
 import ./draw_object { draw_object }
@@ -210,8 +210,8 @@ test "a heart full of Ws still has all its letters, and nothing lies on them" {
 }
 
 test "any name and motto can be laid out" (
-  name: Name,
-  motto: Name,
+  name: Wording,
+  motto: Wording,
   frame: Frame,
   motto_place: Place,
 ) {
