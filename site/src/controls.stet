@@ -1,5 +1,5 @@
 // The controls for the name, the motto, the frame, the arms and the ink.
-import ./design { Design, Dial, Wording, Scene }
+import ./design { Design, Dial, Scene, Wording }
 import ./frames { Frame }
 import ./inks { Ink, Water }
 import ./line_breaks { most_letters }

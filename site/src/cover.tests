@@ -11,7 +11,7 @@ import ./lettering { Letter, twice_accented }
 import ./marks { Mark, filled, stroked }
 import ./paths { depth_in, path, resampled }
 import ./picture { Picture, marks_near, marks_over_name, tone_at }
-import ./samples { any_scene, lettered }
+import ./samples { any_with_a_motto, easily_misread_name }
 
 // Either the ink's edge passes through the area, or the ink is over one of its corners.
 fn is_inked(area: Area, marks: [Mark]) -> Bool {
@@ -35,16 +35,14 @@ fn boxes_of(letters: [Letter]) -> List<Area> {
   letters.map(letter => letter.middle) + letters.flat_map(letter => letter.telling_parts)
 }
 
-const names = ["Emma", "Quiz", "Çağrı", "J.R.", "WWWW", "Łukasz 2", "Zoë O'Neil", "Bartholomew!"]
-
-fn named(number: Int) -> Scene {
-  Scene { ..any_scene(number), name: names[number % names.size] }
-}
-
 test "no fill or pen line lies on a protected part, whether the arms are grown or growing" {
   set_time_limit(3m)
-  picture =
-    Picture.of(each(List.filled_by(16, named) + List.filled_by(8, at => named(at).flipped())))
+  picture = Picture.of(
+    each(
+      List.filled_by(16, easily_misread_name)
+        + List.filled_by(8, at => easily_misread_name(at).flipped())
+    )
+  )
   for growth in [0.0, 0.2, 0.4, 0.6, 0.7, 0.8, 0.9, 1.0] {
     over = marks_over_name(picture, growth: growth)
     expect boxes_of(picture.octopus.layout.letters).filter(box => is_inked(box, over)) == []
@@ -95,7 +93,10 @@ test "the highest and the lowest marks keep clear of the head and the frame, in 
 test "no fill or pen line lies on a protected part of either line or of the motto" {
   set_time_limit(5m)
   picture = Picture.of(
-    each(List.filled_by(24, lettered) + List.filled_by(10, at => lettered(at).flipped()))
+    each(
+      List.filled_by(24, any_with_a_motto)
+        + List.filled_by(10, at => any_with_a_motto(at).flipped())
+    )
   )
   layout = picture.octopus.layout
   boxes = boxes_of(layout.letters + (layout.ribbon else panic("there's no ribbon")).letters)

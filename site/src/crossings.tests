@@ -6,11 +6,12 @@ import ./design { Scene }
 import ./draw_arm { draw_stretch }
 import ./draw_name { draw_name }
 import ./draw_object { draw_object }
-import ./octopus { Octopus }
 import ./geometry { Area, Disc, Point, point, toward }
 import ./marks { Mark }
+import ./octopus { Octopus }
 import ./picture { Picture, marks_near, tone_at }
-import ./samples { any_scene, arm_through, eight_with }
+import ./sample_arms { arm_through, eight_with }
+import ./samples { any_knotted, any_scene }
 import ./skin { skin_of }
 
 data Bead { arm: Int, at: Int }
@@ -94,8 +95,6 @@ fn muddles(picture: Picture) -> List<(Bead, Bead)> {
   overlaps(picture.octopus.arms).filter(((a, b)) => not has_one_on_top(layers, a, b))
 }
 
-fn knotted(number: Int) -> Scene { Scene { ..any_scene(number), tangle: 100 } }
-
 test "eight arms are painted, each of them once from its root to its tip" {
   set_time_limit(2m)
   picture = Picture.of(any_scene(each(300..306)))
@@ -105,8 +104,9 @@ test "eight arms are painted, each of them once from its root to its tip" {
 
 test "one arm is on top all through each crossing" {
   set_time_limit(3m)
-  picture =
-    Picture.of(each(List.filled_by(16, knotted) + List.filled_by(8, at => knotted(at).flipped())))
+  picture = Picture.of(
+    each(List.filled_by(16, any_knotted) + List.filled_by(8, at => any_knotted(at).flipped()))
+  )
   expect muddles(picture) == []
 
   // The roots always overlap, so ask for a crossing that's well away from them.

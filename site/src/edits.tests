@@ -1,6 +1,9 @@
 import random
 import ./geometry { toward, wrapped }
-import ./samples { any_flipped, any_scene, five_dropped, lettered, overfull, packed, pressing }
+import ./samples {
+  any_flipped, any_scene, any_with_a_motto, five_objects_anywhere, five_objects_some_cramped,
+  overfull, pressing,
+}
 import ./frames { Frame }
 import ./octopus { Octopus }
 
@@ -48,7 +51,9 @@ test "a key that's dropped beside the anchor doesn't push it aside" {
 test "whatever is done to one object, the others stay where they were" {
   set_time_limit(5m)
   scene = each(
-    List.filled_by(40, any_scene) + List.filled_by(12, lettered) + List.filled_by(30, any_flipped)
+    List.filled_by(40, any_scene)
+      + List.filled_by(12, any_with_a_motto)
+      + List.filled_by(30, any_flipped)
   )
   props = lay_out(scene).props
   for prop in props {
@@ -206,7 +211,7 @@ test "an arrow key on a flipped anchor leaves the trident, and all the rest, alo
 test "however tightly they're packed, a run of changes to single objects never disturbs another" {
   set_time_limit(5m)
   number = each(0..30)
-  var rng = random.new(number), scene = packed(number)
+  var rng = random.new(number), scene = five_objects_some_cramped(number)
   for _ in 0..6 {
     if rng.chance(0.2) { scene = scene.flipped() }
     kind = Kind.all[rng.below(Kind.all.size)]
@@ -245,7 +250,7 @@ test "each of six presses turns a wedged rose right, and leaves the other four" 
 test "however tightly they're packed, a press turns an object 20 to 110 degrees its way, or does nothing" {
   set_time_limit(5m)
   number = each(0..16)
-  (start, way) = (packed(number), [-1, 1][number % 2])
+  (start, way) = (five_objects_some_cramped(number), [-1, 1][number % 2])
   var turns = 0
   for kind, _ in shown(start) {
     var scene = copy start
@@ -289,7 +294,8 @@ test "the down arrow doesn't turn the anchor" {
 test "no drag leaves an object farther from the drop than it began, and no drag or key turns it" {
   set_time_limit(5m)
   number = each(0..12)
-  scene = each(packed(number), five_dropped(number), any_flipped(number))
+  scene =
+    each(five_objects_some_cramped(number), five_objects_anywhere(number), any_flipped(number))
   var rng = random.new(number)
   for kind, _ in shown(scene) {
     start = grip_of(kind, scene)
@@ -307,7 +313,7 @@ test "no drag leaves an object farther from the drop than it began, and no drag 
 
 test "an object that's nudged stays put only if no spot nearer the drop is clear" {
   set_time_limit(5m)
-  scene = five_dropped(each(0..12))
+  scene = five_objects_anywhere(each(0..12))
   layout = lay_out(scene)
   for prop in layout.props {
     for step in [point(10, 0), point(-10, 0), point(0, 10), point(0, -10)] {

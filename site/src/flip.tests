@@ -3,12 +3,15 @@ import ./design { Item, Spot }
 import ./draw_name { draw_name }
 import ./draw_ribbon { draw_ribbon }
 import ./geometry { Area, point }
-import ./legibility { hooks_over_name }
 import ./layout { lay_out }
+import ./legibility { hooks_over_name }
 import ./marks { Mark }
 import ./paths { Line }
 import ./picture { Picture }
-import ./samples { any_scene, lettered }
+import ./samples {
+  any_scene, any_with_a_motto, flipped_almost_out_of_reach, flipped_into_reach,
+  flipped_onto_the_name, once_sunk_by_a_flip,
+}
 
 // The numbers of the arms that aren't the mirror image of what they were, bead for bead.
 fn changed_arms(before: Octopus, after: Octopus) -> List<ArmNumber> {
@@ -49,7 +52,11 @@ fn is_mirror_image(before: [Mark], after: [Mark]) -> Bool {
 
 test "with no lettering, every mark of a flipped picture is the mirror image of what it was" {
   set_time_limit(3m)
-  scene = Scene { ..each([Scene {}, any_scene(208)] + List.filled_by(24, any_scene)), name: "" }
+  scene = Scene {
+    ..each([Scene {}, once_sunk_by_a_flip] + List.filled_by(24, any_scene)),
+    name: "",
+  }
+
   (before, after) = (Picture.of(scene), Picture.of(scene.flipped()))
   expect changed_arms(before.octopus, after.octopus) == []
   expect after.octopus.holds == before.octopus.holds
@@ -102,7 +109,7 @@ fn uppers(octopus: Octopus, numbers: [ArmNumber]) -> List<Bool> {
 test "a flip leaves the same arm on top at nineteen crossings in twenty, whatever the lettering" {
   set_time_limit(3m)
   var crossings = 0, kept = 0
-  for scene in List.filled_by(20, any_scene) + List.filled_by(20, lettered) {
+  for scene in List.filled_by(20, any_scene) + List.filled_by(20, any_with_a_motto) {
     (before, after) = (Octopus(scene), Octopus(scene.flipped()))
     steady = all_arms.filter(number => not changed_arms(before, after).has(number))
     (ours, theirs) = (uppers(before, steady), uppers(after, steady))
@@ -121,9 +128,8 @@ fn drift(before: Octopus, after: Octopus, number: ArmNumber) -> F64 {
   gaps.max() else 0.0
 }
 
-// In each of these, the mirror image of one object would lie on the name.
 test "an object that a flip would put on the name slides off, and only its own arm follows it" {
-  scene = any_scene(each(102, 202, 362))
+  scene = each(flipped_onto_the_name)
   (before, after) = (Octopus(scene), Octopus(scene.flipped()))
   slid = List
     .filled_by(before.holds.size, at => Int(at))
@@ -134,16 +140,17 @@ test "an object that a flip would put on the name slides off, and only its own a
   expect after.curves[number].gesture.center == after.layout.props[slid[0]].grip
 }
 
-// The nearest clear water is just out of arm 4's reach. Arm 3 shifts too, to keep its hook.
+// Arm 4 has the object. Arm 3 shifts too, to keep its hook.
 test "an object slides a way that keeps it with its own arm" {
-  (before, after) = (Octopus(any_scene(216)), Octopus(any_scene(216).flipped()))
+  scene = flipped_almost_out_of_reach
+  (before, after) = (Octopus(scene), Octopus(scene.flipped()))
   expect after.layout.props[1] != before.layout.props[1].mirrored() and after.holds[1] == :held(3)
   expect after.holds == before.holds and changed_arms(before, after) == [2, 3]
   expect drift(before, after, 3) < 25.0
 }
 
 test "an object that slides into reach is taken by a free arm" {
-  scene = any_scene(245)
+  scene = flipped_into_reach
   expect Octopus(scene).holds == [:held(3), :held(2), :too_far]
   expect Octopus(scene.flipped()).holds == [:held(3), :held(2), :held(1)]
 }
@@ -177,7 +184,7 @@ test "one arm shifts a little, where the mirror image would lose its hook on the
 test "no arm changes, unless something has slid or the mirror image has a flaw that's new" {
   set_time_limit(3m)
   number = each(0..15)
-  scene = each(any_scene(number), lettered(number))
+  scene = each(any_scene(number), any_with_a_motto(number))
   (before, mirror) = (Octopus(scene), plain_mirror_image(scene))
   has_slid = mirror.layout.hub != before.layout.hub.mirrored()
     or mirror.layout.props != before.layout.props.map(prop => prop.mirrored())

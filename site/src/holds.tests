@@ -1,6 +1,6 @@
 import math { pi }
 import ./geometry { point }
-import ./samples { arm_through, eight_with }
+import ./sample_arms { arm_through, eight_with }
 
 const object = point(500, 500)
 

@@ -3,8 +3,8 @@
 // clear water. Every place is as it's seen on the page, flipped or not.
 import ./body { head_of, web_of }
 import ./clearance {
-  allows_head_ink, coil_room, has_room_for, has_room_for_head, is_off_ribbon, keeps_off,
-  cramped_room,
+  allows_head_ink, coil_room, cramped_room, has_room_for, has_room_for_head, is_off_ribbon,
+  keeps_off,
 }
 import ./design { Item, Scene }
 import ./frames { Frame }

@@ -1,7 +1,10 @@
 import ./design { Spot }
 import ./geometry { point }
 import ./paths { depth_in }
-import ./samples { any_scene, by_buttons, lettered, overfull, packed, pressing }
+import ./samples {
+  any_scene, any_with_a_motto, five_objects_by_buttons, five_objects_some_cramped, overfull,
+  pressing,
+}
 
 fn with_key_at(x: Int, y: Int) -> Scene {
   Scene { frame: :plate, items: [Item { kind: :key, spot: Spot { x, y } }] }
@@ -80,7 +83,7 @@ test "with no lettering in the way, a flip mirrors all that's shown, even what h
 
 test "a flip leaves the name, the ribbon and the frame as they are" {
   set_time_limit(2m)
-  scene = lettered(each(0..20))
+  scene = any_with_a_motto(each(0..20))
   (before, after) = (lay_out(scene), lay_out(scene.flipped()))
   is_same =
     (after.letters, after.ribbon, after.outline) == (before.letters, before.ribbon, before.outline)
@@ -107,7 +110,7 @@ test "a rose, a dagger and a trident keep their mirrored angles at a flip, and s
   expect lay_out(scene.flipped().flipped()).props == lay_out(scene).props
 }
 
-// Whether any whole spot within 120 units would take the object as it stands, even tightly.
+// Whether any whole spot within 120 units would take the object as it stands, even cramped.
 fn fits_nearby(layout: Layout, prop: Prop) -> Bool {
   steps = List.filled_by(241 * 241, at => point(F64(at % 241 - 120), F64(at / 241 - 120)))
   steps.any(step => {
@@ -119,7 +122,12 @@ fn fits_nearby(layout: Layout, prop: Prop) -> Bool {
 test "a flip turns an object, or slides it over 120 units, only if no place that near will take it" {
   set_time_limit(5m)
   number = each(0..180)
-  scene = if number < 150 { by_buttons(number) } else { packed(number) }
+  scene = if number < 150 {
+    five_objects_by_buttons(number)
+  } else {
+    five_objects_some_cramped(number)
+  }
+
   arranged = Scene { ..scene, is_flipped: scene.was_arranged_flipped }
   after = lay_out(arranged.flipped())
   for prop in lay_out(arranged).props {
@@ -132,7 +140,7 @@ test "a flip turns an object, or slides it over 120 units, only if no place that
   }
 }
 
-test "with no lettering, an object that was fixed in a tight place is mirrored exactly" {
+test "with no lettering, an object that was saved as cramped is mirrored exactly" {
   items: List<Item> = [Item { kind: :key, spot: Spot { x: 160, y: 500 } }]
   scene = Scene { frame: :plate, name: "", items, cramped: [:key] }
   expect lay_out(Scene { ..scene, cramped: [] }).props[0].grip != point(160, 500)

@@ -1,8 +1,7 @@
 // Checks that a name can still be read, and is still held, once the arms are drawn over it. These
 // tests work out from the ink what has to be in view, and don't take the code's word for it.
-import random
 import unicode
-import ./alphabet { is_accent, is_in_alphabet, strokes_of }
+import ./alphabet { strokes_of }
 import ./design { Scene, Spot }
 import ./draw_head { draw_head }
 import ./frames { Frame }
@@ -11,7 +10,9 @@ import ./layout { Layout, lay_out }
 import ./octopus { Octopus }
 import ./paths { Line, depth_in }
 import ./picture { Picture, marks_over_name, tone_at }
-import ./samples { any_scene, lettered }
+import ./samples {
+  accents, characters, everyday_name, full_name, full_name_with_a_motto, jumble_with_few_accents,
+}
 import ./spelling { spell }
 
 fn is_in_full_view(picture: Picture, part: [Point]) -> Bool {
@@ -84,10 +85,6 @@ test "Nemo is hooked, and the key and the anchor are held" {
   octopus = Octopus(Scene {})
   expect octopus.holds is [:held(_), :held(_)] and hooks_over_name(octopus)
 }
-
-// Any character that's added to the alphabet is picked up here.
-const characters = List.filled_by(0x2100, code => Char(code)).filter(is_in_alphabet)
-const accents = List.filled_by(0x2100, code => Char(code)).filter(is_accent)
 
 fn alone(name: Str, frame: Frame = :plate) -> Layout { lay_out(Scene { name, frame, items: [] }) }
 
@@ -219,57 +216,6 @@ test "the head keeps off the tallest accents, in its own place or dragged toward
   }
 }
 
-// Many of these begin or end with a letter that has a protected foot or tail.
-const names = """
-  Emma, Leo, Elizabeth, Quinn, Zoe, Liz, Eve, Ella, Lee, Joel, Chloé, Tom, Otto, Jo, J.R., Çağrı,
-  Zoë O'Neil, Bartholomew!, Ex Libris, I, Åsa, Nemo, Quincy, Mary-Jane, Alexandra, Charlotte,
-  Olivia, Noah, Sam, Isabelle, Liam, José, Łukasz, Tariq, Juliette, Christopher, Al, Ed, T, Bob
-  """.split(',')
-  .list()
-  .map(name => "{name.trim()}")
-
-fn with_a_name(number: Int) -> Scene {
-  Scene { ..any_scene(number), name: names[number % names.size] }
-}
-
-// The name is from 1 to 12 characters of any kind, and one in ten is followed by an accent.
-fn with_a_jumble(number: Int) -> Scene {
-  var rng = random.stream(number, 1), name = ""
-  for _ in 0..1 + rng.below(12) {
-    name.push_char(characters[rng.below(characters.size)])
-    if rng.chance(0.1) { name.push_char(accents[rng.below(accents.size)]) }
-  }
-
-  Scene { ..any_scene(number), name }
-}
-
-const first_names = """
-  Margaret, James, Mary, Robert, Patricia, John, Jennifer, Michael, Elizabeth, David, Anne-Marie,
-  Christopher, Zoë, José, Łukasz, Nguyễn Thị, J. R. R., Alexandra, Oliver, Mohammed
-  """.split(',')
-  .list()
-  .map(name => "{name.trim()}")
-
-const last_names = """
-  Thompson, Smith, Johnson, Williams, Brown, Garcia, Miller, Rodriguez, Martinez, Lee, O'Connor,
-  Featherstone, Müller, Phương Thảo, Kowalski, Taylor, Anderson, Smith-Jones, Wright, Patel
-  """.split(',')
-  .list()
-  .map(name => "{name.trim()}")
-
-const long_names = first_names
-  .flat_map(first => last_names.map(last => "{first} {last}"))
-  .filter(name => spell(name).break_at is not none)
-
-fn with_two_lines(number: Int) -> Scene {
-  var rng = random.stream(number, 4)
-  Scene { ..any_scene(number), name: long_names[rng.below(long_names.size)] }
-}
-
-fn with_two_lines_and_a_motto(number: Int) -> Scene {
-  Scene { ..lettered(number), name: with_two_lines(number).name }
-}
-
 fn is_hooked(scene: Scene) -> Bool { hooks_over_name(Octopus(scene)) }
 
 // README.md has the figures for 1000 designs of each kind. Jumbles are hooked so little more often
@@ -277,9 +223,9 @@ fn is_hooked(scene: Scene) -> Bool { hooks_over_name(Octopus(scene)) }
 test "an arm hooks over the name in at least nine random designs in ten" {
   set_time_limit(10m)
   scenes = if each(true, false) {
-    List.filled_by(80, with_a_name)
+    List.filled_by(80, everyday_name)
   } else {
-    List.filled_by(500, with_a_jumble)
+    List.filled_by(500, jumble_with_few_accents)
   }
 
   expect 10 * scenes.count(is_hooked) >= 9 * scenes.size
@@ -288,9 +234,9 @@ test "an arm hooks over the name in at least nine random designs in ten" {
 test "an arm hooks over one of two lines in at least nine designs in ten, with a motto or without" {
   set_time_limit(10m)
   scenes = if each(true, false) {
-    List.filled_by(80, with_two_lines)
+    List.filled_by(80, full_name)
   } else {
-    List.filled_by(80, with_two_lines_and_a_motto)
+    List.filled_by(80, full_name_with_a_motto)
   }
 
   expect 10 * scenes.count(is_hooked) >= 9 * scenes.size
@@ -299,9 +245,9 @@ test "an arm hooks over one of two lines in at least nine designs in ten, with a
 test "an arm hooks over the name in at least nine flipped designs in ten" {
   set_time_limit(10m)
   scenes = if each(true, false) {
-    List.filled_by(80, with_a_name)
+    List.filled_by(80, everyday_name)
   } else {
-    List.filled_by(80, with_two_lines_and_a_motto)
+    List.filled_by(80, full_name_with_a_motto)
   }
 
   expect 10 * scenes.count(scene => is_hooked(scene.flipped())) >= 9 * scenes.size

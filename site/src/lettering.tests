@@ -1,7 +1,7 @@
 import unicode
-import ./alphabet { is_accent, is_in_alphabet }
 import ./frames { Frame }
 import ./name { set_name }
+import ./samples { accents, characters }
 import ./spelling { accents_at, is_drawn_whole, spell, spelled }
 
 test "the protected middle is a band across the whole letter" {
@@ -19,8 +19,6 @@ pub fn carried(place: Point, drawn: Line, inked: Line) -> Point {
     + (inked[b] - inked[0]) * (step.dot(to_c.right()) / to_b.dot(to_c.right()))
     + (inked[c] - inked[0]) * (step.dot(to_b.right()) / to_c.dot(to_b.right()))
 }
-
-const characters = List.filled_by(0x2100, code => Char(code)).filter(is_in_alphabet)
 
 test "however a character tilts, its middle is centered on it, as wide as it, and 44% as tall" {
   set_time_limit(2m)
@@ -73,7 +71,6 @@ test "no accent touches another on the same letter" {
   }
 }
 
-const accents = List.filled_by(0x2100, code => Char(code)).filter(is_accent)
 const letters_of_alphabet = characters.filter(unicode.is_letter)
 
 // The box round each of a letter's accents.

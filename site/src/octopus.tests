@@ -2,7 +2,9 @@ import ./design { Item, Spot }
 import ./frames { Frame }
 import ./geometry { Disc, point, wrapped }
 import ./paths { depth_in }
-import ./samples { any_flipped, any_scene, lettered }
+import ./samples {
+  any_flipped, any_scene, any_with_a_motto, flipped_behind_the_ribbon, once_let_go,
+}
 
 test "an object in the far corner is out of reach, until the head moves toward it" {
   items: List<Item> = [Item { kind: :key, spot: Spot { x: 800, y: 840 } }]
@@ -14,7 +16,7 @@ test "an object in the far corner is out of reach, until the head moves toward i
 test "whatever the scene, every object within reach is held, and the arms keep inside the frame" {
   set_time_limit(3m)
   number = each(0..24)
-  octopus = Octopus(each(any_scene(number), lettered(number), any_flipped(number)))
+  octopus = Octopus(each(any_scene(number), any_with_a_motto(number), any_flipped(number)))
   expect not octopus.holds.has(:no_way_through)
   for arm in octopus.arms {
     expect arm.beads.all(bead => depth_in(octopus.layout.outline, bead.center) > bead.radius)
@@ -26,11 +28,7 @@ test "an arm doesn't let go of its object for the sake of a better curve" {
     Item { kind: :key, spot: Spot { x: 235, y: 300 }, turn: 340 },
     Item { kind: :anchor, spot: Spot { x: 765, y: 335 }, turn: 15 },
   ]
-  scene = if each(true, false) {
-    Scene { items, tangle: 45, seed: 10 }
-  } else {
-    any_scene(each(48, 52, 126))
-  }
+  scene = if each(true, false) { Scene { items, tangle: 45, seed: 10 } } else { each(once_let_go) }
 
   expect not Octopus(scene).holds.has(:no_way_through)
 }
@@ -116,17 +114,14 @@ fn depth_in_ribbon(octopus: Octopus, bead: Disc) -> F64 {
   max(depth_in(face, bead.center), max(depth_in(left, bead.center), depth_in(right, bead.center)))
 }
 
-// The plain mirror image of each of these would have a coil behind the ribbon.
-const lost_by_a_flip = [35, 146, 269].map(number => lettered(number).flipped())
-
 // The last 40 beads are about a lap of a small coil.
 test "no coil is wasted under the ribbon, and no arm changes sides while it's on it" {
   set_time_limit(5m)
   octopus = Octopus(
     each(
-      List.filled_by(60, lettered)
-        + List.filled_by(20, at => lettered(at).flipped())
-        + lost_by_a_flip
+      List.filled_by(60, any_with_a_motto)
+        + List.filled_by(20, at => any_with_a_motto(at).flipped())
+        + flipped_behind_the_ribbon
     )
   )
   for number, arm in octopus.arms {
@@ -147,7 +142,7 @@ test "no coil is wasted under the ribbon, and no arm changes sides while it's on
 test "some arms pass behind the ribbon, and some curl over it" {
   set_time_limit(5m)
   var behind = 0, in_front = 0
-  for octopus in List.filled_by(40, number => Octopus(lettered(number))) {
+  for octopus in List.filled_by(40, number => Octopus(any_with_a_motto(number))) {
     for stretch in octopus.weave.behind + octopus.weave.in_front {
       beads = octopus.arms[stretch.arm].beads[stretch.from..stretch.to]
       if not beads.any(bead => depth_in_ribbon(octopus, bead) > 0.0) { continue }

@@ -3,7 +3,8 @@ import ./draw_frame { draw_frame }
 import ./geometry { Area, Point, point, toward }
 import ./inks { Ink, Tone, Water }
 import ./paths { depth_in, resampled }
-import ./samples { any_scene, arm_through, overfull }
+import ./sample_arms { arm_through }
+import ./samples { any_scene, overfull, with_every_verdict }
 import ./skin { skin_of }
 
 // The tone that ends up on top at a spot. This is a slow, plain painter.
@@ -86,7 +87,7 @@ test "every stretch is painted, in the order of the weave and on its own side of
 }
 
 test "every object is painted whole, whether or not it's held" {
-  picture = Picture.of(any_scene(1600))
+  picture = Picture.of(with_every_verdict)
   expect picture.octopus.holds is [:too_far, :no_way_through, :held(_), :held(_)]
   marks = picture.marks(:vermilion, :waves)
   expect picture.octopus.layout.props.all(prop => draw_object(prop).all(mark => marks.has(mark)))

@@ -1,5 +1,5 @@
 import ./geometry { point }
-import ./samples { arm_through, eight_with }
+import ./sample_arms { arm_through, eight_with }
 
 fn among(solids: [Disc]) -> Scenery { Scenery { solids, protected: [], letters: [], ribbon: [] } }
 

@@ -1,8 +1,6 @@
 // Checks that the name's lines, the ribbon, the head and the objects keep apart. These tests
 // measure the ink itself, and not the discs and boxes that the layout goes by.
-import random { Rng }
-import ./alphabet { is_accent, is_in_alphabet }
-import ./design { Item, Wording, Scene, Spot }
+import ./design { Item, Scene, Spot, Wording }
 import ./draw_head { draw_head }
 import ./draw_name { draw_name }
 import ./draw_object { draw_object }
@@ -17,7 +15,7 @@ import ./objects { Kind }
 import ./octopus { Octopus }
 import ./paths { Line, depth_in, path, resampled }
 import ./ribbon { Place, odd_mottoes }
-import ./samples { any_scene }
+import ./samples { any_scene, jumble_on_one_line, jumble_on_two_lines, jumble_with_a_motto }
 
 // One line of a mark. Its ink reaches `spread` from that line, and fills it too if it's
 // `is_filled`.
@@ -106,43 +104,10 @@ test "no mark of one line touches the other line, the head or the frame" {
   expect overlaps_in(Scene { name, frame: each(Frame.all) }) == []
 }
 
-const characters = List.filled_by(0x2100, code => Char(code)).filter(is_in_alphabet)
-const accents = List.filled_by(0x2100, code => Char(code)).filter(is_accent)
-
-// Some jumbles have no marks, and in others most letters have one or two.
-fn jumble(edit rng: Rng, places: Int) -> Text {
-  var text = ""
-  marked = [0.0, 0.1, 0.7][rng.below(3)]
-  for _ in 0..places {
-    text.push_char(characters[rng.below(characters.size)])
-    for _ in 0..2 {
-      if rng.chance(marked) { text.push_char(accents[rng.below(accents.size)]) }
-    }
-  }
-
-  text
-}
-
-// A name of two lines, with the head and the objects dropped anywhere.
-pub fn crowded(number: Int) -> Scene {
-  var rng = random.stream(number, 2)
-  first = 1 + rng.below(12)
-  name = "{jumble(edit rng, first)} {jumble(edit rng, max(12 - first, 1 + rng.below(12)))}"
-  Scene { ..any_scene(number), name }
-}
-
-// A motto, with a name of one line or two.
-pub fn with_a_motto(number: Int) -> Scene {
-  var rng = random.stream(number, 3)
-  name = if rng.chance(0.5) { crowded(number).name } else { jumble(edit rng, rng.below(13)) }
-  motto = jumble(edit rng, 1 + rng.below(24))
-  Scene { ..any_scene(number), name, motto, motto_place: Place.all[rng.below(2)] }
-}
-
 test "whatever is typed, and wherever things are dropped, nothing lies on the lettering" {
   set_time_limit(5m)
   number = each(0..150)
-  expect overlaps_in(each(crowded(number), with_a_motto(number))) == []
+  expect overlaps_in(each(jumble_on_two_lines(number), jumble_with_a_motto(number))) == []
 }
 
 test "the tallest and widest names and ribbons keep apart, and off the head and the frame" {
@@ -225,16 +190,15 @@ test "beside a motto, the rim of a tall accent keeps off the web" {
   expect overlaps_in(scene) == []
 }
 
-// A name of one line and no motto, which things may brush until it's flipped.
-pub fn one_line(number: Int) -> Scene {
-  var rng = random.stream(number, 5)
-  Scene { ..any_scene(number), name: jumble(edit rng, 1 + rng.below(12)) }
-}
-
 test "nothing lies on the lettering of a flipped design, even one with one line and no motto" {
   set_time_limit(5m)
   number = each(0..100)
-  scene = each(any_scene(number), one_line(number), crowded(number), with_a_motto(number))
+  scene = each(
+    any_scene(number),
+    jumble_on_one_line(number),
+    jumble_on_two_lines(number),
+    jumble_with_a_motto(number),
+  )
   expect overlaps_in(Scene { ..scene, is_flipped: true, was_arranged_flipped: number % 3 == 0 })
     == []
 }

@@ -1,6 +1,6 @@
-import ./samples { arm_through }
-import ./geometry { toward }
 import ./design { Scene }
+import ./geometry { toward }
+import ./sample_arms { arm_through }
 
 // An arm that runs straight for 300 units, and then makes half a turn to its right or its left.
 fn hooked(side: F64) -> Skin {

@@ -4,9 +4,9 @@ import ./design { Design, Scene }
 import ./name { set_name }
 import ./page {
   along_last_stroke, color_at, copy_link, is_at, is_chosen, link_with, open_design, open_page,
-  point_at, shows, settle,
+  point_at, settle, shows,
 }
-import ./samples { any_scene }
+import ./samples { with_every_verdict }
 
 with test_tabs
 
@@ -92,7 +92,7 @@ test "a link opens the same design, and Undo brings back the one that it replace
 }
 
 test "a link carries every choice in the design" {
-  design = Design { scene: any_scene(1600), ink: :indigo, water: :deep }
+  design = Design { scene: with_every_verdict, ink: :indigo, water: :deep }
   tab = open_design(design)
   expect copy_link(tab) == "/?design={json.encode(design).percent_encode()}"
   expect json.decode<Design>(json.encode(design)) == design

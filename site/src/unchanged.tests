@@ -9,7 +9,7 @@ import ./geometry { point }
 import ./layout { lay_out }
 import ./picture { Picture }
 import ./ribbon { Place }
-import ./samples { any_scene, five_dropped, lettered }
+import ./samples { any_scene, any_with_a_motto, five_objects_anywhere }
 import ./svg { path_data, svg_file }
 
 fn fingerprint(text: Str) -> Text { codec.hex(sha256(text)[..8]) }
@@ -78,14 +78,14 @@ test "designs from before there were mottoes keep their head and objects where t
 
 test "designs with a motto, from before there was a Flip, keep their pictures" {
   set_time_limit(3m)
-  prints = List.filled_by(18, number => scene_print(lettered(number)))
+  prints = List.filled_by(18, number => scene_print(any_with_a_motto(number)))
   expect fingerprint(prints.join("")) == "3d75bb26702f8971"
 }
 
 // The flip of number 6 turned an object or slid it over 120 units, so that one needn't be kept.
-test "crowded designs from before tight places were saved keep their objects, flipped or not" {
+test "five objects keep their places from before the cramped ones were saved, flipped or not" {
   set_time_limit(3m)
-  scenes = List.filled_by(200, five_dropped)
+  scenes = List.filled_by(200, five_objects_anywhere)
   flips = (scenes[..6] + scenes[7..]).map(scene => scene.flipped())
   expect fingerprint((scenes + flips).map(places_in).join("")) == "f0303d845568e567"
 }

@@ -1,5 +1,5 @@
 import ./geometry { point }
-import ./samples { arm_through, eight_with }
+import ./sample_arms { arm_through, eight_with }
 
 // The first arm runs across the page, with bead n at x = 4n. The others cross it at beads 25
 // and 75.
