@@ -111,7 +111,7 @@ test "a rose, a dagger and a trident keep their mirrored angles at a flip, and s
 }
 
 // Whether any whole spot within 120 units would take the object as it stands, even cramped.
-fn fits_nearby(layout: Layout, prop: Prop) -> Bool {
+pub fn fits_nearby(layout: Layout, prop: Prop) -> Bool {
   steps = List.filled_by(241 * 241, at => point(F64(at % 241 - 120), F64(at / 241 - 120)))
   steps.any(step => {
     step.length() <= 120.0
