@@ -1,4 +1,4 @@
-// Checks that no ink lies on a protected part of the name, counting fills and the pen's width.
+// Checks that no ink lies on a protected part of a letter, counting fills and the pen's width.
 import unicode
 import ./design { Scene, Spot }
 import ./draw_head { draw_head }
@@ -11,7 +11,7 @@ import ./lettering { Letter, twice_accented }
 import ./marks { Mark, filled, stroked }
 import ./paths { depth_in, path, resampled }
 import ./picture { Picture, marks_near, marks_over_name, tone_at }
-import ./samples { any_with_a_motto, easily_misread_name }
+import ./samples { any_scene, any_with_a_motto, easily_misread_name }
 
 // Either the ink's edge passes through the area, or the ink is over one of its corners.
 fn is_inked(area: Area, marks: [Mark]) -> Bool {
@@ -35,24 +35,43 @@ fn boxes_of(letters: [Letter]) -> List<Area> {
   letters.map(letter => letter.middle) + letters.flat_map(letter => letter.telling_parts)
 }
 
+// Everything that's painted after the ribbon, or the name if there's no ribbon, apart from the
+// name.
+fn marks_over_lettering(picture: Picture, growth: F64) -> List<Mark> {
+  layout = picture.octopus.layout
+  ribbon = layout.ribbon else return marks_over_name(picture, growth: growth)
+  marks = picture.marks(:vermilion, :waves, growth: growth)
+  (motto, name) = (draw_ribbon(ribbon).last(), draw_name(layout.letters, :vermilion, :waves))
+  ribbon_end = marks.find_last_where(mark => mark == motto) else panic("the motto isn't painted")
+  marks[ribbon_end + 1..].filter(mark => not name.has(mark))
+}
+
 test "no fill or pen line lies on a protected part, whether the arms are grown or growing" {
-  set_time_limit(3m)
-  picture = Picture.of(
-    each(
-      List.filled_by(16, easily_misread_name)
-        + List.filled_by(8, at => easily_misread_name(at).flipped())
-    )
+  set_time_limit(10m)
+  scene = each(
+    List.filled_by(12, at => any_scene(100 + at))
+      + List.filled_by(16, easily_misread_name)
+      + List.filled_by(8, at => easily_misread_name(at).flipped())
+      + List.filled_by(24, any_with_a_motto)
+      + List.filled_by(10, at => any_with_a_motto(at).flipped())
   )
+
+  picture = Picture.of(scene)
+  layout = picture.octopus.layout
+  expect (layout.ribbon is none) == (scene.motto == "")
+  boxes = boxes_of(layout.letters + (layout.ribbon?.letters else []))
   for growth in [0.0, 0.2, 0.4, 0.6, 0.7, 0.8, 0.9, 1.0] {
-    over = marks_over_name(picture, growth: growth)
-    expect boxes_of(picture.octopus.layout.letters).filter(box => is_inked(box, over)) == []
+    over = marks_over_lettering(picture, growth)
+    expect boxes.filter(box => is_inked(box, over)) == []
   }
 }
 
+// The head is painted over the name, and may be placed by bounds that leave out the accents.
 test "no fill or pen line of the head lies on a protected part, at home or dragged onto the name" {
-  set_time_limit(2m)
+  set_time_limit(3m)
   (frame, name) = (each(Frame.all), each("Å", "Nemo", "ǑŐǑ", "ÅÅÅÅÅ", "Ả", "ẢẢẢẢẢ", "Ư", "ƠƯƠ"))
-  for head in [none, Spot { x: 500, y: 700 }, Spot { x: 250, y: 640 }, Spot { x: 500, y: 1000 }] {
+  drops = [(500, 520), (330, 560), (250, 640), (500, 700), (640, 700), (500, 1000)]
+  for head in [none] + drops.map(((x, y)) => some(Spot { x, y })) {
     layout = lay_out(Scene { name, frame, head, items: [] })
     marks = draw_head(layout.hub)
     expect boxes_of(layout.letters).filter(box => is_inked(box, marks)) == []
@@ -88,30 +107,4 @@ test "the highest and the lowest marks keep clear of the head and the frame, in 
       expect boxes.filter(box => is_inked(box, marks)) == []
     }
   }
-}
-
-test "no fill or pen line lies on a protected part of either line or of the motto" {
-  set_time_limit(5m)
-  picture = Picture.of(
-    each(
-      List.filled_by(24, any_with_a_motto)
-        + List.filled_by(10, at => any_with_a_motto(at).flipped())
-    )
-  )
-  layout = picture.octopus.layout
-  boxes = boxes_of(layout.letters + (layout.ribbon else panic("there's no ribbon")).letters)
-  for growth in [0.4, 0.7, 0.9, 1.0] {
-    over = marks_over_ribbon(picture, growth)
-    expect boxes.filter(box => is_inked(box, over)) == []
-  }
-}
-
-// Everything that's painted after the ribbon, apart from the name itself.
-fn marks_over_ribbon(picture: Picture, growth: F64) -> List<Mark> {
-  layout = picture.octopus.layout
-  marks = picture.marks(:vermilion, :waves, growth: growth)
-  motto = draw_ribbon(layout.ribbon else panic("there's no ribbon")).last()
-  name = draw_name(layout.letters, :vermilion, :waves)
-  ribbon_end = marks.find_last_where(mark => mark == motto) else panic("the motto isn't painted")
-  marks[ribbon_end + 1..].filter(mark => not name.has(mark))
 }

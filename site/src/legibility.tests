@@ -2,8 +2,7 @@
 // tests work out from the ink what has to be in view, and don't take the code's word for it.
 import unicode
 import ./alphabet { strokes_of }
-import ./design { Scene, Spot }
-import ./draw_head { draw_head }
+import ./design { Scene }
 import ./frames { Frame }
 import ./geometry { Area, Point, point }
 import ./layout { Layout, lay_out }
@@ -203,52 +202,20 @@ test "the other parts that README.md lists are protected" {
   }
 }
 
-// The head is painted over the name, and it's placed by bounds that leave out the accents.
-test "the head keeps off the tallest accents, in its own place or dragged toward them" {
-  set_time_limit(2m)
-  (frame, name) = (Frame.all[each(0..6)], each("Å", "ǑŐǑ"))
-  for head in [none, Spot { x: 500, y: 520 }, Spot { x: 330, y: 560 }, Spot { x: 640, y: 700 }] {
-    layout = lay_out(Scene { name, frame, head, items: [] })
-    areas = layout.protected()
-    for mark in draw_head(layout.hub) {
-      expect mark.lines.all(line => not line.any(spot => is_protected(spot, areas)))
-    }
-  }
-}
-
 fn is_hooked(scene: Scene) -> Bool { hooks_over_name(Octopus(scene)) }
 
 // README.md has the figures for 1000 designs of each kind. Jumbles are hooked so little more often
 // than the rule asks that a small sample of them would fail by chance.
-test "an arm hooks over the name in at least nine random designs in ten" {
-  set_time_limit(10m)
-  scenes = if each(true, false) {
-    List.filled_by(80, everyday_name)
-  } else {
-    List.filled_by(500, jumble_with_few_accents)
-  }
+test "an arm hooks over the name in at least nine random designs in ten, of each kind" {
+  set_time_limit(20m)
+  scenes = each(
+    List.filled_by(80, everyday_name),
+    List.filled_by(500, jumble_with_few_accents),
+    List.filled_by(80, full_name),
+    List.filled_by(80, full_name_with_a_motto),
+    List.filled_by(80, number => everyday_name(number).flipped()),
+    List.filled_by(80, number => full_name_with_a_motto(number).flipped()),
+  )
 
   expect 10 * scenes.count(is_hooked) >= 9 * scenes.size
-}
-
-test "an arm hooks over one of two lines in at least nine designs in ten, with a motto or without" {
-  set_time_limit(10m)
-  scenes = if each(true, false) {
-    List.filled_by(80, full_name)
-  } else {
-    List.filled_by(80, full_name_with_a_motto)
-  }
-
-  expect 10 * scenes.count(is_hooked) >= 9 * scenes.size
-}
-
-test "an arm hooks over the name in at least nine flipped designs in ten" {
-  set_time_limit(10m)
-  scenes = if each(true, false) {
-    List.filled_by(80, everyday_name)
-  } else {
-    List.filled_by(80, full_name_with_a_motto)
-  }
-
-  expect 10 * scenes.count(scene => is_hooked(scene.flipped())) >= 9 * scenes.size
 }

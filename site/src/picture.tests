@@ -48,17 +48,6 @@ pub fn marks_over_name(picture: Picture, growth: F64 = 1.0) -> List<Mark> {
   marks[name_end + 1..]
 }
 
-test "nothing is inked over a protected part, whether the arms are grown or growing" {
-  set_time_limit(2m)
-  picture = Picture.of(any_scene(each(100..112)))
-  layout = picture.octopus.layout
-  for growth in [0.4, 0.8, 1.0] {
-    spots = marks_over_name(picture, growth: growth)
-      .flat_map(mark => mark.lines.flat_map(line => copy line))
-    expect layout.protected().all(area => not spots.any(spot => area.has(spot)))
-  }
-}
-
 test "all the ink of a stretch lies within 5 units of its own beads, grown or growing" {
   set_time_limit(2m)
   picture = Picture.of(any_scene(each(212..224)))

@@ -104,10 +104,27 @@ test "no mark of one line touches the other line, the head or the frame" {
   expect overlaps_in(Scene { name, frame: each(Frame.all) }) == []
 }
 
+// A design with one line and no motto only has to keep clear when it's flipped.
 test "whatever is typed, and wherever things are dropped, nothing lies on the lettering" {
-  set_time_limit(5m)
-  number = each(0..150)
-  expect overlaps_in(each(jumble_on_two_lines(number), jumble_with_a_motto(number))) == []
+  set_time_limit(10m)
+  scene = if each(true, false) {
+    number = each(0..150)
+    each(jumble_on_two_lines(number), jumble_with_a_motto(number))
+  } else {
+    number = each(0..100)
+    Scene {
+      ..each(
+        any_scene(number),
+        jumble_on_one_line(number),
+        jumble_on_two_lines(number),
+        jumble_with_a_motto(number),
+      ),
+      is_flipped: true,
+      was_arranged_flipped: number % 3 == 0,
+    }
+  }
+
+  expect overlaps_in(scene) == []
 }
 
 test "the tallest and widest names and ribbons keep apart, and off the head and the frame" {
@@ -188,19 +205,6 @@ test "beside a motto, the rim of a tall accent keeps off the web" {
   name = each("Ĝ", "Ú", "D\u{309}", "Å")
   scene = Scene { frame: each(Frame.all), name, motto: "Ex Libris", motto_place: each(Place.all) }
   expect overlaps_in(scene) == []
-}
-
-test "nothing lies on the lettering of a flipped design, even one with one line and no motto" {
-  set_time_limit(5m)
-  number = each(0..100)
-  scene = each(
-    any_scene(number),
-    jumble_on_one_line(number),
-    jumble_on_two_lines(number),
-    jumble_with_a_motto(number),
-  )
-  expect overlaps_in(Scene { ..scene, is_flipped: true, was_arranged_flipped: number % 3 == 0 })
-    == []
 }
 
 test "in the heart, a flipped head rises just off the accent that its web would touch" {
