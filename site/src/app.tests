@@ -42,49 +42,6 @@ test "the ink and the water change at once" {
   expect color_at(tab, 118, 500) != "#f4f1e8"
 }
 
-test "the page says what it couldn't draw of a name" {
-  tab = open_page()
-  expect tab.texts(css("#name-notes p")).is_empty()
-  tab.type("Name", "Maximiliana 李 Featherstonehaugh")
-  expect tab.texts(css("#name-notes p")) == [
-    "Left out, since it isn't in this alphabet: 李",
-    "Some letters are cut off, since a line holds only 12.",
-  ]
-}
-
-test "the page says what was typed and what was drawn, when a letter is drawn more plainly" {
-  tab = open_page()
-  (name, notes) = each(
-    ("\u{1E34}alil", "\u{1E34} is drawn as K."),
-    ("a\u{300}\u{301}\u{303}", "À\u{301}\u{303} is drawn as À\u{301}."),
-    ("Sœur", "Œ is drawn as OE."),
-    ("Ɗanjuma", "Ɗ is drawn as D."),
-    ("Þórunn Þórsd", "Þ is drawn as TH."),
-    (
-      "Þórunn Þórsdóttir Ek",
-      "Þ is drawn as TH. Some letters are cut off, since a line holds only 12.",
-    ),
-    (
-      "Ħal ♥ Þór",
-      "Ħ is drawn as H. Þ is drawn as TH. Left out, since it isn't in this alphabet: ♥",
-    ),
-  )
-
-  tab.type("Name", name)
-  expect tab.texts(css("#name-notes p")).join(" ") == notes
-}
-
-test "there's no note under a name that's drawn as it was typed" {
-  set_time_limit(2m)
-  tab = open_page()
-  for name in "Việt, Phạm Thảo, Trường, Đức, Đorđe, Sigurður, Olúṣẹ́gun, Nguyễn, Strauß".split(',') {
-    tab.type("Name", "Иван")
-    expect tab.texts(css("#name-notes p")) == ["Left out, since it isn't in this alphabet: ИВАН"]
-    tab.type("Name", name.trim())
-    expect tab.texts(css("#name-notes p")).is_empty()
-  }
-}
-
 test "the canvas shows each of the eight arms where it was grown" {
   set_time_limit(2m)
   tab = open_page()

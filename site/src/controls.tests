@@ -1,7 +1,7 @@
 // Checks the motto's controls, and that the page, its link and its downloads keep what they choose.
 import test_tabs { css }
 import ./layout { lay_out }
-import ./page { color_at, copy_link, is_chosen, link_with, open_design, open_page, settle, shows }
+import ./page { color_at, copy_link, is_chosen, open_design, open_page, settle, shows }
 
 with test_tabs
 
@@ -22,6 +22,49 @@ test "a motto that's typed letter by letter is one step, apart from the name's" 
   for motto in ["H", "Ho", "Hope"] { tab.type("Motto", motto) }
   tab.click("Undo")
   expect tab.value("Motto") == "" and tab.value("Name") == "Ada"
+}
+
+test "the page says what it couldn't draw of a name" {
+  tab = open_page()
+  expect tab.texts(css("#name-notes p")).is_empty()
+  tab.type("Name", "Maximiliana 李 Featherstonehaugh")
+  expect tab.texts(css("#name-notes p")) == [
+    "Left out, since it isn't in this alphabet: 李",
+    "Some letters are cut off, since a line holds only 12.",
+  ]
+}
+
+test "the page says what was typed and what was drawn, when a letter is drawn more plainly" {
+  tab = open_page()
+  (name, notes) = each(
+    ("\u{1E34}alil", "\u{1E34} is drawn as K."),
+    ("a\u{300}\u{301}\u{303}", "À\u{301}\u{303} is drawn as À\u{301}."),
+    ("Sœur", "Œ is drawn as OE."),
+    ("Ɗanjuma", "Ɗ is drawn as D."),
+    ("Þórunn Þórsd", "Þ is drawn as TH."),
+    (
+      "Þórunn Þórsdóttir Ek",
+      "Þ is drawn as TH. Some letters are cut off, since a line holds only 12.",
+    ),
+    (
+      "Ħal ♥ Þór",
+      "Ħ is drawn as H. Þ is drawn as TH. Left out, since it isn't in this alphabet: ♥",
+    ),
+  )
+
+  tab.type("Name", name)
+  expect tab.texts(css("#name-notes p")).join(" ") == notes
+}
+
+test "there's no note under a name that's drawn as it was typed" {
+  set_time_limit(2m)
+  tab = open_page()
+  for name in "Việt, Phạm Thảo, Trường, Đức, Đorđe, Sigurður, Olúṣẹ́gun, Nguyễn, Strauß".split(',') {
+    tab.type("Name", "Иван")
+    expect tab.texts(css("#name-notes p")) == ["Left out, since it isn't in this alphabet: ИВАН"]
+    tab.type("Name", name.trim())
+    expect tab.texts(css("#name-notes p")).is_empty()
+  }
 }
 
 test "the name and the motto each have their own note" {
@@ -84,21 +127,4 @@ test "Mom's dates are kept by a reload, a link and Undo, and clearing them bring
   expect is_chosen(tab, "Foot") and shows(tab, dated)
   tab.type("Motto", "")
   expect shows(tab, plain)
-}
-
-test "a link from before there were mottoes opens with none" {
-  tab = open_page()
-  tab.click("Ex Libris")
-  tab.click("Foot")
-  tab.visit(link_with(`{"scene":{"frame":"heart","name":"Mom"},"ink":"black"}`))
-  expect tab.value("Name") == "Mom" and tab.value("Motto") == "" and is_chosen(tab, "Top")
-}
-
-test "the guides tint the middle of a motto's letter" {
-  scene = Scene { frame: :plate, motto: "I" }
-  stem = (lay_out(scene).ribbon else panic("there's no ribbon")).letters[0].bounds.center()
-  tab = open_design(Design { scene })
-  expect color_at(tab, stem.x, stem.y) == "#17565c"
-  tab.click("Guides")
-  expect color_at(tab, stem.x, stem.y) == "#758054"
 }

@@ -25,30 +25,6 @@ test "the SVG is of the latest design without its guides, even if it's asked for
   expect is_svg_of(file, Design { scene, ink: :verdigris, water: :deep })
 }
 
-test "the PNG is 3000 pixels square" {
-  tab = open_page()
-  tab.type("Name", "")
-  file = download_png(tab)
-  expect file.name == "octopus.png" and file.body[1..4] == "PNG".bytes
-  expect file.body.be32(16) == 3000 and file.body.be32(20) == 3000
-}
-
-test "a file is named for the letters of the name, without their marks" {
-  tab = open_page()
-  tab.type("Name", "Việt")
-  expect download_png(tab).name == "octopus-viet.png"
-  expect file_stem("Đức") == "octopus-duc" and file_stem("Sigurður") == "octopus-sigurdur"
-}
-
-test "the PNG has the colors that a plain painter gives the design, and none of the guides" {
-  set_time_limit(3m)
-  design = Design { scene: Scene { name: "Zoë", tangle: 80 }, ink: :verdigris, water: :waves }
-  tab = open_design(design)
-  tab.click("Guides")
-  seen = compare_png(download_png(tab), design, 47)
-  expect seen.size > 3000 and Tone.all.all(tone => seen.has(tone))
-}
-
 // legibility.tests checks the marks of this scene, and the PNG is painted from the same ones.
 test "Elizabeth's feet show on the page after each Regrow, and the SVG is of that picture" {
   set_time_limit(2m)
@@ -73,7 +49,22 @@ test "a download in Black on Deep water has the white name that the page shows" 
   expect shows(tab, Design { ink: :black, water: :deep })
 }
 
-expect file_stem("Margaret Thompson") == "octopus-margaretthompson"
+test "the PNG is 3000 pixels square" {
+  tab = open_page()
+  tab.type("Name", "")
+  file = download_png(tab)
+  expect file.name == "octopus.png" and file.body[1..4] == "PNG".bytes
+  expect file.body.be32(16) == 3000 and file.body.be32(20) == 3000
+}
+
+test "the PNG has the colors that a plain painter gives the design, and none of the guides" {
+  set_time_limit(3m)
+  design = Design { scene: Scene { name: "Zoë", tangle: 80 }, ink: :verdigris, water: :waves }
+  tab = open_design(design)
+  tab.click("Guides")
+  seen = compare_png(download_png(tab), design, 47)
+  expect seen.size > 3000 and Tone.all.all(tone => seen.has(tone))
+}
 
 test "the PNG shows the ribbon, and is named for the name alone" {
   set_time_limit(3m)
@@ -88,6 +79,27 @@ test "the PNG shows the ribbon, and is named for the name alone" {
   (x, y) = (stem.x.to_int_clamped(), stem.y.to_int_clamped())
   expect image.color_at(x, y) == "#17565c" and image.color_at(x - 28, y) == "#f7eedb"
 }
+
+test "both downloads show the flipped picture, and say so in their names" {
+  set_time_limit(3m)
+  nina = Design { scene: Scene { name: "Nina", motto: "Hold fast" } }
+  nina_flipped = Design { scene: nina.scene.flipped() }
+  tab = open_design(nina)
+  tab.click("Flip")
+  (svg, png) = (download_svg(tab), download_png(tab))
+  expect (svg.name, png.name) == ("octopus-nina-flipped.svg", "octopus-nina-flipped.png")
+  expect is_svg_of(svg, nina_flipped)
+  expect compare_png(png, nina_flipped, 149).size > 900
+}
+
+test "a file is named for the letters of the name, without their marks" {
+  tab = open_page()
+  tab.type("Name", "Việt")
+  expect download_png(tab).name == "octopus-viet.png"
+  expect file_stem("Đức") == "octopus-duc" and file_stem("Sigurður") == "octopus-sigurdur"
+}
+
+expect file_stem("Margaret Thompson") == "octopus-margaretthompson"
 
 test "a file's name has Ł as l, Ø as o and Æ as ae" {
   set_time_limit(3m)

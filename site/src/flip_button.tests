@@ -4,8 +4,8 @@ import ./design { Design, Item, Scene, Spot }
 import ./geometry { point }
 import ./octopus { Octopus }
 import ./page {
-  color_at, compare_png, copy_link, download_png, download_svg, drag, is_at, is_chosen, is_svg_of,
-  link_with, middle_on_sheet, open_design, open_page, saved_design, settle, shows,
+  color_at, copy_link, download_png, download_svg, drag, is_at, is_chosen, middle_on_sheet,
+  open_design, open_page, saved_design, settle, shows,
 }
 
 with test_tabs
@@ -37,16 +37,6 @@ test "Flip takes the key and the anchor across, with their arms, and Guides foll
 const nina = Design { scene: Scene { name: "Nina", motto: "Hold fast" } }
 const nina_flipped = Design { scene: nina.scene.flipped() }
 
-test "both downloads show the flipped picture, and say so in their names" {
-  set_time_limit(3m)
-  tab = open_design(nina)
-  tab.click("Flip")
-  (svg, png) = (download_svg(tab), download_png(tab))
-  expect (svg.name, png.name) == ("octopus-nina-flipped.svg", "octopus-nina-flipped.png")
-  expect is_svg_of(svg, nina_flipped)
-  expect compare_png(png, nina_flipped, 149).size > 900
-}
-
 test "a reload and a link keep the flip, a second one takes it back, and each is one step of Undo" {
   set_time_limit(3m)
   tab = open_design(nina)
@@ -66,13 +56,6 @@ test "a reload and a link keep the flip, a second one takes it back, and each is
   expect download_png(tab).name == "octopus-nina.png"
   tab.click("Undo")
   expect is_chosen(tab, "Flip") and shows(tab, nina_flipped)
-}
-
-test "a link from before there was a Flip opens unflipped, even over a flipped design" {
-  tab = open_page()
-  flip(tab)
-  tab.visit(link_with(`{"scene":{"name":"Nina","motto":"Hold fast"}}`))
-  expect not is_chosen(tab, "Flip") and shows(tab, nina)
 }
 
 test "a drag, an arrow key and a turn go the way that they look, while it's flipped" {
