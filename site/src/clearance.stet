@@ -49,8 +49,8 @@ pub fn has_room_for(layout: Layout, prop: Prop, room: F64 = coil_room) -> Bool {
   }
 
   solid = prop.solid()
-  solid.all(disc => taken.all(other => other.gap(disc) > object_gap))
-    and layout.name_rule.allows_object(layout.letters, prop.grip, solid)
+  layout.name_rule.allows_object(layout.letters, prop.grip, solid)
+    and solid.all(disc => taken.all(other => other.gap(disc) > object_gap))
     and solid.all(disc => depth_in(layout.outline, disc.center) > disc.radius + 6.0)
     and solid.all(disc => is_off_ribbon(layout.ribbon, disc.grown(object_spill)))
     and layout.name_rule.allows_ink(layout.letters, () => prop.ink())
